@@ -1,0 +1,20 @@
+# Notes
+
+## Open questions
+- SPEC.md doesn't say what a tick does. Production here is a flow: a press that takes 20 ticks a
+  batch does a twentieth of a batch in each, and stores count whole numbers of tiny parts of an
+  item. If batches had to come out whole, every batch would be a turning point, and a busy world
+  would have one on almost every tick. Is a flow what the game wants?
+- A workshop whose store is full keeps working, and what doesn't fit is wasted, since SPEC.md asks
+  for an account of waste. Should some workshops pause instead, and save their ingredients?
+
+## Rules that always hold
+1. Coming back after three weeks gives me exactly what playing every tick would have.
+2. It makes no difference how often I look in: one long advance gives the same state as many short
+   ones.
+3. None of my stores ever goes below zero or above its limit.
+4. My queued upgrade starts on the first tick when it's next in line and I can afford it, and I pay
+   for it once.
+5. Nothing appears or vanishes: the account explains every change in a store, and goods are only
+   wasted when their store is full.
+6. Catching up takes time for what happened while I was away, and not for how long I was away.

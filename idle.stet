@@ -1,0 +1,1 @@
+// Advances a game's production chains through a player's absence.
