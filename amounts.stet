@@ -1,0 +1,37 @@
+// Quantities of goods. They're all whole numbers, of parts of an item.
+
+// This is a multiple of the seconds in a day, of 100 percent and of every number up to 16, so the
+// usual speeds, boosts and recipes divide it exactly. Saved games depend on it.
+export const parts_per_item = 86_400 * 100 * 720_720
+
+// This is the largest power of ten that a 64-bit integer holds.
+export const max_items = 1_000_000_000_000_000_000
+
+pub type Items = Int where 0 <= it <= max_items, "a number of items must be from 0 to 10^18"
+pub type Fraction = Int where 0 <= it < parts_per_item, "parts must be from 0 to less than an item"
+
+// A quantity as it's calculated with.
+pub type Parts = i128 where 0 <= it < (i128(max_items) + 1) * parts_per_item
+
+// A quantity as a caller sees and saves it: whole items, and the parts of one more.
+pub data Amount { items: Items = 0, parts: Fraction = 0 }
+
+// A speed or a total came to more than max_items.
+pub data TooLarge {}
+
+pub fn in_parts(items: Items) -> Parts { i128(items) * parts_per_item }
+
+pub fn Amount.total(self) -> Parts { in_parts(@items) + @parts }
+
+pub fn Amount.of(total: Parts) -> Amount {
+  claim result.total() == total
+
+  Amount { items: Int(total / parts_per_item), parts: Int(total % parts_per_item) }
+}
+
+// Returns `total + each * count`.
+pub fn add_times(total: Parts, each: i128, count: i128) -> Parts fails TooLarge {
+  product = each.checked_mul(count) else fail TooLarge {}
+  sum = product.checked_add(total) else fail TooLarge {}
+  Parts.of(sum) else fail TooLarge {}
+}

@@ -1,0 +1,9 @@
+expect Amount.of(in_parts(7) + 5) == Amount { items: 7, parts: 5 }
+expect Amount.of(parts_per_item - 1).items == 0
+expect add_times(1, 2, 3) == 7
+
+test "a total may reach the largest number of items, but not pass it" {
+  expect add_times(0, parts_per_item, max_items) == in_parts(max_items)
+  expect add_times(parts_per_item, parts_per_item, max_items) fails TooLarge {}
+  expect add_times(0, in_parts(max_items), max_items) fails TooLarge {}
+}
