@@ -1,1 +1,47 @@
 // Advances a game's production chains through a player's absence.
+
+import ./amounts { Amount, Parts, TooLarge, add_times }
+import ./stores { Store }
+import ./workshops { Recipe, Speed }
+
+pub type Tick = Int where it >= 0, "a tick can't be negative"
+
+// What an advance doesn't change. There's a recipe for each workshop.
+pub data Rules { recipes: List<Recipe> }
+
+// A saved game. `tick` is the next one to be played, and there's a speed for each workshop.
+pub data State { tick: Tick, stores: List<Store>, speeds: List<Speed> }
+
+// What happened to one store's good during an advance.
+pub data Totals { made: Amount, used: Amount, wasted: Amount }
+
+pub data Account { totals: List<Totals> }
+
+pub data Outcome { state: State, account: Account }
+
+// Totals that are still being added up.
+data Tally { made: Parts = 0, used: Parts = 0, wasted: Parts = 0 }
+
+fn Tally.totals(self) -> Totals {
+  Totals { made: Amount.of(@made), used: Amount.of(@used), wasted: Amount.of(@wasted) }
+}
+
+// Plays the ticks from `saved.tick` up to `until`, which is the tick of the state that's returned.
+export fn advance(rules: Rules, saved: State, until: Tick) -> Outcome fails TooLarge {
+  var state = copy saved, tallies = List.filled(saved.stores.size, Tally {})
+  while state.tick < until {
+    flows = workshops.work(rules.recipes, state.speeds.map(speed => speed.pace()), state.stores)
+    for at, flow in flows {
+      (store, wasted) = state.stores[at].settled(flow)
+      state.stores[at] = store
+      edit tally = tallies[at]
+      tally.made = add_times(tally.made, flow.made, 1)
+      tally.used = add_times(tally.used, flow.used, 1)
+      tally.wasted = add_times(tally.wasted, wasted, 1)
+    }
+
+    state.tick += 1
+  }
+
+  Outcome { state, account: Account { totals: tallies.map(tally => tally.totals()) } }
+}
