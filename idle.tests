@@ -1,4 +1,4 @@
-import ./amounts { Items }
+import ./amounts { Items, max_items }
 import ./workshops { Count, Portion, Ticks }
 
 const apples = 0
@@ -52,4 +52,44 @@ test "no apple is lost to rounding at an awkward speed" {
   expect advance(farm_rules(), state, 170).state.stores[juice].stock == whole(10)
   state.speeds[press].batches = 0
   expect advance(farm_rules(), state, 170).state.stores == state.stores
+}
+
+test "goods pass down a chain in one tick, however its workshops are listed" {
+  var rules = farm_rules(), state = farm(3)
+  rules.recipes.reverse()
+  state.speeds.reverse()
+  expect advance(rules, state, 3).state.stores[juice].stock == whole(1)
+}
+
+test "a clock that went back is refused, and one that stood still changes nothing" {
+  state = advance(farm_rules(), farm(6), 10).state
+  expect advance(farm_rules(), state, 9) fails :clock_went_back
+  expect advance(farm_rules(), state, 10).state == state
+}
+
+test "a recipe has to name stores that exist, once each" {
+  var rules = farm_rules()
+  wrong = portions(each<List<(Size, Count)>>([(2, 1)], [(apples, 1), (apples, 2)]))
+  if each(true, false) {
+    rules.recipes[press].inputs = wrong
+  } else {
+    rules.recipes[press].outputs = wrong
+  }
+
+  expect advance(rules, farm(6), 1) fails :bad_recipe(press)
+}
+
+test "a loop is refused" {
+  var rules = farm_rules()
+  rules.recipes[orchard].inputs = portions([(juice, 1)])
+  expect advance(rules, farm(6), 1) fails :looping_workshop(orchard)
+}
+
+expect advance(farm_rules(), State { ..farm(6), speeds: [] }, 1) fails :wrong_speed_count
+
+test "an account that's too large to report is refused" {
+  var state = farm(6)
+  state.speeds[orchard].batches = max_items
+  expect advance(farm_rules(), state, 1).account.totals[apples].made == whole(max_items)
+  expect advance(farm_rules(), state, 2) fails :too_large
 }

@@ -13,6 +13,17 @@ pub data Portion { store: Size, count: Count }
 // What one batch takes and gives. An orchard has no inputs.
 pub data Recipe { inputs: List<Portion>, outputs: List<Portion> }
 
+// Says whether the portions only name stores that exist, and none of them twice.
+pub fn are_valid(portions: [Portion], store_count: Size) -> Bool {
+  var seen = Set<Size>()
+  for portion in portions {
+    if portion.store >= store_count or seen.has(portion.store) { return false }
+    seen.add(portion.store)
+  }
+
+  true
+}
+
 // So many batches in so many ticks, spread evenly over them.
 pub data Speed { batches: Items, ticks: Ticks }
 
@@ -20,11 +31,13 @@ pub data Speed { batches: Items, ticks: Ticks }
 // takes 17 ticks is whole after 17 and not 18.
 pub fn Speed.pace(self) -> Parts { (in_parts(@batches) + @ticks - 1) / @ticks }
 
-// Returns what one tick's work does to each store. The workshops take turns, and each can use what
-// the ones before it have just made.
-pub fn work(recipes: [Recipe], paces: [Parts], stores: [Store]) -> List<Flow> fails TooLarge {
+// Returns what one tick's work does to each store. The workshops take turns in `order`, and each
+// can use what the ones before it have just made.
+pub fn work(recipes: [Recipe], order: [Size], paces: [Parts], stores: [Store]) -> List<Flow>
+    fails TooLarge {
   var flows = List.filled(stores.size, Flow {})
-  for workshop, recipe in recipes {
+  for workshop in order {
+    recipe = recipes[workshop]
     done = work_possible(recipe.inputs, paces[workshop], stores, flows)
     for input in recipe.inputs {
       edit flow = flows[input.store]

@@ -14,7 +14,8 @@ fn recipe(inputs: [(Size, Count)], outputs: [(Size, Count)]) -> Recipe {
 // Returns the parts that are made and used of each good, given the parts in stock.
 fn worked(recipes: [Recipe], paces: [Parts], stocks: [Int]) -> List<(Parts, Parts)> {
   stores = stocks.map(parts => Store { limit: 1, stock: Amount { parts } })
-  work(recipes, paces, stores).map(flow => (flow.made, flow.used))
+  work(recipes, List.filled_by(recipes.size, at => Size(at)), paces, stores)
+    .map(flow => (flow.made, flow.used))
 }
 
 expect Speed { batches: 3, ticks: 60 }.pace() * 20 == parts_per_item
