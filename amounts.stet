@@ -7,8 +7,8 @@ export const parts_per_item = 86_400 * 100 * 720_720
 // This is the largest power of ten that a 64-bit integer holds.
 export const max_items = 1_000_000_000_000_000_000
 
-pub type Items = Int where 0 <= it <= max_items, "a number of items must be from 0 to 10^18"
-pub type Fraction = Int where 0 <= it < parts_per_item, "parts must be from 0 to less than an item"
+pub type Items = Int where 0 <= it <= max_items
+pub type Fraction = Int where 0 <= it < parts_per_item
 
 // A quantity as it's calculated with.
 pub type Parts = i128 where 0 <= it < (i128(max_items) + 1) * parts_per_item

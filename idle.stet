@@ -5,7 +5,7 @@ import ./order { Loop, work_order }
 import ./stores { Store }
 import ./workshops { Recipe, Speed, are_valid }
 
-pub type Tick = Int where it >= 0, "a tick can't be negative"
+pub type Tick = Int where it >= 0
 
 // What an advance doesn't change. There's a recipe for each workshop.
 pub data Rules { recipes: List<Recipe> }
@@ -41,7 +41,7 @@ fn Tally.totals(self) -> Totals {
 }
 
 // Plays the ticks from `saved.tick` up to `until`, which is the tick of the state that's returned.
-export fn advance(rules: Rules, saved: State, until: Tick) -> Outcome fails Problem {
+export fn advance(rules: Rules, saved: State, until: Int) -> Outcome fails Problem {
   if until < saved.tick { fail :clock_went_back }
   check_names(rules, saved)
   order = work_order(rules.recipes, saved.stores.size) catch Loop { workshop } {

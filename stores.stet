@@ -10,7 +10,7 @@ export const crumb_size = 1_000_000
 // steady stretch to jump over. So they're set aside as `crumbs`, until the supply stops, there's
 // stock to spare or they make a whole item.
 pub data Store { limit: Items, stock: Amount = Amount {}, crumbs: Fraction = 0 }
-  where stock.total() + crumbs <= in_parts(limit), "a store holds more than its limit"
+  where stock.total() + crumbs <= in_parts(limit)
 
 // What the workshops do to one store in one tick.
 pub data Flow { made: Parts = 0, used: Parts = 0 }

@@ -5,8 +5,8 @@ import ./amounts { Items, Parts, TooLarge, add_times, in_parts }
 import ./stores { Flow, Store, crumb_size }
 
 // An ingredient's count is the most that a workshop can leave over, so it has to stay a crumb.
-pub type Count = Int where 1 <= it <= crumb_size, "a recipe's counts must be from 1 to 1,000,000"
-pub type Ticks = Int where it >= 1, "a number of ticks must be at least 1"
+pub type Count = Int where 1 <= it <= crumb_size
+pub type Ticks = Int where it >= 1
 
 pub data Portion { store: Size, count: Count }
 

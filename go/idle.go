@@ -1,0 +1,75 @@
+// Package idle advances a game's production chains through a player's absence, with the same result
+// as playing every tick. It keeps no state and reads no clock.
+package idle
+
+import "errors"
+
+// PartsPerItem is how many parts make a whole item.
+const PartsPerItem = 6_227_020_800_000
+
+// MaxItems is the most that a limit, a cost, a speed or a total can be.
+const MaxItems = 1_000_000_000_000_000_000
+
+// MaxCount is the most of a good that one batch can take or give.
+const MaxCount = 1_000_000
+
+// A World is a saved game. It's plain data, so encoding/json can save it, and the server may change
+// it between advances.
+type World struct {
+	Tick   int64            // The next tick to be played.
+	Stores map[string]Store // By the name of the good that each holds.
+	// When a good is scarce, workshops get it in this order, except that each one's suppliers go
+	// ahead of it.
+	Workshops []Workshop
+}
+
+// An Amount is some whole items, and the parts of one more. A player is usually shown just Items.
+type Amount struct{ Items, Parts int64 }
+
+// A Store holds one kind of good. Stock and Crumbs together can't be more than Limit.
+type Store struct {
+	Limit  int64 // In items.
+	Stock  Amount
+	Crumbs int64 // Parts that are set aside for now. Start it at 0, and save it with the rest.
+}
+
+// Goods is a number of whole items of each good.
+type Goods map[string]int64
+
+// A Workshop turns its Inputs into its Outputs, once for each batch.
+type Workshop struct {
+	Name            string
+	Inputs, Outputs Goods
+	Speed           Speed
+}
+
+// A Speed is so many Batches in so many Ticks, spread evenly over them.
+type Speed struct{ Batches, Ticks int64 }
+
+// An Account says what happened during one advance.
+type Account struct {
+	Goods map[string]Totals
+}
+
+// Totals is what happened to one good.
+type Totals struct {
+	Made   Amount // By workshops, including what was then wasted.
+	Used   Amount // By workshops.
+	Wasted Amount // Because the store was full.
+}
+
+// Every error from Advance wraps one of these.
+var (
+	ErrInvalid       = errors.New("idle: invalid world")
+	ErrClockWentBack = errors.New("idle: the clock went back")
+	ErrTooLarge      = errors.New("idle: a speed or a total is more than 10^18 items")
+	ErrStopped       = errors.New("idle: the library stopped") // It has a bug, or ran out of memory.
+)
+
+// Advance plays the ticks from world.Tick up to until, which is the Tick of the world that it
+// returns. It doesn't change its argument, and any number of goroutines may call it at once.
+func Advance(world World, until int64) (World, Account, error) {
+	call := newCall(world)
+	defer call.pins.Unpin()
+	return call.advance(until)
+}

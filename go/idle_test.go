@@ -1,0 +1,94 @@
+package idle
+
+import (
+	"errors"
+	"reflect"
+	"strings"
+	"testing"
+)
+
+// An orchard grows an apple in each tick, and a press makes a juice of three in every six ticks.
+func farm() World {
+	return World{
+		Stores: map[string]Store{"apples": {Limit: 100}, "juice": {Limit: 1000}},
+		Workshops: []Workshop{
+			{Name: "orchard", Outputs: Goods{"apples": 1}, Speed: Speed{1, 1}},
+			{Name: "press", Inputs: Goods{"apples": 3}, Outputs: Goods{"juice": 1}, Speed: Speed{1, 6}},
+		},
+	}
+}
+
+func advance(t testing.TB, world World, until int64) (World, Account) {
+	t.Helper()
+	after, account, err := Advance(world, until)
+	if err != nil {
+		t.Fatal(err)
+	}
+	return after, account
+}
+
+func expectEqual(t *testing.T, got, want any) {
+	t.Helper()
+	if !reflect.DeepEqual(got, want) {
+		t.Fatalf("got  %+v\nwant %+v", got, want)
+	}
+}
+
+func TestStateAndAccount(t *testing.T) {
+	world, account := advance(t, farm(), 603)
+
+	want := farm()
+	want.Tick = 603
+	want.Stores["apples"] = Store{Limit: 100, Stock: Amount{Items: 100}}
+	want.Stores["juice"] = Store{Limit: 1000, Stock: Amount{100, PartsPerItem / 2}}
+	expectEqual(t, world, want)
+	expectEqual(t, account.Goods["apples"], Totals{
+		Made:   Amount{Items: 603},
+		Used:   Amount{301, PartsPerItem / 2},
+		Wasted: Amount{201, PartsPerItem / 2},
+	})
+}
+
+func TestEmptyWorld(t *testing.T) {
+	world, _ := advance(t, World{}, 5)
+	expectEqual(t, world.Tick, int64(5))
+}
+
+func TestArgumentIsLeftAlone(t *testing.T) {
+	before := farm()
+	after, _ := advance(t, before, 10)
+	after.Workshops[1].Inputs["apples"] = 9
+	expectEqual(t, before, farm())
+}
+
+func TestNegativeClock(t *testing.T) {
+	if _, _, err := Advance(farm(), -1); !errors.Is(err, ErrClockWentBack) {
+		t.Fatal(err)
+	}
+}
+
+func TestRefusals(t *testing.T) {
+	for _, test := range []struct {
+		spoil   func(*World)
+		kind    error
+		message string
+	}{
+		{func(w *World) { w.Tick = 11 }, ErrClockWentBack, "tick 11"},
+		{func(w *World) { w.Tick = -1 }, ErrInvalid, "Tick is -1"},
+		{func(w *World) { w.Workshops[0].Name = "press" }, ErrInvalid, `two workshops are called "press"`},
+		{func(w *World) { w.Workshops[1].Inputs["pears"] = 1 }, ErrInvalid, `no store for "pears"`},
+		{func(w *World) { w.Workshops[1].Inputs["apples"] = 0 }, ErrInvalid, "workshop press: apples is 0"},
+		{func(w *World) { w.Workshops[1].Inputs["juice"] = 1 }, ErrInvalid, `"press" is part of a loop`},
+		{func(w *World) { w.Workshops[1].Speed.Ticks = 0 }, ErrInvalid, "workshop press: Speed.Ticks is 0"},
+		{func(w *World) { w.Workshops[0].Speed.Batches = MaxItems }, ErrTooLarge, "10^18"},
+		{func(w *World) { w.Stores["juice"] = Store{Limit: 1, Stock: Amount{1, 1}} }, ErrInvalid, "over its Limit"},
+		{func(w *World) { w.Stores["juice"] = Store{Limit: 1, Stock: Amount{-1, 0}} }, ErrInvalid, "store juice: Stock.Items is -1"},
+	} {
+		world := farm()
+		test.spoil(&world)
+		_, _, err := Advance(world, 10)
+		if !errors.Is(err, test.kind) || !strings.Contains(err.Error(), test.message) {
+			t.Errorf("got %v, want %v with %q", err, test.kind, test.message)
+		}
+	}
+}

@@ -1,0 +1,2 @@
+#include "lib/idle_rt.c"
+#include "lib/idle_try.c"
