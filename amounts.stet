@@ -35,3 +35,9 @@ pub fn add_times(total: Parts, each: i128, count: i128) -> Parts fails TooLarge 
   sum = product.checked_add(total) else fail TooLarge {}
   Parts.of(sum) else fail TooLarge {}
 }
+
+pub fn divide_up(total: i128, each: i128) -> i128 {
+  require total >= 0, each > 0
+
+  if total == 0 { 0 } else { (total - 1) / each + 1 }
+}

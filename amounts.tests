@@ -1,5 +1,6 @@
 expect Amount.of(in_parts(7) + 5) == Amount { items: 7, parts: 5 }
 expect Amount.of(parts_per_item - 1).items == 0
+expect [0, 1, 3, 4].map(total => divide_up(total, 3)) == [0, 1, 1, 2]
 expect add_times(1, 2, 3) == 7
 
 test "a total may reach the largest number of items, but not pass it" {

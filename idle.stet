@@ -1,6 +1,7 @@
 // Advances a game's production chains through a player's absence.
 
 import ./amounts { Amount, Parts, TooLarge, add_times }
+import ./boosts { Boost }
 import ./order { Loop, work_order }
 import ./stores { Store }
 import ./workshops { Recipe, Speed, are_valid }
@@ -8,7 +9,7 @@ import ./workshops { Recipe, Speed, are_valid }
 pub type Tick = Int where it >= 0
 
 // What an advance doesn't change. There's a recipe for each workshop.
-pub data Rules { recipes: List<Recipe> }
+pub data Rules { recipes: List<Recipe>, boosts: List<Boost> = [] }
 
 // A saved game. `tick` is the next one to be played, and there's a speed for each workshop.
 pub data State { tick: Tick, stores: List<Store>, speeds: List<Speed> }
@@ -28,6 +29,8 @@ pub type Problem =
   | wrong_speed_count
   // It names a store that doesn't exist, or the same one twice among its inputs or its outputs.
   | bad_recipe(Size)
+  // It names a workshop that doesn't exist.
+  | bad_boost(Size)
   // The workshop needs something that it makes, directly or through others.
   | looping_workshop(Size)
   // A speed, or a total in the account, came to more than `max_items`.
@@ -60,13 +63,17 @@ fn check_names(rules: Rules, state: State) fails Problem {
       fail :bad_recipe(at)
     }
   }
+
+  for at, boost in rules.boosts {
+    if boost.workshop >= state.speeds.size { fail :bad_boost(at) }
+  }
 }
 
 fn catch_up(rules: Rules, order: [Size], saved: State, until: Tick) -> Outcome fails TooLarge {
   var state = copy saved, tallies = List.filled(saved.stores.size, Tally {})
   while state.tick < until {
-    flows =
-      workshops.work(rules.recipes, order, state.speeds.map(speed => speed.pace()), state.stores)
+    paces = boosts.paces(state.speeds, rules.boosts, state.tick)
+    flows = workshops.work(rules.recipes, order, paces, state.stores)
     for at, flow in flows {
       (store, wasted) = state.stores[at].settled(flow)
       state.stores[at] = store

@@ -93,3 +93,11 @@ test "an account that's too large to report is refused" {
   expect advance(farm_rules(), state, 1).account.totals[apples].made == whole(max_items)
   expect advance(farm_rules(), state, 2) fails :too_large
 }
+
+test "a boost counts for just its own ticks" {
+  var rules = farm_rules()
+  rules.boosts.push(Boost { workshop: orchard, extra_percent: 150, from: 10, until: 30 })
+  expect advance(rules, farm(6), 40).account.totals[apples].made == whole(70)
+  rules.boosts[0].workshop = 2
+  expect advance(rules, farm(6), 40) fails :bad_boost(0)
+}

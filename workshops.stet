@@ -1,7 +1,7 @@
 // A workshop turns goods into other goods, at a speed. Stores and workshops are named by their
 // positions in their lists.
 
-import ./amounts { Items, Parts, TooLarge, add_times, in_parts }
+import ./amounts { Items, Parts, TooLarge, add_times, divide_up, in_parts }
 import ./stores { Flow, Store, crumb_size }
 
 // An ingredient's count is the most that a workshop can leave over, so it has to stay a crumb.
@@ -29,7 +29,12 @@ pub data Speed { batches: Items, ticks: Ticks }
 
 // Returns the parts of a batch that can be done in each tick. It's rounded up, so that a batch that
 // takes 17 ticks is whole after 17 and not 18.
-pub fn Speed.pace(self) -> Parts { (in_parts(@batches) + @ticks - 1) / @ticks }
+pub fn Speed.pace(self, percent: i128) -> Parts fails TooLarge {
+  require percent >= 0
+
+  parts = in_parts(@batches).checked_mul(percent) else fail TooLarge {}
+  Parts.of(divide_up(parts, i128(@ticks) * 100)) else fail TooLarge {}
+}
 
 // Returns what one tick's work does to each store. The workshops take turns in `order`, and each
 // can use what the ones before it have just made.

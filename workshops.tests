@@ -18,9 +18,9 @@ fn worked(recipes: [Recipe], paces: [Parts], stocks: [Int]) -> List<(Parts, Part
     .map(flow => (flow.made, flow.used))
 }
 
-expect Speed { batches: 3, ticks: 60 }.pace() * 20 == parts_per_item
-expect Speed { batches: 1, ticks: 17 }.pace() * 17 >= parts_per_item
-expect Speed { batches: 0, ticks: 17 }.pace() == 0
+expect Speed { batches: 3, ticks: 60 }.pace(100) * 20 == parts_per_item
+expect Speed { batches: 1, ticks: 17 }.pace(100) * 17 >= parts_per_item
+expect Speed { batches: 0, ticks: 17 }.pace(100) == 0
 
 test "a workshop with enough of everything works at its pace" {
   press = recipe([(apples, 3), (sugar, 1)], [(juice, 2)])

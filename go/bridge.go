@@ -3,9 +3,10 @@ package idle
 // This file carries a World to the library and back. The library names things by their positions.
 
 /*
+#cgo CFLAGS: -I${SRCDIR}/lib
 #cgo LDFLAGS: ${SRCDIR}/lib/libidle.a
 #include <stdlib.h>
-#include "lib/idle.h"
+#include <idle.h>
 
 // Go can't read a static constant, or reach into a union.
 static int64_t parts_per_item(void) { return idle_parts_per_item; }
@@ -154,11 +155,21 @@ func (c *call) store(good string) (to C.idle_Store) {
 	return to
 }
 
+func (c *call) boost(boost Boost) C.idle_Boost {
+	return C.idle_Boost{
+		workshop:      c.find("a boost", c.workshops, "workshop", boost.Workshop),
+		extra_percent: c.number("a boost of "+boost.Workshop, "ExtraPercent", boost.ExtraPercent, 0, math.MaxInt64),
+		from:          C.int64_t(boost.From),
+		until:         C.int64_t(boost.Until),
+	}
+}
+
 func (c *call) rules() (rules C.idle_Rules) {
 	rules.recipes.data, rules.recipes.size = lend(c, c.world.Workshops, func(w Workshop) C.idle_Recipe {
 		owner := "workshop " + w.Name
 		return C.idle_Recipe{inputs: c.portions(owner, w.Inputs), outputs: c.portions(owner, w.Outputs)}
 	})
+	rules.boosts.data, rules.boosts.size = lend(c, c.world.Boosts, c.boost)
 	return rules
 }
 
@@ -186,6 +197,11 @@ func (c *call) worldAfter(state C.idle_State) World {
 		workshop.Inputs, workshop.Outputs = maps.Clone(workshop.Inputs), maps.Clone(workshop.Outputs)
 		workshop.Speed = Speed{int64(speed.batches), int64(speed.ticks)}
 		world.Workshops = append(world.Workshops, workshop)
+	}
+	for _, boost := range c.world.Boosts {
+		if boost.Until > world.Tick {
+			world.Boosts = append(world.Boosts, boost)
+		}
 	}
 	return world
 }

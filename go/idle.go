@@ -21,6 +21,7 @@ type World struct {
 	// When a good is scarce, workshops get it in this order, except that each one's suppliers go
 	// ahead of it.
 	Workshops []Workshop
+	Boosts    []Boost // An advance leaves out those that have ended.
 }
 
 // An Amount is some whole items, and the parts of one more. A player is usually shown just Items.
@@ -45,6 +46,14 @@ type Workshop struct {
 
 // A Speed is so many Batches in so many Ticks, spread evenly over them.
 type Speed struct{ Batches, Ticks int64 }
+
+// A Boost speeds up a workshop from the tick From, up to but not including Until. An ExtraPercent of
+// 100 doubles its speed, and boosts that overlap add up.
+type Boost struct {
+	Workshop     string
+	ExtraPercent int64
+	From, Until  int64
+}
 
 // An Account says what happened during one advance.
 type Account struct {

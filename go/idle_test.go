@@ -49,6 +49,17 @@ func TestStateAndAccount(t *testing.T) {
 	})
 }
 
+func TestBoostIsKeptUntilItEnds(t *testing.T) {
+	world := farm()
+	world.Boosts = []Boost{{Workshop: "orchard", ExtraPercent: 150, From: 10, Until: 30}}
+	world, account := advance(t, world, 29)
+	expectEqual(t, account.Goods["apples"].Made, Amount{57, PartsPerItem / 2})
+	expectEqual(t, len(world.Boosts), 1)
+	world, account = advance(t, world, 30)
+	expectEqual(t, account.Goods["apples"].Made, Amount{2, PartsPerItem / 2})
+	expectEqual(t, len(world.Boosts), 0)
+}
+
 func TestEmptyWorld(t *testing.T) {
 	world, _ := advance(t, World{}, 5)
 	expectEqual(t, world.Tick, int64(5))
@@ -83,6 +94,8 @@ func TestRefusals(t *testing.T) {
 		{func(w *World) { w.Workshops[0].Speed.Batches = MaxItems }, ErrTooLarge, "10^18"},
 		{func(w *World) { w.Stores["juice"] = Store{Limit: 1, Stock: Amount{1, 1}} }, ErrInvalid, "over its Limit"},
 		{func(w *World) { w.Stores["juice"] = Store{Limit: 1, Stock: Amount{-1, 0}} }, ErrInvalid, "store juice: Stock.Items is -1"},
+		{func(w *World) { w.Boosts = []Boost{{Workshop: "mill"}} }, ErrInvalid, `no workshop "mill"`},
+		{func(w *World) { w.Boosts = []Boost{{"press", -1, 0, 1}} }, ErrInvalid, "ExtraPercent is -1"},
 	} {
 		world := farm()
 		test.spoil(&world)

@@ -1,0 +1,22 @@
+// A boost speeds up one workshop for a while.
+
+import ./amounts { Parts, TooLarge }
+import ./workshops { Speed }
+
+pub type Percent = Int where it >= 0
+
+// It applies to the ticks in from..until. An `extra_percent` of 100 doubles the speed, and boosts
+// that overlap add up.
+pub data Boost { workshop: Size, extra_percent: Percent, from: Int, until: Int }
+
+// Returns the parts of a batch that each workshop can do in this tick.
+pub fn paces(speeds: [Speed], boosts: [Boost], tick: Int) -> List<Parts> fails TooLarge {
+  var percents = List.filled(speeds.size, i128(100))
+  for boost in boosts {
+    if boost.from <= tick < boost.until { percents[boost.workshop] += boost.extra_percent }
+  }
+
+  var found = List<Parts>()
+  for workshop, speed in speeds { found.push(speed.pace(percents[workshop])) }
+  found
+}
