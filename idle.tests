@@ -1,5 +1,8 @@
-import ./amounts { Items, max_items }
-import ./workshops { Count, Portion, Ticks }
+import ./amounts { Amount, Items, max_items }
+import ./boosts { Boost }
+import ./stores { Store }
+import ./upgrades { Cost, Effect, NewLimit, NewSpeed, Upgrade }
+import ./workshops { Count, Portion, Recipe, Speed, Ticks }
 
 const apples = 0
 const juice = 1
@@ -100,4 +103,54 @@ test "a boost counts for just its own ticks" {
   expect advance(rules, farm(6), 40).account.totals[apples].made == whole(70)
   rules.boosts[0].workshop = 2
   expect advance(rules, farm(6), 40) fails :bad_boost(0)
+}
+
+const faster_orchard: Effect =
+  :speed(NewSpeed { workshop: orchard, speed: Speed { batches: 2, ticks: 1 } })
+
+fn for_juice(items: Items, ticks: Ticks, effect: Effect) -> Upgrade {
+  Upgrade { costs: [Cost { store: juice, items }], ticks, effect }
+}
+
+test "an upgrade is paid for on the first tick when it's affordable, and works once it's built" {
+  state = State { ..farm(6), queue: [for_juice(10, 5, faster_orchard)] }
+  expect advance(farm_rules(), state, 60).account.starts == []
+
+  started = advance(farm_rules(), state, 64)
+  expect started.account.starts == [60] and started.state.queue[0].progress == 4
+  expect started.account.totals[juice].spent == whole(10)
+
+  finished = advance(farm_rules(), started.state, 70)
+  expect finished.state.queue == [] and finished.account.starts == []
+  expect finished.account.totals[juice].spent == whole(0)
+  expect finished.account.totals[apples].made == whole(1 + 5 * 2)
+}
+
+test "an upgrade waits for the one ahead of it, even if it's free" {
+  queue = [for_juice(10, 5, faster_orchard), for_juice(0, 1, faster_orchard)]
+  expect advance(farm_rules(), State { ..farm(6), queue }, 100).account.starts == [60, 65]
+}
+
+test "an upgrade that costs more than a store can hold never starts" {
+  queue = [for_juice(1001, 1, faster_orchard)]
+  expect advance(farm_rules(), State { ..farm(6), queue }, 10_000).state.queue == queue
+}
+
+test "an upgrade raises a limit, and never lowers one" {
+  (limit, reached) = each((150, 150), (50, 100))
+  queue = [for_juice(0, 300, :limit(NewLimit { store: apples, limit }))]
+  store = advance(farm_rules(), State { ..farm(6), queue }, 600).state.stores[apples]
+  expect store == Store { limit: reached, stock: whole(reached) }
+}
+
+test "an upgrade has to name things that exist, and each cost once" {
+  good = for_juice(1, 1, faster_orchard)
+  bad = each(
+    Upgrade { ..good, costs: good.costs + good.costs },
+    Upgrade { ..good, costs: [Cost { store: 2, items: 1 }] },
+    Upgrade { ..good, effect: :limit(NewLimit { store: 2, limit: 1 }) },
+    Upgrade { ..good, effect: :speed(NewSpeed { workshop: 2, speed: farm(6).speeds[0] }) },
+  )
+
+  expect advance(farm_rules(), State { ..farm(6), queue: [good, bad] }, 1) fails :bad_upgrade(1)
 }

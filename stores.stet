@@ -30,3 +30,14 @@ pub fn Store.settled(self, flow: Flow) -> (Store, i128) {
 
   (store, left + @crumbs - held)
 }
+
+// Says whether each of these is the position of a store, and no two are the same.
+pub fn are_distinct_stores(positions: [Size], store_count: Size) -> Bool {
+  var seen = Set<Size>()
+  for position in positions {
+    if position >= store_count or seen.has(position) { return false }
+    seen.add(position)
+  }
+
+  true
+}

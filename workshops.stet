@@ -2,7 +2,7 @@
 // positions in their lists.
 
 import ./amounts { Items, Parts, TooLarge, add_times, divide_up, in_parts }
-import ./stores { Flow, Store, crumb_size }
+import ./stores { Flow, Store, are_distinct_stores, crumb_size }
 
 // An ingredient's count is the most that a workshop can leave over, so it has to stay a crumb.
 pub type Count = Int where 1 <= it <= crumb_size
@@ -13,15 +13,10 @@ pub data Portion { store: Size, count: Count }
 // What one batch takes and gives. An orchard has no inputs.
 pub data Recipe { inputs: List<Portion>, outputs: List<Portion> }
 
-// Says whether the portions only name stores that exist, and none of them twice.
-pub fn are_valid(portions: [Portion], store_count: Size) -> Bool {
-  var seen = Set<Size>()
-  for portion in portions {
-    if portion.store >= store_count or seen.has(portion.store) { return false }
-    seen.add(portion.store)
-  }
-
-  true
+// Says whether it only names stores that exist, and none twice among its inputs or its outputs.
+pub fn Recipe.is_valid(self, store_count: Size) -> Bool {
+  are_distinct_stores(@inputs.map(input => input.store), store_count)
+    and are_distinct_stores(@outputs.map(output => output.store), store_count)
 }
 
 // So many batches in so many ticks, spread evenly over them.

@@ -1,0 +1,44 @@
+// Upgrades are built one at a time, in the order of their queue.
+
+import ./amounts { Items }
+import ./stores { Store, are_distinct_stores }
+import ./workshops { Speed, Ticks }
+
+pub data Cost { store: Size, items: Items }
+
+pub data NewSpeed { workshop: Size, speed: Speed }
+
+// A store that already has a higher limit keeps it.
+pub data NewLimit { store: Size, limit: Items }
+
+pub type Effect = speed(NewSpeed) | limit(NewLimit)
+
+// It's paid for in the tick when it starts, and takes effect once `ticks` ticks have been played.
+// `progress` counts those, so an upgrade with any progress has been paid for.
+pub data Upgrade { costs: List<Cost>, ticks: Ticks, effect: Effect, progress: Int = 0 }
+  where 0 <= progress < ticks
+
+// Says whether the upgrade only names stores and workshops that exist, and has no cost twice.
+pub fn Upgrade.is_valid(self, store_count: Size, workshop_count: Size) -> Bool {
+  has_target = match @effect {
+    :speed(new) => new.workshop < workshop_count
+    :limit(new) => new.store < store_count
+  }
+
+  has_target and are_distinct_stores(@costs.map(cost => cost.store), store_count)
+}
+
+pub fn can_afford(costs: [Cost], stores: [Store]) -> Bool {
+  costs.all(cost => stores[cost.store].stock.items >= cost.items)
+}
+
+pub fn pay(costs: [Cost], edit stores: [Store]) {
+  for cost in costs { stores[cost.store].stock.items -= cost.items }
+}
+
+pub fn Effect.apply(self, edit stores: [Store], edit speeds: [Speed]) {
+  match self {
+    :speed(new) => speeds[new.workshop] = new.speed
+    :limit(new) => stores[new.store].limit = max(stores[new.store].limit, new.limit)
+  }
+}
