@@ -14,6 +14,12 @@ static int64_t max_items(void) { return idle_max_items; }
 static idle_Outcome outcome_of(idle_OutcomeOrProblem result) { return result.ok; }
 static idle_Problem problem_of(idle_OutcomeOrProblem result) { return result.failed; }
 static int64_t looping_workshop(idle_Problem problem) { return problem.looping_workshop; }
+static idle_Effect speed_effect(idle_NewSpeed speed) {
+  return (idle_Effect){.kind = idle_Effect_speed, .speed = speed};
+}
+static idle_Effect limit_effect(idle_NewLimit limit) {
+  return (idle_Effect){.kind = idle_Effect_limit, .limit = limit};
+}
 */
 import "C"
 
@@ -94,7 +100,7 @@ func (c *call) advance(until int64) (World, Account, error) {
 		return World{}, Account{}, c.explain(C.problem_of(result))
 	}
 	outcome := C.outcome_of(result)
-	return c.worldAfter(outcome.state), c.account(outcome.account), nil
+	return c.worldAfter(outcome.state), c.account(outcome), nil
 }
 
 // lend converts each item, and returns the start and size of an array that C may read.
@@ -164,6 +170,33 @@ func (c *call) boost(boost Boost) C.idle_Boost {
 	}
 }
 
+func (c *call) upgrade(upgrade Upgrade) (to C.idle_Upgrade) {
+	owner := "upgrade " + upgrade.Name
+	to.costs.data, to.costs.size = lend(c, slices.Sorted(maps.Keys(upgrade.Cost)), func(good string) C.idle_Cost {
+		return C.idle_Cost{
+			store: c.find(owner, c.stores, "store for", good),
+			items: c.number(owner, good, upgrade.Cost[good], 0, MaxItems),
+		}
+	})
+	to.ticks = c.number(owner, "Ticks", upgrade.Ticks, 1, math.MaxInt64)
+	to.progress = c.number(owner, "Progress", upgrade.Progress, 0, upgrade.Ticks-1)
+	switch {
+	case upgrade.Workshop != "" && upgrade.Store == "" && upgrade.Limit == 0:
+		to.effect = C.speed_effect(C.idle_NewSpeed{
+			workshop: c.find(owner, c.workshops, "workshop", upgrade.Workshop),
+			speed:    c.speed(owner, upgrade.Speed),
+		})
+	case upgrade.Store != "" && upgrade.Workshop == "" && upgrade.Speed == Speed{}:
+		to.effect = C.limit_effect(C.idle_NewLimit{
+			store: c.find(owner, c.stores, "store for", upgrade.Store),
+			limit: c.number(owner, "Limit", upgrade.Limit, 0, MaxItems),
+		})
+	default:
+		c.refuse("%s: it needs either a Workshop and a Speed, or a Store and a Limit", owner)
+	}
+	return to
+}
+
 func (c *call) rules() (rules C.idle_Rules) {
 	rules.recipes.data, rules.recipes.size = lend(c, c.world.Workshops, func(w Workshop) C.idle_Recipe {
 		owner := "workshop " + w.Name
@@ -179,6 +212,7 @@ func (c *call) state() (state C.idle_State) {
 	state.speeds.data, state.speeds.size = lend(c, c.world.Workshops, func(w Workshop) C.idle_Speed {
 		return c.speed("workshop "+w.Name, w.Speed)
 	})
+	state.queue.data, state.queue.size = lend(c, c.world.Queue, c.upgrade)
 	return state
 }
 
@@ -203,16 +237,34 @@ func (c *call) worldAfter(state C.idle_State) World {
 			world.Boosts = append(world.Boosts, boost)
 		}
 	}
+	queue := unsafe.Slice(state.queue.data, state.queue.size)
+	for at, upgrade := range c.world.Queue[len(c.world.Queue)-len(queue):] {
+		upgrade.Cost, upgrade.Progress = maps.Clone(upgrade.Cost), int64(queue[at].progress)
+		world.Queue = append(world.Queue, upgrade)
+	}
 	return world
 }
 
-func (c *call) account(from C.idle_Account) Account {
-	account := Account{Goods: map[string]Totals{}}
+func (c *call) account(outcome C.idle_Outcome) Account {
+	from, account := outcome.account, Account{Goods: map[string]Totals{}}
 	for at, totals := range unsafe.Slice(from.totals.data, from.totals.size) {
 		account.Goods[c.goods[at]] = Totals{
 			Made:   amountFromC(totals.made),
 			Used:   amountFromC(totals.used),
+			Spent:  amountFromC(totals.spent),
 			Wasted: amountFromC(totals.wasted),
+		}
+	}
+
+	// The starts are those of the first upgrades that hadn't been paid for.
+	starts := unsafe.Slice(from.starts.data, from.starts.size)
+	finished := len(c.world.Queue) - int(outcome.state.queue.size)
+	for at, upgrade := range c.world.Queue {
+		if next := len(account.Started); upgrade.Progress == 0 && next < len(starts) {
+			account.Started = append(account.Started, Start{upgrade.Name, int64(starts[next])})
+		}
+		if at < finished {
+			account.Finished = append(account.Finished, upgrade.Name)
 		}
 	}
 	return account

@@ -21,7 +21,8 @@ type World struct {
 	// When a good is scarce, workshops get it in this order, except that each one's suppliers go
 	// ahead of it.
 	Workshops []Workshop
-	Boosts    []Boost // An advance leaves out those that have ended.
+	Boosts    []Boost   // An advance leaves out those that have ended.
+	Queue     []Upgrade // Built one at a time, from the first. An advance leaves out those that are finished.
 }
 
 // An Amount is some whole items, and the parts of one more. A player is usually shown just Items.
@@ -55,15 +56,39 @@ type Boost struct {
 	From, Until  int64
 }
 
+// An Upgrade is paid for on the first tick when it's next in line and affordable, and takes effect
+// once Ticks ticks have been played. It names either a Workshop or a Store.
+type Upgrade struct {
+	Name  string
+	Cost  Goods
+	Ticks int64 // At least 1.
+
+	Workshop string // This workshop gets
+	Speed    Speed  // this speed,
+	Store    string // or this store gets
+	Limit    int64  // this limit, unless it has a higher one.
+
+	Progress int64 // The ticks that it has been built for. If it has any, it's been paid for.
+}
+
 // An Account says what happened during one advance.
 type Account struct {
-	Goods map[string]Totals
+	Goods    map[string]Totals
+	Started  []Start
+	Finished []string // The names of the upgrades that took effect.
+}
+
+// A Start says at which tick an upgrade was paid for.
+type Start struct {
+	Upgrade string
+	Tick    int64
 }
 
 // Totals is what happened to one good.
 type Totals struct {
 	Made   Amount // By workshops, including what was then wasted.
 	Used   Amount // By workshops.
+	Spent  Amount // On upgrades.
 	Wasted Amount // Because the store was full.
 }
 

@@ -60,6 +60,30 @@ func TestBoostIsKeptUntilItEnds(t *testing.T) {
 	expectEqual(t, len(world.Boosts), 0)
 }
 
+func TestUpgrades(t *testing.T) {
+	world := farm()
+	world.Queue = []Upgrade{
+		{Name: "ladders", Cost: Goods{"juice": 10}, Ticks: 5, Workshop: "orchard", Speed: Speed{2, 1}},
+		{Name: "barn", Cost: Goods{"juice": 2, "apples": 1}, Ticks: 50, Store: "apples", Limit: 150},
+	}
+
+	world, account := advance(t, world, 64)
+	expectEqual(t, account.Started, []Start{{"ladders", 60}})
+	expectEqual(t, account.Goods["juice"].Spent, Amount{Items: 10})
+	expectEqual(t, []int64{world.Queue[0].Progress, world.Queue[1].Progress}, []int64{4, 0})
+
+	world, account = advance(t, world, 100)
+	expectEqual(t, account.Started, []Start{{"barn", 72}})
+	expectEqual(t, account.Finished, []string{"ladders"})
+	expectEqual(t, world.Workshops[0].Speed, Speed{2, 1})
+	expectEqual(t, world.Queue[0].Progress, int64(28))
+
+	world, account = advance(t, world, 122)
+	expectEqual(t, account.Finished, []string{"barn"})
+	expectEqual(t, len(account.Started)+len(world.Queue), 0)
+	expectEqual(t, world.Stores["apples"].Limit, int64(150))
+}
+
 func TestEmptyWorld(t *testing.T) {
 	world, _ := advance(t, World{}, 5)
 	expectEqual(t, world.Tick, int64(5))
@@ -96,6 +120,11 @@ func TestRefusals(t *testing.T) {
 		{func(w *World) { w.Stores["juice"] = Store{Limit: 1, Stock: Amount{-1, 0}} }, ErrInvalid, "store juice: Stock.Items is -1"},
 		{func(w *World) { w.Boosts = []Boost{{Workshop: "mill"}} }, ErrInvalid, `no workshop "mill"`},
 		{func(w *World) { w.Boosts = []Boost{{"press", -1, 0, 1}} }, ErrInvalid, "ExtraPercent is -1"},
+		{func(w *World) { w.Queue = []Upgrade{{Ticks: 1}} }, ErrInvalid, "needs either"},
+		{func(w *World) { w.Queue = []Upgrade{{Ticks: 1, Store: "juice", Workshop: "press"}} }, ErrInvalid, "needs either"},
+		{func(w *World) { w.Queue = []Upgrade{{Ticks: 1, Store: "jam"}} }, ErrInvalid, `no store for "jam"`},
+		{func(w *World) { w.Queue = []Upgrade{{Ticks: 1, Store: "juice", Progress: 1}} }, ErrInvalid, "Progress is 1"},
+		{func(w *World) { w.Queue = []Upgrade{{Ticks: 1, Store: "juice", Cost: Goods{"juice": -1}}} }, ErrInvalid, "juice is -1"},
 	} {
 		world := farm()
 		test.spoil(&world)
