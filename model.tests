@@ -1,0 +1,217 @@
+// A plain model that plays every tick, written from README.md's description of one. It's compared
+// with the library on small worlds, where things fill, empty and finish within a few dozen ticks.
+
+import random
+import ./amounts { Amount, parts_per_item }
+import ./boosts { Boost }
+import ./idle { Outcome, advance }
+import ./stores { Store }
+import ./upgrades { Cost, NewLimit, NewSpeed, Upgrade }
+import ./workshops { Portion, Recipe, Speed }
+import ./world { Rules, State }
+
+pub data Game { rules: Rules, state: State }
+
+// Some of these divide an item's parts, and some leave crumbs.
+const counts: List<Int> = [1, 1, 1, 2, 3, 3, 7, 17, 19]
+
+fn pick(edit rng: random.Rng, choices: [Int]) -> Int { choices[rng.below(choices.size)] }
+
+// Now and then a workshop is so slow that it only moves crumbs.
+fn any_speed(edit rng: random.Rng) -> Speed {
+  ticks = pick(edit rng, [1, 2, 3, 6, 17, 23, 40, 9_000_000, 700_000_000, 2_000_000_000_000])
+  Speed { batches: rng.below(4), ticks }
+}
+
+// Its stock and crumbs may be just short of where something changes.
+fn any_store(edit rng: random.Rng) -> Store {
+  limit = pick(edit rng, [0, 1, 5, 20, 60, 1000])
+  if limit == 0 { return Store { limit } }
+  parts = pick(edit rng, [0, 0, 0, 30, 999_980, 1_050_000, parts_per_item - 40])
+  if rng.below(4) == 0 { return Store { limit, crumbs: parts } }
+  Store { limit, stock: Amount { items: rng.below(min(limit, 30)) * rng.below(2), parts } }
+}
+
+fn some_portions(edit rng: random.Rng, from: Int, to: Int) -> List<Portion> {
+  var portions = List<Portion>()
+  for store in from..to {
+    if rng.below(to - from) < 2 and rng.below(4) > 0 {
+      portions.push(Portion { store, count: pick(edit rng, counts) })
+    }
+  }
+
+  portions
+}
+
+// Each workshop makes later goods out of earlier ones, and they're listed with suppliers first.
+pub fn any_game(seed: Int, size: Int) -> Game {
+  var rng = random.new(seed)
+  goods = 1 + rng.below(size)
+  var rules = Rules { recipes: [] }, state = State { tick: rng.below(5), stores: [], speeds: [] }
+  for good in 0..goods {
+    state.stores.push(any_store(edit rng))
+    for _ in 0..1 + rng.below(2) {
+      inputs = some_portions(edit rng, 0, good)
+      rules.recipes.push(Recipe {
+        inputs,
+        outputs: some_portions(edit rng, good, min(good + 2, goods)),
+      })
+
+      state.speeds.push(any_speed(edit rng))
+    }
+  }
+
+  for _ in 0..rng.below(size) {
+    (workshop, from) = (rng.below(state.speeds.size), rng.below(80))
+    extra_percent = pick(edit rng, [0, 33, 100, 250])
+    rules.boosts.push(Boost { workshop, extra_percent, from, until: from - 2 + rng.below(40) })
+  }
+
+  for _ in 0..rng.below(size) {
+    state.queue.push(any_upgrade(edit rng, goods, state.speeds.size))
+  }
+
+  Game { rules, state }
+}
+
+fn any_upgrade(edit rng: random.Rng, goods: Int, workshops: Int) -> Upgrade {
+  ticks = 1 + rng.below(12)
+  Upgrade {
+    costs: some_portions(edit rng, 0, goods)
+      .map(portion => Cost { store: portion.store, items: portion.count - 1 }),
+    ticks,
+    effect: if rng.below(2) == 0 {
+      :speed(NewSpeed { workshop: rng.below(workshops), speed: any_speed(edit rng) })
+    } else {
+      :limit(NewLimit { store: rng.below(goods), limit: rng.below(80) })
+    },
+    progress: if rng.below(6) == 0 { rng.below(ticks) } else { 0 },
+  }
+}
+
+const item: i128 = parts_per_item
+
+data Good {
+  limit: i128,
+  stock: i128,
+  crumbs: i128,
+  made: i128 = 0,
+  used: i128 = 0,
+  spent: i128 = 0,
+  wasted: i128 = 0,
+}
+
+data Model {
+  tick: Int,
+  goods: List<Good>,
+  speeds: List<Speed>,
+  queue: List<Upgrade>,
+  starts: List<Int>,
+}
+
+fn parts(amount: Amount) -> i128 { amount.items * item + amount.parts }
+
+fn model_of(state: State) -> Model {
+  goods = state.stores.map(store => Good {
+    limit: store.limit * item,
+    stock: parts(store.stock),
+    crumbs: store.crumbs,
+  })
+
+  Model { tick: state.tick, goods, speeds: state.speeds, queue: state.queue, starts: [] }
+}
+
+fn model_after(outcome: Outcome) -> Model {
+  var model = Model { ..model_of(outcome.state), starts: outcome.account.starts }
+  for at, totals in outcome.account.totals {
+    edit good = model.goods[at]
+    (good.made, good.used) = (parts(totals.made), parts(totals.used))
+    (good.spent, good.wasted) = (parts(totals.spent), parts(totals.wasted))
+  }
+
+  model
+}
+
+fn Model.play(edit self, rules: Rules) {
+  var is_building = false
+  if @queue.first() is some(next) {
+    is_building = next.progress > 0
+    if not is_building and next.costs.all(cost => @goods[cost.store].stock >= cost.items * item) {
+      is_building = true
+      @starts.push(@tick)
+      for cost in next.costs {
+        @goods[cost.store].stock -= cost.items * item
+        @goods[cost.store].spent += cost.items * item
+      }
+    }
+  }
+
+  made_before = @goods.map(good => good.made)
+  for workshop in 0..rules.recipes.size { @run(rules, workshop) }
+  for at in 0..@goods.size { tidy(edit @goods[at], @goods[at].made > made_before[at]) }
+
+  @tick += 1
+  if not is_building { return }
+  if @queue[0].progress + 1 < @queue[0].ticks {
+    @queue[0].progress += 1
+    return
+  }
+
+  match @queue.remove(0).effect {
+    :speed(new) => @speeds[new.workshop] = new.speed
+    :limit(new) => @goods[new.store].limit = max(@goods[new.store].limit, new.limit * item)
+  }
+}
+
+fn Model.run(edit self, rules: Rules, workshop: Int) {
+  var percent = 100
+  for boost in rules.boosts {
+    if boost.workshop == workshop and boost.from <= @tick < boost.until {
+      percent += boost.extra_percent
+    }
+  }
+
+  Speed { batches, ticks } = @speeds[workshop]
+  Recipe { inputs, outputs } = rules.recipes[workshop]
+  var done = (item * batches * percent + ticks * 100 - 1) / (ticks * 100)
+  for input in inputs { done = min(done, @goods[input.store].stock / input.count) }
+  for input in inputs {
+    @goods[input.store].stock -= done * input.count
+    @goods[input.store].used += done * input.count
+  }
+
+  for output in outputs {
+    @goods[output.store].stock += done * output.count
+    @goods[output.store].made += done * output.count
+  }
+}
+
+fn tidy(edit good: Good, was_supplied: Bool) {
+  is_bare = was_supplied and good.stock < 1_000_000
+  good.stock += good.crumbs
+  good.crumbs = 0
+  if good.stock > good.limit {
+    good.wasted += good.stock - good.limit
+    good.stock = good.limit
+  }
+
+  if is_bare and good.stock < item { (good.stock, good.crumbs) = (0, good.stock) }
+}
+
+test "an advance gives the state and the account of playing every tick" (seed: Int) {
+  for variation in 0..10 {
+    Game { rules, state } = any_game(seed +% variation *% 7919, 6)
+    var model = model_of(state)
+    for until in [5, 6, 21, 50, 160] {
+      while model.tick < until { model.play(rules) }
+      expect model_after(advance(rules, state, until)) == model
+    }
+  }
+}
+
+test "one long advance gives the state of many short ones" (seed: Int, spans: List<u8>) {
+  Game { rules, state } = any_game(seed, 6)
+  var stepped = copy state
+  for span in spans { stepped = advance(rules, stepped, stepped.tick + span).state }
+  expect advance(rules, state, stepped.tick).state == stepped
+}
