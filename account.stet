@@ -9,7 +9,8 @@ import ./upgrades { Cost }
 pub data Totals { made: Amount, used: Amount, spent: Amount, wasted: Amount }
 
 // `totals` has an entry for each store, and `starts` has the tick at which each upgrade started.
-pub data Account { totals: List<Totals>, starts: List<Int> }
+// `jumps` measures the work that the advance took.
+pub data Account { totals: List<Totals>, starts: List<Int>, jumps: Int }
 
 pub data Tally { made: Parts = 0, used: Parts = 0, spent: Parts = 0, wasted: Parts = 0 }
 
@@ -36,7 +37,7 @@ pub fn Ledger.record_start(edit self, tick: Int, costs: [Cost]) fails TooLarge {
   }
 }
 
-pub fn Ledger.account(self) -> Account {
+pub fn Ledger.account(self, jumps: Int) -> Account {
   totals = @tallies.map(tally => Totals {
     made: Amount.of(tally.made),
     used: Amount.of(tally.used),
@@ -44,5 +45,5 @@ pub fn Ledger.account(self) -> Account {
     wasted: Amount.of(tally.wasted),
   })
 
-  Account { totals, starts: @starts }
+  Account { totals, starts: @starts, jumps }
 }

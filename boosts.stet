@@ -1,6 +1,7 @@
 // A boost speeds up one workshop for a while.
 
 import ./amounts { Parts, TooLarge }
+import ./stores { forever }
 import ./workshops { Speed }
 
 pub type Percent = Int where it >= 0
@@ -19,4 +20,15 @@ pub fn paces(speeds: [Speed], boosts: [Boost], tick: Int) -> List<Parts> fails T
   var found = List<Parts>()
   for workshop, speed in speeds { found.push(speed.pace(percents[workshop])) }
   found
+}
+
+// Returns how many ticks from this one have the same boosts.
+pub fn ticks_unchanged(boosts: [Boost], tick: Int) -> i128 {
+  var ticks = forever
+  for boost in boosts {
+    if boost.from > tick { ticks = min(ticks, i128(boost.from) - tick) }
+    if boost.until > tick { ticks = min(ticks, i128(boost.until) - tick) }
+  }
+
+  ticks
 }

@@ -18,3 +18,8 @@ test "a boosted speed that's too large is refused" {
   speed = Speed { batches: each(1000, amounts.max_items), ticks: 1 }
   expect paces([speed], [boost], 0) fails TooLarge {}
 }
+
+test "the boosts stay the same until the next one begins or ends" {
+  (tick, ticks) = each((0, 10), (10, 5), (19, 1), (25, 5), (30, Int.max_value()))
+  expect ticks_unchanged(boosts, tick) == ticks
+}

@@ -32,12 +32,13 @@ export fn advance(rules: Rules, saved: State, until: Int) -> Outcome fails Probl
     fail :looping_workshop(workshop)
   }
 
-  var state = copy saved, ledger = Ledger(saved.stores.size)
+  var state = copy saved, ledger = Ledger(saved.stores.size), jumps = 0
   while state.tick < until {
-    state.step(rules, order, edit ledger) catch TooLarge {} { fail :too_large }
+    state.jump(rules, order, until, edit ledger) catch TooLarge {} { fail :too_large }
+    jumps += 1
   }
 
-  Outcome { state, account: ledger.account() }
+  Outcome { state, account: ledger.account(jumps) }
 }
 
 // Checks that everything which is named by its position exists.

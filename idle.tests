@@ -154,3 +154,30 @@ test "an upgrade has to name things that exist, and each cost once" {
 
   expect advance(farm_rules(), State { ..farm(6), queue: [good, bad] }, 1) fails :bad_upgrade(1)
 }
+
+const three_weeks = 21 * 86_400
+
+test "three weeks take a jump for each turning point" {
+  Outcome { state, account } = advance(farm_rules(), farm(6), three_weeks)
+  expect state.stores.map(store => store.stock) == [whole(100), whole(1000)]
+  expect account.totals[juice].wasted == whole(three_weeks / 6 - 1000)
+  expect account.jumps <= 4
+}
+
+test "a starved press that leaves crumbs is jumped over too" {
+  var rules = farm_rules(), state = farm(1)
+  rules.recipes[press].inputs[0].count = 19
+  state.speeds[orchard].ticks = 17
+  outcome = advance(rules, state, three_weeks)
+  expect outcome.state.stores[apples].crumbs > 0
+  expect outcome.account.totals[juice].made.items == three_weeks / (17 * 19)
+
+  // The first tick, the juice rising, the tick when it spills, and all the rest.
+  expect outcome.account.jumps == 4
+}
+
+test "the clock can run to its last tick" {
+  var state = farm(1_000_000)
+  state.speeds[orchard].ticks = 10
+  expect advance(farm_rules(), state, Int.max_value()).state.tick == Int.max_value()
+}

@@ -215,3 +215,11 @@ test "one long advance gives the state of many short ones" (seed: Int, spans: Li
   for span in spans { stepped = advance(rules, stepped, stepped.tick + span).state }
   expect advance(rules, state, stepped.tick).state == stepped
 }
+
+test "three weeks take a few jumps for each store, boost and upgrade" (seed: Int) {
+  for variation in 0..10 {
+    Game { rules, state } = any_game(seed +% variation *% 7919, 12)
+    things = state.stores.size + rules.boosts.size + state.queue.size
+    expect advance(rules, state, 21 * 86_400).account.jumps <= 10 * things
+  }
+}

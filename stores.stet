@@ -12,11 +12,19 @@ export const crumb_size = 1_000_000
 pub data Store { limit: Items, stock: Amount = Amount {}, crumbs: Fraction = 0 }
   where stock.total() + crumbs <= in_parts(limit)
 
-// What the workshops do to one store in one tick.
-pub data Flow { made: Parts = 0, used: Parts = 0 }
+// What the workshops do to one store in one tick. `needed` is the least stock with which they
+// could have done it.
+pub data Flow { made: Parts = 0, used: Parts = 0, needed: Parts = 0 }
+
+// What each tick adds to a store's stock and crumbs, and wastes. It holds for at least `lasts`
+// ticks, during which the store gives no workshop a reason to change its pace.
+pub data Trend { gain: i128, crumbs: Int, wasted: i128, lasts: i128 }
+
+// No advance is longer than this.
+pub const forever: i128 = Int.max_value()
 
 // Returns the store as it is at the end of a tick, and what didn't fit in it.
-pub fn Store.settled(self, flow: Flow) -> (Store, i128) {
+fn Store.settled(self, flow: Flow) -> (Store, i128) {
   require flow.used <= @stock.total() + flow.made
 
   left = @stock.total() + flow.made - flow.used
@@ -29,6 +37,40 @@ pub fn Store.settled(self, flow: Flow) -> (Store, i128) {
   }
 
   (store, left + @crumbs - held)
+}
+
+// Returns how the store changes for as long as this flow is repeated.
+pub fn Store.trend(self, flow: Flow) -> Trend {
+  (next, wasted) = @settled(flow)
+  stock = @stock.total()
+  gain = next.stock.total() - stock
+  crumbs = next.crumbs - @crumbs
+  lasts: i128 = if gain == 0 and crumbs == 0 {
+    forever
+  } else if gain == 0 and stock == 0 {
+    // Crumbs gather until they make an item.
+    (parts_per_item - 1 - @crumbs) / crumbs
+  } else if @crumbs > 0 or next.crumbs > 0 or wasted > 0 {
+    1
+  } else if gain > 0 {
+    // It fills, unless it was so low that it may have held a workshop back.
+    if stock - flow.needed < crumb_size { 1 } else { (in_parts(@limit) - stock) / gain }
+  } else {
+    // It empties. While it's supplied, its last few parts would be set aside.
+    suffices = (stock - flow.needed) / -gain + 1
+    if flow.made == 0 { suffices } else { min(suffices, max((stock - crumb_size) / -gain, 1)) }
+  }
+
+  Trend { gain, crumbs, wasted, lasts }
+}
+
+// Returns the store after some ticks of a trend, which has to last that long.
+pub fn Store.after(self, trend: Trend, ticks: Int) -> Store {
+  Store {
+    limit: @limit,
+    stock: Amount.of(@stock.total() + trend.gain * ticks),
+    crumbs: @crumbs + trend.crumbs * ticks,
+  }
 }
 
 // Says whether each of these is the position of a store, and no two are the same.

@@ -1,7 +1,7 @@
 // Upgrades are built one at a time, in the order of their queue.
 
-import ./amounts { Items }
-import ./stores { Store, are_distinct_stores }
+import ./amounts { Items, divide_up, in_parts }
+import ./stores { Store, Trend, are_distinct_stores, forever }
 import ./workshops { Speed, Ticks }
 
 pub data Cost { store: Size, items: Items }
@@ -30,6 +30,19 @@ pub fn Upgrade.is_valid(self, store_count: Size, workshop_count: Size) -> Bool {
 
 pub fn can_afford(costs: [Cost], stores: [Store]) -> Bool {
   costs.all(cost => stores[cost.store].stock.items >= cost.items)
+}
+
+// Returns how many ticks from this one the costs stay out of reach, if the trends last.
+pub fn ticks_to_afford(costs: [Cost], stores: [Store], trends: [Trend]) -> i128 {
+  var ticks: i128 = 0
+  for cost in costs {
+    missing = in_parts(cost.items) - stores[cost.store].stock.total()
+    gain = trends[cost.store].gain
+    if missing <= 0 { continue }
+    ticks = max(ticks, if gain > 0 { divide_up(missing, gain) } else { forever })
+  }
+
+  ticks
 }
 
 pub fn pay(costs: [Cost], edit stores: [Store]) {

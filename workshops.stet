@@ -42,6 +42,7 @@ pub fn work(recipes: [Recipe], order: [Size], paces: [Parts], stores: [Store]) -
     for input in recipe.inputs {
       edit flow = flows[input.store]
       flow.used = add_times(flow.used, done, input.count)
+      if flow.used - flow.made > flow.needed { flow.needed = flow.used - flow.made }
     }
 
     for output in recipe.outputs {

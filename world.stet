@@ -3,8 +3,8 @@
 import ./account { Ledger }
 import ./amounts { TooLarge }
 import ./boosts { Boost }
-import ./stores { Store }
-import ./upgrades { Upgrade, can_afford, pay }
+import ./stores { Store, Trend }
+import ./upgrades { Upgrade, can_afford, pay, ticks_to_afford }
 import ./workshops { Recipe, Speed }
 
 pub type Tick = Int where it >= 0
@@ -15,19 +15,40 @@ pub data Rules { recipes: List<Recipe>, boosts: List<Boost> = [] }
 // A saved game. `tick` is the next one to be played, and there's a speed for each workshop.
 pub data State { tick: Tick, stores: List<Store>, speeds: List<Speed>, queue: List<Upgrade> = [] }
 
-// Plays a tick.
-pub fn State.step(edit self, rules: Rules, order: [Size], edit ledger: Ledger) fails TooLarge {
+// Moves to the next turning point, or to `until` if that's sooner. It works out one tick, and
+// repeats it for as long as nothing fills, empties, starts or finishes.
+pub fn State.jump(edit self, rules: Rules, order: [Size], until: Tick, edit ledger: Ledger)
+    fails TooLarge {
   is_building = @start_upgrade(edit ledger)
   paces = boosts.paces(@speeds, rules.boosts, @tick)
   flows = workshops.work(rules.recipes, order, paces, @stores)
-  for at, flow in flows {
-    (store, wasted) = @stores[at].settled(flow)
-    @stores[at] = store
-    ledger.record_work(at, flow, wasted, 1)
+  trends = List.filled_by(flows.size, at => @stores[at].trend(flows[at]))
+  ticks = @steady_ticks(rules, trends, is_building, until)
+
+  for at, trend in trends {
+    @stores[at] = @stores[at].after(trend, ticks)
+    ledger.record_work(at, flows[at], trend.wasted, ticks)
   }
 
-  @tick += 1
-  if is_building { @build(1) }
+  @tick += ticks
+  if is_building { @build(ticks) }
+}
+
+// Returns how many ticks from this one are just like it.
+fn State.steady_ticks(self, rules: Rules, trends: [Trend], is_building: Bool, until: Tick) -> Int {
+  var ticks = min(i128(until - @tick), boosts.ticks_unchanged(rules.boosts, @tick))
+  for trend in trends { ticks = min(ticks, trend.lasts) }
+  if @queue.first() is some(next) {
+    wait = if is_building {
+      i128(next.ticks - next.progress)
+    } else {
+      ticks_to_afford(next.costs, @stores, trends)
+    }
+
+    ticks = min(ticks, wait)
+  }
+
+  Int(ticks)
 }
 
 // Pays for the next upgrade if it's waiting and affordable. Returns whether one is now being built.

@@ -247,6 +247,7 @@ func (c *call) worldAfter(state C.idle_State) World {
 
 func (c *call) account(outcome C.idle_Outcome) Account {
 	from, account := outcome.account, Account{Goods: map[string]Totals{}}
+	account.Jumps = int64(from.jumps)
 	for at, totals := range unsafe.Slice(from.totals.data, from.totals.size) {
 		account.Goods[c.goods[at]] = Totals{
 			Made:   amountFromC(totals.made),
