@@ -1,0 +1,97 @@
+// Welcome catches up a saved game, in which a tick is a second, and says what happened.
+//
+//	welcome [-away 504h] [-save after.json] saved.json
+package main
+
+import (
+	"bytes"
+	"encoding/json"
+	"flag"
+	"fmt"
+	"io"
+	"maps"
+	"os"
+	"slices"
+	"text/tabwriter"
+	"time"
+
+	"idle"
+)
+
+func main() {
+	away := flag.Duration("away", 21*24*time.Hour, "how long the player was away")
+	save := flag.String("save", "", "a file to write the new game to")
+	flag.Parse()
+	if flag.NArg() != 1 {
+		fmt.Fprintln(os.Stderr, "usage: welcome [-away 504h] [-save after.json] saved.json")
+		os.Exit(2)
+	}
+	if err := welcome(os.Stdout, flag.Arg(0), *away, *save); err != nil {
+		fmt.Fprintln(os.Stderr, err)
+		os.Exit(1)
+	}
+}
+
+func welcome(out io.Writer, path string, away time.Duration, savePath string) error {
+	before, err := load(path)
+	if err != nil {
+		return err
+	}
+	after, account, err := idle.Advance(before, before.Tick+int64(away/time.Second))
+	if err != nil {
+		return err
+	}
+	if savePath != "" {
+		if err := save(savePath, after); err != nil {
+			return err
+		}
+	}
+	return report(out, before, after, account)
+}
+
+func load(path string) (world idle.World, err error) {
+	saved, err := os.ReadFile(path)
+	if err != nil {
+		return world, err
+	}
+	decoder := json.NewDecoder(bytes.NewReader(saved))
+	decoder.DisallowUnknownFields()
+	if err := decoder.Decode(&world); err != nil {
+		return world, fmt.Errorf("%s: %w", path, err)
+	}
+	return world, nil
+}
+
+// save writes beside the file and then renames, so that a failed write leaves the old game whole.
+func save(path string, world idle.World) error {
+	saved, err := json.MarshalIndent(world, "", "  ")
+	if err != nil {
+		return err
+	}
+	if err := os.WriteFile(path+".new", saved, 0o644); err != nil {
+		return err
+	}
+	return os.Rename(path+".new", path)
+}
+
+func report(out io.Writer, before, after idle.World, account idle.Account) error {
+	fmt.Fprintf(out, "Caught up %d ticks in %d jumps.\n\n", after.Tick-before.Tick, account.Jumps)
+
+	table := tabwriter.NewWriter(out, 0, 0, 2, ' ', tabwriter.AlignRight)
+	fmt.Fprintln(table, "good\tmade\tused\tspent\twasted\tin store\t")
+	for _, good := range slices.Sorted(maps.Keys(after.Stores)) {
+		totals, store := account.Goods[good], after.Stores[good]
+		fmt.Fprintf(table, "%s\t%d\t%d\t%d\t%d\t%d/%d\t\n", good, totals.Made.Items, totals.Used.Items,
+			totals.Spent.Items, totals.Wasted.Items, store.Stock.Items, store.Limit)
+	}
+	if err := table.Flush(); err != nil {
+		return err
+	}
+
+	fmt.Fprintln(out)
+	for _, start := range account.Started {
+		fmt.Fprintf(out, "Started %s at tick %d.\n", start.Upgrade, start.Tick)
+	}
+	_, err := fmt.Fprintf(out, "Upgrades: %d finished, %d still queued.\n", len(account.Finished), len(after.Queue))
+	return err
+}
