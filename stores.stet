@@ -1,6 +1,8 @@
 // A store holds one kind of good, up to a limit.
 
 import ./amounts { Amount, Fraction, Items, Parts, in_parts, parts_per_item }
+import ./rulebook { Good }
+import ./steady { drifted, follows }
 
 // Fewer parts than this may be too few for a workshop to do anything with.
 export const crumb_size = 1_000_000
@@ -11,6 +13,14 @@ export const crumb_size = 1_000_000
 // stock to spare or they make a whole item.
 pub data Store { limit: Items, stock: Amount = Amount {}, crumbs: Fraction = 0 }
   where stock.total() + crumbs <= in_parts(limit)
+
+pub spec fn Store.good(self) -> Good {
+  Good {
+    limit: @limit * parts_per_item,
+    stock: @stock.items * parts_per_item + @stock.parts,
+    crumbs: @crumbs,
+  }
+}
 
 // What the workshops do to one store in one tick. `needed` is the least stock with which they
 // could have done it.
@@ -26,6 +36,8 @@ pub const forever: i128 = Int.max_value()
 // Returns the store as it is at the end of a tick, and what didn't fit in it.
 fn Store.settled(self, flow: Flow) -> (Store, i128) {
   require flow.used <= @stock.total() + flow.made
+  claim result.0.good() == @good().tidied(flow.made, flow.used)
+  claim result.1 == @good().overflow(flow.made, flow.used)
 
   left = @stock.total() + flow.made - flow.used
   held = min(left + @crumbs, in_parts(@limit))
@@ -41,6 +53,10 @@ fn Store.settled(self, flow: Flow) -> (Store, i128) {
 
 // Returns how the store changes for as long as this flow is repeated.
 pub fn Store.trend(self, flow: Flow) -> Trend {
+  require flow.used - flow.made <= flow.needed <= @stock.total()
+  claim result.lasts >= 1
+  claim every ticks in 0..result.lasts { follows(@good(), flow, result, ticks) }
+
   (next, wasted) = @settled(flow)
   stock = @stock.total()
   gain = next.stock.total() - stock
@@ -58,7 +74,11 @@ pub fn Store.trend(self, flow: Flow) -> Trend {
   } else {
     // It empties. While it's supplied, its last few parts would be set aside.
     suffices = (stock - flow.needed) / -gain + 1
-    if flow.made == 0 { suffices } else { min(suffices, max((stock - crumb_size) / -gain, 1)) }
+    above_crumbs = (stock - crumb_size) / -gain
+    prove gain == flow.made - flow.used
+    prove every ticks in 1..above_crumbs { stock + gain * (ticks + 1) >= crumb_size }
+    prove every ticks in 0..suffices { flow.needed <= stock + gain * ticks <= stock }
+    if flow.made == 0 { suffices } else { min(suffices, max(above_crumbs, 1)) }
   }
 
   Trend { gain, crumbs, wasted, lasts }
@@ -66,6 +86,8 @@ pub fn Store.trend(self, flow: Flow) -> Trend {
 
 // Returns the store after some ticks of a trend, which has to last that long.
 pub fn Store.after(self, trend: Trend, ticks: Int) -> Store {
+  claim result.good() == drifted(@good(), trend, ticks)
+
   Store {
     limit: @limit,
     stock: Amount.of(@stock.total() + trend.gain * ticks),

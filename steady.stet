@@ -1,0 +1,26 @@
+// Why a jump is right: the ticks between two turning points are all alike.
+
+import ./rulebook { Good }
+import ./stores { Flow, Trend, crumb_size }
+
+pub spec fn drifted(good: Good, trend: Trend, ticks: Int) -> Good {
+  Good {
+    limit: good.limit,
+    stock: good.stock + trend.gain * ticks,
+    crumbs: good.crumbs + trend.crumbs * ticks,
+  }
+}
+
+// Says whether workshops that needed `needed` of one stock would do the same with another. It has
+// to be enough, and it can only be more if the first held nobody back.
+pub spec fn is_as_good(stock: Int, other: Int, needed: Int) -> Bool {
+  other >= needed and (other <= stock or stock - needed >= crumb_size)
+}
+
+// Says whether the tick that comes after `ticks` others of a trend follows it too.
+pub spec fn follows(good: Good, flow: Flow, trend: Trend, ticks: Int) -> Bool {
+  now = drifted(good, trend, ticks)
+  is_as_good(good.stock, now.stock, flow.needed)
+    and now.tidied(flow.made, flow.used) == drifted(good, trend, ticks + 1)
+    and now.overflow(flow.made, flow.used) == trend.wasted
+}
