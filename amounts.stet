@@ -31,6 +31,8 @@ pub fn Amount.of(total: Parts) -> Amount {
 
 // Returns `total + each * count`.
 pub fn add_times(total: Parts, each: i128, count: i128) -> Parts fails TooLarge {
+  claim if succeeds { result == total + each * count }
+
   product = each.checked_mul(count) else fail TooLarge {}
   sum = product.checked_add(total) else fail TooLarge {}
   Parts.of(sum) else fail TooLarge {}

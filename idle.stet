@@ -34,6 +34,8 @@ export fn advance(rules: Rules, saved: State, until: Int) -> Outcome fails Probl
 
   var state = copy saved, ledger = Ledger(saved.stores.size), jumps = 0
   while state.tick < until {
+    invariant state.fits(rules)
+
     state.jump(rules, order, until, edit ledger) catch TooLarge {} { fail :too_large }
     jumps += 1
   }
@@ -43,6 +45,8 @@ export fn advance(rules: Rules, saved: State, until: Int) -> Outcome fails Probl
 
 // Checks that everything which is named by its position exists.
 fn check_names(rules: Rules, state: State) fails Problem {
+  claim succeeds == state.fits(rules)
+
   if state.speeds.size != rules.recipes.size { fail :wrong_speed_count }
   for at, recipe in rules.recipes {
     if not recipe.is_valid(state.stores.size) { fail :bad_recipe(at) }

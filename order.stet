@@ -10,6 +10,10 @@ type Progress = unseen | waiting | placed
 // Returns the workshops in their listed order, except that each one's suppliers are moved ahead of
 // it. So goods can pass down a whole chain in one tick, and no workshop starves its own supplier.
 pub fn work_order(recipes: [Recipe], store_count: Size) -> List<Size> fails Loop {
+  claim if succeeds {
+    every workshop in result { workshop < recipes.size }
+  }
+
   // Each store's makers that may not have been placed yet, with the earliest listed at the end.
   var makers = List.filled(store_count, List<Size>())
   for workshop, recipe in reverse recipes {

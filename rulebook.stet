@@ -3,6 +3,7 @@
 
 import ./amounts { parts_per_item }
 import ./stores { crumb_size }
+import ./workshops { Portion, Recipe }
 
 // A store, all in parts of an item.
 pub spec data Good { limit: Int, stock: Int, crumbs: Int }
@@ -21,4 +22,57 @@ pub spec fn Good.tidied(self, made: Int, used: Int) -> Good {
   } else {
     Good { limit: @limit, stock: held, crumbs: 0 }
   }
+}
+
+pub spec fn stock_of(goods: [Good], store: Int) -> Int {
+  if 0 <= store < goods.size { goods[store].stock } else { 0 }
+}
+
+pub spec fn count_of(portions: [Portion], store: Int) -> Int {
+  claim result >= 0
+
+  portions.sum(portion => if portion.store == store { Int(portion.count) } else { 0 })
+}
+
+// So many parts of a batch of a recipe, which a workshop could do or has done.
+pub spec data Job { recipe: Recipe, parts: Int }
+
+// Returns what the workshops would do at their paces, in the order of their turns.
+pub spec fn jobs_of(recipes: [Recipe], order: [Size], paces: [Int]) -> [Job] {
+  order.map(workshop => if workshop < recipes.size and workshop < paces.size {
+    Job { recipe: recipes[workshop], parts: paces[workshop] }
+  } else {
+    Job { recipe: Recipe { inputs: [], outputs: [] }, parts: 0 }
+  })
+}
+
+pub spec fn made_by(jobs: [Job], store: Int) -> Int {
+  job = jobs.last() else return 0
+  made_by(jobs[..jobs.size - 1], store) + job.parts * count_of(job.recipe.outputs, store)
+}
+
+pub spec fn used_by(jobs: [Job], store: Int) -> Int {
+  job = jobs.last() else return 0
+  used_by(jobs[..jobs.size - 1], store) + job.parts * count_of(job.recipe.inputs, store)
+}
+
+// Returns what's in a store partway through a tick, once these jobs are done.
+pub spec fn on_hand(goods: [Good], done: [Job], store: Int) -> Int {
+  stock_of(goods, store) + made_by(done, store) - used_by(done, store)
+}
+
+// Returns the least of `parts` and what each input allows.
+pub spec fn allowed(inputs: [Portion], parts: Int, goods: [Good], done: [Job]) -> Int {
+  input = inputs.last() else return parts
+  others = allowed(inputs[..inputs.size - 1], parts, goods, done)
+  min(others, on_hand(goods, done, input.store) / input.count)
+}
+
+// Returns how much of each job gets done, when they're taken in turn.
+pub spec fn carried_out(jobs: [Job], goods: [Good]) -> [Job] {
+  claim result.size == jobs.size
+
+  job = jobs.last() else return []
+  done = carried_out(jobs[..jobs.size - 1], goods)
+  done + [Job { recipe: job.recipe, parts: allowed(job.recipe.inputs, job.parts, goods, done) }]
 }

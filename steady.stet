@@ -1,6 +1,6 @@
 // Why a jump is right: the ticks between two turning points are all alike.
 
-import ./rulebook { Good }
+import ./rulebook { Good, Job, made_by, used_by }
 import ./stores { Flow, Trend, crumb_size }
 
 pub spec fn drifted(good: Good, trend: Trend, ticks: Int) -> Good {
@@ -23,4 +23,13 @@ pub spec fn follows(good: Good, flow: Flow, trend: Trend, ticks: Int) -> Bool {
   is_as_good(good.stock, now.stock, flow.needed)
     and now.tidied(flow.made, flow.used) == drifted(good, trend, ticks + 1)
     and now.overflow(flow.made, flow.used) == trend.wasted
+}
+
+// Returns the least stock with which these jobs could be done in turn.
+pub spec fn needed_by(jobs: [Job], store: Int) -> Int {
+  claim result >= 0
+
+  if jobs.is_empty() { return 0 }
+  before = jobs[..jobs.size - 1]
+  max(needed_by(before, store), used_by(jobs, store) - made_by(before, store))
 }

@@ -22,6 +22,8 @@ pub spec fn Store.good(self) -> Good {
   }
 }
 
+pub spec fn goods_of(stores: [Store]) -> [Good] { stores.map(store => store.good()) }
+
 // What the workshops do to one store in one tick. `needed` is the least stock with which they
 // could have done it.
 pub data Flow { made: Parts = 0, used: Parts = 0, needed: Parts = 0 }
@@ -95,10 +97,21 @@ pub fn Store.after(self, trend: Trend, ticks: Int) -> Store {
   }
 }
 
+pub spec fn are_distinct(positions: [Size], store_count: Int) -> Bool {
+  every at in 0..positions.size {
+    positions[at] < store_count and every earlier in 0..at { positions[earlier] != positions[at] }
+  }
+}
+
 // Says whether each of these is the position of a store, and no two are the same.
 pub fn are_distinct_stores(positions: [Size], store_count: Size) -> Bool {
+  claim result == are_distinct(positions, store_count)
+
   var seen = Set<Size>()
-  for position in positions {
+  for at, position in positions {
+    invariant are_distinct(positions[..at], store_count)
+    invariant every other: Size { seen.has(other) == positions[..at].has(other) }
+
     if position >= store_count or seen.has(position) { return false }
     seen.add(position)
   }

@@ -18,8 +18,28 @@ pub type Effect = speed(NewSpeed) | limit(NewLimit)
 pub data Upgrade { costs: List<Cost>, ticks: Ticks, effect: Effect, progress: Int = 0 }
   where 0 <= progress < ticks
 
+pub spec fn are_sound(costs: [Cost], store_count: Int) -> Bool {
+  every at in 0..costs.size {
+    costs[at].store < store_count
+      and every earlier in 0..at { costs[earlier].store != costs[at].store }
+  }
+}
+
+pub spec fn Effect.is_sound(self, store_count: Int, workshop_count: Int) -> Bool {
+  match self {
+    :speed(new) => new.workshop < workshop_count
+    :limit(new) => new.store < store_count
+  }
+}
+
+pub spec fn Upgrade.is_sound(self, store_count: Int, workshop_count: Int) -> Bool {
+  are_sound(@costs, store_count) and @effect.is_sound(store_count, workshop_count)
+}
+
 // Says whether the upgrade only names stores and workshops that exist, and has no cost twice.
 pub fn Upgrade.is_valid(self, store_count: Size, workshop_count: Size) -> Bool {
+  claim result == @is_sound(store_count, workshop_count)
+
   has_target = match @effect {
     :speed(new) => new.workshop < workshop_count
     :limit(new) => new.store < store_count

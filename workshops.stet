@@ -2,7 +2,9 @@
 // positions in their lists.
 
 import ./amounts { Items, Parts, TooLarge, add_times, divide_up, in_parts }
-import ./stores { Flow, Store, are_distinct_stores, crumb_size }
+import ./rulebook { Job, allowed, carried_out, count_of, jobs_of, made_by, on_hand, used_by }
+import ./steady { needed_by }
+import ./stores { Flow, Store, are_distinct_stores, crumb_size, goods_of }
 
 // An ingredient's count is the most that a workshop can leave over, so it has to stay a crumb.
 pub type Count = Int where 1 <= it <= crumb_size
@@ -13,8 +15,21 @@ pub data Portion { store: Size, count: Count }
 // What one batch takes and gives. An orchard has no inputs.
 pub data Recipe { inputs: List<Portion>, outputs: List<Portion> }
 
+pub spec fn are_sound(portions: [Portion], store_count: Int) -> Bool {
+  every at in 0..portions.size {
+    portions[at].store < store_count
+      and every earlier in 0..at { portions[earlier].store != portions[at].store }
+  }
+}
+
+pub spec fn Recipe.is_sound(self, store_count: Int) -> Bool {
+  are_sound(@inputs, store_count) and are_sound(@outputs, store_count)
+}
+
 // Says whether it only names stores that exist, and none twice among its inputs or its outputs.
 pub fn Recipe.is_valid(self, store_count: Size) -> Bool {
+  claim result == @is_sound(store_count)
+
   are_distinct_stores(@inputs.map(input => input.store), store_count)
     and are_distinct_stores(@outputs.map(output => output.store), store_count)
 }
@@ -31,37 +46,133 @@ pub fn Speed.pace(self, percent: i128) -> Parts fails TooLarge {
   Parts.of(divide_up(parts, i128(@ticks) * 100)) else fail TooLarge {}
 }
 
+// Says whether the flows are those of these jobs, and the stores had enough for them.
+pub spec fn are_flows_of(flows: [Flow], done: [Job], stores: [Store]) -> Bool {
+  flows.size == stores.size and every store in 0..flows.size {
+    flows[store].made == made_by(done, store)
+      and flows[store].used == used_by(done, store)
+      and flows[store].needed == needed_by(done, store)
+      and flows[store].used - flows[store].made <= flows[store].needed <= stores[store].good().stock
+  }
+}
+
 // Returns what one tick's work does to each store. The workshops take turns in `order`, and each
 // can use what the ones before it have just made.
 pub fn work(recipes: [Recipe], order: [Size], paces: [Parts], stores: [Store]) -> List<Flow>
     fails TooLarge {
-  var flows = List.filled(stores.size, Flow {})
-  for workshop in order {
-    recipe = recipes[workshop]
-    done = work_possible(recipe.inputs, paces[workshop], stores, flows)
-    for input in recipe.inputs {
-      edit flow = flows[input.store]
-      flow.used = add_times(flow.used, done, input.count)
-      if flow.used - flow.made > flow.needed { flow.needed = flow.used - flow.made }
-    }
+  spec jobs = jobs_of(recipes, order, paces)
+  proved require paces.size == recipes.size
+  proved require every recipe in recipes { recipe.is_sound(stores.size) }
+  proved require every workshop in order { workshop < recipes.size }
+  claim if succeeds {
+    are_flows_of(result, carried_out(jobs, goods_of(stores)), stores)
+  }
 
-    for output in recipe.outputs {
-      edit flow = flows[output.store]
-      flow.made = add_times(flow.made, done, output.count)
-    }
+  var flows = List.filled(stores.size, Flow {})
+  for turn, workshop in order {
+    invariant are_flows_of(flows, carried_out(jobs[..turn], goods_of(stores)), stores)
+
+    take_turn(
+      recipes[workshop],
+      paces[workshop],
+      stores,
+      edit flows,
+      proof_only(carried_out(jobs[..turn], goods_of(stores))),
+    )
   }
 
   flows
 }
 
+fn take_turn(
+  recipe: Recipe,
+  pace: Parts,
+  stores: [Store],
+  edit flows: [Flow],
+  done: ProofOnly<List<Job>>,
+) fails TooLarge {
+  spec job = Job { recipe, parts: allowed(recipe.inputs, pace, goods_of(stores), done) }
+  proved require recipe.is_sound(stores.size), are_flows_of(flows, done, stores)
+  claim if succeeds { are_flows_of(flows, done + [job], stores) }
+
+  parts = work_possible(recipe.inputs, pace, stores, flows, done)
+  use_up(recipe.inputs, parts, edit flows)
+  produce(recipe.outputs, parts, edit flows)
+}
+
 // Returns the parts of a batch that a workshop does: its pace, or what its scarcest input allows.
-fn work_possible(inputs: [Portion], pace: Parts, stores: [Store], flows: [Flow]) -> i128 {
-  var done: i128 = pace
-  for input in inputs {
-    flow = flows[input.store]
-    on_hand = stores[input.store].stock.total() + flow.made - flow.used
-    done = min(done, on_hand / input.count)
+fn work_possible(
+  inputs: [Portion],
+  pace: Parts,
+  stores: [Store],
+  flows: [Flow],
+  done: ProofOnly<List<Job>>,
+) -> Parts {
+  proved require are_sound(inputs, stores.size), are_flows_of(flows, done, stores)
+  claim result == allowed(inputs, pace, goods_of(stores), done)
+  claim every input in inputs {
+    result * input.count <= on_hand(goods_of(stores), done, input.store)
   }
 
-  done
+  var parts = pace
+  for at, input in inputs {
+    invariant parts == allowed(inputs[..at], pace, goods_of(stores), done)
+    invariant every earlier in inputs[..at] {
+      parts * earlier.count <= on_hand(goods_of(stores), done, earlier.store)
+    }
+
+    flow = flows[input.store]
+    enough_for = (stores[input.store].stock.total() + flow.made - flow.used) / input.count
+    if enough_for < parts { parts = enough_for }
+  }
+
+  parts
+}
+
+fn use_up(inputs: [Portion], parts: Parts, edit flows: [Flow]) fails TooLarge {
+  proved require every input in inputs { input.store < flows.size }
+  proved require every flow in flows { flow.used - flow.made <= flow.needed }
+  claim if succeeds {
+    every store, before in old flows {
+      is_drawn(before, flows[store], parts * count_of(inputs, store))
+    }
+  }
+
+  for at, input in inputs {
+    invariant every store, before in old flows {
+      is_drawn(before, flows[store], parts * count_of(inputs[..at], store))
+    }
+
+    edit flow = flows[input.store]
+    flow.used = add_times(flow.used, parts, input.count)
+    if flow.used - flow.made > flow.needed { flow.needed = flow.used - flow.made }
+  }
+}
+
+spec fn is_drawn(before: Flow, after: Flow, parts: Int) -> Bool {
+  after.made == before.made
+    and after.used == before.used + parts
+    and after.needed == max(before.needed, after.used - after.made)
+}
+
+fn produce(outputs: [Portion], parts: Parts, edit flows: [Flow]) fails TooLarge {
+  proved require every output in outputs { output.store < flows.size }
+  claim if succeeds {
+    every store, before in old flows {
+      is_supplied(before, flows[store], parts * count_of(outputs, store))
+    }
+  }
+
+  for at, output in outputs {
+    invariant every store, before in old flows {
+      is_supplied(before, flows[store], parts * count_of(outputs[..at], store))
+    }
+
+    edit flow = flows[output.store]
+    flow.made = add_times(flow.made, parts, output.count)
+  }
+}
+
+spec fn is_supplied(before: Flow, after: Flow, parts: Int) -> Bool {
+  after.made == before.made + parts and after.used == before.used and after.needed == before.needed
 }

@@ -15,10 +15,21 @@ pub data Rules { recipes: List<Recipe>, boosts: List<Boost> = [] }
 // A saved game. `tick` is the next one to be played, and there's a speed for each workshop.
 pub data State { tick: Tick, stores: List<Store>, speeds: List<Speed>, queue: List<Upgrade> = [] }
 
+// Says whether everything that's named by its position exists.
+pub spec fn State.fits(self, rules: Rules) -> Bool {
+  @speeds.size == rules.recipes.size
+    and (every recipe in rules.recipes { recipe.is_sound(@stores.size) })
+    and (every boost in rules.boosts { boost.workshop < @speeds.size })
+    and (every upgrade in @queue { upgrade.is_sound(@stores.size, @speeds.size) })
+}
+
 // Moves to the next turning point, or to `until` if that's sooner. It works out one tick, and
 // repeats it for as long as nothing fills, empties, starts or finishes.
 pub fn State.jump(edit self, rules: Rules, order: [Size], until: Tick, edit ledger: Ledger)
     fails TooLarge {
+  proved require @fits(rules), every workshop in order { workshop < rules.recipes.size }
+  claim if succeeds { @fits(rules) }
+
   is_building = @start_upgrade(edit ledger)
   paces = boosts.paces(@speeds, rules.boosts, @tick)
   flows = workshops.work(rules.recipes, order, paces, @stores)
