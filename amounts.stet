@@ -40,6 +40,8 @@ pub fn add_times(total: Parts, each: i128, count: i128) -> Parts fails TooLarge 
 
 pub fn divide_up(total: i128, each: i128) -> i128 {
   require total >= 0, each > 0
+  claim result == (total + each - 1) / each
+  claim result * each >= total > (result - 1) * each
 
   if total == 0 { 0 } else { (total - 1) / each + 1 }
 }

@@ -1,6 +1,7 @@
 // A boost speeds up one workshop for a while.
 
 import ./amounts { Parts, TooLarge }
+import ./rulebook { extra_percent, paces_of }
 import ./stores { forever }
 import ./workshops { Speed }
 
@@ -12,18 +13,34 @@ pub data Boost { workshop: Size, extra_percent: Percent, from: Int, until: Int }
 
 // Returns the parts of a batch that each workshop can do in this tick.
 pub fn paces(speeds: [Speed], boosts: [Boost], tick: Int) -> List<Parts> fails TooLarge {
+  claim if succeeds { result == paces_of(speeds, boosts, tick) }
+
   var percents = List.filled(speeds.size, i128(100))
-  for boost in boosts {
+  for at, boost in boosts {
+    invariant every workshop, percent in percents {
+      percent == 100 + extra_percent(boosts[..at], workshop, tick)
+    }
+
     if boost.from <= tick < boost.until { percents[boost.workshop] += boost.extra_percent }
   }
 
   var found = List<Parts>()
-  for workshop, speed in speeds { found.push(speed.pace(percents[workshop])) }
+  for workshop, speed in speeds {
+    invariant found == paces_of(speeds, boosts, tick)[..workshop]
+
+    found.push(speed.pace(percents[workshop]))
+  }
+
   found
 }
 
 // Returns how many ticks from this one have the same boosts.
 pub fn ticks_unchanged(boosts: [Boost], tick: Int) -> i128 {
+  claim result >= 1
+  claim every boost in boosts {
+    not tick < boost.from < tick + result and not tick < boost.until < tick + result
+  }
+
   var ticks = forever
   for boost in boosts {
     if boost.from > tick { ticks = min(ticks, i128(boost.from) - tick) }

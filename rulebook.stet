@@ -3,7 +3,9 @@
 
 import ./amounts { parts_per_item }
 import ./stores { crumb_size }
-import ./workshops { Portion, Recipe }
+import ./boosts { Boost }
+import ./upgrades { Cost, Effect }
+import ./workshops { Portion, Recipe, Speed }
 
 // A store, all in parts of an item.
 pub spec data Good { limit: Int, stock: Int, crumbs: Int }
@@ -75,4 +77,50 @@ pub spec fn carried_out(jobs: [Job], goods: [Good]) -> [Job] {
   job = jobs.last() else return []
   done = carried_out(jobs[..jobs.size - 1], goods)
   done + [Job { recipe: job.recipe, parts: allowed(job.recipe.inputs, job.parts, goods, done) }]
+}
+
+pub spec fn extra_percent(boosts: [Boost], workshop: Int, tick: Int) -> Int {
+  claim result >= 0
+
+  boost = boosts.last() else return 0
+  applies = boost.workshop == workshop and boost.from <= tick < boost.until
+  extra_percent(boosts[..boosts.size - 1], workshop, tick)
+    + if applies { Int(boost.extra_percent) } else { 0 }
+}
+
+// Returns the parts of a batch that a workshop can do in a tick, rounded up.
+pub spec fn pace_of(speed: Speed, percent: Int) -> Int {
+  (speed.batches * parts_per_item * percent + speed.ticks * 100 - 1) / (speed.ticks * 100)
+}
+
+pub spec fn paces_of(speeds: [Speed], boosts: [Boost], tick: Int) -> [Int] {
+  range_list(0, speeds.size)
+    .map(workshop => pace_of(speeds[workshop], 100 + extra_percent(boosts, workshop, tick)))
+}
+
+pub spec fn cost_of(costs: [Cost], store: Int) -> Int {
+  claim result >= 0
+
+  costs.sum(cost => if cost.store == store { cost.items * parts_per_item } else { 0 })
+}
+
+pub spec fn is_affordable(costs: [Cost], goods: [Good]) -> Bool {
+  every cost in costs { stock_of(goods, cost.store) >= cost.items * parts_per_item }
+}
+
+pub spec fn after_paying(costs: [Cost], goods: [Good]) -> [Good] {
+  range_list(0, goods.size)
+    .map(store => Good { ..goods[store], stock: goods[store].stock - cost_of(costs, store) })
+}
+
+pub spec fn with_limits(goods: [Good], effect: Effect) -> [Good] {
+  :limit(new) = effect else return goods
+  if new.store >= goods.size { return goods }
+  good = goods[new.store]
+  goods.with_item_at(new.store, Good { ..good, limit: max(good.limit, new.limit * parts_per_item) })
+}
+
+pub spec fn with_speeds(speeds: [Speed], effect: Effect) -> [Speed] {
+  :speed(new) = effect else return speeds
+  if new.workshop >= speeds.size { speeds } else { speeds.with_item_at(new.workshop, new.speed) }
 }

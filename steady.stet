@@ -11,6 +11,12 @@ pub spec fn drifted(good: Good, trend: Trend, ticks: Int) -> Good {
   }
 }
 
+pub spec fn all_drifted(goods: [Good], trends: [Trend], ticks: Int) -> [Good] {
+  require trends.size == goods.size
+
+  range_list(0, goods.size).map(store => drifted(goods[store], trends[store], ticks))
+}
+
 // Says whether workshops that needed `needed` of one stock would do the same with another. It has
 // to be enough, and it can only be more if the first held nobody back.
 pub spec fn is_as_good(stock: Int, other: Int, needed: Int) -> Bool {

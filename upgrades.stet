@@ -1,7 +1,9 @@
 // Upgrades are built one at a time, in the order of their queue.
 
 import ./amounts { Items, divide_up, in_parts }
-import ./stores { Store, Trend, are_distinct_stores, forever }
+import ./rulebook { Good, after_paying, cost_of, is_affordable, with_limits, with_speeds }
+import ./steady { all_drifted }
+import ./stores { Store, Trend, are_distinct_stores, forever, goods_of }
 import ./workshops { Speed, Ticks }
 
 pub data Cost { store: Size, items: Items }
@@ -49,27 +51,59 @@ pub fn Upgrade.is_valid(self, store_count: Size, workshop_count: Size) -> Bool {
 }
 
 pub fn can_afford(costs: [Cost], stores: [Store]) -> Bool {
+  proved require are_sound(costs, stores.size)
+  claim result == is_affordable(costs, goods_of(stores))
+
   costs.all(cost => stores[cost.store].stock.items >= cost.items)
 }
 
 // Returns how many ticks from this one the costs stay out of reach, if the trends last.
 pub fn ticks_to_afford(costs: [Cost], stores: [Store], trends: [Trend]) -> i128 {
+  spec goods = goods_of(stores)
+  proved require are_sound(costs, stores.size), trends.size == stores.size
+  claim is_affordable(costs, goods) or result >= 1
+  claim every ticks in 0..result { not is_affordable(costs, all_drifted(goods, trends, ticks)) }
+
   var ticks: i128 = 0
-  for cost in costs {
+  for at, cost in costs {
+    invariant is_affordable(costs[..at], goods) or ticks >= 1
+    invariant every sooner in 0..ticks {
+      not is_affordable(costs, all_drifted(goods, trends, sooner))
+    }
+
     missing = in_parts(cost.items) - stores[cost.store].stock.total()
     gain = trends[cost.store].gain
     if missing <= 0 { continue }
-    ticks = max(ticks, if gain > 0 { divide_up(missing, gain) } else { forever })
+    wait = if gain > 0 { divide_up(missing, gain) } else { forever }
+    prove every sooner in 0..wait {
+      all_drifted(goods, trends, sooner)[cost.store].stock < in_parts(cost.items)
+    }
+
+    ticks = max(ticks, wait)
   }
 
   ticks
 }
 
 pub fn pay(costs: [Cost], edit stores: [Store]) {
-  for cost in costs { stores[cost.store].stock.items -= cost.items }
+  proved require are_sound(costs, stores.size), is_affordable(costs, goods_of(stores))
+  claim goods_of(stores) == after_paying(costs, goods_of(old stores))
+
+  for at, cost in costs {
+    invariant every store, before in old stores {
+      stores[store].good()
+        == Good { ..before.good(), stock: before.good().stock - cost_of(costs[..at], store) }
+    }
+
+    stores[cost.store].stock.items -= cost.items
+  }
 }
 
 pub fn Effect.apply(self, edit stores: [Store], edit speeds: [Speed]) {
+  proved require @is_sound(stores.size, speeds.size)
+  claim goods_of(stores) == with_limits(goods_of(old stores), self)
+  claim speeds == with_speeds(old speeds, self)
+
   match self {
     :speed(new) => speeds[new.workshop] = new.speed
     :limit(new) => stores[new.store].limit = max(stores[new.store].limit, new.limit)

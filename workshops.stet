@@ -2,7 +2,9 @@
 // positions in their lists.
 
 import ./amounts { Items, Parts, TooLarge, add_times, divide_up, in_parts }
-import ./rulebook { Job, allowed, carried_out, count_of, jobs_of, made_by, on_hand, used_by }
+import ./rulebook {
+  Job, allowed, carried_out, count_of, jobs_of, made_by, on_hand, pace_of, used_by,
+}
 import ./steady { needed_by }
 import ./stores { Flow, Store, are_distinct_stores, crumb_size, goods_of }
 
@@ -41,6 +43,7 @@ pub data Speed { batches: Items, ticks: Ticks }
 // takes 17 ticks is whole after 17 and not 18.
 pub fn Speed.pace(self, percent: i128) -> Parts fails TooLarge {
   require percent >= 0
+  claim if succeeds { result == pace_of(self, percent) }
 
   parts = in_parts(@batches).checked_mul(percent) else fail TooLarge {}
   Parts.of(divide_up(parts, i128(@ticks) * 100)) else fail TooLarge {}

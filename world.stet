@@ -47,6 +47,8 @@ pub fn State.jump(edit self, rules: Rules, order: [Size], until: Tick, edit ledg
 
 // Returns how many ticks from this one are just like it.
 fn State.steady_ticks(self, rules: Rules, trends: [Trend], is_building: Bool, until: Tick) -> Int {
+  proved require @fits(rules), trends.size == @stores.size
+
   var ticks = min(i128(until - @tick), boosts.ticks_unchanged(rules.boosts, @tick))
   for trend in trends { ticks = min(ticks, trend.lasts) }
   if @queue.first() is some(next) {
@@ -64,6 +66,8 @@ fn State.steady_ticks(self, rules: Rules, trends: [Trend], is_building: Bool, un
 
 // Pays for the next upgrade if it's waiting and affordable. Returns whether one is now being built.
 fn State.start_upgrade(edit self, edit ledger: Ledger) -> Bool fails TooLarge {
+  proved require every upgrade in @queue { upgrade.is_sound(@stores.size, @speeds.size) }
+
   next = @queue.first() else return false
   if next.progress > 0 { return true }
   if not can_afford(next.costs, @stores) { return false }
@@ -74,6 +78,8 @@ fn State.start_upgrade(edit self, edit ledger: Ledger) -> Bool fails TooLarge {
 
 // Works on the first upgrade for some ticks, which mustn't be more than it has left.
 fn State.build(edit self, ticks: Int) {
+  proved require every upgrade in @queue { upgrade.is_sound(@stores.size, @speeds.size) }
+
   if ticks < @queue[0].ticks - @queue[0].progress {
     @queue[0].progress += ticks
   } else {
