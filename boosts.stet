@@ -2,6 +2,7 @@
 
 import ./amounts { Parts, TooLarge }
 import ./rulebook { extra_percent, paces_of }
+import ./steady { have_same_boosts }
 import ./stores { forever }
 import ./workshops { Speed }
 
@@ -37,9 +38,7 @@ pub fn paces(speeds: [Speed], boosts: [Boost], tick: Int) -> List<Parts> fails T
 // Returns how many ticks from this one have the same boosts.
 pub fn ticks_unchanged(boosts: [Boost], tick: Int) -> i128 {
   claim result >= 1
-  claim every boost in boosts {
-    not tick < boost.from < tick + result and not tick < boost.until < tick + result
-  }
+  claim have_same_boosts(boosts, tick, result)
 
   var ticks = forever
   for boost in boosts {

@@ -4,8 +4,9 @@
 import ./amounts { parts_per_item }
 import ./stores { crumb_size }
 import ./boosts { Boost }
-import ./upgrades { Cost, Effect }
+import ./upgrades { Cost, Effect, Upgrade }
 import ./workshops { Portion, Recipe, Speed }
+import ./world { Rules }
 
 // A store, all in parts of an item.
 pub spec data Good { limit: Int, stock: Int, crumbs: Int }
@@ -123,4 +124,101 @@ pub spec fn with_limits(goods: [Good], effect: Effect) -> [Good] {
 pub spec fn with_speeds(speeds: [Speed], effect: Effect) -> [Speed] {
   :speed(new) = effect else return speeds
   if new.workshop >= speeds.size { speeds } else { speeds.with_item_at(new.workshop, new.speed) }
+}
+
+pub spec data Game { tick: Int, goods: List<Good>, speeds: List<Speed>, queue: List<Upgrade> }
+
+// Says whether an upgrade starts in this tick.
+pub spec fn Game.starts(self) -> Bool {
+  @queue.size > 0 and @queue[0].progress == 0 and is_affordable(@queue[0].costs, @goods)
+}
+
+pub spec fn Game.is_building(self) -> Bool {
+  @starts() or (@queue.size > 0 and @queue[0].progress > 0)
+}
+
+// Returns the stores once any upgrade that starts in this tick is paid for.
+pub spec fn Game.paid(self) -> [Good] {
+  claim result.size == @goods.size
+
+  if @starts() { after_paying(@queue[0].costs, @goods) } else { @goods }
+}
+
+// Returns the work that's done in this tick.
+pub spec fn Game.work(self, rules: Rules, order: [Size]) -> [Job] {
+  carried_out(jobs_of(rules.recipes, order, paces_of(@speeds, rules.boosts, @tick)), @paid())
+}
+
+// Returns the game after one more tick of building.
+pub spec fn Game.built(self) -> Game {
+  upgrade = @queue.first() else return self
+  if upgrade.progress + 1 < upgrade.ticks {
+    return Game {
+      ..self,
+      queue: @queue.with_item_at(0, Upgrade { ..upgrade, progress: upgrade.progress + 1 }),
+    }
+  }
+
+  Game {
+    tick: @tick,
+    goods: with_limits(@goods, upgrade.effect),
+    speeds: with_speeds(@speeds, upgrade.effect),
+    queue: @queue[1..],
+  }
+}
+
+pub spec fn all_tidied(goods: [Good], done: [Job]) -> [Good] {
+  range_list(0, goods.size)
+    .map(store => goods[store].tidied(made_by(done, store), used_by(done, store)))
+}
+
+// Plays one tick.
+pub spec fn Game.next(self, rules: Rules, order: [Size]) -> Game {
+  claim result.tick == @tick + 1, result.goods.size == @goods.size
+
+  worked = Game { ..self, tick: @tick + 1, goods: all_tidied(@paid(), @work(rules, order)) }
+  if @is_building() { worked.built() } else { worked }
+}
+
+// Plays each of some ticks.
+pub spec fn Game.played(self, rules: Rules, order: [Size], ticks: Int) -> Game {
+  claim result.tick == @tick + max(ticks, 0), result.goods.size == @goods.size
+
+  if ticks <= 0 { self } else { @played(rules, order, ticks - 1).next(rules, order) }
+}
+
+// The account of one store, in parts.
+pub spec data Sums { made: Int = 0, used: Int = 0, spent: Int = 0, wasted: Int = 0 }
+
+pub spec fn Sums.plus(self, other: Sums) -> Sums {
+  Sums {
+    made: @made + other.made,
+    used: @used + other.used,
+    spent: @spent + other.spent,
+    wasted: @wasted + other.wasted,
+  }
+}
+
+// Returns a store's account of this tick.
+pub spec fn Game.sums(self, rules: Rules, order: [Size], store: Int) -> Sums {
+  require 0 <= store < @goods.size
+
+  (made, used) = (made_by(@work(rules, order), store), used_by(@work(rules, order), store))
+  spent = if @starts() { cost_of(@queue[0].costs, store) } else { 0 }
+  Sums { made, used, spent, wasted: @paid()[store].overflow(made, used) }
+}
+
+pub spec fn Game.sums_over(self, rules: Rules, order: [Size], ticks: Int, store: Int) -> Sums {
+  require 0 <= store < @goods.size
+
+  if ticks <= 0 { return Sums {} }
+  last = @played(rules, order, ticks - 1)
+  @sums_over(rules, order, ticks - 1, store).plus(last.sums(rules, order, store))
+}
+
+// Returns those of the next ticks in which an upgrade starts.
+pub spec fn Game.starts_over(self, rules: Rules, order: [Size], ticks: Int) -> [Int] {
+  if ticks <= 0 { return [] }
+  last = @played(rules, order, ticks - 1)
+  @starts_over(rules, order, ticks - 1) + if last.starts() { [last.tick] } else { [] }
 }

@@ -1,7 +1,14 @@
 // Why a jump is right: the ticks between two turning points are all alike.
 
-import ./rulebook { Good, Job, made_by, used_by }
+import ./boosts { Boost }
+import ./rulebook {
+  Game, Good, Job, Sums, all_tidied, allowed, carried_out, cost_of, count_of, extra_percent,
+  is_affordable, jobs_of, made_by, on_hand, paces_of, stock_of, used_by, with_limits, with_speeds,
+}
 import ./stores { Flow, Trend, crumb_size }
+import ./upgrades { Upgrade }
+import ./workshops { Portion }
+import ./world { Rules }
 
 pub spec fn drifted(good: Good, trend: Trend, ticks: Int) -> Good {
   Good {
@@ -38,4 +45,277 @@ pub spec fn needed_by(jobs: [Job], store: Int) -> Int {
   if jobs.is_empty() { return 0 }
   before = jobs[..jobs.size - 1]
   max(needed_by(before, store), used_by(jobs, store) - made_by(before, store))
+}
+
+// A workshop does the same with other stocks, if they're as good for what it did with these.
+proof fn same_share(
+  inputs: [Portion],
+  pace: Int,
+  goods: [Good],
+  others: [Good],
+  done: [Job],
+  parts: Int,
+) {
+  require 0 <= parts <= pace
+  require every input in inputs {
+    is_as_good(
+      on_hand(goods, done, input.store),
+      on_hand(others, done, input.store),
+      parts * input.count,
+    )
+  }
+
+  claim allowed(inputs, pace, others, done) >= parts
+  claim if allowed(inputs, pace, goods, done) <= parts {
+    allowed(inputs, pace, others, done) <= parts
+  }
+
+  if inputs.last() is some(input) {
+    same_share(inputs[..inputs.size - 1], pace, goods, others, done, parts)
+    here = on_hand(goods, done, input.store)
+    there = on_hand(others, done, input.store)
+    prove is_as_good(here, there, parts * input.count)
+    prove there / input.count >= parts
+    prove if here / input.count <= parts { there / input.count <= parts }
+  }
+}
+
+proof fn allowed_is_within_pace(inputs: [Portion], pace: Int, goods: [Good], done: [Job]) {
+  claim allowed(inputs, pace, goods, done) <= pace
+}
+
+proof fn count_is_included(portions: [Portion], at: Int) {
+  require 0 <= at < portions.size
+  claim count_of(portions, portions[at].store) >= portions[at].count
+}
+
+// So do all the workshops in turn.
+proof fn same_work(jobs: [Job], goods: [Good], others: [Good]) {
+  spec done = carried_out(jobs, goods)
+
+  require goods.size == others.size, every job in done { job.parts >= 0 }
+  require every job in jobs {
+    every input in job.recipe.inputs { input.store < goods.size }
+  }
+
+  require every store in 0..goods.size {
+    is_as_good(goods[store].stock, others[store].stock, needed_by(done, store))
+  }
+
+  claim carried_out(jobs, others) == done
+
+  if jobs.last() is some(job) {
+    earlier = jobs[..jobs.size - 1]
+    before = carried_out(earlier, goods)
+    inputs = job.recipe.inputs
+    parts = allowed(inputs, job.parts, goods, before)
+    prove done == before + [Job { recipe: job.recipe, parts }]
+    prove done[..done.size - 1] == before
+    prove done[done.size - 1].parts == parts
+    prove parts >= 0
+    prove every store in 0..goods.size { needed_by(done, store) >= needed_by(before, store) }
+    same_work(earlier, goods, others)
+    prove every at, input in inputs {
+      is_as_good(
+        on_hand(goods, before, input.store),
+        on_hand(others, before, input.store),
+        parts * input.count,
+      )
+    } by {
+      count_is_included(inputs, at)
+      mul_monotonic(input.count, count_of(inputs, input.store), parts)
+      prove needed_by(done, input.store)
+        >= used_by(before, input.store)
+          + parts * count_of(inputs, input.store)
+          - made_by(before, input.store)
+    }
+
+    allowed_is_within_pace(inputs, job.parts, goods, before)
+    same_share(inputs, job.parts, goods, others, before, parts)
+  }
+}
+
+// Says whether no boost begins or ends in these ticks, after the first.
+pub spec fn have_same_boosts(boosts: [Boost], tick: Int, ticks: Int) -> Bool {
+  every boost in boosts {
+    not tick < boost.from < tick + ticks and not tick < boost.until < tick + ticks
+  }
+}
+
+proof fn same_percent(boosts: [Boost], workshop: Int, tick: Int, later: Int, ticks: Int) {
+  require have_same_boosts(boosts, tick, ticks), tick <= later < tick + ticks
+  claim extra_percent(boosts, workshop, later) == extra_percent(boosts, workshop, tick)
+
+  if boosts.size > 0 {
+    same_percent(boosts[..boosts.size - 1], workshop, tick, later, ticks)
+  }
+}
+
+// Returns the game after some more ticks of building, which are no more than the upgrade has left.
+pub spec fn built_for(game: Game, ticks: Int) -> Game {
+  require ticks >= 0
+
+  upgrade = game.queue.first() else return game
+  if upgrade.progress + ticks < upgrade.ticks {
+    return Game {
+      ..game,
+      queue: game.queue.with_item_at(0, Upgrade { ..upgrade, progress: upgrade.progress + ticks }),
+    }
+  }
+
+  Game {
+    tick: game.tick,
+    goods: with_limits(game.goods, upgrade.effect),
+    speeds: with_speeds(game.speeds, upgrade.effect),
+    queue: game.queue[1..],
+  }
+}
+
+// A game, and how its next tick changes each store.
+pub spec data Stretch {
+  rules: Rules,
+  order: List<Size>,
+  game: Game,
+  flows: List<Flow>,
+  trends: List<Trend>,
+} where flows.size == game.goods.size and trends.size == game.goods.size
+
+// Says whether there's no turning point until these ticks have been played.
+pub spec fn Stretch.lasts(self, ticks: Int) -> Bool {
+  done = @game.work(@rules, @order)
+  (every job in done { job.parts >= 0 })
+    and (every recipe in @rules.recipes {
+      every input in recipe.inputs { input.store < @game.goods.size }
+    })
+    and (every store, flow in @flows {
+      flow.made == made_by(done, store)
+        and flow.used == used_by(done, store)
+        and flow.needed == needed_by(done, store)
+    })
+    and (every store, good in @game.paid() {
+      every tick in 0..ticks { follows(good, @flows[store], @trends[store], tick) }
+    })
+    and have_same_boosts(@rules.boosts, @game.tick, ticks)
+    and queue_waits(@game.queue, @game.is_building(), @game.paid(), @trends, ticks)
+}
+
+// Says whether no upgrade starts or takes effect during these ticks, other than at their ends.
+pub spec fn queue_waits(
+  queue: [Upgrade],
+  is_building: Bool,
+  goods: [Good],
+  trends: [Trend],
+  ticks: Int,
+) -> Bool {
+  require trends.size == goods.size
+
+  next = queue.first() else return true
+  if is_building { return ticks <= next.ticks - next.progress }
+  every tick in 0..ticks {
+    not is_affordable(next.costs, all_drifted(goods, trends, tick))
+  }
+}
+
+// Returns where a jump of this many ticks lands.
+pub spec fn Stretch.landing(self, ticks: Int) -> Game {
+  if ticks <= 0 { return @game }
+  moved = Game {
+    ..@game,
+    tick: @game.tick + ticks,
+    goods: all_drifted(@game.paid(), @trends, ticks),
+  }
+
+  if @game.is_building() { built_for(moved, ticks) } else { moved }
+}
+
+// Returns a store's account of such a jump.
+pub spec fn Stretch.sums(self, ticks: Int, store: Int) -> Sums {
+  require 0 <= store < @game.goods.size
+
+  Sums {
+    made: @flows[store].made * ticks,
+    used: @flows[store].used * ticks,
+    spent: if ticks > 0 and @game.starts() { cost_of(@game.queue[0].costs, store) } else { 0 },
+    wasted: @trends[store].wasted * ticks,
+  }
+}
+
+// A tick inside a stretch starts no other upgrade, and does the same work as the first.
+proof fn tick_is_alike(stretch: Stretch, ticks: Int, tick: Int) {
+  spec game = stretch.game
+  spec now = stretch.landing(tick)
+
+  require stretch.lasts(ticks), 0 <= tick < ticks
+
+  claim now.starts() == (tick == 0 and game.starts()), now.is_building() == game.is_building()
+  claim now.paid() == all_drifted(game.paid(), stretch.trends, tick)
+  claim now.tick == game.tick + tick, now.speeds == game.speeds
+  claim now.work(stretch.rules, stretch.order) == game.work(stretch.rules, stretch.order)
+
+  boosts = stretch.rules.boosts
+  prove now.tick == game.tick + tick and now.speeds == game.speeds
+  prove now.starts() == (tick == 0 and game.starts())
+  prove now.paid() == all_drifted(game.paid(), stretch.trends, tick)
+  prove every workshop in 0..game.speeds.size {
+    extra_percent(boosts, workshop, now.tick) == extra_percent(boosts, workshop, game.tick)
+  } by {
+    same_percent(boosts, workshop, game.tick, now.tick, ticks)
+  }
+
+  prove paces_of(now.speeds, boosts, now.tick) == paces_of(game.speeds, boosts, game.tick)
+  prove every store, good in game.paid() {
+    follows(good, stretch.flows[store], stretch.trends[store], tick)
+  }
+
+  same_work(
+    jobs_of(stretch.rules.recipes, stretch.order, paces_of(game.speeds, boosts, game.tick)),
+    game.paid(),
+    now.paid(),
+  )
+}
+
+// So playing it lands where a jump that's one tick longer does.
+proof fn tick_extends(stretch: Stretch, ticks: Int, tick: Int) {
+  spec now = stretch.landing(tick)
+
+  require stretch.lasts(ticks), 0 <= tick < ticks
+
+  claim now.next(stretch.rules, stretch.order) == stretch.landing(tick + 1)
+  claim now.goods.size == stretch.game.goods.size
+  claim every store in 0..now.goods.size {
+    stretch.sums(tick, store).plus(now.sums(stretch.rules, stretch.order, store))
+      == stretch.sums(tick + 1, store)
+  }
+
+  tick_is_alike(stretch, ticks, tick)
+  paid = stretch.game.paid()
+  prove every store, good in paid {
+    follows(good, stretch.flows[store], stretch.trends[store], tick)
+  }
+
+  prove all_tidied(now.paid(), now.work(stretch.rules, stretch.order))
+    == all_drifted(paid, stretch.trends, tick + 1)
+}
+
+// A jump gives the game and the account of playing each of its ticks.
+pub proof fn jump_is_exact(stretch: Stretch, ticks: Int, tick: Int) {
+  spec game = stretch.game
+
+  require stretch.lasts(ticks), 0 <= tick <= ticks
+
+  claim game.played(stretch.rules, stretch.order, tick) == stretch.landing(tick)
+  claim every store in 0..game.goods.size {
+    game.sums_over(stretch.rules, stretch.order, tick, store) == stretch.sums(tick, store)
+  }
+
+  claim game.starts_over(stretch.rules, stretch.order, tick)
+    == if tick > 0 and game.starts() { [game.tick] } else { [] }
+
+  decreases tick
+
+  if tick > 0 {
+    jump_is_exact(stretch, ticks, tick - 1)
+    tick_is_alike(stretch, ticks, tick - 1)
+    tick_extends(stretch, ticks, tick - 1)
+  }
 }

@@ -51,12 +51,16 @@ pub fn Speed.pace(self, percent: i128) -> Parts fails TooLarge {
 
 // Says whether the flows are those of these jobs, and the stores had enough for them.
 pub spec fn are_flows_of(flows: [Flow], done: [Job], stores: [Store]) -> Bool {
-  flows.size == stores.size and every store in 0..flows.size {
-    flows[store].made == made_by(done, store)
-      and flows[store].used == used_by(done, store)
-      and flows[store].needed == needed_by(done, store)
-      and flows[store].used - flows[store].made <= flows[store].needed <= stores[store].good().stock
-  }
+  flows.size == stores.size
+    and (every job in done { job.parts >= 0 })
+    and every store in 0..flows.size {
+      flows[store].made == made_by(done, store)
+        and flows[store].used == used_by(done, store)
+        and flows[store].needed == needed_by(done, store)
+        and flows[store].used - flows[store].made
+          <= flows[store].needed
+          <= stores[store].good().stock
+    }
 }
 
 // Returns what one tick's work does to each store. The workshops take turns in `order`, and each
