@@ -1,7 +1,8 @@
 // The account of an advance, and the ledger that it's added up in.
 
 import ./amounts { Amount, Parts, TooLarge, add_times, in_parts }
-import ./stores { Flow }
+import ./rulebook { Sums, cost_of }
+import ./stores { Flow, Trend }
 import ./upgrades { Cost }
 
 // What happened to one store's good. Workshops `made` and `used` it, it was `spent` on upgrades,
@@ -14,30 +15,73 @@ pub data Account { totals: List<Totals>, starts: List<Int>, jumps: Int }
 
 pub data Tally { made: Parts = 0, used: Parts = 0, spent: Parts = 0, wasted: Parts = 0 }
 
+pub spec fn Totals.sums(self) -> Sums {
+  Sums { made: @made.total(), used: @used.total(), spent: @spent.total(), wasted: @wasted.total() }
+}
+
+pub spec fn Tally.sums(self) -> Sums {
+  Sums { made: @made, used: @used, spent: @spent, wasted: @wasted }
+}
+
 pub data Ledger { tallies: List<Tally>, starts: List<Int> = [] }
 
 pub fn Ledger.new(store_count: Size) -> Ledger {
   Ledger { tallies: List.filled(store_count, Tally {}) }
 }
 
-// Records some ticks that each had this flow and this waste.
-pub fn Ledger.record_work(edit self, store: Size, flow: Flow, wasted: i128, ticks: Int)
-    fails TooLarge {
-  edit tally = @tallies[store]
-  tally.made = add_times(tally.made, flow.made, ticks)
-  tally.used = add_times(tally.used, flow.used, ticks)
-  tally.wasted = add_times(tally.wasted, wasted, ticks)
+spec fn work_sums(flow: Flow, trend: Trend, ticks: Int) -> Sums {
+  Sums { made: flow.made * ticks, used: flow.used * ticks, wasted: trend.wasted * ticks }
+}
+
+// Records some ticks that each had these flows, and the waste of these trends.
+pub fn Ledger.record_work(edit self, flows: [Flow], trends: [Trend], ticks: Int) fails TooLarge {
+  proved require flows.size == @tallies.size, trends.size == @tallies.size
+  claim if succeeds {
+    every store, before in old @tallies {
+      @tallies[store].sums() == before.sums().plus(work_sums(flows[store], trends[store], ticks))
+    }
+  }
+
+  for store, flow in flows {
+    invariant every other, before in old @tallies {
+      @tallies[other].sums()
+        == if other < store {
+          before.sums().plus(work_sums(flows[other], trends[other], ticks))
+        } else {
+          before.sums()
+        }
+    }
+
+    edit tally = @tallies[store]
+    tally.made = add_times(tally.made, flow.made, ticks)
+    tally.used = add_times(tally.used, flow.used, ticks)
+    tally.wasted = add_times(tally.wasted, trends[store].wasted, ticks)
+  }
 }
 
 pub fn Ledger.record_start(edit self, tick: Int, costs: [Cost]) fails TooLarge {
+  claim if succeeds { @starts == old @starts + [tick] }
+  claim if succeeds {
+    every store, before in old @tallies {
+      @tallies[store].sums() == before.sums().plus(Sums { spent: cost_of(costs, store) })
+    }
+  }
+
   @starts.push(tick)
-  for cost in costs {
+  for at, cost in costs {
+    invariant every store, before in old @tallies {
+      @tallies[store].sums() == before.sums().plus(Sums { spent: cost_of(costs[..at], store) })
+    }
+
     edit tally = @tallies[cost.store]
     tally.spent = add_times(tally.spent, in_parts(cost.items), 1)
   }
 }
 
 pub fn Ledger.account(self, jumps: Int) -> Account {
+  claim result.starts == @starts, result.totals.size == @tallies.size
+  claim every store, tally in @tallies { result.totals[store].sums() == tally.sums() }
+
   totals = @tallies.map(tally => Totals {
     made: Amount.of(tally.made),
     used: Amount.of(tally.used),

@@ -3,6 +3,7 @@
 import ./account { Account, Ledger }
 import ./amounts { TooLarge }
 import ./order { Loop, work_order }
+import ./steady { ticks_add_up }
 import ./world { Rules, State }
 
 pub data Outcome { state: State, account: Account }
@@ -24,8 +25,30 @@ pub type Problem =
   // A speed, or a total in the account, came to more than `max_items`.
   | too_large
 
+// Says whether the outcome has the state and the account of playing every tick by the rulebook.
+pub spec fn is_played(
+  outcome: Outcome,
+  rules: Rules,
+  order: [Size],
+  saved: State,
+  until: Int,
+) -> Bool {
+  (game, ticks) = (saved.game(), until - saved.tick)
+  outcome.state.tick == until
+    and outcome.state.game() == game.played(rules, order, ticks)
+    and outcome.account.starts == game.starts_over(rules, order, ticks)
+    and outcome.account.totals.size == saved.stores.size
+    and every store, totals in outcome.account.totals {
+      totals.sums() == game.sums_over(rules, order, ticks, store)
+    }
+}
+
 // Plays the ticks from `saved.tick` up to `until`, which is the tick of the state that's returned.
 export fn advance(rules: Rules, saved: State, until: Int) -> Outcome fails Problem {
+  claim if succeeds {
+    is_played(result, rules, work_order(rules.recipes, saved.stores.size), saved, until)
+  }
+
   if until < saved.tick { fail :clock_went_back }
   check_names(rules, saved)
   order = work_order(rules.recipes, saved.stores.size) catch Loop { workshop } {
@@ -34,9 +57,20 @@ export fn advance(rules: Rules, saved: State, until: Int) -> Outcome fails Probl
 
   var state = copy saved, ledger = Ledger(saved.stores.size), jumps = 0
   while state.tick < until {
-    invariant state.fits(rules)
+    spec played = state.tick - saved.tick
 
+    invariant state.fits(rules),
+      saved.tick <= state.tick <= until,
+      ledger.tallies.size == saved.stores.size
+    invariant state.game() == saved.game().played(rules, order, played)
+    invariant ledger.starts == saved.game().starts_over(rules, order, played)
+    invariant every store, tally in ledger.tallies {
+      tally.sums() == saved.game().sums_over(rules, order, played, store)
+    }
+
+    spec from = state.tick
     state.jump(rules, order, until, edit ledger) catch TooLarge {} { fail :too_large }
+    proof ticks_add_up(saved.game(), rules, order, from - saved.tick, state.tick - from)
     jumps += 1
   }
 

@@ -319,3 +319,23 @@ pub proof fn jump_is_exact(stretch: Stretch, ticks: Int, tick: Int) {
     tick_extends(stretch, ticks, tick - 1)
   }
 }
+
+// Playing some ticks and then some more is the same as playing them all.
+pub proof fn ticks_add_up(game: Game, rules: Rules, order: [Size], first: Int, more: Int) {
+  spec later = game.played(rules, order, first)
+
+  require first >= 0, more >= 0
+
+  claim game.played(rules, order, first + more) == later.played(rules, order, more)
+  claim every store in 0..game.goods.size {
+    game.sums_over(rules, order, first + more, store)
+      == game.sums_over(rules, order, first, store).plus(later.sums_over(rules, order, more, store))
+  }
+
+  claim game.starts_over(rules, order, first + more)
+    == game.starts_over(rules, order, first) + later.starts_over(rules, order, more)
+
+  decreases more
+
+  if more > 0 { ticks_add_up(game, rules, order, first, more - 1) }
+}

@@ -2,7 +2,7 @@
 
 import ./amounts { Amount, Fraction, Items, Parts, in_parts, parts_per_item }
 import ./rulebook { Good }
-import ./steady { drifted, follows }
+import ./steady { all_drifted, drifted, follows }
 
 // Fewer parts than this may be too few for a workshop to do anything with.
 export const crumb_size = 1_000_000
@@ -54,7 +54,7 @@ fn Store.settled(self, flow: Flow) -> (Store, i128) {
 }
 
 // Returns how the store changes for as long as this flow is repeated.
-pub fn Store.trend(self, flow: Flow) -> Trend {
+fn Store.trend(self, flow: Flow) -> Trend {
   require flow.used - flow.made <= flow.needed <= @stock.total()
   claim result.lasts >= 1
   claim every ticks in 0..result.lasts { follows(@good(), flow, result, ticks) }
@@ -87,7 +87,7 @@ pub fn Store.trend(self, flow: Flow) -> Trend {
 }
 
 // Returns the store after some ticks of a trend, which has to last that long.
-pub fn Store.after(self, trend: Trend, ticks: Int) -> Store {
+fn Store.after(self, trend: Trend, ticks: Int) -> Store {
   claim result.good() == drifted(@good(), trend, ticks)
 
   Store {
@@ -95,6 +95,28 @@ pub fn Store.after(self, trend: Trend, ticks: Int) -> Store {
     stock: Amount.of(@stock.total() + trend.gain * ticks),
     crumbs: @crumbs + trend.crumbs * ticks,
   }
+}
+
+pub fn trends_of(stores: [Store], flows: [Flow]) -> List<Trend> {
+  proved require flows.size == stores.size
+  proved require every at, flow in flows {
+    flow.used - flow.made <= flow.needed <= stores[at].good().stock
+  }
+
+  claim result.size == stores.size, every trend in result { trend.lasts >= 1 }
+  claim every at, trend in result {
+    every ticks in 0..trend.lasts { follows(stores[at].good(), flows[at], trend, ticks) }
+  }
+
+  List.filled_by(stores.size, at => stores[at].trend(flows[at]))
+}
+
+// Moves every store along its trend.
+pub fn follow(edit stores: [Store], trends: [Trend], ticks: Int) {
+  proved require trends.size == stores.size
+  claim goods_of(stores) == all_drifted(goods_of(old stores), trends, ticks)
+
+  for at, trend in trends { stores[at] = stores[at].after(trend, ticks) }
 }
 
 pub spec fn are_distinct(positions: [Size], store_count: Int) -> Bool {

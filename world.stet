@@ -3,7 +3,9 @@
 import ./account { Ledger }
 import ./amounts { TooLarge }
 import ./boosts { Boost }
-import ./stores { Store, Trend }
+import ./rulebook { Game, Sums, cost_of, is_affordable }
+import ./steady { Stretch, built_for, have_same_boosts, jump_is_exact, queue_waits }
+import ./stores { Store, Trend, follow, goods_of, trends_of }
 import ./upgrades { Upgrade, can_afford, pay, ticks_to_afford }
 import ./workshops { Recipe, Speed }
 
@@ -14,6 +16,11 @@ pub data Rules { recipes: List<Recipe>, boosts: List<Boost> = [] }
 
 // A saved game. `tick` is the next one to be played, and there's a speed for each workshop.
 pub data State { tick: Tick, stores: List<Store>, speeds: List<Speed>, queue: List<Upgrade> = [] }
+
+// Returns the same state in the rulebook's terms. It leaves nothing out.
+pub spec fn State.game(self) -> Game {
+  Game { tick: @tick, goods: goods_of(@stores), speeds: @speeds, queue: @queue }
+}
 
 // Says whether everything that's named by its position exists.
 pub spec fn State.fits(self, rules: Rules) -> Bool {
@@ -27,27 +34,47 @@ pub spec fn State.fits(self, rules: Rules) -> Bool {
 // repeats it for as long as nothing fills, empties, starts or finishes.
 pub fn State.jump(edit self, rules: Rules, order: [Size], until: Tick, edit ledger: Ledger)
     fails TooLarge {
+  spec game = (old self).game()
   proved require @fits(rules), every workshop in order { workshop < rules.recipes.size }
-  claim if succeeds { @fits(rules) }
+  proved require @tick < until, ledger.tallies.size == @stores.size
+  claim if succeeds { @fits(rules) and old @tick < @tick <= until }
+  claim if succeeds { @game() == game.played(rules, order, @tick - game.tick) }
+  claim if succeeds {
+    ledger.starts == old ledger.starts + game.starts_over(rules, order, @tick - game.tick)
+  }
+
+  claim if succeeds {
+    every store, before in old ledger.tallies {
+      ledger.tallies[store].sums()
+        == before.sums().plus(game.sums_over(rules, order, @tick - game.tick, store))
+    }
+  }
 
   is_building = @start_upgrade(edit ledger)
   paces = boosts.paces(@speeds, rules.boosts, @tick)
   flows = workshops.work(rules.recipes, order, paces, @stores)
-  trends = List.filled_by(flows.size, at => @stores[at].trend(flows[at]))
+  trends = trends_of(@stores, flows)
   ticks = @steady_ticks(rules, trends, is_building, until)
+  proof jump_is_exact(Stretch { rules, order, game, flows, trends }, ticks, ticks)
 
-  for at, trend in trends {
-    @stores[at] = @stores[at].after(trend, ticks)
-    ledger.record_work(at, flows[at], trend.wasted, ticks)
-  }
-
+  follow(edit @stores, trends, ticks)
+  ledger.record_work(flows, trends, ticks)
   @tick += ticks
   if is_building { @build(ticks) }
 }
 
 // Returns how many ticks from this one are just like it.
 fn State.steady_ticks(self, rules: Rules, trends: [Trend], is_building: Bool, until: Tick) -> Int {
-  proved require @fits(rules), trends.size == @stores.size
+  proved require @fits(rules), trends.size == @stores.size, @tick < until
+  proved require every trend in trends { trend.lasts >= 1 }
+  proved require if @queue.size > 0 and not is_building {
+    not is_affordable(@queue[0].costs, goods_of(@stores))
+  }
+
+  claim 1 <= result <= until - @tick
+  claim every trend in trends { result <= trend.lasts }
+  claim have_same_boosts(rules.boosts, @tick, result)
+  claim queue_waits(@queue, is_building, goods_of(@stores), trends, result)
 
   var ticks = min(i128(until - @tick), boosts.ticks_unchanged(rules.boosts, @tick))
   for trend in trends { ticks = min(ticks, trend.lasts) }
@@ -66,7 +93,23 @@ fn State.steady_ticks(self, rules: Rules, trends: [Trend], is_building: Bool, un
 
 // Pays for the next upgrade if it's waiting and affordable. Returns whether one is now being built.
 fn State.start_upgrade(edit self, edit ledger: Ledger) -> Bool fails TooLarge {
+  spec game = (old self).game()
   proved require every upgrade in @queue { upgrade.is_sound(@stores.size, @speeds.size) }
+  proved require ledger.tallies.size == @stores.size
+  claim if succeeds {
+    result == game.is_building() and @game() == Game { ..game, goods: game.paid() }
+  }
+
+  claim if succeeds {
+    ledger.starts == old ledger.starts + if game.starts() { [game.tick] } else { [] }
+  }
+
+  claim if succeeds {
+    every store, before in old ledger.tallies {
+      ledger.tallies[store].sums() == before.sums()
+        .plus(Sums { spent: if game.starts() { cost_of(game.queue[0].costs, store) } else { 0 } })
+    }
+  }
 
   next = @queue.first() else return false
   if next.progress > 0 { return true }
@@ -78,7 +121,10 @@ fn State.start_upgrade(edit self, edit ledger: Ledger) -> Bool fails TooLarge {
 
 // Works on the first upgrade for some ticks, which mustn't be more than it has left.
 fn State.build(edit self, ticks: Int) {
+  proved require @queue.size > 0, ticks >= 0
   proved require every upgrade in @queue { upgrade.is_sound(@stores.size, @speeds.size) }
+  claim @game() == built_for((old self).game(), ticks)
+  claim every upgrade in @queue { upgrade.is_sound(@stores.size, @speeds.size) }
 
   if ticks < @queue[0].ticks - @queue[0].progress {
     @queue[0].progress += ticks
