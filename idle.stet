@@ -49,6 +49,13 @@ export fn advance(rules: Rules, saved: State, until: Int) -> Outcome fails Probl
     is_played(result, rules, work_order(rules.recipes, saved.stores.size), saved, until)
   }
 
+  // A state that it returns can be advanced again, and a sound one is only refused for these
+  // reasons.
+  claim if succeeds { result.state.fits(rules) }
+  claim if saved.fits(rules) and saved.tick <= until {
+    succeeds or fails :looping_workshop(_) or fails :too_large
+  }
+
   if until < saved.tick { fail :clock_went_back }
   check_names(rules, saved)
   order = work_order(rules.recipes, saved.stores.size) catch Loop { workshop } {
