@@ -60,6 +60,7 @@ pub fn Ledger.record_work(edit self, flows: [Flow], trends: [Trend], ticks: Int)
 }
 
 pub fn Ledger.record_start(edit self, tick: Int, costs: [Cost]) fails TooLarge {
+  proved require every cost in costs { cost.store < @tallies.size }
   claim if succeeds { @starts == old @starts + [tick] }
   claim if succeeds {
     every store, before in old @tallies {

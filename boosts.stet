@@ -14,6 +14,7 @@ pub data Boost { workshop: Size, extra_percent: Percent, from: Int, until: Int }
 
 // Returns the parts of a batch that each workshop can do in this tick.
 pub fn paces(speeds: [Speed], boosts: [Boost], tick: Int) -> List<Parts> fails TooLarge {
+  proved require every boost in boosts { boost.workshop < speeds.size }
   claim if succeeds { result == paces_of(speeds, boosts, tick) }
 
   var percents = List.filled(speeds.size, i128(100))

@@ -1,5 +1,7 @@
 // Advances a game's production chains through a player's absence.
 
+must not panic
+
 import ./account { Account, Ledger }
 import ./amounts { TooLarge }
 import ./order { Loop, work_order }
@@ -49,9 +51,11 @@ export fn advance(rules: Rules, saved: State, until: Int) -> Outcome fails Probl
     is_played(result, rules, work_order(rules.recipes, saved.stores.size), saved, until)
   }
 
+  claim terminates
+
   // A state that it returns can be advanced again, and a sound one is only refused for these
   // reasons.
-  claim if succeeds { result.state.fits(rules) }
+  claim if succeeds { saved.fits(rules) and result.state.fits(rules) }
   claim if saved.fits(rules) and saved.tick <= until {
     succeeds or fails :looping_workshop(_) or fails :too_large
   }

@@ -98,7 +98,9 @@ pub proof fn account_balances(rules: Rules, saved: State, until: Int, store: Siz
   claim if advance(rules, saved, until) returns after {
     contents(after.state.stores[store])
       == contents(saved.stores[store]) + net_gain(after.account.totals[store])
-  } by {
+  }
+
+  if advance(rules, saved, until) succeeds {
     ticks_balance(
       saved.game(),
       rules,

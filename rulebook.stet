@@ -11,6 +11,10 @@ import ./world { Rules }
 // A store, all in parts of an item.
 pub spec data Good { limit: Int, stock: Int, crumbs: Int }
 
+pub spec fn Good.is_in_bounds(self) -> Bool {
+  @stock >= 0 and 0 <= @crumbs < parts_per_item and @stock + @crumbs <= @limit
+}
+
 // Returns what doesn't fit in a store at the end of a tick.
 pub spec fn Good.overflow(self, made: Int, used: Int) -> Int {
   max(@stock + @crumbs + made - used - @limit, 0)

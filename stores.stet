@@ -58,6 +58,7 @@ fn Store.trend(self, flow: Flow) -> Trend {
   require flow.used - flow.made <= flow.needed <= @stock.total()
   claim result.lasts >= 1
   claim every ticks in 0..result.lasts { follows(@good(), flow, result, ticks) }
+  claim every ticks in 0..=result.lasts { drifted(@good(), result, ticks).is_in_bounds() }
 
   (next, wasted) = @settled(flow)
   stock = @stock.total()
@@ -88,6 +89,7 @@ fn Store.trend(self, flow: Flow) -> Trend {
 
 // Returns the store after some ticks of a trend, which has to last that long.
 fn Store.after(self, trend: Trend, ticks: Int) -> Store {
+  proved require drifted(@good(), trend, ticks).is_in_bounds()
   claim result.good() == drifted(@good(), trend, ticks)
 
   Store {
@@ -108,12 +110,20 @@ pub fn trends_of(stores: [Store], flows: [Flow]) -> List<Trend> {
     every ticks in 0..trend.lasts { follows(stores[at].good(), flows[at], trend, ticks) }
   }
 
+  claim every at, trend in result {
+    every ticks in 0..=trend.lasts { drifted(stores[at].good(), trend, ticks).is_in_bounds() }
+  }
+
   List.filled_by(stores.size, at => stores[at].trend(flows[at]))
 }
 
 // Moves every store along its trend.
 pub fn follow(edit stores: [Store], trends: [Trend], ticks: Int) {
   proved require trends.size == stores.size
+  proved require every at, trend in trends {
+    drifted(stores[at].good(), trend, ticks).is_in_bounds()
+  }
+
   claim goods_of(stores) == all_drifted(goods_of(old stores), trends, ticks)
 
   for at, trend in trends { stores[at] = stores[at].after(trend, ticks) }
