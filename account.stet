@@ -43,15 +43,6 @@ pub fn Ledger.record_work(edit self, flows: [Flow], trends: [Trend], ticks: Int)
   }
 
   for store, flow in flows {
-    invariant every other, before in old @tallies {
-      @tallies[other].sums()
-        == if other < store {
-          before.sums().plus(work_sums(flows[other], trends[other], ticks))
-        } else {
-          before.sums()
-        }
-    }
-
     edit tally = @tallies[store]
     tally.made = add_times(tally.made, flow.made, ticks)
     tally.used = add_times(tally.used, flow.used, ticks)
@@ -69,11 +60,7 @@ pub fn Ledger.record_start(edit self, tick: Int, costs: [Cost]) fails TooLarge {
   }
 
   @starts.push(tick)
-  for at, cost in costs {
-    invariant every store, before in old @tallies {
-      @tallies[store].sums() == before.sums().plus(Sums { spent: cost_of(costs[..at], store) })
-    }
-
+  for cost in costs {
     edit tally = @tallies[cost.store]
     tally.spent = add_times(tally.spent, in_parts(cost.items), 1)
   }

@@ -27,11 +27,7 @@ pub fn paces(speeds: [Speed], boosts: [Boost], tick: Int) -> List<Parts> fails T
   }
 
   var found = List<Parts>()
-  for workshop, speed in speeds {
-    invariant found == paces_of(speeds, boosts, tick)[..workshop]
-
-    found.push(speed.pace(percents[workshop]))
-  }
+  for workshop, speed in speeds { found.push(speed.pace(percents[workshop])) }
 
   found
 }

@@ -70,9 +70,7 @@ export fn advance(rules: Rules, saved: State, until: Int) -> Outcome fails Probl
   while state.tick < until {
     spec played = state.tick - saved.tick
 
-    invariant state.fits(rules),
-      saved.tick <= state.tick <= until,
-      ledger.tallies.size == saved.stores.size
+    // The state and the ledger are always those of playing every tick so far.
     invariant state.game() == saved.game().played(rules, order, played)
     invariant ledger.starts == saved.game().starts_over(rules, order, played)
     invariant every store, tally in ledger.tallies {

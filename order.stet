@@ -26,7 +26,6 @@ pub fn work_order(recipes: [Recipe], store_count: Size) -> List<Size> fails Loop
   var order = List<Size>(), progress = List.filled(recipes.size, Progress.unseen)
   for first in 0..recipes.size {
     invariant are_workshops(makers, recipes.size), is_tracked(progress, order, :placed)
-    invariant every earlier in 0..first { progress[earlier] is :placed }
     invariant every workshop in 0..recipes.size { progress[workshop] is not :waiting }
 
     if progress[first] is :placed { continue }
@@ -35,7 +34,6 @@ pub fn work_order(recipes: [Recipe], store_count: Size) -> List<Size> fails Loop
     var chain: List<Size> = [first]
     progress[first] = :waiting
     while chain.last() is some(workshop) {
-      invariant are_workshops(makers, recipes.size)
       invariant is_tracked(progress, order, :placed), is_tracked(progress, chain, :waiting)
       invariant every earlier in 0..first { progress[earlier] is :placed }
       invariant progress[first] is not :unseen
@@ -93,11 +91,6 @@ fn next_supplier(recipe: Recipe, edit makers: [List<Size>], progress: [Progress]
 
   var earliest: Size? = none
   for input in recipe.inputs {
-    invariant are_workshops(makers, progress.size)
-    invariant if earliest is some(supplier) {
-      supplier < progress.size and progress[supplier] is not :placed
-    }
-
     edit unplaced = makers[input.store]
     while unplaced.last() is some(maker) and progress[maker] is :placed { _ = unplaced.pop() }
     if unplaced.last() is some(maker) { earliest = min(maker, earliest else maker) }

@@ -40,10 +40,6 @@ pub proof fn visits_make_no_difference(rules: Rules, saved: State, visit: Int, u
 proof fn game_leaves_nothing_out(a: State, b: State) {
   require a.game() == b.game()
   claim a == b
-
-  prove every at in 0..a.stores.size { a.stores[at] == b.stores[at] } by {
-    prove a.game().goods[at] == b.game().goods[at]
-  }
 }
 
 // Says whether the first upgrade is waiting, and the stores hold all that it costs.

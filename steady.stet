@@ -72,21 +72,7 @@ proof fn same_share(
 
   if inputs.last() is some(input) {
     same_share(inputs[..inputs.size - 1], pace, goods, others, done, parts)
-    here = on_hand(goods, done, input.store)
-    there = on_hand(others, done, input.store)
-    prove is_as_good(here, there, parts * input.count)
-    prove there / input.count >= parts
-    prove if here / input.count <= parts { there / input.count <= parts }
   }
-}
-
-proof fn allowed_is_within_pace(inputs: [Portion], pace: Int, goods: [Good], done: [Job]) {
-  claim allowed(inputs, pace, goods, done) <= pace
-}
-
-proof fn count_is_included(portions: [Portion], at: Int) {
-  require 0 <= at < portions.size
-  claim count_of(portions, portions[at].store) >= portions[at].count
 }
 
 // So do all the workshops in turn.
@@ -109,28 +95,8 @@ proof fn same_work(jobs: [Job], goods: [Good], others: [Good]) {
     before = carried_out(earlier, goods)
     inputs = job.recipe.inputs
     parts = allowed(inputs, job.parts, goods, before)
-    prove done == before + [Job { recipe: job.recipe, parts }]
-    prove done[..done.size - 1] == before
-    prove done[done.size - 1].parts == parts
-    prove parts >= 0
-    prove every store in 0..goods.size { needed_by(done, store) >= needed_by(before, store) }
     same_work(earlier, goods, others)
-    prove every at, input in inputs {
-      is_as_good(
-        on_hand(goods, before, input.store),
-        on_hand(others, before, input.store),
-        parts * input.count,
-      )
-    } by {
-      count_is_included(inputs, at)
-      mul_monotonic(input.count, count_of(inputs, input.store), parts)
-      prove needed_by(done, input.store)
-        >= used_by(before, input.store)
-          + parts * count_of(inputs, input.store)
-          - made_by(before, input.store)
-    }
 
-    allowed_is_within_pace(inputs, job.parts, goods, before)
     same_share(inputs, job.parts, goods, others, before, parts)
   }
 }
@@ -139,15 +105,6 @@ proof fn same_work(jobs: [Job], goods: [Good], others: [Good]) {
 pub spec fn have_same_boosts(boosts: [Boost], tick: Int, ticks: Int) -> Bool {
   every boost in boosts {
     not tick < boost.from < tick + ticks and not tick < boost.until < tick + ticks
-  }
-}
-
-proof fn same_percent(boosts: [Boost], workshop: Int, tick: Int, later: Int, ticks: Int) {
-  require have_same_boosts(boosts, tick, ticks), tick <= later < tick + ticks
-  claim extra_percent(boosts, workshop, later) == extra_percent(boosts, workshop, tick)
-
-  if boosts.size > 0 {
-    same_percent(boosts[..boosts.size - 1], workshop, tick, later, ticks)
   }
 }
 
@@ -253,18 +210,10 @@ proof fn tick_is_alike(stretch: Stretch, ticks: Int, tick: Int) {
   claim now.work(stretch.rules, stretch.order) == game.work(stretch.rules, stretch.order)
 
   boosts = stretch.rules.boosts
-  prove now.tick == game.tick + tick and now.speeds == game.speeds
   prove now.starts() == (tick == 0 and game.starts())
   prove now.paid() == all_drifted(game.paid(), stretch.trends, tick)
   prove every workshop in 0..game.speeds.size {
     extra_percent(boosts, workshop, now.tick) == extra_percent(boosts, workshop, game.tick)
-  } by {
-    same_percent(boosts, workshop, game.tick, now.tick, ticks)
-  }
-
-  prove paces_of(now.speeds, boosts, now.tick) == paces_of(game.speeds, boosts, game.tick)
-  prove every store, good in game.paid() {
-    follows(good, stretch.flows[store], stretch.trends[store], tick)
   }
 
   same_work(
@@ -289,9 +238,6 @@ proof fn tick_extends(stretch: Stretch, ticks: Int, tick: Int) {
 
   tick_is_alike(stretch, ticks, tick)
   paid = stretch.game.paid()
-  prove every store, good in paid {
-    follows(good, stretch.flows[store], stretch.trends[store], tick)
-  }
 
   prove all_tidied(now.paid(), now.work(stretch.rules, stretch.order))
     == all_drifted(paid, stretch.trends, tick + 1)
@@ -315,7 +261,6 @@ pub proof fn jump_is_exact(stretch: Stretch, ticks: Int, tick: Int) {
 
   if tick > 0 {
     jump_is_exact(stretch, ticks, tick - 1)
-    tick_is_alike(stretch, ticks, tick - 1)
     tick_extends(stretch, ticks, tick - 1)
   }
 }

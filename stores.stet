@@ -80,7 +80,6 @@ fn Store.trend(self, flow: Flow) -> Trend {
     above_crumbs = (stock - crumb_size) / -gain
     prove gain == flow.made - flow.used
     prove every ticks in 1..above_crumbs { stock + gain * (ticks + 1) >= crumb_size }
-    prove every ticks in 0..suffices { flow.needed <= stock + gain * ticks <= stock }
     if flow.made == 0 { suffices } else { min(suffices, max(above_crumbs, 1)) }
   }
 
@@ -141,7 +140,6 @@ pub fn are_distinct_stores(positions: [Size], store_count: Size) -> Bool {
 
   var seen = Set<Size>()
   for at, position in positions {
-    invariant are_distinct(positions[..at], store_count)
     invariant every other: Size { seen.has(other) == positions[..at].has(other) }
 
     if position >= store_count or seen.has(position) { return false }

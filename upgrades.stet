@@ -65,19 +65,11 @@ pub fn ticks_to_afford(costs: [Cost], stores: [Store], trends: [Trend]) -> i128 
   claim every ticks in 0..result { not is_affordable(costs, all_drifted(goods, trends, ticks)) }
 
   var ticks: i128 = 0
-  for at, cost in costs {
-    invariant is_affordable(costs[..at], goods) or ticks >= 1
-    invariant every sooner in 0..ticks {
-      not is_affordable(costs, all_drifted(goods, trends, sooner))
-    }
-
+  for cost in costs {
     missing = in_parts(cost.items) - stores[cost.store].stock.total()
     gain = trends[cost.store].gain
     if missing <= 0 { continue }
     wait = if gain > 0 { divide_up(missing, gain) } else { forever }
-    prove every sooner in 0..wait {
-      all_drifted(goods, trends, sooner)[cost.store].stock < in_parts(cost.items)
-    }
 
     ticks = max(ticks, wait)
   }

@@ -77,6 +77,7 @@ pub fn work(recipes: [Recipe], order: [Size], paces: [Parts], stores: [Store]) -
 
   var flows = List.filled(stores.size, Flow {})
   for turn, workshop in order {
+    // The flows add up the turns that have been taken.
     invariant are_flows_of(flows, carried_out(jobs[..turn], goods_of(stores)), stores)
 
     take_turn(
@@ -91,6 +92,7 @@ pub fn work(recipes: [Recipe], order: [Size], paces: [Parts], stores: [Store]) -
   flows
 }
 
+// Adds one workshop's work to the flows, which are those of the jobs already `done`.
 fn take_turn(
   recipe: Recipe,
   pace: Parts,
@@ -122,12 +124,7 @@ fn work_possible(
   }
 
   var parts = pace
-  for at, input in inputs {
-    invariant parts == allowed(inputs[..at], pace, goods_of(stores), done)
-    invariant every earlier in inputs[..at] {
-      parts * earlier.count <= on_hand(goods_of(stores), done, earlier.store)
-    }
-
+  for input in inputs {
     flow = flows[input.store]
     enough_for = (stores[input.store].stock.total() + flow.made - flow.used) / input.count
     if enough_for < parts { parts = enough_for }
