@@ -13,7 +13,7 @@ import ./world { Rules, State }
 pub data Game { rules: Rules, state: State }
 
 // Some of these divide an item's parts, and some leave crumbs.
-const counts: List<Int> = [1, 1, 1, 2, 3, 3, 7, 17, 19]
+const counts: List<Int> = [1, 1, 1, 2, 3, 3, 7, 17, 19, 999_983]
 
 fn pick(edit rng: random.Rng, choices: [Int]) -> Int { choices[rng.below(choices.size)] }
 
