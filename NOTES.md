@@ -18,3 +18,17 @@
 5. Nothing appears or vanishes: the account explains every change in a store, and goods are only
    wasted when their store is full.
 6. Catching up takes time for what happened while I was away, and not for how long I was away.
+
+## Other rules
+- An upgrade that can't be afforded holds up those behind it, even for ever. Nothing is saved up for
+  it, so a workshop that uses a good as fast as it's made can keep it waiting.
+- An upgrade takes at least one tick, and changes one workshop's speed or one store's limit. To have
+  one build a new workshop, list that workshop from the start with a speed of 0 batches.
+- An upgrade's cost comes out of whole items of stock, and never out of crumbs.
+- If the server moves a started upgrade down the queue, it pauses and isn't paid for again. If the
+  server removes it, any refund is the server's job.
+- A boost can't slow a workshop. One that ends before it begins does nothing.
+- A speed that doesn't divide an item's parts is rounded up by less than a part in each tick, so a
+  batch is never late on that account. A starved workshop's share is rounded down, so its batch can
+  be.
+- A saved game whose store is over its limit is refused, and not trimmed.
