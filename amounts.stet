@@ -21,7 +21,11 @@ pub data TooLarge {}
 
 pub fn in_parts(items: Items) -> Parts { i128(items) * parts_per_item }
 
-pub fn Amount.total(self) -> Parts { in_parts(@items) + @parts }
+pub fn Amount.total(self) -> Parts {
+  claim result == @items * parts_per_item + @parts
+
+  in_parts(@items) + @parts
+}
 
 pub fn Amount.of(total: Parts) -> Amount {
   claim result.total() == total
