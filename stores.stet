@@ -78,6 +78,10 @@ fn Store.trend(self, flow: Flow) -> Trend {
     // It empties. While it's supplied, its last few parts would be set aside.
     suffices = (stock - flow.needed) / -gain + 1
     above_crumbs = (stock - crumb_size) / -gain
+
+    // Each of those ticks starts with enough, and ends above the crumbs. These keep the proof
+    // quick.
+    prove every ticks in 0..suffices { flow.needed <= stock + gain * ticks <= stock }
     prove gain == flow.made - flow.used
     prove every ticks in 1..above_crumbs { stock + gain * (ticks + 1) >= crumb_size }
     if flow.made == 0 { suffices } else { min(suffices, max(above_crumbs, 1)) }
