@@ -5,6 +5,7 @@ must not panic
 import ./account { Account, Ledger }
 import ./amounts { TooLarge }
 import ./order { Loop, work_order }
+import ./rulebook { turn_order }
 import ./steady { ticks_add_up }
 import ./world { Rules, State }
 
@@ -28,14 +29,8 @@ pub type Problem =
   | too_large
 
 // Says whether the outcome has the state and the account of playing every tick by the rulebook.
-pub spec fn is_played(
-  outcome: Outcome,
-  rules: Rules,
-  order: [Size],
-  saved: State,
-  until: Int,
-) -> Bool {
-  (game, ticks) = (saved.game(), until - saved.tick)
+pub spec fn is_played(outcome: Outcome, rules: Rules, saved: State, until: Int) -> Bool {
+  (game, order, ticks) = (saved.game(), turn_order(rules.recipes), until - saved.tick)
   outcome.state.tick == until
     and outcome.state.game() == game.played(rules, order, ticks)
     and outcome.account.starts == game.starts_over(rules, order, ticks)
@@ -47,10 +42,7 @@ pub spec fn is_played(
 
 // Plays the ticks from `saved.tick` up to `until`, which is the tick of the state that's returned.
 export fn advance(rules: Rules, saved: State, until: Int) -> Outcome fails Problem {
-  claim if succeeds {
-    is_played(result, rules, work_order(rules.recipes, saved.stores.size), saved, until)
-  }
-
+  claim if succeeds { is_played(result, rules, saved, until) }
   claim terminates
 
   // A state that it returns can be advanced again, and a sound one is only refused for these

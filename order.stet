@@ -1,5 +1,8 @@
 // The order in which workshops take their turns in a tick.
 
+part proofs/order
+
+import ./rulebook { awaited_by, first_turns, lists, supplies, taker, turn_order }
 import ./workshops { Recipe }
 
 // This workshop needs something that it makes, directly or through others.
@@ -12,6 +15,7 @@ type Progress = unseen | waiting | placed
 pub fn work_order(recipes: [Recipe], store_count: Size) -> List<Size> fails Loop {
   proved require every recipe in recipes { recipe.is_sound(store_count) }
   claim terminates
+  claim if succeeds { result == turn_order(recipes) }
 
   // Every workshop gets exactly one turn.
   claim if succeeds {
@@ -25,7 +29,10 @@ pub fn work_order(recipes: [Recipe], store_count: Size) -> List<Size> fails Loop
   var makers = makers_by_store(recipes, store_count)
   var order = List<Size>(), progress = List.filled(recipes.size, Progress.unseen)
   for first in 0..recipes.size {
-    invariant are_workshops(makers, recipes.size), is_tracked(progress, order, :placed)
+    invariant are_makers(makers, recipes, progress), is_tracked(progress, order, :placed)
+    invariant order == first_turns(recipes, order.size)
+    invariant order.size + progress.count(each => each is :unseen) == recipes.size
+    invariant every earlier in 0..first { progress[earlier] is :placed }
     invariant every workshop in 0..recipes.size { progress[workshop] is not :waiting }
 
     if progress[first] is :placed { continue }
@@ -37,13 +44,21 @@ pub fn work_order(recipes: [Recipe], store_count: Size) -> List<Size> fails Loop
       invariant is_tracked(progress, order, :placed), is_tracked(progress, chain, :waiting)
       invariant every earlier in 0..first { progress[earlier] is :placed }
       invariant progress[first] is not :unseen
+      invariant are_makers(makers, recipes, progress), order == first_turns(recipes, order.size)
+      invariant order.size + chain.size + progress.count(each => each is :unseen) == recipes.size
+      invariant if chain.size > 0 { chain[0] == first }
+      invariant every at in 1..chain.size {
+        is_awaited(recipes, progress, chain[at - 1], chain[at])
+      }
+
       decreases 2 * progress.count(each => each is :unseen) + chain.size
 
-      if next_supplier(recipes[workshop], edit makers, progress) is some(supplier) {
+      if next_supplier(recipes, workshop, edit makers, progress) is some(supplier) {
         if progress[supplier] is :waiting { fail Loop { workshop: supplier } }
         progress[supplier] = :waiting
         chain.push(supplier)
       } else {
+        proof turn_follows_the_rulebook(recipes, progress, order, chain)
         progress[workshop] = :placed
         order.push(workshop)
         _ = chain.pop()
@@ -54,43 +69,66 @@ pub fn work_order(recipes: [Recipe], store_count: Size) -> List<Size> fails Loop
   order
 }
 
-// Says whether the list has just the workshops that are at this stage, once each.
-spec fn is_tracked(progress: [Progress], list: [Size], stage: Progress) -> Bool {
-  (every workshop in list { workshop < progress.size }) and every workshop in 0..progress.size {
-    list.count_of(workshop) == if progress[workshop] == stage { 1 } else { 0 }
-  }
-}
-
-spec fn are_workshops(makers: [List<Size>], workshop_count: Int) -> Bool {
-  every list in makers {
-    every maker in list { maker < workshop_count }
-  }
-}
-
 // Returns the workshops that make each store's good, with the earliest listed at the end.
 fn makers_by_store(recipes: [Recipe], store_count: Size) -> List<List<Size>> {
   proved require every recipe in recipes { recipe.is_sound(store_count) }
-  claim result.size == store_count, are_workshops(result, recipes.size)
+  claim result.size == store_count
+  claim every store, list in result { is_stack_of_makers(list, recipes, store) }
+  claim every store, list in result {
+    every maker, recipe in recipes {
+      if lists(recipe.outputs, store) { list.has(maker) }
+    }
+  }
 
   var makers = List.filled(store_count, List<Size>())
   for workshop, recipe in reverse recipes {
+    invariant every store, list in makers { is_stack_of_makers(list, recipes, store) }
+    invariant every list in makers {
+      every maker in list { maker >= workshop }
+    }
+
+    invariant every store, list in makers {
+      every maker in workshop..recipes.size {
+        if lists(recipes[maker].outputs, store) { list.has(maker) }
+      }
+    }
+
     for output in recipe.outputs { makers[output.store].push(workshop) }
   }
 
   makers
 }
 
-// Returns the earliest listed workshop that makes one of the recipe's inputs and isn't placed yet.
-// It drops the placed makers that it passes, so that they aren't looked at again.
-fn next_supplier(recipe: Recipe, edit makers: [List<Size>], progress: [Progress]) -> Size? {
-  proved require recipe.is_sound(makers.size), are_workshops(makers, progress.size)
-  claim are_workshops(makers, progress.size)
+// Returns the earliest listed workshop that makes one of the user's inputs and isn't placed yet. It
+// drops the placed makers that it passes, so that they aren't looked at again.
+fn next_supplier(
+  recipes: [Recipe],
+  user: Size,
+  edit makers: [List<Size>],
+  progress: [Progress],
+) -> Size? {
+  proved require user < recipes.size, recipes[user].is_sound(makers.size)
+  proved require are_makers(makers, recipes, progress)
+  claim are_makers(makers, recipes, progress)
   claim if result is some(supplier) {
-    supplier < progress.size and progress[supplier] is not :placed
+    is_awaited(recipes, progress, user, supplier)
+  } else {
+    are_placed(recipes, progress, user, recipes.size)
   }
 
   var earliest: Size? = none
-  for input in recipe.inputs {
+  for at, input in recipes[user].inputs {
+    invariant are_makers(makers, recipes, progress)
+    invariant if earliest is some(maker) {
+      supplies(recipes, maker, user) and progress[maker] is not :placed
+    }
+
+    invariant every seen in recipes[user].inputs[..at] {
+      every maker in 0..(earliest else recipes.size) {
+        if lists(recipes[maker].outputs, seen.store) { progress[maker] is :placed }
+      }
+    }
+
     edit unplaced = makers[input.store]
     while unplaced.last() is some(maker) and progress[maker] is :placed { _ = unplaced.pop() }
     if unplaced.last() is some(maker) { earliest = min(maker, earliest else maker) }

@@ -9,7 +9,7 @@ fn recipe(inputs: [Good], outputs: [Good]) -> Recipe {
   }
 }
 
-fn supplies(maker: Recipe, user: Recipe) -> Bool {
+fn feeds(maker: Recipe, user: Recipe) -> Bool {
   maker.outputs.any(output => user.inputs.any(input => input.store == output.store))
 }
 
@@ -28,7 +28,7 @@ test "suppliers go first, and only a real loop is refused" (pairs: List<(Good, G
 
   // Workshops without suppliers are struck off until there are none, which leaves any loops.
   var left = copy recipes
-  while left.find_where(user => not left.any(maker => supplies(maker, user))) is some(at) {
+  while left.find_where(user => not left.any(maker => feeds(maker, user))) is some(at) {
     _ = left.remove(at)
   }
 
@@ -40,6 +40,6 @@ test "suppliers go first, and only a real loop is refused" (pairs: List<(Good, G
   order = work_order(recipes, 5)
   expect order.sorted() == List.filled_by(recipes.size, at => Size(at))
   for turn, user in order {
-    expect not order[turn..].any(maker => supplies(recipes[maker], recipes[user]))
+    expect not order[turn..].any(maker => feeds(recipes[maker], recipes[user]))
   }
 }

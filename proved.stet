@@ -3,8 +3,7 @@
 import ./account { Totals }
 import ./amounts { parts_per_item }
 import ./idle { advance }
-import ./order { work_order }
-import ./rulebook { Game }
+import ./rulebook { Game, turn_order }
 import ./steady { ticks_add_up }
 import ./stores { Store }
 import ./world { Rules, State }
@@ -26,13 +25,7 @@ pub proof fn visits_make_no_difference(rules: Rules, saved: State, visit: Int, u
   if advance(rules, saved, visit) returns first
       and advance(rules, first.state, until) returns second
       and advance(rules, saved, until) returns whole {
-    ticks_add_up(
-      saved.game(),
-      rules,
-      work_order(rules.recipes, saved.stores.size),
-      visit - saved.tick,
-      until - visit,
-    )
+    ticks_add_up(saved.game(), rules, turn_order(rules.recipes), visit - saved.tick, until - visit)
     game_leaves_nothing_out(whole.state, second.state)
   }
 }
@@ -61,13 +54,7 @@ pub proof fn upgrades_start_when_due(rules: Rules, saved: State, visit: Int, unt
 
   if advance(rules, saved, visit) returns seen {
     prove is_due(seen.state) == seen.state.game().starts()
-    starts_are_listed(
-      saved.game(),
-      rules,
-      work_order(rules.recipes, saved.stores.size),
-      until - saved.tick,
-      visit,
-    )
+    starts_are_listed(saved.game(), rules, turn_order(rules.recipes), until - saved.tick, visit)
   }
 }
 
@@ -97,13 +84,7 @@ pub proof fn account_balances(rules: Rules, saved: State, until: Int, store: Siz
   }
 
   if advance(rules, saved, until) succeeds {
-    ticks_balance(
-      saved.game(),
-      rules,
-      work_order(rules.recipes, saved.stores.size),
-      until - saved.tick,
-      store,
-    )
+    ticks_balance(saved.game(), rules, turn_order(rules.recipes), until - saved.tick, store)
   }
 }
 

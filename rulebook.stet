@@ -41,6 +41,44 @@ pub spec fn count_of(portions: [Portion], store: Int) -> Int {
   portions.sum(portion => if portion.store == store { Int(portion.count) } else { 0 })
 }
 
+pub spec fn lists(portions: [Portion], store: Int) -> Bool {
+  any portion in portions { portion.store == store }
+}
+
+// Says whether one workshop makes something that another uses.
+pub spec fn supplies(recipes: [Recipe], maker: Int, user: Int) -> Bool {
+  0 <= maker < recipes.size
+    and 0 <= user < recipes.size
+    and any input in recipes[user].inputs { lists(recipes[maker].outputs, input.store) }
+}
+
+// Returns the earliest listed of a workshop's suppliers that hasn't had its turn.
+pub spec fn awaited_by(recipes: [Recipe], done: [Size], user: Int) -> Int? {
+  range_list(0, recipes.size)
+    .find_where(maker => supplies(recipes, maker, user) and not done.has(maker))
+}
+
+// Returns who gets the turn that's offered to a workshop. It passes the turn to the supplier that
+// it's waiting for, which may pass it on again. Only a loop could use up the `passes`.
+pub spec fn taker(recipes: [Recipe], done: [Size], workshop: Int, passes: Int) -> Int {
+  decreases passes
+
+  if passes <= 0 { return workshop }
+  supplier = awaited_by(recipes, done, workshop) else return workshop
+  taker(recipes, done, supplier, passes - 1)
+}
+
+// Returns who takes each of a tick's first turns. Each is offered to the earliest listed workshop
+// that hasn't had one.
+pub spec fn first_turns(recipes: [Recipe], count: Int) -> [Size] {
+  if count <= 0 { return [] }
+  done = first_turns(recipes, count - 1)
+  offered = range_list(0, recipes.size).find_where(workshop => not done.has(workshop)) else 0
+  done + [Size.of(taker(recipes, done, offered, recipes.size)) else 0]
+}
+
+pub spec fn turn_order(recipes: [Recipe]) -> [Size] { first_turns(recipes, recipes.size) }
+
 // So many parts of a batch of a recipe, which a workshop could do or has done.
 pub spec data Job { recipe: Recipe, parts: Int }
 
