@@ -5,7 +5,7 @@ must not panic
 import ./account { Account, Ledger }
 import ./amounts { TooLarge }
 import ./order { Loop, work_order }
-import ./rulebook { turn_order }
+import ./rulebook { depends_on, has_loop, turn_order }
 import ./steady { ticks_add_up }
 import ./world { Rules, State }
 
@@ -51,6 +51,10 @@ export fn advance(rules: Rules, saved: State, until: Int) -> Outcome fails Probl
   claim if saved.fits(rules) and saved.tick <= until {
     succeeds or fails :looping_workshop(_) or fails :too_large
   }
+
+  // No loop is played, and a workshop is only blamed for a loop that it's in.
+  claim if succeeds { not has_loop(rules.recipes) }
+  claim if fails :looping_workshop(workshop) { depends_on(rules.recipes, workshop, workshop) }
 
   if until < saved.tick { fail :clock_went_back }
   check_names(rules, saved)

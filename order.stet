@@ -2,7 +2,9 @@
 
 part proofs/order
 
-import ./rulebook { awaited_by, first_turns, lists, supplies, taker, turn_order }
+import ./rulebook {
+  Chain, awaited_by, depends_on, first_turns, has_loop, lists, supplies, taker, turn_order,
+}
 import ./workshops { Recipe }
 
 // This workshop needs something that it makes, directly or through others.
@@ -10,12 +12,40 @@ pub data Loop { workshop: Size }
 
 type Progress = unseen | waiting | placed
 
+// Says whether every workshop's turn comes after those of all its suppliers.
+pub spec fn puts_suppliers_first(order: [Size], recipes: [Recipe]) -> Bool {
+  every turn, user in order {
+    every maker in 0..recipes.size {
+      if supplies(recipes, maker, user) { order[..turn].has(maker) }
+    }
+  }
+}
+
+// Says whether a workshop only goes ahead of an earlier listed one in order to supply it, or to
+// supply one that's listed earlier still.
+pub spec fn keeps_rivals_in_place(order: [Size], recipes: [Recipe]) -> Bool {
+  every turn, workshop in order {
+    every rival in 0..workshop {
+      order[..turn].has(rival) or any user in 0..=rival { depends_on(recipes, user, workshop) }
+    }
+  }
+}
+
 // Returns the workshops in their listed order, except that each one's suppliers are moved ahead of
 // it. So goods can pass down a whole chain in one tick, and no workshop starves its own supplier.
 pub fn work_order(recipes: [Recipe], store_count: Size) -> List<Size> fails Loop {
   proved require every recipe in recipes { recipe.is_sound(store_count) }
   claim terminates
   claim if succeeds { result == turn_order(recipes) }
+
+  // It's refused just when there's a loop, and the workshop that's named is in one.
+  claim fails == has_loop(recipes)
+  claim if fails Loop { workshop } { depends_on(recipes, workshop, workshop) }
+
+  // Nobody loses a scarce good by being given the wrong turn.
+  claim if succeeds {
+    puts_suppliers_first(result, recipes) and keeps_rivals_in_place(result, recipes)
+  }
 
   // Every workshop gets exactly one turn.
   claim if succeeds {
@@ -31,6 +61,7 @@ pub fn work_order(recipes: [Recipe], store_count: Size) -> List<Size> fails Loop
   for first in 0..recipes.size {
     invariant are_makers(makers, recipes, progress), is_tracked(progress, order, :placed)
     invariant order == first_turns(recipes, order.size)
+    invariant puts_suppliers_first(order, recipes), keeps_rivals_in_place(order, recipes)
     invariant order.size + progress.count(each => each is :unseen) == recipes.size
     invariant every earlier in 0..first { progress[earlier] is :placed }
     invariant every workshop in 0..recipes.size { progress[workshop] is not :waiting }
@@ -45,6 +76,7 @@ pub fn work_order(recipes: [Recipe], store_count: Size) -> List<Size> fails Loop
       invariant every earlier in 0..first { progress[earlier] is :placed }
       invariant progress[first] is not :unseen
       invariant are_makers(makers, recipes, progress), order == first_turns(recipes, order.size)
+      invariant puts_suppliers_first(order, recipes), keeps_rivals_in_place(order, recipes)
       invariant order.size + chain.size + progress.count(each => each is :unseen) == recipes.size
       invariant if chain.size > 0 { chain[0] == first }
       invariant every at in 1..chain.size {
@@ -54,11 +86,16 @@ pub fn work_order(recipes: [Recipe], store_count: Size) -> List<Size> fails Loop
       decreases 2 * progress.count(each => each is :unseen) + chain.size
 
       if next_supplier(recipes, workshop, edit makers, progress) is some(supplier) {
-        if progress[supplier] is :waiting { fail Loop { workshop: supplier } }
+        if progress[supplier] is :waiting {
+          proof chain_closes(recipes, chain, supplier)
+          fail Loop { workshop: supplier }
+        }
+
         progress[supplier] = :waiting
         chain.push(supplier)
       } else {
         proof turn_follows_the_rulebook(recipes, progress, order, chain)
+        proof turn_is_fair(recipes, progress, order, chain)
         progress[workshop] = :placed
         order.push(workshop)
         _ = chain.pop()
@@ -66,6 +103,7 @@ pub fn work_order(recipes: [Recipe], store_count: Size) -> List<Size> fails Loop
     }
   }
 
+  proof order_rules_out_loops(recipes, order)
   order
 }
 

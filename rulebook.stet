@@ -52,6 +52,26 @@ pub spec fn supplies(recipes: [Recipe], maker: Int, user: Int) -> Bool {
     and any input in recipes[user].inputs { lists(recipes[maker].outputs, input.store) }
 }
 
+// Workshops, of which each is supplied by the next.
+pub spec data Chain { links: List<Int> }
+
+pub spec fn Chain.leads(self, recipes: [Recipe], user: Int, maker: Int) -> Bool {
+  @links.size >= 2
+    and @links[0] == user
+    and @links[@links.size - 1] == maker
+    and every at in 1..@links.size { supplies(recipes, @links[at], @links[at - 1]) }
+}
+
+// Says whether one workshop supplies another, directly or through others. One that depends on
+// itself is part of a loop.
+pub spec fn depends_on(recipes: [Recipe], user: Int, maker: Int) -> Bool {
+  any chain: Chain { chain.leads(recipes, user, maker) }
+}
+
+pub spec fn has_loop(recipes: [Recipe]) -> Bool {
+  any workshop in 0..recipes.size { depends_on(recipes, workshop, workshop) }
+}
+
 // Returns the earliest listed of a workshop's suppliers that hasn't had its turn.
 pub spec fn awaited_by(recipes: [Recipe], done: [Size], user: Int) -> Int? {
   range_list(0, recipes.size)

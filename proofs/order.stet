@@ -1,4 +1,4 @@
-// Why the search in order.stet finds the rulebook's order of turns.
+// Why the search in order.stet finds the rulebook's order of turns, or else a real loop.
 
 part of order
 
@@ -76,6 +76,64 @@ proof fn chain_ends_with_the_taker(
     prove awaited_by(recipes, order, chain[from]) == chain[from + 1]
   } else {
     prove awaited_by(recipes, order, last) is none
+  }
+}
+
+proof fn chain_is_a_dependence(recipes: [Recipe], links: [Int]) {
+  require links.size >= 2, every at in 1..links.size { supplies(recipes, links[at], links[at - 1]) }
+  claim depends_on(recipes, links[0], links[links.size - 1])
+
+  prove Chain { links }.leads(recipes, links[0], links[links.size - 1])
+}
+
+// A chain whose last workshop is supplied by one that's already in it has a loop.
+proof fn chain_closes(recipes: [Recipe], chain: [Size], supplier: Size) {
+  require every at in 1..chain.size { supplies(recipes, chain[at], chain[at - 1]) }
+  require chain.has(supplier), supplies(recipes, supplier, chain[chain.size - 1])
+  claim depends_on(recipes, supplier, supplier)
+
+  if chain.find(supplier) is some(at) { chain_is_a_dependence(recipes, chain[at..] + [supplier]) }
+}
+
+// The last of a whole chain comes after its suppliers, and only goes early for the first's sake.
+proof fn turn_is_fair(recipes: [Recipe], progress: [Progress], order: [Size], chain: [Size]) {
+  spec longer = order + [chain[chain.size - 1]]
+
+  require progress.size == recipes.size, is_tracked(progress, order, :placed)
+  require is_whole_chain(chain, recipes, progress), chain[0] < recipes.size
+  require every earlier in 0..chain[0] { progress[earlier] is :placed }
+  require puts_suppliers_first(order, recipes), keeps_rivals_in_place(order, recipes)
+
+  claim puts_suppliers_first(longer, recipes), keeps_rivals_in_place(longer, recipes)
+
+  prove every each in 0..recipes.size { order.has(each) == (progress[each] is :placed) }
+  prove every turn in 0..=order.size { longer[..turn] == order[..turn] }
+  if chain.size > 1 { chain_is_a_dependence(recipes, chain) }
+}
+
+// If suppliers go first, all that a workshop depends on have earlier turns than it does.
+proof fn chain_goes_first(recipes: [Recipe], order: [Size], turn: Int, chain: Chain, at: Int) {
+  require puts_suppliers_first(order, recipes), 0 <= turn < order.size, 1 <= at < chain.links.size
+  require chain.leads(recipes, order[turn], order[turn])
+  claim any earlier in 0..turn { order[earlier] == chain.links[at] }
+
+  decreases at
+
+  if at > 1 { chain_goes_first(recipes, order, turn, chain, at - 1) }
+}
+
+// So if each has one turn, none depends on itself.
+proof fn order_rules_out_loops(recipes: [Recipe], order: [Size]) {
+  require puts_suppliers_first(order, recipes)
+  require every workshop in 0..recipes.size { order.count_of(workshop) == 1 }
+  claim not has_loop(recipes)
+
+  prove every workshop in 0..recipes.size {
+    every chain: Chain { not chain.leads(recipes, workshop, workshop) }
+  } by {
+    if order.find_where(each => each == workshop) is some(turn) {
+      chain_goes_first(recipes, order, turn, chain, chain.links.size - 1)
+    }
   }
 }
 
