@@ -64,6 +64,25 @@ test "goods pass down a chain in one tick, however its workshops are listed" {
   expect advance(rules, state, 3).state.stores[juice].stock == whole(1)
 }
 
+test "of two rivals for scarce apples, the one that's listed first gets them" {
+  (first, second) = each((1, 2), (2, 1))
+  rivals = [first, second].map(made => Recipe {
+    inputs: portions([(apples, 1)]),
+    outputs: portions([(Size(made), 1)]),
+  })
+
+  var recipes = copy rivals
+  recipes.insert(each(0, 1, 2), farm_rules().recipes[orchard])
+  state = State {
+    tick: 0,
+    stores: List.filled(3, Store { limit: 100 }),
+    speeds: List.filled(3, Speed { batches: 1, ticks: 1 }),
+  }
+
+  stores = advance(Rules { recipes }, state, 10).state.stores
+  expect stores[first].stock == whole(10) and stores[second].stock == whole(0)
+}
+
 test "a clock that went back is refused, and one that stood still changes nothing" {
   state = advance(farm_rules(), farm(6), 10).state
   expect advance(farm_rules(), state, 9) fails :clock_went_back
@@ -86,6 +105,13 @@ test "a loop is refused" {
   var rules = farm_rules()
   rules.recipes[orchard].inputs = portions([(juice, 1)])
   expect advance(rules, farm(6), 1) fails :looping_workshop(orchard)
+}
+
+test "a workshop that only waits on a loop isn't blamed for it" {
+  var rules = farm_rules()
+  rules.recipes[orchard] = Recipe { inputs: portions([(juice, 1)]), outputs: [] }
+  rules.recipes[press].inputs = portions([(juice, 1)])
+  expect advance(rules, farm(6), 1) fails :looping_workshop(press)
 }
 
 expect advance(farm_rules(), State { ..farm(6), speeds: [] }, 1) fails :wrong_speed_count

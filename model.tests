@@ -43,7 +43,8 @@ fn some_portions(edit rng: random.Rng, from: Int, to: Int) -> List<Portion> {
   portions
 }
 
-// Each workshop makes later goods out of earlier ones, and they're listed with suppliers first.
+// Each workshop makes later goods out of earlier ones, so there's no loop. Most worlds list them in
+// no particular order.
 pub fn any_game(seed: Int, size: Int) -> Game {
   var rng = random.new(seed)
   goods = 1 + rng.below(size)
@@ -61,6 +62,7 @@ pub fn any_game(seed: Int, size: Int) -> Game {
     }
   }
 
+  if rng.below(4) > 0 { rng.shuffle(edit rules.recipes) }
   for _ in 0..rng.below(size) {
     (workshop, from) = (rng.below(state.speeds.size), rng.below(80))
     extra_percent = pick(edit rng, [0, 33, 100, 250])
@@ -132,7 +134,27 @@ fn model_after(outcome: Outcome) -> Model {
   model
 }
 
-fn Model.play(edit self, rules: Rules) {
+// Gives a workshop its turn, after giving theirs to any of its suppliers that haven't had one.
+fn add_turn(recipes: [Recipe], workshop: Int, edit turns: List<Int>) {
+  if turns.has(workshop) { return }
+  inputs = recipes[workshop].inputs.map(input => input.store)
+  for maker, recipe in recipes {
+    if recipe.outputs.any(output => inputs.has(output.store)) {
+      add_turn(recipes, maker, edit turns)
+    }
+  }
+
+  turns.push(workshop)
+}
+
+fn turns_of(recipes: [Recipe]) -> List<Int> {
+  var turns = List<Int>()
+  for workshop in 0..recipes.size { add_turn(recipes, workshop, edit turns) }
+
+  turns
+}
+
+fn Model.play(edit self, rules: Rules, turns: [Int]) {
   var is_building = false
   if @queue.first() is some(next) {
     is_building = next.progress > 0
@@ -147,7 +169,7 @@ fn Model.play(edit self, rules: Rules) {
   }
 
   made_before = @goods.map(good => good.made)
-  for workshop in 0..rules.recipes.size { @run(rules, workshop) }
+  for workshop in turns { @run(rules, workshop) }
   for at in 0..@goods.size { tidy(edit @goods[at], @goods[at].made > made_before[at]) }
 
   @tick += 1
@@ -201,9 +223,10 @@ fn tidy(edit good: Good, was_supplied: Bool) {
 test "an advance gives the state and the account of playing every tick" (seed: Int) {
   for variation in 0..10 {
     Game { rules, state } = any_game(seed +% variation *% 7919, 6)
+    turns = turns_of(rules.recipes)
     var model = model_of(state)
     for until in [5, 6, 21, 50, 160] {
-      while model.tick < until { model.play(rules) }
+      while model.tick < until { model.play(rules, turns) }
       expect model_after(advance(rules, state, until)) == model
     }
   }
