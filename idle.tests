@@ -123,6 +123,14 @@ test "an account that's too large to report is refused" {
   expect advance(farm_rules(), state, 2) fails :too_large
 }
 
+test "a boosted speed is judged by what it comes to in a tick, however it's written" {
+  var rules = farm_rules(), state = farm(6)
+  rules.boosts.push(Boost { workshop: orchard, extra_percent: 100_000_000, from: 0, until: 1 })
+  batches: Items = each(1, max_items)
+  state.speeds[orchard] = Speed { batches, ticks: batches }
+  expect advance(rules, state, 1).account.totals[apples].made == whole(1_000_001)
+}
+
 test "a boost counts for just its own ticks" {
   var rules = farm_rules()
   rules.boosts.push(Boost { workshop: orchard, extra_percent: 150, from: 10, until: 30 })

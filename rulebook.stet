@@ -8,6 +8,9 @@ import ./upgrades { Cost, Effect, Upgrade }
 import ./workshops { Portion, Recipe, Speed }
 import ./world { Rules }
 
+// Says whether these parts make more than 10^18 whole items.
+pub spec fn is_too_large(parts: Int) -> Bool { parts / parts_per_item > 1_000_000_000_000_000_000 }
+
 // A store, all in parts of an item.
 pub spec data Good { limit: Int, stock: Int, crumbs: Int }
 

@@ -1,9 +1,9 @@
 // A workshop turns goods into other goods, at a speed. Stores and workshops are named by their
 // positions in their lists.
 
-import ./amounts { Items, Parts, TooLarge, add_times, divide_up, in_parts }
+import ./amounts { Items, Parts, TooLarge, add_times, parts_per_item, scale_up }
 import ./rulebook {
-  Job, allowed, carried_out, count_of, jobs_of, made_by, on_hand, pace_of, used_by,
+  Job, allowed, carried_out, count_of, is_too_large, jobs_of, made_by, on_hand, pace_of, used_by,
 }
 import ./steady { needed_by }
 import ./stores { Flow, Store, are_distinct_stores, crumb_size, goods_of }
@@ -44,9 +44,9 @@ pub data Speed { batches: Items, ticks: Ticks }
 pub fn Speed.pace(self, percent: i128) -> Parts fails TooLarge {
   require percent >= 0
   claim if succeeds { result == pace_of(self, percent) }
+  claim fails == is_too_large(pace_of(self, percent))
 
-  parts = in_parts(@batches).checked_mul(percent) else fail TooLarge {}
-  Parts.of(divide_up(parts, i128(@ticks) * 100)) else fail TooLarge {}
+  scale_up(i128(@batches) * (parts_per_item / 100), percent, @ticks)
 }
 
 // Says whether the flows are those of these jobs, and the stores had enough for them.

@@ -1,4 +1,4 @@
-import ./amounts { Amount, parts_per_item }
+import ./amounts { Amount }
 
 const apples = 0
 const sugar = 1
