@@ -44,6 +44,7 @@ pub spec fn is_played(outcome: Outcome, rules: Rules, saved: State, until: Int) 
 export fn advance(rules: Rules, saved: State, until: Int) -> Outcome fails Problem {
   claim if succeeds { is_played(result, rules, saved, until) }
   claim terminates
+  claim never panics
 
   // A state that it returns can be advanced again, and a sound one is only refused for these
   // reasons.

@@ -71,6 +71,18 @@ pub spec fn contents(store: Store) -> Int {
   store.stock.items * parts_per_item + store.stock.parts + store.crumbs
 }
 
+// No store is ever returned with less than nothing in it, or with more than its limit.
+pub proof fn stores_stay_in_bounds(rules: Rules, saved: State, until: Int) {
+  claim if advance(rules, saved, until) returns after {
+    every store in after.state.stores {
+      store.stock.items >= 0
+        and store.stock.parts >= 0
+        and store.crumbs >= 0
+        and contents(store) <= store.limit * parts_per_item
+    }
+  }
+}
+
 pub spec fn net_gain(totals: Totals) -> Int {
   totals.made.total() - totals.used.total() - totals.spent.total() - totals.wasted.total()
 }

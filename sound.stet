@@ -1,0 +1,119 @@
+// The rulebook keeps a sound game sound: nobody takes what isn't there, so an account only grows.
+
+import ./rulebook {
+  Game, Good, Job, Sums, all_tidied, allowed, carried_out, cost_of, count_of, is_affordable,
+  jobs_of, made_by, on_hand, paces_of, stock_of, used_by,
+}
+import ./upgrades { Cost }
+import ./workshops { Portion }
+import ./world { Rules }
+
+pub spec fn is_sound(game: Game, rules: Rules) -> Bool {
+  (every good in game.goods { good.is_in_bounds() })
+    and (every recipe in rules.recipes { recipe.is_sound(game.goods.size) })
+    and every upgrade in game.queue { upgrades.are_sound(upgrade.costs, game.goods.size) }
+}
+
+pub spec fn has_no_debts(sums: Sums) -> Bool {
+  sums.made >= 0 and sums.used >= 0 and sums.spent >= 0 and sums.wasted >= 0
+}
+
+// Says whether these jobs could be tried on these stores.
+pub spec fn are_workable(jobs: [Job], goods: [Good]) -> Bool {
+  (every good in goods { good.stock >= 0 })
+    and every job in jobs { job.parts >= 0 and job.recipe.is_sound(goods.size) }
+}
+
+proof fn share_is_on_hand(inputs: [Portion], pace: Int, goods: [Good], done: [Job], store: Int) {
+  spec parts = allowed(inputs, pace, goods, done)
+
+  require pace >= 0, workshops.are_sound(inputs, goods.size)
+  require every each in 0..goods.size { on_hand(goods, done, each) >= 0 }, 0 <= store < goods.size
+
+  claim parts >= 0, parts * count_of(inputs, store) <= on_hand(goods, done, store)
+
+  if inputs.last() is some(input) {
+    others = inputs[..inputs.size - 1]
+    share_is_on_hand(others, pace, goods, done, store)
+    prove count_of(inputs, store)
+      == if input.store == store { Int(input.count) } else { count_of(others, store) }
+  }
+}
+
+// No workshop does less than nothing, or uses more than there is.
+pub proof fn work_is_on_hand(jobs: [Job], goods: [Good]) {
+  spec done = carried_out(jobs, goods)
+
+  require are_workable(jobs, goods)
+
+  claim every job in done { job.parts >= 0 }
+  claim every store in 0..goods.size {
+    made_by(done, store) >= 0 and used_by(done, store) >= 0 and on_hand(goods, done, store) >= 0
+  }
+
+  if jobs.last() is some(job) {
+    earlier = jobs[..jobs.size - 1]
+    before = carried_out(earlier, goods)
+    parts = allowed(job.recipe.inputs, job.parts, goods, before)
+    work_is_on_hand(earlier, goods)
+    prove parts >= 0 by {
+      if goods.size > 0 {
+        share_is_on_hand(job.recipe.inputs, job.parts, goods, before, 0)
+      }
+    }
+
+    prove every store in 0..goods.size {
+      parts * count_of(job.recipe.inputs, store) <= on_hand(goods, before, store)
+    } by {
+      share_is_on_hand(job.recipe.inputs, job.parts, goods, before, store)
+    }
+
+    prove done[..done.size - 1] == before
+  }
+}
+
+proof fn cost_is_in_stock(costs: [Cost], goods: [Good], store: Int) {
+  require upgrades.are_sound(costs, goods.size),
+    is_affordable(costs, goods),
+    stock_of(goods, store) >= 0
+  claim cost_of(costs, store) <= stock_of(goods, store)
+
+  if costs.last() is some(cost) {
+    others = costs[..costs.size - 1]
+    cost_is_in_stock(others, goods, store)
+    prove if cost.store == store { cost_of(others, store) == 0 }
+  }
+}
+
+pub proof fn tick_is_sound(game: Game, rules: Rules, order: [Size]) {
+  spec jobs = jobs_of(rules.recipes, order, paces_of(game.speeds, rules.boosts, game.tick))
+
+  require is_sound(game, rules)
+
+  claim are_workable(jobs, game.paid()), is_sound(game.next(rules, order), rules)
+  claim every store in 0..game.goods.size {
+    has_no_debts(game.sums(rules, order, store))
+      and on_hand(game.paid(), game.work(rules, order), store) >= 0
+  }
+
+  prove every store in 0..game.goods.size { game.paid()[store].is_in_bounds() } by {
+    if game.starts() { cost_is_in_stock(game.queue[0].costs, game.goods, store) }
+  }
+
+  prove every pace in paces_of(game.speeds, rules.boosts, game.tick) { pace >= 0 }
+  work_is_on_hand(jobs, game.paid())
+  prove every good in all_tidied(game.paid(), game.work(rules, order)) { good.is_in_bounds() }
+}
+
+pub proof fn ticks_are_sound(game: Game, rules: Rules, order: [Size], ticks: Int) {
+  require is_sound(game, rules)
+  claim is_sound(game.played(rules, order, ticks), rules)
+  claim every store in 0..game.goods.size {
+    has_no_debts(game.sums_over(rules, order, ticks, store))
+  }
+
+  if ticks > 0 {
+    ticks_are_sound(game, rules, order, ticks - 1)
+    tick_is_sound(game.played(rules, order, ticks - 1), rules, order)
+  }
+}
