@@ -1,7 +1,7 @@
 // The account of an advance, and the ledger that it's added up in.
 
-import ./amounts { Amount, Parts, TooLarge, add_times, in_parts }
-import ./rulebook { Sums, cost_of }
+import ./amounts { Amount, Parts, TooLarge, add_times, in_parts, parts_per_item }
+import ./rulebook { Sums, cost_of, is_too_large }
 import ./stores { Flow, Trend }
 import ./upgrades { Cost }
 
@@ -42,6 +42,12 @@ pub fn Ledger.record_work(edit self, flows: [Flow], trends: [Trend], ticks: Int)
     }
   }
 
+  claim if fails and ticks >= 0 and every trend in trends { trend.wasted >= 0 } {
+    any store, before in old @tallies {
+      before.sums().plus(work_sums(flows[store], trends[store], ticks)).are_too_large()
+    }
+  }
+
   for store, flow in flows {
     edit tally = @tallies[store]
     tally.made = add_times(tally.made, flow.made, ticks)
@@ -59,8 +65,18 @@ pub fn Ledger.record_start(edit self, tick: Int, costs: [Cost]) fails TooLarge {
     }
   }
 
+  claim if fails {
+    any store, before in old @tallies { is_too_large(before.spent + cost_of(costs, store)) }
+  }
+
   @starts.push(tick)
-  for cost in costs {
+  for at, cost in costs {
+    invariant every store, before in old @tallies {
+      @tallies[store].sums() == before.sums().plus(Sums { spent: cost_of(costs[..at], store) })
+    }
+
+    prove cost_of(costs[..at], cost.store) + cost.items * parts_per_item
+      <= cost_of(costs, cost.store)
     edit tally = @tallies[cost.store]
     tally.spent = add_times(tally.spent, in_parts(cost.items), 1)
   }

@@ -1,7 +1,7 @@
 // A boost speeds up one workshop for a while.
 
 import ./amounts { Parts, TooLarge }
-import ./rulebook { extra_percent, paces_of }
+import ./rulebook { extra_percent, is_too_large, pace_of, paces_of }
 import ./steady { have_same_boosts }
 import ./stores { forever }
 import ./workshops { Speed }
@@ -16,6 +16,7 @@ pub data Boost { workshop: Size, extra_percent: Percent, from: Int, until: Int }
 pub fn paces(speeds: [Speed], boosts: [Boost], tick: Int) -> List<Parts> fails TooLarge {
   proved require every boost in boosts { boost.workshop < speeds.size }
   claim if succeeds { result == paces_of(speeds, boosts, tick) }
+  claim fails == any pace in paces_of(speeds, boosts, tick) { is_too_large(pace) }
 
   var percents = List.filled(speeds.size, i128(100))
   for at, boost in boosts {
@@ -27,7 +28,10 @@ pub fn paces(speeds: [Speed], boosts: [Boost], tick: Int) -> List<Parts> fails T
   }
 
   var found = List<Parts>()
-  for workshop, speed in speeds { found.push(speed.pace(percents[workshop])) }
+  for workshop, speed in speeds {
+    prove paces_of(speeds, boosts, tick)[workshop] == pace_of(speed, percents[workshop])
+    found.push(speed.pace(percents[workshop]))
+  }
 
   found
 }

@@ -57,6 +57,11 @@ export fn advance(rules: Rules, saved: State, until: Int) -> Outcome fails Probl
   claim if succeeds { not has_loop(rules.recipes) }
   claim if fails :looping_workshop(workshop) { depends_on(rules.recipes, workshop, workshop) }
 
+  // It's refused as too large just when playing every tick would pass 10^18.
+  claim if succeeds or fails :too_large {
+    fails == saved.game().outgrows(rules, turn_order(rules.recipes), until - saved.tick)
+  }
+
   if until < saved.tick { fail :clock_went_back }
   check_names(rules, saved)
   order = work_order(rules.recipes, saved.stores.size) catch Loop { workshop } {
@@ -70,11 +75,13 @@ export fn advance(rules: Rules, saved: State, until: Int) -> Outcome fails Probl
     // The state and the ledger are always those of playing every tick so far.
     invariant state.game() == saved.game().played(rules, order, played)
     invariant ledger.starts == saved.game().starts_over(rules, order, played)
+    invariant not saved.game().is_too_fast_over(rules, order, played)
     invariant every store, tally in ledger.tallies {
       tally.sums() == saved.game().sums_over(rules, order, played, store)
     }
 
     spec from = state.tick
+    proof ticks_add_up(saved.game(), rules, order, from - saved.tick, until - from)
     state.jump(rules, order, until, edit ledger) catch TooLarge {} { fail :too_large }
     proof ticks_add_up(saved.game(), rules, order, from - saved.tick, state.tick - from)
     jumps += 1

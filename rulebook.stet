@@ -287,3 +287,23 @@ pub spec fn Game.starts_over(self, rules: Rules, order: [Size], ticks: Int) -> [
   last = @played(rules, order, ticks - 1)
   @starts_over(rules, order, ticks - 1) + if last.starts() { [last.tick] } else { [] }
 }
+
+// Says whether some workshop's speed, with its boosts, is more than 10^18 batches in this tick.
+pub spec fn Game.is_too_fast(self, rules: Rules) -> Bool {
+  any pace in paces_of(@speeds, rules.boosts, @tick) { is_too_large(pace) }
+}
+
+pub spec fn Game.is_too_fast_over(self, rules: Rules, order: [Size], ticks: Int) -> Bool {
+  if ticks <= 0 { return false }
+  @is_too_fast_over(rules, order, ticks - 1) or @played(rules, order, ticks - 1).is_too_fast(rules)
+}
+
+pub spec fn Sums.are_too_large(self) -> Bool {
+  is_too_large(@made) or is_too_large(@used) or is_too_large(@spent) or is_too_large(@wasted)
+}
+
+// Says whether playing these ticks would take a speed, or a total in their account, past 10^18.
+pub spec fn Game.outgrows(self, rules: Rules, order: [Size], ticks: Int) -> Bool {
+  @is_too_fast_over(rules, order, ticks)
+    or any store in 0..@goods.size { @sums_over(rules, order, ticks, store).are_too_large() }
+}

@@ -4,6 +4,7 @@ import ./rulebook {
   Game, Good, Job, Sums, all_tidied, allowed, carried_out, cost_of, count_of, is_affordable,
   jobs_of, made_by, on_hand, paces_of, stock_of, used_by,
 }
+import ./steady { ticks_add_up }
 import ./upgrades { Cost }
 import ./workshops { Portion }
 import ./world { Rules }
@@ -16,6 +17,13 @@ pub spec fn is_sound(game: Game, rules: Rules) -> Bool {
 
 pub spec fn has_no_debts(sums: Sums) -> Bool {
   sums.made >= 0 and sums.used >= 0 and sums.spent >= 0 and sums.wasted >= 0
+}
+
+pub spec fn is_within(part: Sums, whole: Sums) -> Bool {
+  0 <= part.made <= whole.made
+    and 0 <= part.used <= whole.used
+    and 0 <= part.spent <= whole.spent
+    and 0 <= part.wasted <= whole.wasted
 }
 
 // Says whether these jobs could be tried on these stores.
@@ -72,6 +80,29 @@ pub proof fn work_is_on_hand(jobs: [Job], goods: [Good]) {
   }
 }
 
+// So what the first turns make and use is no more than what they all do.
+pub proof fn later_turns_only_add(jobs: [Job], goods: [Good], turns: Int) {
+  spec some_done = carried_out(jobs[..turns], goods)
+  spec done = carried_out(jobs, goods)
+
+  require are_workable(jobs, goods), 0 <= turns <= jobs.size
+
+  claim every store in 0..goods.size {
+    made_by(some_done, store) <= made_by(done, store)
+      and used_by(some_done, store) <= used_by(done, store)
+  }
+
+  if turns < jobs.size {
+    earlier = jobs[..jobs.size - 1]
+    later_turns_only_add(earlier, goods, turns)
+    work_is_on_hand(jobs, goods)
+    prove earlier[..turns] == jobs[..turns]
+    prove done[..done.size - 1] == carried_out(earlier, goods)
+  } else {
+    prove jobs[..turns] == jobs
+  }
+}
+
 proof fn cost_is_in_stock(costs: [Cost], goods: [Good], store: Int) {
   require upgrades.are_sound(costs, goods.size),
     is_affordable(costs, goods),
@@ -116,4 +147,18 @@ pub proof fn ticks_are_sound(game: Game, rules: Rules, order: [Size], ticks: Int
     ticks_are_sound(game, rules, order, ticks - 1)
     tick_is_sound(game.played(rules, order, ticks - 1), rules, order)
   }
+}
+
+// So playing more ticks never takes anything off an account, or undoes a speed that was too high.
+pub proof fn later_ticks_only_add(game: Game, rules: Rules, order: [Size], ticks: Int, all: Int) {
+  require is_sound(game, rules), 0 <= ticks <= all
+
+  claim if game.is_too_fast_over(rules, order, ticks) { game.is_too_fast_over(rules, order, all) }
+  claim every store in 0..game.goods.size {
+    is_within(game.sums_over(rules, order, ticks, store), game.sums_over(rules, order, all, store))
+  }
+
+  ticks_add_up(game, rules, order, ticks, all - ticks)
+  ticks_are_sound(game, rules, order, ticks)
+  ticks_are_sound(game.played(rules, order, ticks), rules, order, all - ticks)
 }

@@ -207,6 +207,7 @@ proof fn tick_is_alike(stretch: Stretch, ticks: Int, tick: Int) {
   claim now.starts() == (tick == 0 and game.starts()), now.is_building() == game.is_building()
   claim now.paid() == all_drifted(game.paid(), stretch.trends, tick)
   claim now.tick == game.tick + tick, now.speeds == game.speeds
+  claim now.is_too_fast(stretch.rules) == game.is_too_fast(stretch.rules)
   claim now.work(stretch.rules, stretch.order) == game.work(stretch.rules, stretch.order)
 
   boosts = stretch.rules.boosts
@@ -216,6 +217,7 @@ proof fn tick_is_alike(stretch: Stretch, ticks: Int, tick: Int) {
     extra_percent(boosts, workshop, now.tick) == extra_percent(boosts, workshop, game.tick)
   }
 
+  prove paces_of(now.speeds, boosts, now.tick) == paces_of(game.speeds, boosts, game.tick)
   same_work(
     jobs_of(stretch.rules.recipes, stretch.order, paces_of(game.speeds, boosts, game.tick)),
     game.paid(),
@@ -257,10 +259,14 @@ pub proof fn jump_is_exact(stretch: Stretch, ticks: Int, tick: Int) {
   claim game.starts_over(stretch.rules, stretch.order, tick)
     == if tick > 0 and game.starts() { [game.tick] } else { [] }
 
+  claim game.is_too_fast_over(stretch.rules, stretch.order, tick)
+    == (tick > 0 and game.is_too_fast(stretch.rules))
+
   decreases tick
 
   if tick > 0 {
     jump_is_exact(stretch, ticks, tick - 1)
+    tick_is_alike(stretch, ticks, tick - 1)
     tick_extends(stretch, ticks, tick - 1)
   }
 }
@@ -279,6 +285,9 @@ pub proof fn ticks_add_up(game: Game, rules: Rules, order: [Size], first: Int, m
 
   claim game.starts_over(rules, order, first + more)
     == game.starts_over(rules, order, first) + later.starts_over(rules, order, more)
+
+  claim game.is_too_fast_over(rules, order, first + more)
+    == (game.is_too_fast_over(rules, order, first) or later.is_too_fast_over(rules, order, more))
 
   decreases more
 

@@ -56,7 +56,7 @@ fn Store.settled(self, flow: Flow) -> (Store, i128) {
 // Returns how the store changes for as long as this flow is repeated.
 fn Store.trend(self, flow: Flow) -> Trend {
   require flow.used - flow.made <= flow.needed <= @stock.total()
-  claim result.lasts >= 1
+  claim result.lasts >= 1, result.wasted >= 0
   claim every ticks in 0..result.lasts { follows(@good(), flow, result, ticks) }
   claim every ticks in 0..=result.lasts { drifted(@good(), result, ticks).is_in_bounds() }
 
@@ -108,7 +108,7 @@ pub fn trends_of(stores: [Store], flows: [Flow]) -> List<Trend> {
     flow.used - flow.made <= flow.needed <= stores[at].good().stock
   }
 
-  claim result.size == stores.size, every trend in result { trend.lasts >= 1 }
+  claim result.size == stores.size, every trend in result { trend.lasts >= 1 and trend.wasted >= 0 }
   claim every at, trend in result {
     every ticks in 0..trend.lasts { follows(stores[at].good(), flows[at], trend, ticks) }
   }

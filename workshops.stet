@@ -5,6 +5,7 @@ import ./amounts { Items, Parts, TooLarge, add_times, parts_per_item, scale_up }
 import ./rulebook {
   Job, allowed, carried_out, count_of, is_too_large, jobs_of, made_by, on_hand, pace_of, used_by,
 }
+import ./sound { later_turns_only_add }
 import ./steady { needed_by }
 import ./stores { Flow, Store, are_distinct_stores, crumb_size, goods_of }
 
@@ -63,6 +64,13 @@ pub spec fn are_flows_of(flows: [Flow], done: [Job], stores: [Store]) -> Bool {
     }
 }
 
+// Says whether these jobs make or use more than 10^18 items of some good.
+pub spec fn is_too_much(done: [Job], store_count: Int) -> Bool {
+  any store in 0..store_count {
+    is_too_large(made_by(done, store)) or is_too_large(used_by(done, store))
+  }
+}
+
 // Returns what one tick's work does to each store. The workshops take turns in `order`, and each
 // can use what the ones before it have just made.
 pub fn work(recipes: [Recipe], order: [Size], paces: [Parts], stores: [Store]) -> List<Flow>
@@ -75,11 +83,17 @@ pub fn work(recipes: [Recipe], order: [Size], paces: [Parts], stores: [Store]) -
     are_flows_of(result, carried_out(jobs, goods_of(stores)), stores)
   }
 
+  claim if fails {
+    is_too_much(carried_out(jobs, goods_of(stores)), stores.size)
+  }
+
   var flows = List.filled(stores.size, Flow {})
   for turn, workshop in order {
     // The flows add up the turns that have been taken.
     invariant are_flows_of(flows, carried_out(jobs[..turn], goods_of(stores)), stores)
 
+    proof later_turns_only_add(jobs, goods_of(stores), turn + 1)
+    prove jobs[..turn + 1][..turn] == jobs[..turn]
     take_turn(
       recipes[workshop],
       paces[workshop],
@@ -103,6 +117,7 @@ fn take_turn(
   spec job = Job { recipe, parts: allowed(recipe.inputs, pace, goods_of(stores), done) }
   proved require recipe.is_sound(stores.size), are_flows_of(flows, done, stores)
   claim if succeeds { are_flows_of(flows, done + [job], stores) }
+  claim if fails { is_too_much(done + [job], stores.size) }
 
   parts = work_possible(recipe.inputs, pace, stores, flows, done)
   use_up(recipe.inputs, parts, edit flows)
@@ -142,11 +157,16 @@ fn use_up(inputs: [Portion], parts: Parts, edit flows: [Flow]) fails TooLarge {
     }
   }
 
+  claim if fails {
+    any store, before in old flows { is_too_large(before.used + parts * count_of(inputs, store)) }
+  }
+
   for at, input in inputs {
     invariant every store, before in old flows {
       is_drawn(before, flows[store], parts * count_of(inputs[..at], store))
     }
 
+    prove count_of(inputs[..at], input.store) + input.count <= count_of(inputs, input.store)
     edit flow = flows[input.store]
     flow.used = add_times(flow.used, parts, input.count)
     if flow.used - flow.made > flow.needed { flow.needed = flow.used - flow.made }
@@ -167,11 +187,16 @@ fn produce(outputs: [Portion], parts: Parts, edit flows: [Flow]) fails TooLarge 
     }
   }
 
+  claim if fails {
+    any store, before in old flows { is_too_large(before.made + parts * count_of(outputs, store)) }
+  }
+
   for at, output in outputs {
     invariant every store, before in old flows {
       is_supplied(before, flows[store], parts * count_of(outputs[..at], store))
     }
 
+    prove count_of(outputs[..at], output.store) + output.count <= count_of(outputs, output.store)
     edit flow = flows[output.store]
     flow.made = add_times(flow.made, parts, output.count)
   }

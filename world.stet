@@ -3,11 +3,12 @@
 import ./account { Ledger }
 import ./amounts { TooLarge }
 import ./boosts { Boost }
-import ./rulebook { Game, Sums, cost_of, is_affordable }
+import ./rulebook { Game, Sums, cost_of, is_affordable, is_too_large }
+import ./sound { is_sound, later_ticks_only_add }
 import ./steady { Stretch, built_for, have_same_boosts, jump_is_exact, queue_waits }
 import ./stores { Store, Trend, follow, goods_of, trends_of }
 import ./upgrades { Upgrade, can_afford, pay, ticks_to_afford }
-import ./workshops { Recipe, Speed }
+import ./workshops { Recipe, Speed, is_too_much }
 
 pub type Tick = Int where it >= 0
 
@@ -30,6 +31,39 @@ pub spec fn State.fits(self, rules: Rules) -> Bool {
     and (every upgrade in @queue { upgrade.is_sound(@stores.size, @speeds.size) })
 }
 
+// Says whether playing these ticks would take a speed past 10^18, or a total that this ledger
+// began.
+pub spec fn overfills(game: Game, rules: Rules, order: [Size], ticks: Int, ledger: Ledger) -> Bool {
+  require ledger.tallies.size == game.goods.size
+
+  game.is_too_fast_over(rules, order, ticks) or any store, tally in ledger.tallies {
+    tally.sums().plus(game.sums_over(rules, order, ticks, store)).are_too_large()
+  }
+}
+
+// These are the ways in which just the first of them can.
+proof fn first_tick_overfills(game: Game, rules: Rules, order: [Size], ticks: Int, ledger: Ledger) {
+  require is_sound(game, rules), ticks >= 1, ledger.tallies.size == game.goods.size
+  claim if game.is_too_fast(rules) { overfills(game, rules, order, ticks, ledger) }
+  claim if is_too_much(game.work(rules, order), game.goods.size) {
+    overfills(game, rules, order, ticks, ledger)
+  }
+
+  claim if overspends(game, ledger) { overfills(game, rules, order, ticks, ledger) }
+
+  later_ticks_only_add(game, rules, order, 1, ticks)
+  prove game.played(rules, order, 0) == game
+  prove every store in 0..game.goods.size {
+    game.sums_over(rules, order, 1, store) == game.sums(rules, order, store)
+  }
+}
+
+spec fn overspends(game: Game, ledger: Ledger) -> Bool {
+  game.starts() and any store, tally in ledger.tallies {
+    is_too_large(tally.spent + cost_of(game.queue[0].costs, store))
+  }
+}
+
 // Moves to the next turning point, or to `until` if that's sooner. It works out one tick, and
 // repeats it for as long as nothing fills, empties, starts or finishes.
 pub fn State.jump(edit self, rules: Rules, order: [Size], until: Tick, edit ledger: Ledger)
@@ -50,12 +84,17 @@ pub fn State.jump(edit self, rules: Rules, order: [Size], until: Tick, edit ledg
     }
   }
 
+  claim if succeeds { not game.is_too_fast_over(rules, order, @tick - game.tick) }
+  claim if fails { overfills(game, rules, order, until - game.tick, old ledger) }
+
+  proof first_tick_overfills(game, rules, order, until - game.tick, ledger)
   is_building = @start_upgrade(edit ledger)
   paces = boosts.paces(@speeds, rules.boosts, @tick)
   flows = workshops.work(rules.recipes, order, paces, @stores)
   trends = trends_of(@stores, flows)
   ticks = @steady_ticks(rules, trends, is_building, until)
   proof jump_is_exact(Stretch { rules, order, game, flows, trends }, ticks, ticks)
+  proof later_ticks_only_add(game, rules, order, ticks, until - game.tick)
 
   follow(edit @stores, trends, ticks)
   ledger.record_work(flows, trends, ticks)
@@ -110,6 +149,8 @@ fn State.start_upgrade(edit self, edit ledger: Ledger) -> Bool fails TooLarge {
         .plus(Sums { spent: if game.starts() { cost_of(game.queue[0].costs, store) } else { 0 } })
     }
   }
+
+  claim if fails { overspends(game, old ledger) }
 
   next = @queue.first() else return false
   if next.progress > 0 { return true }
