@@ -28,6 +28,14 @@ pub type Problem =
   // A speed, or a total in the account, came to more than `max_items`.
   | too_large
 
+// A player is only turned away for a wrong name, a clock that went back, a loop or a huge number.
+pub spec fn is_playable(rules: Rules, saved: State, until: Int) -> Bool {
+  saved.fits(rules)
+    and saved.tick <= until
+    and not has_loop(rules.recipes)
+    and not saved.game().outgrows(rules, turn_order(rules.recipes), until - saved.tick)
+}
+
 // Says whether the outcome has the state and the account of playing every tick by the rulebook.
 pub spec fn is_played(outcome: Outcome, rules: Rules, saved: State, until: Int) -> Bool {
   (game, order, ticks) = (saved.game(), turn_order(rules.recipes), until - saved.tick)
@@ -42,6 +50,7 @@ pub spec fn is_played(outcome: Outcome, rules: Rules, saved: State, until: Int) 
 
 // Plays the ticks from `saved.tick` up to `until`, which is the tick of the state that's returned.
 export fn advance(rules: Rules, saved: State, until: Int) -> Outcome fails Problem {
+  claim succeeds == is_playable(rules, saved, until)
   claim if succeeds { is_played(result, rules, saved, until) }
   claim terminates
   claim never panics
@@ -49,17 +58,16 @@ export fn advance(rules: Rules, saved: State, until: Int) -> Outcome fails Probl
   // A state that it returns can be advanced again, and a sound one is only refused for these
   // reasons.
   claim if succeeds { saved.fits(rules) and result.state.fits(rules) }
+
   claim if saved.fits(rules) and saved.tick <= until {
     succeeds or fails :looping_workshop(_) or fails :too_large
   }
 
-  // No loop is played, and a workshop is only blamed for a loop that it's in.
-  claim if succeeds { not has_loop(rules.recipes) }
+  // The reason that it gives is true.
+  claim if fails :clock_went_back { until < saved.tick }
   claim if fails :looping_workshop(workshop) { depends_on(rules.recipes, workshop, workshop) }
-
-  // It's refused as too large just when playing every tick would pass 10^18.
-  claim if succeeds or fails :too_large {
-    fails == saved.game().outgrows(rules, turn_order(rules.recipes), until - saved.tick)
+  claim if fails :too_large {
+    saved.game().outgrows(rules, turn_order(rules.recipes), until - saved.tick)
   }
 
   if until < saved.tick { fail :clock_went_back }

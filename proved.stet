@@ -2,11 +2,24 @@
 
 import ./account { Totals }
 import ./amounts { parts_per_item }
-import ./idle { advance }
+import ./idle { advance, is_playable }
 import ./rulebook { Game, turn_order }
+import ./sound { later_ticks_only_add }
 import ./steady { ticks_add_up }
 import ./stores { Store }
 import ./world { Rules, State }
+
+// If a long advance is accepted, so are the two that a visit would split it into.
+pub proof fn visits_are_accepted(rules: Rules, saved: State, visit: Int, until: Int) {
+  require saved.tick <= visit <= until, is_playable(rules, saved, until)
+  claim is_playable(rules, saved, visit)
+  claim if advance(rules, saved, visit) returns first { is_playable(rules, first.state, until) }
+
+  (game, order) = (saved.game(), turn_order(rules.recipes))
+  later_ticks_only_add(game, rules, order, visit - saved.tick, until - saved.tick)
+  ticks_add_up(game, rules, order, visit - saved.tick, until - visit)
+  prove not game.played(rules, order, visit - saved.tick).outgrows(rules, order, until - visit)
+}
 
 // Looking in partway through makes no difference to the state, or to the accounts taken together.
 // By repeating this, nor does looking in any number of times.
