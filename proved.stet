@@ -2,11 +2,13 @@
 
 import ./account { Totals }
 import ./amounts { parts_per_item }
+import ./boosts { Boost }
 import ./idle { advance, is_playable }
-import ./rulebook { Game, turn_order }
+import ./rulebook { Game, cost_of, extra_percent, paces_of, turn_order }
 import ./sound { later_ticks_only_add }
 import ./steady { ticks_add_up }
 import ./stores { Store }
+import ./upgrades { Upgrade }
 import ./world { Rules, State }
 
 // If a long advance is accepted, so are the two that a visit would split it into.
@@ -132,5 +134,135 @@ pub proof fn only_a_full_store_wastes(rules: Rules, saved: State, store: Size) {
   claim if advance(rules, saved, saved.tick + 1) returns after
       and after.account.totals[store].wasted.total() > 0 {
     contents(after.state.stores[store]) == saved.stores[store].limit * parts_per_item
+  }
+}
+
+// Returns how many of these upgrades have yet to be paid for.
+pub spec fn unpaid_count(queue: [Upgrade]) -> Int { queue.count(upgrade => upgrade.progress == 0) }
+
+// Returns what they'll take from one store.
+pub spec fn unpaid_cost(queue: [Upgrade], store: Int) -> Int {
+  queue.sum(upgrade => if upgrade.progress == 0 { cost_of(upgrade.costs, store) } else { 0 })
+}
+
+// Says whether a queue has only lost upgrades from its front, and made progress on its first.
+pub spec fn is_rest_of(after: [Upgrade], before: [Upgrade]) -> Bool {
+  finished = before.size - after.size
+  finished >= 0 and every at, upgrade in after {
+    was = before[finished + at]
+    upgrade.costs == was.costs
+      and upgrade.ticks == was.ticks
+      and upgrade.effect == was.effect
+      and if at == 0 { upgrade.progress >= was.progress } else { upgrade.progress == was.progress }
+  }
+}
+
+// Upgrades leave the queue in order, and each is started and paid for once, even if the server has
+// moved it. The Go package relies on this to put names to the starts and to the queue.
+pub proof fn upgrades_are_paid_for_once(rules: Rules, saved: State, until: Int) {
+  claim if advance(rules, saved, until) returns after {
+    is_rest_of(after.state.queue, saved.queue)
+      and after.account.starts.size == unpaid_count(saved.queue) - unpaid_count(after.state.queue)
+      and every store, totals in after.account.totals {
+        totals.spent.total()
+          == unpaid_cost(saved.queue, store) - unpaid_cost(after.state.queue, store)
+      }
+  }
+
+  ticks_pay_once(saved.game(), rules, turn_order(rules.recipes), until - saved.tick)
+}
+
+proof fn ticks_pay_once(game: Game, rules: Rules, order: [Size], ticks: Int) {
+  spec after = game.played(rules, order, ticks).queue
+
+  claim is_rest_of(after, game.queue)
+  claim game.starts_over(rules, order, ticks).size == unpaid_count(game.queue) - unpaid_count(after)
+  claim every store in 0..game.goods.size {
+    game.sums_over(rules, order, ticks, store).spent
+      == unpaid_cost(game.queue, store) - unpaid_cost(after, store)
+  }
+
+  if ticks > 0 {
+    ticks_pay_once(game, rules, order, ticks - 1)
+    tick_pays_once(game.played(rules, order, ticks - 1), rules, order)
+  }
+}
+
+proof fn tick_pays_once(game: Game, rules: Rules, order: [Size]) {
+  spec after = game.next(rules, order).queue
+
+  claim is_rest_of(after, game.queue)
+  claim unpaid_count(game.queue) - unpaid_count(after) == if game.starts() { 1 } else { 0 }
+  claim every store in 0..game.goods.size {
+    game.sums(rules, order, store).spent
+      == unpaid_cost(game.queue, store) - unpaid_cost(after, store)
+  }
+}
+
+// Dropping the boosts that have ended changes no later advance, so the Go package may do it.
+pub proof fn ended_boosts_can_go(rules: Rules, fewer: Rules, saved: State, until: Int) {
+  require fewer.recipes == rules.recipes
+  require fewer.boosts == rules.boosts.filter(boost => boost.until > saved.tick)
+  claim if is_playable(rules, saved, until) { is_playable(fewer, saved, until) }
+  claim if advance(rules, saved, until) returns kept
+      and advance(fewer, saved, until) returns dropped {
+    dropped.state == kept.state
+      and dropped.account.starts == kept.account.starts
+      and every store, totals in kept.account.totals {
+        dropped.account.totals[store].sums() == totals.sums()
+      }
+  }
+
+  ticks_ignore_ended_boosts(
+    saved.game(),
+    rules,
+    fewer,
+    turn_order(rules.recipes),
+    until - saved.tick,
+  )
+  if advance(rules, saved, until) returns kept and advance(fewer, saved, until) returns dropped {
+    game_leaves_nothing_out(dropped.state, kept.state)
+  }
+}
+
+proof fn ticks_ignore_ended_boosts(
+  game: Game,
+  rules: Rules,
+  fewer: Rules,
+  order: [Size],
+  ticks: Int,
+) {
+  require fewer.recipes == rules.recipes
+  require fewer.boosts == rules.boosts.filter(boost => boost.until > game.tick)
+  claim game.played(fewer, order, ticks) == game.played(rules, order, ticks)
+  claim game.is_too_fast_over(fewer, order, ticks) == game.is_too_fast_over(rules, order, ticks)
+  claim game.starts_over(fewer, order, ticks) == game.starts_over(rules, order, ticks)
+  claim every store in 0..game.goods.size {
+    game.sums_over(fewer, order, ticks, store) == game.sums_over(rules, order, ticks, store)
+  }
+
+  if ticks > 0 {
+    ticks_ignore_ended_boosts(game, rules, fewer, order, ticks - 1)
+    last = game.played(rules, order, ticks - 1)
+    prove every workshop in 0..last.speeds.size {
+      extra_percent(fewer.boosts, workshop, last.tick)
+        == extra_percent(rules.boosts, workshop, last.tick)
+    } by {
+      ended_boosts_add_nothing(rules.boosts, game.tick, workshop, last.tick)
+    }
+
+    prove paces_of(last.speeds, fewer.boosts, last.tick)
+      == paces_of(last.speeds, rules.boosts, last.tick)
+    prove last.work(fewer, order) == last.work(rules, order)
+  }
+}
+
+proof fn ended_boosts_add_nothing(boosts: [Boost], saved: Int, workshop: Int, tick: Int) {
+  require saved <= tick
+  claim extra_percent(boosts.filter(boost => boost.until > saved), workshop, tick)
+    == extra_percent(boosts, workshop, tick)
+
+  if boosts.size > 0 {
+    ended_boosts_add_nothing(boosts[..boosts.size - 1], saved, workshop, tick)
   }
 }
