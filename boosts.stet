@@ -40,6 +40,8 @@ pub fn paces(speeds: [Speed], boosts: [Boost], tick: Int) -> List<Parts> fails T
 pub fn ticks_unchanged(boosts: [Boost], tick: Int) -> i128 {
   claim result >= 1
   claim have_same_boosts(boosts, tick, result)
+  claim result == forever
+    or any boost in boosts { boost.from == tick + result or boost.until == tick + result }
 
   var ticks = forever
   for boost in boosts {

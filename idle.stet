@@ -7,6 +7,7 @@ import ./amounts { TooLarge }
 import ./order { Loop, work_order }
 import ./rulebook { depends_on, has_loop, turn_order }
 import ./steady { ticks_add_up }
+import ./turning { turning_points_add_up }
 import ./world { Rules, State }
 
 pub data Outcome { state: State, account: Account }
@@ -63,6 +64,12 @@ export fn advance(rules: Rules, saved: State, until: Int) -> Outcome fails Probl
     succeeds or fails :looping_workshop(_) or fails :too_large
   }
 
+  // It makes a jump to each turning point at the most, and one more to the end.
+  claim if succeeds {
+    result.account.jumps
+      <= 1 + saved.game().turning_points(rules, turn_order(rules.recipes), until - saved.tick - 1)
+  }
+
   // The reason that it gives is true.
   claim if fails :clock_went_back { until < saved.tick }
   claim if fails :looping_workshop(workshop) { depends_on(rules.recipes, workshop, workshop) }
@@ -88,10 +95,25 @@ export fn advance(rules: Rules, saved: State, until: Int) -> Outcome fails Probl
       tally.sums() == saved.game().sums_over(rules, order, played, store)
     }
 
+    invariant jumps
+      <= if state.tick < until {
+        saved.game().turning_points(rules, order, played)
+      } else {
+        saved.game().turning_points(rules, order, played - 1) + 1
+      }
+
     spec from = state.tick
     proof ticks_add_up(saved.game(), rules, order, from - saved.tick, until - from)
     state.jump(rules, order, until, edit ledger) catch TooLarge {} { fail :too_large }
     proof ticks_add_up(saved.game(), rules, order, from - saved.tick, state.tick - from)
+    proof ticks_add_up(saved.game(), rules, order, from - saved.tick, state.tick - from - 1)
+    proof turning_points_add_up(
+      saved.game(),
+      rules,
+      order,
+      from - saved.tick,
+      state.tick - from - 1,
+    )
     jumps += 1
   }
 

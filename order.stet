@@ -5,6 +5,7 @@ part proofs/order
 import ./rulebook {
   Chain, awaited_by, depends_on, first_turns, has_loop, lists, supplies, taker, turn_order,
 }
+import ./turning { flows_forward }
 import ./workshops { Recipe }
 
 // This workshop needs something that it makes, directly or through others.
@@ -46,6 +47,8 @@ pub fn work_order(recipes: [Recipe], store_count: Size) -> List<Size> fails Loop
   claim if succeeds {
     puts_suppliers_first(result, recipes) and keeps_rivals_in_place(result, recipes)
   }
+
+  claim if succeeds { flows_forward(result, recipes) }
 
   // Every workshop gets exactly one turn.
   claim if succeeds {
@@ -103,6 +106,7 @@ pub fn work_order(recipes: [Recipe], store_count: Size) -> List<Size> fails Loop
     }
   }
 
+  proof order_flows_forward(recipes, order)
   proof order_rules_out_loops(recipes, order)
   order
 }

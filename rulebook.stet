@@ -307,3 +307,60 @@ pub spec fn Game.outgrows(self, rules: Rules, order: [Size], ticks: Int) -> Bool
   @is_too_fast_over(rules, order, ticks)
     or any store in 0..@goods.size { @sums_over(rules, order, ticks, store).are_too_large() }
 }
+
+// What one tick's work does to a store, in parts. What's missing from these was wasted.
+pub spec data Change { made: Int, used: Int, stock: Int, crumbs: Int }
+
+pub spec fn Good.change(self, made: Int, used: Int) -> Change {
+  after = @tidied(made, used)
+  Change { made, used, stock: after.stock - @stock, crumbs: after.crumbs - @crumbs }
+}
+
+pub spec fn Game.change(self, rules: Rules, order: [Size], store: Int) -> Change {
+  require 0 <= store < @goods.size
+
+  @paid()[store].change(made_by(@work(rules, order), store), used_by(@work(rules, order), store))
+}
+
+// Says whether a store runs out in a tick that changes it like this, or stops being out.
+pub spec fn Good.empties_or_restocks(self, change: Change) -> Bool {
+  (@stock < crumb_size) != (@stock + change.stock < crumb_size)
+}
+
+// Says whether the next tick changes a store differently from this one, as it does when the store
+// fills or a workshop runs short, or whether the store empties or is restocked in one of the two.
+pub spec fn Game.turns_store(self, rules: Rules, order: [Size], store: Int) -> Bool {
+  require 0 <= store < @goods.size
+
+  (after, change) = (@next(rules, order), @change(rules, order, store))
+  after.change(rules, order, store) != change
+    or @paid()[store].empties_or_restocks(change)
+    or after.paid()[store].empties_or_restocks(change)
+}
+
+// Says whether some store has come to hold its share of these costs.
+pub spec fn comes_in_reach(costs: [Cost], before: [Good], after: [Good]) -> Bool {
+  any cost in costs {
+    stock_of(before, cost.store) < cost.items * parts_per_item <= stock_of(after, cost.store)
+  }
+}
+
+// Says whether the moment between this tick and the next is a turning point.
+pub spec fn Game.turns(self, rules: Rules, order: [Size]) -> Bool {
+  after = @next(rules, order)
+  (any boost in rules.boosts { boost.from == after.tick or boost.until == after.tick })
+    or after.queue.size < @queue.size
+    or (@queue.size > 0
+      and not @is_building()
+      and comes_in_reach(@queue[0].costs, @goods, after.goods))
+    or any store in 0..@goods.size { @turns_store(rules, order, store) }
+}
+
+// Returns how many of these ticks are followed by a turning point.
+pub spec fn Game.turning_points(self, rules: Rules, order: [Size], ticks: Int) -> Int {
+  claim result >= 0
+
+  if ticks <= 0 { return 0 }
+  last = @played(rules, order, ticks - 1)
+  @turning_points(rules, order, ticks - 1) + if last.turns(rules, order) { 1 } else { 0 }
+}

@@ -198,7 +198,7 @@ pub spec fn Stretch.sums(self, ticks: Int, store: Int) -> Sums {
 }
 
 // A tick inside a stretch starts no other upgrade, and does the same work as the first.
-proof fn tick_is_alike(stretch: Stretch, ticks: Int, tick: Int) {
+pub proof fn tick_is_alike(stretch: Stretch, ticks: Int, tick: Int) {
   spec game = stretch.game
   spec now = stretch.landing(tick)
 

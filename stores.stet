@@ -3,6 +3,7 @@
 import ./amounts { Amount, Fraction, Items, Parts, in_parts, parts_per_item }
 import ./rulebook { Good }
 import ./steady { all_drifted, drifted, follows }
+import ./turning { trend_ends }
 
 // Fewer parts than this may be too few for a workshop to do anything with.
 export const crumb_size = 1_000_000
@@ -60,6 +61,11 @@ fn Store.trend(self, flow: Flow) -> Trend {
   claim every ticks in 0..result.lasts { follows(@good(), flow, result, ticks) }
   claim every ticks in 0..=result.lasts { drifted(@good(), result, ticks).is_in_bounds() }
 
+  // It's cut no shorter than it has to be.
+  claim if result.lasts < forever and flow.needed == max(flow.used - flow.made, 0) {
+    trend_ends(@good(), flow, result, result.lasts)
+  }
+
   (next, wasted) = @settled(flow)
   stock = @stock.total()
   gain = next.stock.total() - stock
@@ -115,6 +121,12 @@ pub fn trends_of(stores: [Store], flows: [Flow]) -> List<Trend> {
 
   claim every at, trend in result {
     every ticks in 0..=trend.lasts { drifted(stores[at].good(), trend, ticks).is_in_bounds() }
+  }
+
+  claim every at, trend in result {
+    if trend.lasts < forever and flows[at].needed == max(flows[at].used - flows[at].made, 0) {
+      trend_ends(stores[at].good(), flows[at], trend, trend.lasts)
+    }
   }
 
   List.filled_by(stores.size, at => stores[at].trend(flows[at]))

@@ -1,7 +1,9 @@
 // Upgrades are built one at a time, in the order of their queue.
 
 import ./amounts { Items, divide_up, in_parts }
-import ./rulebook { Good, after_paying, cost_of, is_affordable, with_limits, with_speeds }
+import ./rulebook {
+  Good, after_paying, comes_in_reach, cost_of, is_affordable, with_limits, with_speeds,
+}
 import ./steady { all_drifted }
 import ./stores { Store, Trend, are_distinct_stores, forever, goods_of }
 import ./workshops { Speed, Ticks }
@@ -63,6 +65,13 @@ pub fn ticks_to_afford(costs: [Cost], stores: [Store], trends: [Trend]) -> i128 
   proved require are_sound(costs, stores.size), trends.size == stores.size
   claim is_affordable(costs, goods) or result >= 1
   claim every ticks in 0..result { not is_affordable(costs, all_drifted(goods, trends, ticks)) }
+  claim if 0 < result < forever {
+    comes_in_reach(
+      costs,
+      all_drifted(goods, trends, result - 1),
+      all_drifted(goods, trends, result),
+    )
+  }
 
   var ticks: i128 = 0
   for cost in costs {

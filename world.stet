@@ -7,6 +7,9 @@ import ./rulebook { Game, Sums, cost_of, is_affordable, is_too_large }
 import ./sound { is_sound, later_ticks_only_add }
 import ./steady { Stretch, built_for, have_same_boosts, jump_is_exact, queue_waits }
 import ./stores { Store, Trend, follow, goods_of, trends_of }
+import ./turning {
+  ends, flows_forward, jump_ends_at_a_turning_point, needs_are_shortfalls, queue_moves,
+}
 import ./upgrades { Upgrade, can_afford, pay, ticks_to_afford }
 import ./workshops { Recipe, Speed, is_too_much }
 
@@ -69,7 +72,7 @@ spec fn overspends(game: Game, ledger: Ledger) -> Bool {
 pub fn State.jump(edit self, rules: Rules, order: [Size], until: Tick, edit ledger: Ledger)
     fails TooLarge {
   spec game = (old self).game()
-  proved require @fits(rules), every workshop in order { workshop < rules.recipes.size }
+  proved require @fits(rules), flows_forward(order, rules.recipes)
   proved require @tick < until, ledger.tallies.size == @stores.size
   claim if succeeds { @fits(rules) and old @tick < @tick <= until }
   claim if succeeds { @game() == game.played(rules, order, @tick - game.tick) }
@@ -87,6 +90,11 @@ pub fn State.jump(edit self, rules: Rules, order: [Size], until: Tick, edit ledg
   claim if succeeds { not game.is_too_fast_over(rules, order, @tick - game.tick) }
   claim if fails { overfills(game, rules, order, until - game.tick, old ledger) }
 
+  // It only stops short of `until` at a turning point.
+  claim if succeeds and @tick < until {
+    game.played(rules, order, @tick - game.tick - 1).turns(rules, order)
+  }
+
   proof first_tick_overfills(game, rules, order, until - game.tick, ledger)
   is_building = @start_upgrade(edit ledger)
   paces = boosts.paces(@speeds, rules.boosts, @tick)
@@ -95,6 +103,9 @@ pub fn State.jump(edit self, rules: Rules, order: [Size], until: Tick, edit ledg
   ticks = @steady_ticks(rules, trends, is_building, until)
   proof jump_is_exact(Stretch { rules, order, game, flows, trends }, ticks, ticks)
   proof later_ticks_only_add(game, rules, order, ticks, until - game.tick)
+  proof needs_are_shortfalls(game, rules, order)
+  prove ticks == until - @tick or ends(Stretch { rules, order, game, flows, trends }, ticks)
+  proof jump_ends_at_a_turning_point(Stretch { rules, order, game, flows, trends }, ticks)
 
   follow(edit @stores, trends, ticks)
   ledger.record_work(flows, trends, ticks)
@@ -114,6 +125,12 @@ fn State.steady_ticks(self, rules: Rules, trends: [Trend], is_building: Bool, un
   claim every trend in trends { result <= trend.lasts }
   claim have_same_boosts(rules.boosts, @tick, result)
   claim queue_waits(@queue, is_building, goods_of(@stores), trends, result)
+  claim result == until - @tick
+    or (any trend in trends { result == trend.lasts })
+    or (any boost in rules.boosts {
+      boost.from == @tick + result or boost.until == @tick + result
+    })
+    or queue_moves(@queue, is_building, goods_of(@stores), trends, result)
 
   var ticks = min(i128(until - @tick), boosts.ticks_unchanged(rules.boosts, @tick))
   for trend in trends { ticks = min(ticks, trend.lasts) }

@@ -137,6 +137,29 @@ proof fn order_rules_out_loops(recipes: [Recipe], order: [Size]) {
   }
 }
 
+// Nor is any supplied by one that has a later turn.
+proof fn order_flows_forward(recipes: [Recipe], order: [Size]) {
+  require puts_suppliers_first(order, recipes), every workshop in order { workshop < recipes.size }
+  require every workshop in 0..recipes.size { order.count_of(workshop) == 1 }
+  claim flows_forward(order, recipes)
+
+  prove every turn in 0..order.size {
+    every later in turn..order.size { not order[..turn].has(order[later]) }
+  } by {
+    single_turn_is_not_earlier(order, turn, later)
+  }
+}
+
+proof fn single_turn_is_not_earlier(order: [Size], turn: Int, later: Int) {
+  require 0 <= turn <= later < order.size, order.count_of(order[later]) == 1
+  claim not order[..turn].has(order[later])
+
+  prove order == order[..turn] + order[turn..]
+  prove order[turn..][later - turn] == order[later]
+  prove order[turn..].count_of(order[later]) >= 1
+  prove order[..turn].count_of(order[later]) == 0
+}
+
 // Says whether the list has only makers of the store's good, with the earliest listed at the end.
 spec fn is_stack_of_makers(list: [Size], recipes: [Recipe], store: Int) -> Bool {
   every at, maker in list {

@@ -1,0 +1,162 @@
+// Why a jump is long: where it stops short of the end, the rulebook has a turning point.
+
+import ./rulebook {
+  Game, Good, Job, carried_out, comes_in_reach, count_of, jobs_of, lists, made_by, paces_of,
+  supplies, used_by,
+}
+import ./sound { is_sound, tick_is_sound, ticks_are_sound }
+import ./steady {
+  Stretch, all_drifted, drifted, jump_is_exact, needed_by, tick_is_alike, ticks_add_up,
+}
+import ./stores { Flow, Trend }
+import ./upgrades { Upgrade }
+import ./workshops { Portion, Recipe }
+import ./world { Rules }
+
+// Says whether no workshop is supplied by itself, or by one that has a later turn.
+pub spec fn flows_forward(order: [Size], recipes: [Recipe]) -> Bool {
+  every turn, user in order {
+    user < recipes.size
+      and every later in turn..order.size { not supplies(recipes, order[later], user) }
+  }
+}
+
+spec fn makes_before_using(jobs: [Job], store: Int) -> Bool {
+  every turn, user in jobs {
+    user.parts >= 0 and every later in turn..jobs.size {
+      not (lists(user.recipe.inputs, store) and lists(jobs[later].recipe.outputs, store))
+    }
+  }
+}
+
+proof fn unlisted_counts_for_nothing(portions: [Portion], store: Int) {
+  claim lists(portions, store) or count_of(portions, store) == 0
+}
+
+// If all of a good is made before any is used, the only stock that's needed is the shortfall.
+proof fn need_is_the_shortfall(jobs: [Job], store: Int) {
+  require makes_before_using(jobs, store)
+  claim needed_by(jobs, store) == max(used_by(jobs, store) - made_by(jobs, store), 0)
+  claim made_by(jobs, store) >= 0
+  claim used_by(jobs, store) == 0 or any job in jobs { lists(job.recipe.inputs, store) }
+
+  if jobs.last() is some(job) {
+    need_is_the_shortfall(jobs[..jobs.size - 1], store)
+    unlisted_counts_for_nothing(job.recipe.inputs, store)
+    unlisted_counts_for_nothing(job.recipe.outputs, store)
+  }
+}
+
+proof fn work_keeps_its_recipes(jobs: [Job], goods: [Good]) {
+  claim every turn, job in carried_out(jobs, goods) { job.recipe == jobs[turn].recipe }
+
+  if jobs.size > 0 { work_keeps_its_recipes(jobs[..jobs.size - 1], goods) }
+}
+
+pub proof fn needs_are_shortfalls(game: Game, rules: Rules, order: [Size]) {
+  spec done = game.work(rules, order)
+
+  require flows_forward(order, rules.recipes), game.speeds.size == rules.recipes.size
+  require every job in done { job.parts >= 0 }
+
+  claim every store in 0..game.goods.size {
+    needed_by(done, store) == max(used_by(done, store) - made_by(done, store), 0)
+  }
+
+  work_keeps_its_recipes(
+    jobs_of(rules.recipes, order, paces_of(game.speeds, rules.boosts, game.tick)),
+    game.paid(),
+  )
+  prove every turn, job in done { job.recipe == rules.recipes[order[turn]] }
+  prove every store in 0..game.goods.size {
+    needed_by(done, store) == max(used_by(done, store) - made_by(done, store), 0)
+  } by {
+    need_is_the_shortfall(done, store)
+  }
+}
+
+// Says whether a store couldn't have another tick of a trend after these, or empties or restocks.
+pub spec fn trend_ends(good: Good, flow: Flow, trend: Trend, ticks: Int) -> Bool {
+  (last, now) = (drifted(good, trend, ticks - 1), drifted(good, trend, ticks))
+  change = last.change(flow.made, flow.used)
+  now.stock + flow.made < flow.used
+    or now.change(flow.made, flow.used) != change
+    or last.empties_or_restocks(change)
+    or now.empties_or_restocks(change)
+}
+
+// Says whether the first upgrade is finished by these ticks, or a cost comes in reach in the last.
+pub spec fn queue_moves(
+  queue: [Upgrade],
+  is_building: Bool,
+  goods: [Good],
+  trends: [Trend],
+  ticks: Int,
+) -> Bool {
+  require trends.size == goods.size
+
+  next = queue.first() else return false
+  if is_building { return ticks == next.ticks - next.progress }
+  comes_in_reach(
+    next.costs,
+    all_drifted(goods, trends, ticks - 1),
+    all_drifted(goods, trends, ticks),
+  )
+}
+
+// Says whether the library has a reason to stop after these ticks.
+pub spec fn ends(stretch: Stretch, ticks: Int) -> Bool {
+  game = stretch.game
+  (any boost in stretch.rules.boosts {
+    boost.from == game.tick + ticks or boost.until == game.tick + ticks
+  })
+    or queue_moves(game.queue, game.is_building(), game.paid(), stretch.trends, ticks)
+    or any store, good in game.paid() {
+      trend_ends(good, stretch.flows[store], stretch.trends[store], ticks)
+    }
+}
+
+// Each of those reasons is one of the rulebook's turning points.
+pub proof fn jump_ends_at_a_turning_point(stretch: Stretch, ticks: Int) {
+  spec (game, rules, order) = (stretch.game, stretch.rules, stretch.order)
+  spec last = game.played(rules, order, ticks - 1)
+
+  require is_sound(game, rules), ticks >= 1, stretch.lasts(ticks)
+
+  claim if ends(stretch, ticks) { last.turns(rules, order) }
+
+  after = last.next(rules, order)
+  jump_is_exact(stretch, ticks, ticks - 1)
+  jump_is_exact(stretch, ticks, ticks)
+  tick_is_alike(stretch, ticks, ticks - 1)
+  ticks_are_sound(game, rules, order, ticks)
+  tick_is_sound(after, rules, order)
+  prove after == stretch.landing(ticks)
+  prove if queue_moves(game.queue, game.is_building(), game.paid(), stretch.trends, ticks) {
+    last.turns(rules, order)
+  }
+
+  prove if after.starts() { last.turns(rules, order) }
+  if after.queue.size == last.queue.size and not after.starts() {
+    prove after.paid() == all_drifted(game.paid(), stretch.trends, ticks)
+    prove every store, good in game.paid() {
+      if trend_ends(good, stretch.flows[store], stretch.trends[store], ticks) {
+        last.turns_store(rules, order, store)
+      }
+    }
+  }
+}
+
+pub proof fn turning_points_add_up(game: Game, rules: Rules, order: [Size], first: Int, more: Int) {
+  require first >= 0, more >= 0
+  claim game.turning_points(rules, order, first + more)
+    == game.turning_points(rules, order, first)
+      + game.played(rules, order, first).turning_points(rules, order, more)
+
+  decreases more
+
+  if more > 0 {
+    turning_points_add_up(game, rules, order, first, more - 1)
+    ticks_add_up(game, rules, order, first, more - 1)
+  }
+}
