@@ -2,12 +2,13 @@
 
 must not panic
 
+import cost
 import ./account { Account, Ledger }
 import ./amounts { TooLarge }
 import ./order { Loop, work_order }
 import ./rulebook { depends_on, has_loop, turn_order }
 import ./steady { ticks_add_up }
-import ./turning { turning_points_add_up }
+import ./turning { flows_forward, jump_counts, turning_points_add_up }
 import ./world { Rules, State }
 
 pub data Outcome { state: State, account: Account }
@@ -59,7 +60,6 @@ export fn advance(rules: Rules, saved: State, until: Int) -> Outcome fails Probl
   // A state that it returns can be advanced again, and a sound one is only refused for these
   // reasons.
   claim if succeeds { saved.fits(rules) and result.state.fits(rules) }
-
   claim if saved.fits(rules) and saved.tick <= until {
     succeeds or fails :looping_workshop(_) or fails :too_large
   }
@@ -83,7 +83,32 @@ export fn advance(rules: Rules, saved: State, until: Int) -> Outcome fails Probl
     fail :looping_workshop(workshop)
   }
 
-  var state = copy saved, ledger = Ledger(saved.stores.size), jumps = 0
+  var state = copy saved
+  account = catch_up(rules, order, edit state, until) catch TooLarge {} { fail :too_large }
+  Outcome { state, account }
+}
+
+// Jumps from one turning point to the next.
+fn catch_up(rules: Rules, order: [Size], edit state: State, until: Int) -> Account fails TooLarge {
+  spec saved = old state
+  spec most_jumps = 1 + saved.game().turning_points(rules, order, until - saved.tick - 1)
+  proved require saved.fits(rules), saved.tick <= until
+  proved require order == turn_order(rules.recipes), flows_forward(order, rules.recipes)
+  claim fails == saved.game().outgrows(rules, order, until - saved.tick)
+  claim if succeeds {
+    is_played(Outcome { state, account: result }, rules, saved, until) and state.fits(rules)
+  }
+
+  claim if succeeds { result.jumps <= most_jumps }
+
+  // The work that it really does depends on the turning points and on the world's size, and not on
+  // the ticks. Nor can it report fewer jumps than that work stands for.
+  claim cost.steps() <= 40 * saved.size(rules, order) * (most_jumps + 1)
+  claim if succeeds {
+    cost.steps() <= 40 * saved.size(rules, order) * (result.jumps + 1)
+  }
+
+  var ledger = Ledger(state.stores.size), jumps = 0
   while state.tick < until {
     spec played = state.tick - saved.tick
 
@@ -102,22 +127,22 @@ export fn advance(rules: Rules, saved: State, until: Int) -> Outcome fails Probl
         saved.game().turning_points(rules, order, played - 1) + 1
       }
 
+    invariant state.size(rules, order) <= saved.size(rules, order), ledger.starts.size <= jumps
+    invariant cost.steps() <= 10 * saved.size(rules, order) + 35 * saved.size(rules, order) * jumps
+
     spec from = state.tick
+    proof turning_points_add_up(saved.game(), rules, order, played, until - from - 1)
+    prove jumps < most_jumps
     proof ticks_add_up(saved.game(), rules, order, from - saved.tick, until - from)
-    state.jump(rules, order, until, edit ledger) catch TooLarge {} { fail :too_large }
+    state.jump(rules, order, until, edit ledger)
     proof ticks_add_up(saved.game(), rules, order, from - saved.tick, state.tick - from)
-    proof ticks_add_up(saved.game(), rules, order, from - saved.tick, state.tick - from - 1)
-    proof turning_points_add_up(
-      saved.game(),
-      rules,
-      order,
-      from - saved.tick,
-      state.tick - from - 1,
-    )
+    proof jump_counts(saved.game(), rules, order, from - saved.tick, state.tick - from)
     jumps += 1
   }
 
-  Outcome { state, account: ledger.account(jumps) }
+  prove jumps <= most_jumps, saved.size(rules, order) > saved.stores.size
+  prove saved.size(rules, order) * jumps <= saved.size(rules, order) * most_jumps
+  ledger.account(jumps)
 }
 
 // Checks that everything which is named by its position exists.

@@ -160,3 +160,18 @@ pub proof fn turning_points_add_up(game: Game, rules: Rules, order: [Size], firs
     ticks_add_up(game, rules, order, first, more - 1)
   }
 }
+
+// A jump that ends at a turning point has added one to the count.
+pub proof fn jump_counts(game: Game, rules: Rules, order: [Size], first: Int, more: Int) {
+  spec before = game.turning_points(rules, order, first)
+
+  require first >= 0, more >= 1
+
+  claim game.turning_points(rules, order, first + more - 1) >= before
+  claim if game.played(rules, order, first).played(rules, order, more - 1).turns(rules, order) {
+    game.turning_points(rules, order, first + more) > before
+  }
+
+  ticks_add_up(game, rules, order, first, more - 1)
+  turning_points_add_up(game, rules, order, first, more - 1)
+}
