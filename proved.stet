@@ -266,3 +266,47 @@ proof fn ended_boosts_add_nothing(boosts: [Boost], saved: Int, workshop: Int, ti
     ended_boosts_add_nothing(boosts[..boosts.size - 1], saved, workshop, tick)
   }
 }
+
+// Once a tick leaves every store as it was, and there's no boost or upgrade to come, any absence
+// takes one jump. So the rulebook can't meet the limit on jumps by calling every tick a turning
+// point.
+pub proof fn settled_worlds_take_one_jump(rules: Rules, saved: State, until: Int) {
+  require saved.tick < until, saved.queue.is_empty()
+  require every boost in rules.boosts { boost.from <= saved.tick and boost.until <= saved.tick }
+  claim if advance(rules, saved, saved.tick + 1) returns soon
+      and soon.state.stores == saved.stores
+      and advance(rules, saved, until) returns after {
+    after.account.jumps <= 1
+  }
+
+  (game, order) = (saved.game(), turn_order(rules.recipes))
+  if advance(rules, saved, saved.tick + 1) returns soon and soon.state.stores == saved.stores {
+    prove game.played(rules, order, 0) == game
+    settled_games_never_turn(game, rules, order, until - saved.tick - 1)
+  }
+}
+
+proof fn settled_games_never_turn(game: Game, rules: Rules, order: [Size], ticks: Int) {
+  require ticks >= 0, game.queue.is_empty(), game.next(rules, order).goods == game.goods
+  require every boost in rules.boosts { boost.from <= game.tick and boost.until <= game.tick }
+  claim game.played(rules, order, ticks) == Game { ..game, tick: game.tick + ticks }
+  claim game.turning_points(rules, order, ticks) == 0
+
+  if ticks > 0 {
+    settled_games_never_turn(game, rules, order, ticks - 1)
+    (last, now) =
+      (Game { ..game, tick: game.tick + ticks - 1 }, Game { ..game, tick: game.tick + ticks })
+    prove every workshop in 0..game.speeds.size {
+      extra_percent(rules.boosts, workshop, last.tick) == 0
+        and extra_percent(rules.boosts, workshop, now.tick) == 0
+        and extra_percent(rules.boosts, workshop, game.tick) == 0
+    }
+
+    prove paces_of(game.speeds, rules.boosts, last.tick)
+      == paces_of(game.speeds, rules.boosts, game.tick)
+    prove paces_of(game.speeds, rules.boosts, now.tick)
+      == paces_of(game.speeds, rules.boosts, game.tick)
+    prove last.next(rules, order) == now
+    prove not last.turns(rules, order)
+  }
+}
