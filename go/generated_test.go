@@ -1,0 +1,199 @@
+package idle
+
+import (
+	"errors"
+	"fmt"
+	"maps"
+	"math"
+	"math/rand"
+	"reflect"
+	"slices"
+	"testing"
+)
+
+// A generator makes small worlds, in which things fill, empty and finish within a few dozen ticks.
+type generator struct {
+	*rand.Rand
+	huge bool // Whether numbers are sometimes as large as they can be.
+}
+
+func (g generator) oneOf(choices ...int64) int64 { return choices[g.Intn(len(choices))] }
+
+func (g generator) orHuge(usual int64, huge ...int64) int64 {
+	if g.huge && g.Intn(4) == 0 {
+		return g.oneOf(huge...)
+	}
+	return usual
+}
+
+func (g generator) speed() Speed {
+	return Speed{
+		g.orHuge(g.Int63n(4), MaxItems/50, MaxItems),
+		g.orHuge(g.oneOf(1, 2, 3, 6, 17, 40, 700_000_000), MaxItems, math.MaxInt64),
+	}
+}
+
+func (g generator) store() Store {
+	store := Store{Limit: g.orHuge(g.oneOf(0, 1, 5, 20, 60, 1000), MaxItems)}
+	if store.Limit == 0 {
+		return store
+	}
+	if parts := g.oneOf(0, 0, 30, 999_980, PartsPerItem-40); g.Intn(4) == 0 {
+		store.Crumbs = parts
+	} else {
+		store.Stock = Amount{g.orHuge(g.Int63n(min(store.Limit, 30)), store.Limit-1), parts}
+	}
+	return store
+}
+
+// some returns a count of each of about two of these goods.
+func (g generator) some(goods []string, counts ...int64) Goods {
+	chosen := Goods{}
+	for _, good := range goods {
+		if g.Intn(len(goods)) < 2 && g.Intn(4) > 0 {
+			chosen[good] = g.oneOf(counts...)
+		}
+	}
+	return chosen
+}
+
+func (g generator) workshopOf(world World) string {
+	return world.Workshops[g.Intn(len(world.Workshops))].Name
+}
+
+// A boost may have ended already, or end before it begins.
+func (g generator) boost(world World) Boost {
+	from := world.Tick - 10 + g.Int63n(50)
+	percent := g.orHuge(g.oneOf(0, 33, 100, 250), 1e9, math.MaxInt64)
+	return Boost{g.workshopOf(world), percent, from, from - 2 + g.Int63n(30)}
+}
+
+// An upgrade may share its name with another, and may have been started.
+func (g generator) upgrade(world World) Upgrade {
+	goods := slices.Sorted(maps.Keys(world.Stores))
+	upgrade := Upgrade{Name: fmt.Sprint("upgrade ", g.Intn(20)), Ticks: 1 + g.Int63n(12)}
+	upgrade.Cost = g.some(goods, 0, 0, 1, 1, 2, g.orHuge(6, MaxItems-1))
+	if g.Intn(2) == 0 {
+		upgrade.Workshop, upgrade.Speed = g.workshopOf(world), g.speed()
+	} else {
+		upgrade.Store, upgrade.Limit = goods[g.Intn(len(goods))], g.orHuge(g.Int63n(80), MaxItems)
+	}
+	if g.Intn(4) == 0 {
+		upgrade.Progress = g.Int63n(upgrade.Ticks)
+	}
+	return upgrade
+}
+
+// Neither the goods' names nor the list of workshops follow the chains. A few worlds have a loop.
+func (g generator) world() World {
+	world, goods := World{Tick: g.Int63n(5), Stores: map[string]Store{}}, []string{}
+	for _, number := range g.Perm(1 + g.Intn(5)) {
+		goods = append(goods, fmt.Sprint("good ", number))
+	}
+	counts := []int64{1, 1, 1, 2, 3, 7, 19, 999_983}
+	for at, good := range goods {
+		world.Stores[good] = g.store()
+		for range 1 + g.Intn(2) {
+			inputs, outputs := goods[:at], goods[at:min(at+2, len(goods))]
+			if g.Intn(40) == 0 {
+				inputs = goods
+			}
+			name := fmt.Sprint("workshop ", len(world.Workshops))
+			workshop := Workshop{name, g.some(inputs, counts...), g.some(outputs, counts...), g.speed()}
+			world.Workshops = slices.Insert(world.Workshops, g.Intn(len(world.Workshops)+1), workshop)
+		}
+	}
+	for range g.Intn(6) {
+		world.Boosts = append(world.Boosts, g.boost(world))
+	}
+	for range g.Intn(6) {
+		world.Queue = append(world.Queue, g.upgrade(world))
+	}
+	return world
+}
+
+// meddle does one of the things that a server may do between advances.
+func (g generator) meddle(world *World) {
+	switch queue := world.Queue; g.Intn(6) {
+	case 0:
+		world.Boosts = append(world.Boosts, g.boost(*world))
+	case 1:
+		world.Queue = slices.Insert(queue, g.Intn(len(queue)+1), g.upgrade(*world))
+	case 2:
+		g.Shuffle(len(queue), reflect.Swapper(queue))
+	case 3:
+		world.Queue = queue[min(1, len(queue)):]
+	case 4:
+		g.Shuffle(len(world.Workshops), reflect.Swapper(world.Workshops))
+	}
+}
+
+// scribble changes everything that a world might share with another.
+func scribble(world World) {
+	clear(world.Stores)
+	for _, workshop := range world.Workshops {
+		clear(workshop.Inputs)
+		clear(workshop.Outputs)
+	}
+	for _, upgrade := range world.Queue {
+		clear(upgrade.Cost)
+	}
+	clear(world.Workshops)
+	clear(world.Boosts)
+	clear(world.Queue)
+}
+
+// casesIn says which of the cases that are easy to get wrong an advance had.
+func casesIn(before, after World, account Account, err error) map[string]bool {
+	finished := len(account.Finished)
+	isPaid := func(upgrade Upgrade) bool { return upgrade.Progress > 0 }
+	passedPaid := finished > 1 && slices.ContainsFunc(before.Queue[1:finished], isPaid)
+	return map[string]bool{
+		"a loop":                       errors.Is(err, ErrInvalid),
+		"a number that's too large":    errors.Is(err, ErrTooLarge),
+		"starts around a paid upgrade": passedPaid && len(account.Started) > 1,
+		"a paid upgrade that waits":    len(after.Queue) > 1 && !isPaid(after.Queue[0]) && isPaid(after.Queue[1]),
+		"a queue that's partly built":  finished > 0 && len(after.Queue) > 0 && isPaid(after.Queue[0]),
+		"a boost that has just ended":  err == nil && slices.ContainsFunc(before.Boosts, func(b Boost) bool { return b.Until == after.Tick }),
+		"a boost that's yet to begin":  slices.ContainsFunc(after.Boosts, func(b Boost) bool { return b.From > after.Tick }),
+	}
+}
+
+func TestAgreesWithTheModel(t *testing.T) {
+	seen := map[string]int{}
+	for seed := range int64(1500) {
+		g := generator{rand.New(rand.NewSource(seed)), seed%4 == 0}
+		world := g.world()
+		for range 5 {
+			until, before := world.Tick+g.oneOf(0, 1, 2, 5, 13, 40), reloaded(world)
+			want, wantAccount, wantErr := play(world, until)
+			got, account, err := Advance(world, until)
+			account.Jumps = 0
+			if !errors.Is(err, wantErr) || !reflect.DeepEqual(got, want) || !reflect.DeepEqual(account, wantAccount) {
+				t.Fatalf("seed %d, advancing to %d from %+v\ngot  %+v %+v %v\nwant %+v %+v %v",
+					seed, until, before, got, account, err, want, wantAccount, wantErr)
+			}
+			scribble(got)
+			expectEqual(t, world, before)
+
+			for name, happened := range casesIn(before, want, account, err) {
+				count := seen[name]
+				if happened {
+					count++
+				}
+				seen[name] = count
+			}
+			if err != nil {
+				break
+			}
+			world = want
+			g.meddle(&world)
+		}
+	}
+	for name, count := range seen {
+		t.Logf("%d had %s", count, name)
+		if count < 20 {
+			t.Errorf("only %d of the advances had %s", count, name)
+		}
+	}
+}

@@ -1,0 +1,206 @@
+package idle
+
+// A plain model of Advance, written from README.md and idle.go. It plays every tick, knows things
+// only by their names, and uses nothing from bridge.go or the library.
+
+import (
+	"encoding/json"
+	"math/big"
+	"slices"
+)
+
+var item = big.NewInt(6_227_020_800_000)
+
+func product(a *big.Int, b int64) *big.Int { return new(big.Int).Mul(a, big.NewInt(b)) }
+
+func inParts(amount Amount) *big.Int {
+	parts := product(item, amount.Items)
+	return parts.Add(parts, big.NewInt(amount.Parts))
+}
+
+// A model is a game that's being played, and the account of it so far.
+type model struct {
+	world    World
+	account  Account
+	tooLarge bool
+}
+
+// play returns what Advance should, apart from Account.Jumps. The world's names have to be right.
+func play(world World, until int64) (World, Account, error) {
+	m := model{world: reloaded(world), account: Account{Goods: map[string]Totals{}}}
+	for good := range world.Stores {
+		m.account.Goods[good] = Totals{}
+	}
+	var turns []int
+	for at := range world.Workshops {
+		if !addTurn(world.Workshops, at, nil, &turns) {
+			return World{}, Account{}, ErrInvalid
+		}
+	}
+	for m.world.Tick < until {
+		if m.tick(turns); m.tooLarge {
+			return World{}, Account{}, ErrTooLarge
+		}
+	}
+	m.world.Boosts = slices.DeleteFunc(m.world.Boosts, func(boost Boost) bool { return boost.Until <= until })
+	if len(m.world.Boosts) == 0 {
+		m.world.Boosts = nil
+	}
+	if len(m.world.Queue) == 0 {
+		m.world.Queue = nil
+	}
+	return m.world, m.account, nil
+}
+
+// reloaded saves a world and reads it back, which also makes a copy that shares nothing.
+func reloaded(world World) (copied World) {
+	saved, err := json.Marshal(world)
+	if err == nil {
+		err = json.Unmarshal(saved, &copied)
+	}
+	if err != nil {
+		panic(err)
+	}
+	return copied
+}
+
+// addTurn gives a workshop its turn, after its suppliers. It returns false if it finds a loop.
+func addTurn(workshops []Workshop, user int, waiting []int, turns *[]int) bool {
+	if slices.Contains(waiting, user) {
+		return false
+	}
+	if slices.Contains(*turns, user) {
+		return true
+	}
+	for at, maker := range workshops {
+		for good := range maker.Outputs {
+			if workshops[user].Inputs[good] > 0 && !addTurn(workshops, at, append(waiting, user), turns) {
+				return false
+			}
+		}
+	}
+	*turns = append(*turns, user)
+	return true
+}
+
+// amount splits parts into items and the rest, and notes if there are too many.
+func (m *model) amount(parts *big.Int) Amount {
+	items, rest := new(big.Int).QuoRem(parts, item, new(big.Int))
+	if items.Cmp(big.NewInt(1e18)) > 0 {
+		m.tooLarge = true
+		return Amount{}
+	}
+	return Amount{items.Int64(), rest.Int64()}
+}
+
+func (m *model) add(total *Amount, parts *big.Int) {
+	*total = m.amount(new(big.Int).Add(inParts(*total), parts))
+}
+
+func (m *model) tick(turns []int) {
+	building := m.start()
+	onHand, supplied := map[string]*big.Int{}, map[string]bool{}
+	for good, store := range m.world.Stores {
+		onHand[good] = inParts(store.Stock)
+	}
+	for _, at := range turns {
+		m.work(m.world.Workshops[at], onHand, supplied)
+	}
+	for good, left := range onHand {
+		m.tidy(good, left, supplied[good])
+	}
+	if building {
+		m.build()
+	}
+	m.world.Tick++
+}
+
+// start pays for the first upgrade if that's due, and says whether it's being built.
+func (m *model) start() bool {
+	if len(m.world.Queue) == 0 {
+		return false
+	}
+	next := m.world.Queue[0]
+	if next.Progress > 0 {
+		return true
+	}
+	for good, cost := range next.Cost {
+		if m.world.Stores[good].Stock.Items < cost {
+			return false
+		}
+	}
+	for good, cost := range next.Cost {
+		store, totals := m.world.Stores[good], m.account.Goods[good]
+		store.Stock.Items -= cost
+		m.add(&totals.Spent, product(item, cost))
+		m.world.Stores[good], m.account.Goods[good] = store, totals
+	}
+	m.account.Started = append(m.account.Started, Start{next.Name, m.world.Tick})
+	return true
+}
+
+func (m *model) work(workshop Workshop, onHand map[string]*big.Int, supplied map[string]bool) {
+	percent := big.NewInt(100)
+	for _, boost := range m.world.Boosts {
+		if boost.Workshop == workshop.Name && boost.From <= m.world.Tick && m.world.Tick < boost.Until {
+			percent.Add(percent, big.NewInt(boost.ExtraPercent))
+		}
+	}
+	done := percent.Mul(percent, product(item, workshop.Speed.Batches))
+	if _, rest := done.QuoRem(done, product(big.NewInt(100), workshop.Speed.Ticks), new(big.Int)); rest.Sign() > 0 {
+		done.Add(done, big.NewInt(1))
+	}
+	m.amount(done) // The speed itself mustn't be too large.
+
+	for good, count := range workshop.Inputs {
+		if allowed := new(big.Int).Quo(onHand[good], big.NewInt(count)); allowed.Cmp(done) < 0 {
+			done = allowed
+		}
+	}
+	for good, count := range workshop.Inputs {
+		totals := m.account.Goods[good]
+		onHand[good].Sub(onHand[good], product(done, count))
+		m.add(&totals.Used, product(done, count))
+		m.account.Goods[good] = totals
+	}
+	for good, count := range workshop.Outputs {
+		totals := m.account.Goods[good]
+		onHand[good].Add(onHand[good], product(done, count))
+		m.add(&totals.Made, product(done, count))
+		m.account.Goods[good] = totals
+		supplied[good] = supplied[good] || done.Sign() > 0
+	}
+}
+
+func (m *model) tidy(good string, left *big.Int, supplied bool) {
+	store, totals := m.world.Stores[good], m.account.Goods[good]
+	held, limit := new(big.Int).Add(left, big.NewInt(store.Crumbs)), product(item, store.Limit)
+	if held.Cmp(limit) > 0 {
+		m.add(&totals.Wasted, new(big.Int).Sub(held, limit))
+		held = limit
+	}
+	if supplied && left.Cmp(big.NewInt(1_000_000)) < 0 && held.Cmp(item) < 0 {
+		store.Stock, store.Crumbs = Amount{}, held.Int64()
+	} else {
+		store.Stock, store.Crumbs = m.amount(held), 0
+	}
+	m.world.Stores[good], m.account.Goods[good] = store, totals
+}
+
+func (m *model) build() {
+	next := &m.world.Queue[0]
+	if next.Progress++; next.Progress < next.Ticks {
+		return
+	}
+	for at, workshop := range m.world.Workshops {
+		if workshop.Name == next.Workshop {
+			m.world.Workshops[at].Speed = next.Speed
+		}
+	}
+	if store, found := m.world.Stores[next.Store]; found {
+		store.Limit = max(store.Limit, next.Limit)
+		m.world.Stores[next.Store] = store
+	}
+	m.account.Finished = append(m.account.Finished, next.Name)
+	m.world.Queue = m.world.Queue[1:]
+}
