@@ -2,6 +2,7 @@ package idle
 
 import (
 	"errors"
+	"math"
 	"reflect"
 	"strings"
 	"testing"
@@ -131,6 +132,68 @@ func TestRefusals(t *testing.T) {
 		_, _, err := Advance(world, 10)
 		if !errors.Is(err, test.kind) || !strings.Contains(err.Error(), test.message) {
 			t.Errorf("got %v, want %v with %q", err, test.kind, test.message)
+		}
+	}
+}
+
+// The package repeats the library's ranges. If its own were narrower it would refuse a good world,
+// and if they were wider a bad number would stop the library.
+func TestEveryRangeEndsWhereItShould(t *testing.T) {
+	const most = math.MaxInt64
+	barn := func(w *World, store Store) { w.Stores["barn"] = store }
+	for _, test := range []struct {
+		field     string
+		low, high int64
+		set       func(*World, int64)
+	}{
+		{"world: Tick", 0, most, func(w *World, n int64) { w.Tick = n }},
+		{"barn: Limit", 0, 1e18, func(w *World, n int64) { barn(w, Store{Limit: n}) }},
+		{"barn: Stock.Items", 0, 7, func(w *World, n int64) { barn(w, Store{7, Amount{n, 0}, 0}) }},
+		{"barn: Stock.Parts", 0, PartsPerItem - 1, func(w *World, n int64) { barn(w, Store{7, Amount{0, n}, 0}) }},
+		{"barn: Crumbs", 0, PartsPerItem - 1, func(w *World, n int64) { barn(w, Store{7, Amount{}, n}) }},
+		{"store barn", 0, 5, func(w *World, n int64) { barn(w, Store{7, Amount{6, PartsPerItem - 5}, n}) }},
+		{"press: apples", 1, 1e6, func(w *World, n int64) { w.Workshops[1].Inputs["apples"] = n }},
+		{"press: juice", 1, 1e6, func(w *World, n int64) { w.Workshops[1].Outputs["juice"] = n }},
+		{"press: Speed.Batches", 0, 1e18, func(w *World, n int64) { w.Workshops[1].Speed.Batches = n }},
+		{"press: Speed.Ticks", 1, most, func(w *World, n int64) { w.Workshops[1].Speed.Ticks = n }},
+		{"press: ExtraPercent", 0, most, func(w *World, n int64) { w.Boosts = []Boost{{"press", n, math.MinInt64, most}} }},
+		{"tank: juice", 0, 1e18, func(w *World, n int64) { w.Queue[0].Cost = Goods{"juice": n} }},
+		{"tank: Ticks", 1, most, func(w *World, n int64) { w.Queue[0].Ticks = n }},
+		{"tank: Progress", 0, 2, func(w *World, n int64) { w.Queue[0].Progress = n }},
+		{"tank: Limit", 0, 1e18, func(w *World, n int64) { w.Queue[0].Limit = n }},
+		{"crank: Speed.Batches", 0, 1e18, func(w *World, n int64) { w.Queue[1].Speed.Batches = n }},
+		{"crank: Speed.Ticks", 1, most, func(w *World, n int64) { w.Queue[1].Speed.Ticks = n }},
+	} {
+		// One past the largest int64 wraps round to the smallest, which is out of range too.
+		for _, n := range []int64{test.low - 1, test.low, test.high, test.high + 1} {
+			world := farm()
+			world.Queue = []Upgrade{
+				{Name: "tank", Ticks: 3, Store: "juice", Limit: 2000},
+				{Name: "crank", Ticks: 3, Workshop: "press", Speed: Speed{1, 2}},
+			}
+			test.set(&world, n)
+			_, _, err := Advance(world, max(world.Tick, 10))
+			if n == test.low || n == test.high {
+				if err != nil {
+					t.Errorf("%s of %d: got %v", test.field, n, err)
+				}
+			} else if !errors.Is(err, ErrInvalid) || !strings.Contains(err.Error(), test.field) {
+				t.Errorf("%s of %d: got %v, want it to be named as invalid", test.field, n, err)
+			}
+		}
+	}
+}
+
+func TestUpgradeHasOneEffect(t *testing.T) {
+	for _, upgrade := range []Upgrade{
+		{Ticks: 1, Workshop: "press", Speed: Speed{1, 1}, Limit: 5},
+		{Ticks: 1, Workshop: "press", Speed: Speed{1, 1}, Store: "juice"},
+		{Ticks: 1, Store: "juice", Limit: 5, Speed: Speed{1, 1}},
+	} {
+		world := farm()
+		world.Queue = []Upgrade{upgrade}
+		if _, _, err := Advance(world, 10); !errors.Is(err, ErrInvalid) {
+			t.Errorf("%+v: got %v", upgrade, err)
 		}
 	}
 }
