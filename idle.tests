@@ -1,4 +1,4 @@
-import ./amounts { Amount, Items, max_items }
+import ./amounts { Amount, Items, max_items, parts_per_item }
 import ./boosts { Boost }
 import ./stores { Store }
 import ./upgrades { Cost, Effect, NewLimit, NewSpeed, Upgrade }
@@ -208,6 +208,19 @@ test "a starved press that leaves crumbs is jumped over too" {
 
   // The first tick, the juice rising, the tick when it spills, and all the rest.
   expect outcome.account.jumps == 4
+}
+
+test "crumbs cost a few jumps for each item that they make, which takes over six million ticks" {
+  // The orchard's 999,999 parts a tick are too few for the press, so they're all crumbs.
+  var rules = farm_rules(), state = farm(1)
+  rules.recipes[press].inputs[0].count = 1_000_000
+  state.speeds[orchard] = Speed { batches: 999_999, ticks: parts_per_item }
+  expect advance(rules, state, 6_227_000).account.jumps == 1
+
+  century = 36_525 * 86_400
+  account = advance(rules, state, century).account
+  expect account.totals[apples].made.items == 506
+  expect account.jumps <= 3 * 506 + 1
 }
 
 test "the clock can run to its last tick" {
