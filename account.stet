@@ -1,6 +1,6 @@
 // The account of an advance, and the ledger that it's added up in.
 
-import ./amounts { Amount, Parts, TooLarge, add_times, in_parts, parts_per_item }
+import ./amounts { Amount, Parts, TooLarge, add_times, in_parts }
 import ./rulebook { Sums, cost_of, is_too_large }
 import ./stores { Flow, Trend }
 import ./upgrades { Cost }
@@ -75,8 +75,6 @@ pub fn Ledger.record_start(edit self, tick: Int, costs: [Cost]) fails TooLarge {
       @tallies[store].sums() == before.sums().plus(Sums { spent: cost_of(costs[..at], store) })
     }
 
-    prove cost_of(costs[..at], cost.store) + cost.items * parts_per_item
-      <= cost_of(costs, cost.store)
     edit tally = @tallies[cost.store]
     tally.spent = add_times(tally.spent, in_parts(cost.items), 1)
   }

@@ -2,9 +2,7 @@
 
 part proofs/order
 
-import ./rulebook {
-  Chain, awaited_by, depends_on, first_turns, has_loop, lists, supplies, taker, turn_order,
-}
+import ./rulebook { Chain, depends_on, first_turns, has_loop, lists, supplies, taker, turn_order }
 import ./turning { flows_forward }
 import ./workshops { Recipe }
 
@@ -64,7 +62,6 @@ pub fn work_order(recipes: [Recipe], store_count: Size) -> List<Size> fails Loop
   for first in 0..recipes.size {
     invariant are_makers(makers, recipes, progress), is_tracked(progress, order, :placed)
     invariant order == first_turns(recipes, order.size)
-    invariant puts_suppliers_first(order, recipes), keeps_rivals_in_place(order, recipes)
     invariant order.size + progress.count(each => each is :unseen) == recipes.size
     invariant every earlier in 0..first { progress[earlier] is :placed }
     invariant every workshop in 0..recipes.size { progress[workshop] is not :waiting }
@@ -79,12 +76,14 @@ pub fn work_order(recipes: [Recipe], store_count: Size) -> List<Size> fails Loop
       invariant every earlier in 0..first { progress[earlier] is :placed }
       invariant progress[first] is not :unseen
       invariant are_makers(makers, recipes, progress), order == first_turns(recipes, order.size)
-      invariant puts_suppliers_first(order, recipes), keeps_rivals_in_place(order, recipes)
       invariant order.size + chain.size + progress.count(each => each is :unseen) == recipes.size
       invariant if chain.size > 0 { chain[0] == first }
       invariant every at in 1..chain.size {
         is_awaited(recipes, progress, chain[at - 1], chain[at])
       }
+
+      // No turn that's been given so far is unfair.
+      invariant puts_suppliers_first(order, recipes), keeps_rivals_in_place(order, recipes)
 
       decreases 2 * progress.count(each => each is :unseen) + chain.size
 
@@ -124,7 +123,6 @@ fn makers_by_store(recipes: [Recipe], store_count: Size) -> List<List<Size>> {
 
   var makers = List.filled(store_count, List<Size>())
   for workshop, recipe in reverse recipes {
-    invariant every store, list in makers { is_stack_of_makers(list, recipes, store) }
     invariant every list in makers {
       every maker in list { maker >= workshop }
     }

@@ -20,7 +20,6 @@ pub proof fn visits_are_accepted(rules: Rules, saved: State, visit: Int, until: 
   (game, order) = (saved.game(), turn_order(rules.recipes))
   later_ticks_only_add(game, rules, order, visit - saved.tick, until - saved.tick)
   ticks_add_up(game, rules, order, visit - saved.tick, until - visit)
-  prove not game.played(rules, order, visit - saved.tick).outgrows(rules, order, until - visit)
 }
 
 // Looking in partway through makes no difference to the state, or to the accounts taken together.
@@ -220,9 +219,6 @@ pub proof fn ended_boosts_can_go(rules: Rules, fewer: Rules, saved: State, until
     turn_order(rules.recipes),
     until - saved.tick,
   )
-  if advance(rules, saved, until) returns kept and advance(fewer, saved, until) returns dropped {
-    game_leaves_nothing_out(dropped.state, kept.state)
-  }
 }
 
 proof fn ticks_ignore_ended_boosts(
@@ -253,7 +249,6 @@ proof fn ticks_ignore_ended_boosts(
 
     prove paces_of(last.speeds, fewer.boosts, last.tick)
       == paces_of(last.speeds, rules.boosts, last.tick)
-    prove last.work(fewer, order) == last.work(rules, order)
   }
 }
 
@@ -281,7 +276,6 @@ pub proof fn settled_worlds_take_one_jump(rules: Rules, saved: State, until: Int
 
   (game, order) = (saved.game(), turn_order(rules.recipes))
   if advance(rules, saved, saved.tick + 1) returns soon and soon.state.stores == saved.stores {
-    prove game.played(rules, order, 0) == game
     settled_games_never_turn(game, rules, order, until - saved.tick - 1)
   }
 }
@@ -306,7 +300,5 @@ proof fn settled_games_never_turn(game: Game, rules: Rules, order: [Size], ticks
       == paces_of(game.speeds, rules.boosts, game.tick)
     prove paces_of(game.speeds, rules.boosts, now.tick)
       == paces_of(game.speeds, rules.boosts, game.tick)
-    prove last.next(rules, order) == now
-    prove not last.turns(rules, order)
   }
 }

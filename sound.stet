@@ -1,8 +1,8 @@
 // The rulebook keeps a sound game sound: nobody takes what isn't there, so an account only grows.
 
 import ./rulebook {
-  Game, Good, Job, Sums, all_tidied, allowed, carried_out, cost_of, count_of, is_affordable,
-  jobs_of, made_by, on_hand, paces_of, stock_of, used_by,
+  Game, Good, Job, Sums, allowed, carried_out, cost_of, count_of, is_affordable, jobs_of, made_by,
+  on_hand, paces_of, stock_of, used_by,
 }
 import ./steady { ticks_add_up }
 import ./upgrades { Cost }
@@ -32,6 +32,7 @@ pub spec fn are_workable(jobs: [Job], goods: [Good]) -> Bool {
     and every job in jobs { job.parts >= 0 and job.recipe.is_sound(goods.size) }
 }
 
+// One workshop's share takes no more of a good than is on hand.
 proof fn share_is_on_hand(inputs: [Portion], pace: Int, goods: [Good], done: [Job], store: Int) {
   spec parts = allowed(inputs, pace, goods, done)
 
@@ -43,8 +44,6 @@ proof fn share_is_on_hand(inputs: [Portion], pace: Int, goods: [Good], done: [Jo
   if inputs.last() is some(input) {
     others = inputs[..inputs.size - 1]
     share_is_on_hand(others, pace, goods, done, store)
-    prove count_of(inputs, store)
-      == if input.store == store { Int(input.count) } else { count_of(others, store) }
   }
 }
 
@@ -64,19 +63,13 @@ pub proof fn work_is_on_hand(jobs: [Job], goods: [Good]) {
     before = carried_out(earlier, goods)
     parts = allowed(job.recipe.inputs, job.parts, goods, before)
     work_is_on_hand(earlier, goods)
-    prove parts >= 0 by {
-      if goods.size > 0 {
-        share_is_on_hand(job.recipe.inputs, job.parts, goods, before, 0)
-      }
-    }
+    prove parts >= 0
 
     prove every store in 0..goods.size {
       parts * count_of(job.recipe.inputs, store) <= on_hand(goods, before, store)
     } by {
       share_is_on_hand(job.recipe.inputs, job.parts, goods, before, store)
     }
-
-    prove done[..done.size - 1] == before
   }
 }
 
@@ -96,10 +89,6 @@ pub proof fn later_turns_only_add(jobs: [Job], goods: [Good], turns: Int) {
     earlier = jobs[..jobs.size - 1]
     later_turns_only_add(earlier, goods, turns)
     work_is_on_hand(jobs, goods)
-    prove earlier[..turns] == jobs[..turns]
-    prove done[..done.size - 1] == carried_out(earlier, goods)
-  } else {
-    prove jobs[..turns] == jobs
   }
 }
 
@@ -112,10 +101,10 @@ proof fn cost_is_in_stock(costs: [Cost], goods: [Good], store: Int) {
   if costs.last() is some(cost) {
     others = costs[..costs.size - 1]
     cost_is_in_stock(others, goods, store)
-    prove if cost.store == store { cost_of(others, store) == 0 }
   }
 }
 
+// A tick leaves a sound game sound, and enters nothing negative in the account.
 pub proof fn tick_is_sound(game: Game, rules: Rules, order: [Size]) {
   spec jobs = jobs_of(rules.recipes, order, paces_of(game.speeds, rules.boosts, game.tick))
 
@@ -131,11 +120,10 @@ pub proof fn tick_is_sound(game: Game, rules: Rules, order: [Size]) {
     if game.starts() { cost_is_in_stock(game.queue[0].costs, game.goods, store) }
   }
 
-  prove every pace in paces_of(game.speeds, rules.boosts, game.tick) { pace >= 0 }
   work_is_on_hand(jobs, game.paid())
-  prove every good in all_tidied(game.paid(), game.work(rules, order)) { good.is_in_bounds() }
 }
 
+// So do any number of ticks.
 pub proof fn ticks_are_sound(game: Game, rules: Rules, order: [Size], ticks: Int) {
   require is_sound(game, rules)
   claim is_sound(game.played(rules, order, ticks), rules)

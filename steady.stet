@@ -2,8 +2,8 @@
 
 import ./boosts { Boost }
 import ./rulebook {
-  Game, Good, Job, Sums, all_tidied, allowed, carried_out, cost_of, count_of, extra_percent,
-  is_affordable, jobs_of, made_by, on_hand, paces_of, stock_of, used_by, with_limits, with_speeds,
+  Game, Good, Job, Sums, all_tidied, allowed, carried_out, cost_of, is_affordable, jobs_of, made_by,
+  on_hand, paces_of, used_by, with_limits, with_speeds,
 }
 import ./stores { Flow, Trend, crumb_size }
 import ./upgrades { Upgrade }
@@ -212,10 +212,6 @@ pub proof fn tick_is_alike(stretch: Stretch, ticks: Int, tick: Int) {
 
   boosts = stretch.rules.boosts
   prove now.starts() == (tick == 0 and game.starts())
-  prove now.paid() == all_drifted(game.paid(), stretch.trends, tick)
-  prove every workshop in 0..game.speeds.size {
-    extra_percent(boosts, workshop, now.tick) == extra_percent(boosts, workshop, game.tick)
-  }
 
   prove paces_of(now.speeds, boosts, now.tick) == paces_of(game.speeds, boosts, game.tick)
   same_work(

@@ -1,8 +1,8 @@
 // Why a jump is long: where it stops short of the end, the rulebook has a turning point.
 
 import ./rulebook {
-  Game, Good, Job, carried_out, comes_in_reach, count_of, jobs_of, lists, made_by, paces_of,
-  supplies, used_by,
+  Game, Good, Job, carried_out, comes_in_reach, jobs_of, lists, made_by, paces_of, supplies,
+  used_by,
 }
 import ./sound { is_sound, tick_is_sound, ticks_are_sound }
 import ./steady {
@@ -10,7 +10,7 @@ import ./steady {
 }
 import ./stores { Flow, Trend }
 import ./upgrades { Upgrade }
-import ./workshops { Portion, Recipe }
+import ./workshops { Recipe }
 import ./world { Rules }
 
 // Says whether no workshop is supplied by itself, or by one that has a later turn.
@@ -29,10 +29,6 @@ spec fn makes_before_using(jobs: [Job], store: Int) -> Bool {
   }
 }
 
-proof fn unlisted_counts_for_nothing(portions: [Portion], store: Int) {
-  claim lists(portions, store) or count_of(portions, store) == 0
-}
-
 // If all of a good is made before any is used, the only stock that's needed is the shortfall.
 proof fn need_is_the_shortfall(jobs: [Job], store: Int) {
   require makes_before_using(jobs, store)
@@ -40,11 +36,7 @@ proof fn need_is_the_shortfall(jobs: [Job], store: Int) {
   claim made_by(jobs, store) >= 0
   claim used_by(jobs, store) == 0 or any job in jobs { lists(job.recipe.inputs, store) }
 
-  if jobs.last() is some(job) {
-    need_is_the_shortfall(jobs[..jobs.size - 1], store)
-    unlisted_counts_for_nothing(job.recipe.inputs, store)
-    unlisted_counts_for_nothing(job.recipe.outputs, store)
-  }
+  if jobs.last() is some(job) { need_is_the_shortfall(jobs[..jobs.size - 1], store) }
 }
 
 proof fn work_keeps_its_recipes(jobs: [Job], goods: [Good]) {
@@ -53,6 +45,7 @@ proof fn work_keeps_its_recipes(jobs: [Job], goods: [Good]) {
   if jobs.size > 0 { work_keeps_its_recipes(jobs[..jobs.size - 1], goods) }
 }
 
+// That's so for every store in a tick, since suppliers go first.
 pub proof fn needs_are_shortfalls(game: Game, rules: Rules, order: [Size]) {
   spec done = game.work(rules, order)
 
@@ -67,7 +60,6 @@ pub proof fn needs_are_shortfalls(game: Game, rules: Rules, order: [Size]) {
     jobs_of(rules.recipes, order, paces_of(game.speeds, rules.boosts, game.tick)),
     game.paid(),
   )
-  prove every turn, job in done { job.recipe == rules.recipes[order[turn]] }
   prove every store in 0..game.goods.size {
     needed_by(done, store) == max(used_by(done, store) - made_by(done, store), 0)
   } by {
@@ -132,11 +124,7 @@ pub proof fn jump_ends_at_a_turning_point(stretch: Stretch, ticks: Int) {
   ticks_are_sound(game, rules, order, ticks)
   tick_is_sound(after, rules, order)
   prove after == stretch.landing(ticks)
-  prove if queue_moves(game.queue, game.is_building(), game.paid(), stretch.trends, ticks) {
-    last.turns(rules, order)
-  }
 
-  prove if after.starts() { last.turns(rules, order) }
   if after.queue.size == last.queue.size and not after.starts() {
     prove after.paid() == all_drifted(game.paid(), stretch.trends, ticks)
     prove every store, good in game.paid() {
@@ -173,5 +161,4 @@ pub proof fn jump_counts(game: Game, rules: Rules, order: [Size], first: Int, mo
   }
 
   ticks_add_up(game, rules, order, first, more - 1)
-  turning_points_add_up(game, rules, order, first, more - 1)
 }

@@ -106,14 +106,7 @@ pub fn work(recipes: [Recipe], order: [Size], paces: [Parts], stores: [Store]) -
     // The flows add up the turns that have been taken.
     invariant are_flows_of(flows, carried_out(jobs[..turn], goods_of(stores)), stores)
 
-    prove order[..turn].sum(each => size_of(recipes, each)) + size_of(recipes, workshop)
-        <= order.sum(each => size_of(recipes, each)) by {
-      prove order == order[..turn] + [workshop] + order[turn + 1..]
-      prove order[turn + 1..].sum(each => size_of(recipes, each)) >= 0
-    }
-
     proof later_turns_only_add(jobs, goods_of(stores), turn + 1)
-    prove jobs[..turn + 1][..turn] == jobs[..turn]
     take_turn(
       recipes[workshop],
       paces[workshop],
@@ -186,7 +179,6 @@ fn use_up(inputs: [Portion], parts: Parts, edit flows: [Flow]) fails TooLarge {
       is_drawn(before, flows[store], parts * count_of(inputs[..at], store))
     }
 
-    prove count_of(inputs[..at], input.store) + input.count <= count_of(inputs, input.store)
     edit flow = flows[input.store]
     flow.used = add_times(flow.used, parts, input.count)
     if flow.used - flow.made > flow.needed { flow.needed = flow.used - flow.made }
@@ -216,7 +208,6 @@ fn produce(outputs: [Portion], parts: Parts, edit flows: [Flow]) fails TooLarge 
       is_supplied(before, flows[store], parts * count_of(outputs[..at], store))
     }
 
-    prove count_of(outputs[..at], output.store) + output.count <= count_of(outputs, output.store)
     edit flow = flows[output.store]
     flow.made = add_times(flow.made, parts, output.count)
   }

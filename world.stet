@@ -66,7 +66,6 @@ proof fn first_tick_overfills(game: Game, rules: Rules, order: [Size], ticks: In
   claim if overspends(game, ledger) { overfills(game, rules, order, ticks, ledger) }
 
   later_ticks_only_add(game, rules, order, 1, ticks)
-  prove game.played(rules, order, 0) == game
   prove every store in 0..game.goods.size {
     game.sums_over(rules, order, 1, store) == game.sums(rules, order, store)
   }

@@ -47,7 +47,6 @@ proof fn turn_follows_the_rulebook(
 
   prove every each in 0..recipes.size { order.has(each) == (progress[each] is :placed) }
   prove range_list(0, recipes.size)[chain[0]] == chain[0]
-  prove range_list(0, recipes.size).find_where(each => not order.has(each)) == chain[0]
 
   chain_ends_with_the_taker(recipes, progress, order, chain, 0)
 }
@@ -73,9 +72,6 @@ proof fn chain_ends_with_the_taker(
   if from + 1 < chain.size {
     chain_ends_with_the_taker(recipes, progress, order, chain, from + 1)
     prove range_list(0, recipes.size)[chain[from + 1]] == chain[from + 1]
-    prove awaited_by(recipes, order, chain[from]) == chain[from + 1]
-  } else {
-    prove awaited_by(recipes, order, last) is none
   }
 }
 
@@ -106,7 +102,6 @@ proof fn turn_is_fair(recipes: [Recipe], progress: [Progress], order: [Size], ch
 
   claim puts_suppliers_first(longer, recipes), keeps_rivals_in_place(longer, recipes)
 
-  prove every each in 0..recipes.size { order.has(each) == (progress[each] is :placed) }
   prove every turn in 0..=order.size { longer[..turn] == order[..turn] }
   if chain.size > 1 { chain_is_a_dependence(recipes, chain) }
 }
@@ -153,11 +148,6 @@ proof fn order_flows_forward(recipes: [Recipe], order: [Size]) {
 proof fn single_turn_is_not_earlier(order: [Size], turn: Int, later: Int) {
   require 0 <= turn <= later < order.size, order.count_of(order[later]) == 1
   claim not order[..turn].has(order[later])
-
-  prove order == order[..turn] + order[turn..]
-  prove order[turn..][later - turn] == order[later]
-  prove order[turn..].count_of(order[later]) >= 1
-  prove order[..turn].count_of(order[later]) == 0
 }
 
 // Says whether the list has only makers of the store's good, with the earliest listed at the end.
