@@ -72,6 +72,13 @@ export fn advance(rules: Rules, saved: State, until: Int) -> Outcome fails Probl
 
   // The reason that it gives is true.
   claim if fails :clock_went_back { until < saved.tick }
+  claim if fails :wrong_speed_count { saved.speeds.size != rules.recipes.size }
+  claim if fails :bad_recipe(at) { not rules.recipes[at].is_sound(saved.stores.size) }
+  claim if fails :bad_boost(at) { rules.boosts[at].workshop >= rules.recipes.size }
+  claim if fails :bad_upgrade(at) {
+    not saved.queue[at].is_sound(saved.stores.size, rules.recipes.size)
+  }
+
   claim if fails :looping_workshop(workshop) { depends_on(rules.recipes, workshop, workshop) }
   claim if fails :too_large {
     saved.game().outgrows(rules, turn_order(rules.recipes), until - saved.tick)
