@@ -7,6 +7,9 @@
   would have one on almost every tick. Is a flow what the game wants?
 - A workshop whose store is full keeps working, and what doesn't fit is wasted, since SPEC.md asks
   for an account of waste. Should some workshops pause instead, and save their ingredients?
+- Crumbs make a whole item as often as every 6 million ticks, and each time costs a few jumps. So
+  rule 6 counts that as something that happened, and nothing limits how long an absence may be.
+  Should an advance of, say, over a century be refused as a wrong clock?
 
 ## Rules that always hold
 1. Coming back after three weeks gives me exactly what playing every tick would have.
@@ -18,6 +21,10 @@
 5. Nothing appears or vanishes: the account explains every change in a store, and goods are only
    wasted when their store is full.
 6. Catching up takes time for what happened while I was away, and not for how long I was away.
+7. I'm never turned away unless my world really has a wrong name or number, a loop, a clock that went
+   back, or a speed or a total past 10^18.
+8. A scarce good goes to the workshop that's listed first, unless a later one has to go early to
+   supply it or one that's listed before it.
 
 ## Other rules
 - An upgrade that can't be afforded holds up those behind it, even for ever. Nothing is saved up for
@@ -31,4 +38,6 @@
 - A speed that doesn't divide an item's parts is rounded up by less than a part in each tick, so a
   batch is never late on that account. A starved workshop's share is rounded down, so its batch can
   be.
+- A speed is too large if, with its boosts, it passes 10^18 batches in a tick that's played, even if
+  the workshop has nothing to work with. Its batches and ticks alone don't make it so.
 - A saved game whose store is over its limit is refused, and not trimmed.

@@ -44,14 +44,17 @@ an amount is a whole number of `Items` and a whole number of `Parts` of one more
 has 6,227,020,800,000. Show the player the items, and save both.
 
 Limits, costs and speeds go up to 10^18, and a recipe's counts up to 1,000,000. An advance is refused
-if the world has a loop, a wrong name or a number out of range, if the clock went back, or if a total
-in its account would pass 10^18 items. Shorter advances get round the last.
+if the world has a loop, a wrong name or a number out of range, if the clock went back, if a boosted
+speed would pass 10^18 batches in a tick, or if a total in its account would pass 10^18 items.
+Shorter advances get round the last, unless one tick is enough to pass it.
 
 ## What a tick does
 1. If the first upgrade in the queue hasn't started and the stores hold its cost, it's paid for and
    starts.
 2. Each workshop does one tick's share of its batches, or as much as its scarcest input allows. They
-   go in their listed order, except that a workshop's suppliers go ahead of it.
+   go in their listed order, except that a workshop's suppliers go ahead of it: each turn is offered
+   to the earliest listed workshop that's left, which passes it to its earliest listed supplier
+   that's left, and so on. Whoever goes first gets a scarce good.
 3. Whatever doesn't fit in a store is wasted. If a store was supplied, and less than a million parts
    are left in it, they're set aside as `Crumbs`. Those go back when the supply stops, when there's
    stock to spare or when they make a whole item.
@@ -61,8 +64,19 @@ Crumbs are what let a starved workshop be jumped over. Without them, dividing 10
 would go 3, 3, 4 for ever. They're always less than one item, and they stay in the store.
 
 ## Speed
-The time depends on the turning points, and not on the ticks between them. These are three weeks
-(1,814,400 ticks) of tangled chains, called from Go on one core, by `go test -bench .`:
+The time depends on the turning points, and not on the ticks between them. A turning point is a
+moment between two ticks when:
+- a boost begins or ends, or an upgrade is finished;
+- a store comes to hold its share of a waiting upgrade's cost;
+- the two ticks change some store differently, as when it fills or a workshop runs short;
+- or in one of the two, a store's stock falls below a million parts or gets back to that.
+
+Crumbs that make a whole item are among these, and they recur: a few jumps for a store, at worst
+every 6 million ticks. A century of seconds can cost a store some 1,500 jumps, but an `until` that's
+wildly wrong, such as nanoseconds, can make a call very slow.
+
+These are three weeks (1,814,400 ticks) of tangled chains, called from Go on one core, by
+`go test -bench .`:
 
 | Goods, workshops, boosts and upgrades | Jumps | Time |
 |-|-:|-:|
@@ -71,24 +85,60 @@ The time depends on the turning points, and not on the ticks between them. These
 | 1,000 of each | 4,217 | 230 ms |
 
 ## What's proved
-For every world that the library accepts, and any length of absence:
-- **An advance gives the state and the account of playing every tick,** as rulebook.stet defines one.
-- **One long advance gives the same state as short ones,** and their accounts add up to its own.
+These are about the library's `advance`, for any world and any length of absence. rulebook.stet
+defines a tick, the order of turns, a loop and a turning point, and calls none of the library's code.
+
+**What a player gets**
+- **An advance gives the state and the account of playing every tick,** in the rulebook's order.
+- **One long advance gives the same state as short ones,** and their accounts add up to its own. If
+  the long one is accepted, so are they.
 - **No store goes negative or exceeds its limit.**
 - **An upgrade starts at just the ticks when it's next in line, not yet started and affordable.**
+  Upgrades leave the queue in order, and each is paid for once.
 - The account explains the change in every store to the last part, and a tick only wastes a good if
   it leaves the store at the limit that it had during that tick.
-- Every workshop gets one turn in each tick.
+- Every workshop gets one turn in each tick, after all of its suppliers. It only goes ahead of an
+  earlier listed rival if it supplies that rival or one listed earlier still, directly or through
+  others.
+- Dropping the boosts that have ended changes no later state, start or total.
+
+**Who is refused**
+- **An advance is accepted exactly when** everything that it names exists and isn't named twice, the
+  clock hasn't gone back, there's no loop, and playing every tick would take no speed or total past
+  10^18.
+- The reason for a refusal is true, and a workshop that's blamed for a loop is in one.
 - An advance always ends and never panics, though it could run out of memory.
 
-The claims are on `advance` in idle.stet, in proved.stet and in order.stet.
+**How long it takes**
+- **A jump goes at least as far as the next turning point,** or to the end. So there's at most one
+  more jump than there are turning points.
+- The steps that jumping really takes are at most 40 times the world's size for each turning point,
+  and for two more. The size counts stores, workshops, their inputs and outputs, boosts and
+  upgrades. The same goes for each jump that the account reports, and one more, so that count can't
+  hide work.
+- Once a tick changes no store, and there's no boost or upgrade to come, any absence takes one jump.
+
+The claims are in idle.stet, order.stet and proved.stet, and on `State.jump` in world.stet.
+
+**Where the proofs stop**
+- They end at the C interface. Nothing in Go is proved.
+- The limit on steps leaves out checking the names, finding the order and copying the saved game,
+  none of which depends on the length of the absence. It's in Stet's model of a step, which is
+  roughly a pass of a loop. That model is the one assumption that `stet prove` reports.
 
 ## What's only tested
-- That there are few jumps: at most ten for each store, boost and upgrade in three weeks, on
-  generated worlds.
-- That suppliers go first and rivals keep their listed order.
-- That a world is only refused as looping or too large when it really is.
-- The Go package, which turns names into positions and back, and the demo.
+- That a world has few turning points to jump to: at most ten jumps for each store, boost and upgrade
+  in three weeks, on generated worlds.
+- That the rulebook says what "What a tick does" says. Two plain models that play every tick, in
+  model.tests and go/model_test.go, are compared with the library on generated worlds, whose
+  workshops are listed in any order.
+- The Go package: that it turns names into positions and back, names the upgrades that started and
+  finished, keeps the right ones queued, drops just the ended boosts and leaves its argument alone.
+  The model in Go checks all of these, while the server moves, adds and removes upgrades between
+  advances.
+- That many goroutines can call at once, and the demo.
 
-The tests also compare the library with a separate plain model, which plays every tick. The ranges of
-the numbers that come in are checked on every call.
+## What's checked at run time
+The ranges of the numbers that come in, and that a saved store is within its limit, are checked on
+every call: by the Go package, which says whose number is wrong, and again by the library. A test
+tries both ends of each range.

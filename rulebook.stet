@@ -44,6 +44,7 @@ pub spec fn count_of(portions: [Portion], store: Int) -> Int {
   portions.sum(portion => if portion.store == store { Int(portion.count) } else { 0 })
 }
 
+// Says whether one of these portions is of the store's good.
 pub spec fn lists(portions: [Portion], store: Int) -> Bool {
   any portion in portions { portion.store == store }
 }
@@ -100,6 +101,7 @@ pub spec fn first_turns(recipes: [Recipe], count: Int) -> [Size] {
   done + [Size.of(taker(recipes, done, offered, recipes.size)) else 0]
 }
 
+// Returns the order of a tick's turns. It only means something if there's no loop.
 pub spec fn turn_order(recipes: [Recipe]) -> [Size] { first_turns(recipes, recipes.size) }
 
 // So many parts of a batch of a recipe, which a workshop could do or has done.

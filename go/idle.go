@@ -76,7 +76,7 @@ type Account struct {
 	Goods    map[string]Totals
 	Started  []Start
 	Finished []string // The names of the upgrades that took effect.
-	Jumps    int64    // How many stretches of like ticks there were, which is a measure of the work.
+	Jumps    int64    // At most one more than there were turning points. It's a measure of the work.
 }
 
 // A Start says at which tick an upgrade was paid for.
