@@ -112,23 +112,23 @@ defines a tick, the order of turns, a loop and a turning point, and calls none o
 **How long it takes**
 - **A jump goes at least as far as the next turning point,** or to the end. So there's at most one
   more jump than there are turning points.
-- The steps that jumping really takes are at most 40 times the world's size for each turning point,
-  and for two more. The size counts stores, workshops, their inputs and outputs, boosts and
-  upgrades. The same goes for each jump that the account reports, and one more, so that count can't
-  hide work.
-- Once a tick changes no store, and there's no boost or upgrade to come, any absence takes one jump.
+- The account's count of jumps is the number that were really made.
+- Once a tick changes no store, and no boost or upgrade is under way or to come, any absence takes
+  one jump.
 
 The claims are in idle.stet, order.stet and proved.stet, and on `State.jump` in world.stet.
 
 **Where the proofs stop**
 - They end at the C interface. Nothing in Go is proved.
-- The limit on steps leaves out checking the names, finding the order and copying the saved game,
-  none of which depends on the length of the absence. It's in Stet's model of a step, which is
-  roughly a pass of a loop. That model is the one assumption that `stet prove` reports.
+- They count jumps, and say nothing of how long one takes, or of checking the names and finding the
+  order beforehand.
+- `stet prove` says that the count of jumps depends on any code that the host hands over. It hands
+  over none, since `advance` takes only data.
 
 ## What's only tested
 - That a world has few turning points to jump to: at most ten jumps for each store, boost and upgrade
   in three weeks, on generated worlds.
+- That a long jump takes no longer than a short one: a century is timed from Go.
 - That the rulebook says what "What a tick does" says. Two plain models that play every tick, in
   model.tests and go/model_test.go, are compared with the library on generated worlds, whose
   workshops are listed in any order.

@@ -135,20 +135,6 @@ pub proof fn jump_ends_at_a_turning_point(stretch: Stretch, ticks: Int) {
   }
 }
 
-pub proof fn turning_points_add_up(game: Game, rules: Rules, order: [Size], first: Int, more: Int) {
-  require first >= 0, more >= 0
-  claim game.turning_points(rules, order, first + more)
-    == game.turning_points(rules, order, first)
-      + game.played(rules, order, first).turning_points(rules, order, more)
-
-  decreases more
-
-  if more > 0 {
-    turning_points_add_up(game, rules, order, first, more - 1)
-    ticks_add_up(game, rules, order, first, more - 1)
-  }
-}
-
 // A jump that ends at a turning point has added one to the count.
 pub proof fn jump_counts(game: Game, rules: Rules, order: [Size], first: Int, more: Int) {
   spec before = game.turning_points(rules, order, first)

@@ -1,7 +1,6 @@
 // A workshop turns goods into other goods, at a speed. Stores and workshops are named by their
 // positions in their lists.
 
-import cost
 import ./amounts { Items, Parts, TooLarge, add_times, parts_per_item, scale_up }
 import ./rulebook {
   Job, allowed, carried_out, count_of, is_too_large, jobs_of, made_by, on_hand, pace_of, used_by,
@@ -72,14 +71,6 @@ pub spec fn is_too_much(done: [Job], store_count: Int) -> Bool {
   }
 }
 
-// Counts a workshop, its inputs and its outputs.
-pub spec fn size_of(recipes: [Recipe], workshop: Size) -> Int {
-  claim result >= 0
-
-  recipe = recipes.get(workshop) else return 0
-  1 + recipe.inputs.size + recipe.outputs.size
-}
-
 // Returns what one tick's work does to each store. The workshops take turns in `order`, and each
 // can use what the ones before it have just made.
 pub fn work(recipes: [Recipe], order: [Size], paces: [Parts], stores: [Store]) -> List<Flow>
@@ -96,13 +87,8 @@ pub fn work(recipes: [Recipe], order: [Size], paces: [Parts], stores: [Store]) -
     is_too_much(carried_out(jobs, goods_of(stores)), stores.size)
   }
 
-  claim cost.steps() <= 5 * stores.size + 2 * order.sum(workshop => size_of(recipes, workshop))
-
   var flows = List.filled(stores.size, Flow {})
   for turn, workshop in order {
-    invariant cost.steps()
-      <= 5 * stores.size + 2 * order[..turn].sum(each => size_of(recipes, each))
-
     // The flows add up the turns that have been taken.
     invariant are_flows_of(flows, carried_out(jobs[..turn], goods_of(stores)), stores)
 

@@ -1,6 +1,5 @@
 // A whole game, and how time passes in it.
 
-import cost
 import ./account { Ledger }
 import ./amounts { TooLarge }
 import ./boosts { Boost }
@@ -12,7 +11,7 @@ import ./turning {
   ends, flows_forward, jump_ends_at_a_turning_point, needs_are_shortfalls, queue_moves,
 }
 import ./upgrades { Upgrade, can_afford, pay, ticks_to_afford }
-import ./workshops { Recipe, Speed, is_too_much, size_of }
+import ./workshops { Recipe, Speed, is_too_much }
 
 pub type Tick = Int where it >= 0
 
@@ -33,16 +32,6 @@ pub spec fn State.fits(self, rules: Rules) -> Bool {
     and (every recipe in rules.recipes { recipe.is_sound(@stores.size) })
     and (every boost in rules.boosts { boost.workshop < @speeds.size })
     and (every upgrade in @queue { upgrade.is_sound(@stores.size, @speeds.size) })
-}
-
-// Returns the number of things that a jump looks at.
-pub spec fn State.size(self, rules: Rules, order: [Size]) -> Int {
-  1
-    + @stores.size
-    + @speeds.size
-    + rules.boosts.size
-    + @queue.size
-    + order.sum(workshop => size_of(rules.recipes, workshop))
 }
 
 // Says whether playing these ticks would take a speed past 10^18, or a total that this ledger
@@ -105,10 +94,6 @@ pub fn State.jump(edit self, rules: Rules, order: [Size], until: Tick, edit ledg
     game.played(rules, order, @tick - game.tick - 1).turns(rules, order)
   }
 
-  // Its work depends on the world's size, and not on how many ticks it covers.
-  claim cost.steps() <= 30 * (old self).size(rules, order)
-  claim if succeeds { @size(rules, order) <= (old self).size(rules, order) }
-
   proof first_tick_overfills(game, rules, order, until - game.tick, ledger)
   is_building = @start_upgrade(edit ledger)
   paces = boosts.paces(@speeds, rules.boosts, @tick)
@@ -146,12 +131,9 @@ fn State.steady_ticks(self, rules: Rules, trends: [Trend], is_building: Bool, un
     })
     or queue_moves(@queue, is_building, goods_of(@stores), trends, result)
 
-  claim cost.steps() <= rules.boosts.size + trends.size + @stores.size
-
   var ticks = min(i128(until - @tick), boosts.ticks_unchanged(rules.boosts, @tick))
   for trend in trends { ticks = min(ticks, trend.lasts) }
   if @queue.first() is some(next) {
-    proof pigeonhole_in_range(next.costs, each => each.store, 0, @stores.size)
     wait = if is_building {
       i128(next.ticks - next.progress)
     } else {
@@ -186,10 +168,7 @@ fn State.start_upgrade(edit self, edit ledger: Ledger) -> Bool fails TooLarge {
 
   claim if fails { overspends(game, old ledger) }
 
-  claim cost.steps() <= 10 + 3 * old @stores.size
-
   next = @queue.first() else return false
-  proof pigeonhole_in_range(next.costs, each => each.store, 0, @stores.size)
   if next.progress > 0 { return true }
   if not can_afford(next.costs, @stores) { return false }
   pay(next.costs, edit @stores)

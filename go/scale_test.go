@@ -6,6 +6,7 @@ import (
 	"reflect"
 	"sync"
 	"testing"
+	"time"
 )
 
 const threeWeeks = 21 * 86_400
@@ -72,6 +73,16 @@ func TestThreeWeeksOfALargeWorld(t *testing.T) {
 		world, _ = advance(t, world, min(world.Tick+100_003, threeWeeks))
 	}
 	expectEqual(t, world, want)
+}
+
+// This goes by the clock, and not by the library's own count. It takes some milliseconds, and doing
+// anything at all for each store in each tick would take minutes.
+func TestACenturyIsQuick(t *testing.T) {
+	began := time.Now()
+	advance(t, estate(100), 36_525*86_400)
+	if took := time.Since(began); took > 2*time.Second {
+		t.Errorf("it took %v", took)
+	}
 }
 
 func TestManyGoroutinesAtOnce(t *testing.T) {
