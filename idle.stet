@@ -113,8 +113,10 @@ fn catch_up(rules: Rules, order: [Size], edit state: State, until: Int) -> Accou
   while state.tick < until {
     spec played = state.tick - saved.tick
 
-    // The state and the ledger are always those of playing every tick so far.
+    // The state is always that of playing every tick so far.
     invariant state.game() == saved.game().played(rules, order, played)
+
+    // So is the ledger, and no speed has been too high.
     invariant ledger.starts == saved.game().starts_over(rules, order, played)
     invariant not saved.game().is_too_fast_over(rules, order, played)
     invariant every store, tally in ledger.tallies {

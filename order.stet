@@ -60,6 +60,7 @@ pub fn work_order(recipes: [Recipe], store_count: Size) -> List<Size> fails Loop
   var makers = makers_by_store(recipes, store_count)
   var order = List<Size>(), progress = List.filled(recipes.size, Progress.unseen)
   for first in 0..recipes.size {
+    // Only placed workshops have been dropped from the makers, and just those have had a turn.
     invariant are_makers(makers, recipes, progress), is_tracked(progress, order, :placed)
     invariant order == first_turns(recipes, order.size)
     invariant order.size + progress.count(each => each is :unseen) == recipes.size

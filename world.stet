@@ -55,9 +55,6 @@ proof fn first_tick_overfills(game: Game, rules: Rules, order: [Size], ticks: In
   claim if overspends(game, ledger) { overfills(game, rules, order, ticks, ledger) }
 
   later_ticks_only_add(game, rules, order, 1, ticks)
-  prove every store in 0..game.goods.size {
-    game.sums_over(rules, order, 1, store) == game.sums(rules, order, store)
-  }
 }
 
 spec fn overspends(game: Game, ledger: Ledger) -> Bool {
