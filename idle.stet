@@ -63,6 +63,9 @@ export fn advance(rules: Rules, saved: State, until: Int) -> Outcome fails Probl
     succeeds or fails :looping_workshop(_) or fails :too_large
   }
 
+  // The count that it reports is the number of ticks that it really works out.
+  claim if succeeds { result.account.jumps == State.jump.calls.size }
+
   // It makes a jump to each turning point at the most, and one more to the end.
   claim if succeeds {
     result.account.jumps
@@ -105,7 +108,6 @@ fn catch_up(rules: Rules, order: [Size], edit state: State, until: Int) -> Accou
     is_played(Outcome { state, account: result }, rules, saved, until) and state.fits(rules)
   }
 
-  // The count that it reports is the number of ticks that it really works out.
   claim if succeeds { result.jumps == State.jump.calls.size }
   claim if succeeds { result.jumps <= most_jumps }
 
