@@ -24,7 +24,7 @@ static idle_Effect limit_effect(idle_NewLimit limit) {
 import "C"
 
 import (
-	_ "embed"
+	"embed"
 	"fmt"
 	"maps"
 	"math"
@@ -33,10 +33,11 @@ import (
 	"unsafe"
 )
 
-// Go's build cache doesn't look at an archive in LDFLAGS, so this makes it notice a new one.
+// Go only knows of the files in lib/ that are embedded. This makes its build cache notice new ones,
+// and `go mod vendor` copy them. The linker leaves the unused data out of the program.
 //
-//go:embed lib/libidle.a
-var _ string
+//go:embed lib/*.a lib/*.c lib/*.h
+var _ embed.FS
 
 // cgo can't make constants of the library's, so idle.go repeats them.
 func init() {
