@@ -55,3 +55,51 @@ func TestDailyVisitsSaveTheSameGame(t *testing.T) {
 		t.Fatalf("one visit saved\n%s\nand daily ones saved\n%s", once, daily)
 	}
 }
+
+func contents(t *testing.T, path string) string {
+	t.Helper()
+	text, err := os.ReadFile(path)
+	if err != nil {
+		t.Fatal(err)
+	}
+	return string(text)
+}
+
+// savedGame puts this text in a file that has a folder to itself, and returns its path.
+func savedGame(t *testing.T, text string) string {
+	t.Helper()
+	path := filepath.Join(t.TempDir(), "game.json")
+	if err := os.WriteFile(path, []byte(text), 0o600); err != nil {
+		t.Fatal(err)
+	}
+	return path
+}
+
+// A flakyOutput loses the one write that would take it past so many bytes.
+type flakyOutput struct {
+	room   int
+	text   []byte
+	failed bool
+}
+
+func (out *flakyOutput) Write(text []byte) (int, error) {
+	if !out.failed && len(out.text)+len(text) > out.room {
+		out.failed = true
+		return 0, io.ErrClosedPipe
+	}
+	out.text = append(out.text, text...)
+	return len(text), nil
+}
+
+func TestRetryingAfterAClosedPipeCountsTheAbsenceOnce(t *testing.T) {
+	path := savedGame(t, contents(t, "orchard.json"))
+	if err := welcome(&flakyOutput{}, path, day, path); err == nil {
+		t.Error("the lost report wasn't an error")
+	}
+	if err := welcome(io.Discard, path, day, path); err != nil {
+		t.Fatal(err)
+	}
+	if world, err := load(path); err != nil || world.Tick != 86_400 {
+		t.Fatalf("got tick %d, and %v", world.Tick, err)
+	}
+}
