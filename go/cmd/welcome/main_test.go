@@ -103,3 +103,15 @@ func TestRetryingAfterAClosedPipeCountsTheAbsenceOnce(t *testing.T) {
 		t.Fatalf("got tick %d, and %v", world.Tick, err)
 	}
 }
+
+func TestAVisitIsReportedAndSavedOrElseChangesNothing(t *testing.T) {
+	before := contents(t, "orchard.json")
+	for room := range len(threeWeeksLater) + 1 {
+		path, out := savedGame(t, before), flakyOutput{room: room}
+		err := welcome(&out, path, 21*day, path)
+		reported, saved := string(out.text) == threeWeeksLater, contents(t, path) != before
+		if want := room == len(threeWeeksLater); (err == nil) != want || reported != want || saved != want {
+			t.Fatalf("with room for %d bytes: reported is %v, saved is %v, and the error is %v", room, reported, saved, err)
+		}
+	}
+}
