@@ -4,6 +4,7 @@
 package main
 
 import (
+	"bufio"
 	"bytes"
 	"encoding/json"
 	"flag"
@@ -41,12 +42,14 @@ func welcome(out io.Writer, path string, away time.Duration, savePath string) er
 	if err != nil {
 		return err
 	}
-	if savePath != "" {
-		if err := save(savePath, after); err != nil {
-			return err
-		}
+	if err := report(out, before, after, account); err != nil {
+		return err
 	}
-	return report(out, before, after, account)
+	if savePath == "" {
+		return nil
+	}
+	// This comes last, so that a run that fails can be repeated without counting the absence twice.
+	return save(savePath, after)
 }
 
 func load(path string) (world idle.World, err error) {
@@ -74,7 +77,8 @@ func save(path string, world idle.World) error {
 	return os.Rename(path+".new", path)
 }
 
-func report(out io.Writer, before, after idle.World, account idle.Account) error {
+func report(to io.Writer, before, after idle.World, account idle.Account) error {
+	out := bufio.NewWriter(to) // Its Flush returns the error of any write.
 	fmt.Fprintf(out, "Caught up %d ticks in %d jumps.\n\n", after.Tick-before.Tick, account.Jumps)
 
 	table := tabwriter.NewWriter(out, 0, 0, 2, ' ', tabwriter.AlignRight)
@@ -92,6 +96,6 @@ func report(out io.Writer, before, after idle.World, account idle.Account) error
 	for _, start := range account.Started {
 		fmt.Fprintf(out, "Started %s at tick %d.\n", start.Upgrade, start.Tick)
 	}
-	_, err := fmt.Fprintf(out, "Upgrades: %d finished, %d still queued.\n", len(account.Finished), len(after.Queue))
-	return err
+	fmt.Fprintf(out, "Upgrades: %d finished, %d still queued.\n", len(account.Finished), len(after.Queue))
+	return out.Flush()
 }
