@@ -62,6 +62,9 @@ func load(path string) (world idle.World, err error) {
 	if err := decoder.Decode(&world); err != nil {
 		return world, fmt.Errorf("%s: %w", path, err)
 	}
+	if _, err := decoder.Token(); err != io.EOF {
+		return world, fmt.Errorf("%s: there's more after the end of the game", path)
+	}
 	return world, nil
 }
 
