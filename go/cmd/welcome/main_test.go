@@ -1,10 +1,12 @@
 package main
 
 import (
+	"errors"
 	"io"
 	"os"
 	"path/filepath"
 	"strings"
+	"sync"
 	"testing"
 	"time"
 )
@@ -123,5 +125,39 @@ func TestAFileWithMoreAfterItsGameIsRefusedAndKept(t *testing.T) {
 		if err := welcome(io.Discard, path, day, path); err == nil || contents(t, path) != game+more {
 			t.Errorf("with %.20q after the game: got %v, want an error and the file unchanged", more, err)
 		}
+	}
+}
+
+func TestSavingKeepsTheFilesPermissions(t *testing.T) {
+	for _, mode := range []os.FileMode{0o600, 0o644, 0o660} {
+		path := savedGame(t, contents(t, "orchard.json"))
+		if err := errors.Join(os.Chmod(path, mode), welcome(io.Discard, path, day, path)); err != nil {
+			t.Fatal(err)
+		}
+		if info, err := os.Stat(path); err != nil {
+			t.Error(err)
+		} else if info.Mode() != mode {
+			t.Errorf("got %v, want %v", info.Mode(), mode)
+		}
+	}
+}
+
+func TestAGameIsAlwaysWholeWhileSeveralVisitsSaveIt(t *testing.T) {
+	path := savedGame(t, contents(t, "orchard.json"))
+	var group sync.WaitGroup
+	for range 8 {
+		group.Add(1)
+		go func() {
+			defer group.Done()
+			for range 20 {
+				if err := welcome(io.Discard, path, day, path); err != nil {
+					t.Error(err)
+				}
+			}
+		}()
+	}
+	group.Wait()
+	if files, err := os.ReadDir(filepath.Dir(path)); err != nil || len(files) != 1 {
+		t.Errorf("got the files %v, and %v", files, err)
 	}
 }
