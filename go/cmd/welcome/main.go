@@ -7,11 +7,13 @@ import (
 	"bufio"
 	"bytes"
 	"encoding/json"
+	"errors"
 	"flag"
 	"fmt"
 	"io"
 	"maps"
 	"os"
+	"path/filepath"
 	"slices"
 	"text/tabwriter"
 	"time"
@@ -74,10 +76,22 @@ func save(path string, world idle.World) error {
 	if err != nil {
 		return err
 	}
-	if err := os.WriteFile(path+".new", saved, 0o644); err != nil {
+	mode := os.FileMode(0o600)
+	if old, err := os.Stat(path); err == nil {
+		mode = old.Mode().Perm()
+	} else if !errors.Is(err, os.ErrNotExist) {
 		return err
 	}
-	return os.Rename(path+".new", path)
+	file, err := os.CreateTemp(filepath.Dir(path), "welcome-*.new")
+	if err != nil {
+		return err
+	}
+	defer os.Remove(file.Name())
+	_, err = file.Write(saved)
+	if err := errors.Join(err, file.Chmod(mode), file.Sync(), file.Close()); err != nil {
+		return err
+	}
+	return os.Rename(file.Name(), path)
 }
 
 func report(to io.Writer, before, after idle.World, account idle.Account) error {
