@@ -10,6 +10,10 @@
 - Crumbs make a whole item as often as every 6 million ticks, and each time costs a few jumps. So
   rule 6 counts that as something that happened, and nothing limits how long an absence may be.
   Should an advance of, say, over a century be refused as a wrong clock?
+- A starved workshop's share is rounded down, and a later rival may take the few parts that it leaves.
+  So a press that needs 17 apples, and is handed just 17 one by one, can stay a few parts short of its
+  juice for good, and an upgrade that costs that juice never starts. Is that acceptable? The
+  alternative is to keep those parts for the press, which changes what a tick does.
 
 ## Rules that always hold
 1. Coming back after three weeks gives me exactly what playing every tick would have.
@@ -24,7 +28,8 @@
 7. I'm never turned away unless my world really has a wrong name or number, a loop, a clock that went
    back, or a speed or a total past 10^18.
 8. A scarce good goes to the workshop that's listed first, unless a later one has to go early to
-   supply it or one that's listed before it.
+   supply it or one that's listed before it. A rival only gets what that workshop can't use in the
+   tick.
 
 ## Other rules
 - An upgrade that can't be afforded holds up those behind it, even for ever. Nothing is saved up for

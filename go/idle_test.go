@@ -197,3 +197,21 @@ func TestUpgradeHasOneEffect(t *testing.T) {
 		}
 	}
 }
+
+// NOTES.md asks the owner about this. 17 doesn't divide an item's parts, so the press leaves 8 parts
+// of each apple, which only come back to it if nobody else takes them.
+func TestARivalTakesWhatAStarvedWorkshopLeavesOver(t *testing.T) {
+	world := World{
+		Stores: map[string]Store{"crate": {Limit: 17, Stock: Amount{Items: 17}}, "apples": {Limit: 50}, "juice": {Limit: 5}},
+		Workshops: []Workshop{
+			{Name: "porter", Inputs: Goods{"crate": 1}, Outputs: Goods{"apples": 1}, Speed: Speed{1, 1}},
+			{Name: "press", Inputs: Goods{"apples": 17}, Outputs: Goods{"juice": 1}, Speed: Speed{1, 1}},
+		},
+	}
+	alone, _ := advance(t, world, threeWeeks)
+	expectEqual(t, alone.Stores["juice"].Stock, Amount{Items: 1})
+
+	world.Workshops = append(world.Workshops, Workshop{Name: "pig", Inputs: Goods{"apples": 1}, Speed: Speed{1, 1}})
+	rivaled, _ := advance(t, world, threeWeeks)
+	expectEqual(t, rivaled.Stores["juice"].Stock, Amount{Parts: PartsPerItem - 8})
+}
