@@ -9,7 +9,14 @@
   for an account of waste. Should some workshops pause instead, and save their ingredients?
 - Crumbs make a whole item as often as every 6 million ticks, and each time costs a few jumps. So
   rule 6 counts that as something that happened, and nothing limits how long an absence may be.
-  Should an advance of, say, over a century be refused as a wrong clock?
+  Three weeks given in nanoseconds can take minutes, and a call can't be canceled. Should an advance
+  of, say, over a century be refused as a wrong clock?
+- SPEC.md gives no sizes. Each jump looks at the whole world, so 1,000 boosts at different times take
+  about 10 ms, and 30,000 about 15 s. Will a world have more than a few thousand boosts or workshops?
+  If so, a jump should only look at what changed, which is a larger design to prove.
+- Three weeks at 10^12 items a tick are refused, even if nearly all are wasted, because the account
+  would pass 10^18. Daily visits to the same world are accepted. Will the game get that far? If so,
+  the account needs wider numbers.
 - A starved workshop's share is rounded down, and a later rival may take the few parts that it leaves.
   So a press that needs 17 apples, and is handed just 17 one by one, can stay a few parts short of its
   juice for good, and an upgrade that costs that juice never starts. Is that acceptable? The
@@ -46,3 +53,6 @@
 - A speed is too large if, with its boosts, it passes 10^18 batches in a tick that's played, even if
   the workshop has nothing to work with. Its batches and ticks alone don't make it so.
 - A saved game whose store is over its limit is refused, and not trimmed.
+- A workshop or a store may have an empty name, but an upgrade can't name it.
+- The demo saves last, so a run that fails leaves the game as it was, even if it printed a report. A
+  saved game keeps its permissions, and a new one is private. Of two saves at once, the later wins.

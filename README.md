@@ -71,9 +71,13 @@ moment between two ticks when:
 - the two ticks change some store differently, as when it fills or a workshop runs short;
 - or in one of the two, a store's stock falls below a million parts or gets back to that.
 
-Crumbs that make a whole item are among these, and they recur: a few jumps for a store, at worst
-every 6 million ticks. A century of seconds can cost a store some 1,500 jumps, but an `until` that's
-wildly wrong, such as nanoseconds, can make a call very slow.
+Crumbs that make a whole item are among these, and they recur, at worst every 6 million ticks for
+each store. Each time can set off more turning points in other stores, so a century of seconds can
+cost thousands of jumps for each store. An `until` that's wildly wrong, such as nanoseconds, can make
+a call very slow.
+
+Each jump looks at every store, workshop and boost. So a world with ten times as many of them can
+take a hundred times as long.
 
 These are three weeks (1,814,400 ticks) of tangled chains, called from Go on one core, by
 `go test -bench .`:
@@ -87,6 +91,7 @@ These are three weeks (1,814,400 ticks) of tangled chains, called from Go on one
 ## What's proved
 These are about the library's `advance`, for any world and any length of absence. rulebook.stet
 defines a tick, the order of turns, a loop and a turning point, and calls none of the library's code.
+It shares two constants with that code: the parts in an item, and the size of a crumb.
 
 **What a player gets**
 - **An advance gives the state and the account of playing every tick,** in the rulebook's order.
@@ -127,7 +132,7 @@ The claims are in idle.stet, order.stet and proved.stet, and on `State.jump` in 
 
 ## What's only tested
 - That a world has few turning points to jump to: at most ten jumps for each store, boost and upgrade
-  in three weeks, on generated worlds.
+  in three weeks, on generated worlds. That isn't a limit, and a contrived world can take more.
 - That a long jump takes no longer than a short one: a century is timed from Go.
 - That the rulebook says what "What a tick does" says. Two plain models that play every tick, in
   model.tests and go/model_test.go, are compared with the library on generated worlds, whose
@@ -136,7 +141,7 @@ The claims are in idle.stet, order.stet and proved.stet, and on `State.jump` in 
   finished, keeps the right ones queued, drops just the ended boosts and leaves its argument alone.
   The model in Go checks all of these, while the server moves, adds and removes upgrades between
   advances.
-- That many goroutines can call at once, and the demo.
+- That many goroutines can call at once, that a server can vendor the package, and the demo.
 
 ## What's checked at run time
 The ranges of the numbers that come in, and that a saved store is within its limit, are checked on
