@@ -1,46 +1,39 @@
 # Notes
 
 ## Open questions
-- SPEC.md doesn't say what a tick does. Production here is a flow: a press that takes 20 ticks a
-  batch does a twentieth of a batch in each, and stores count whole numbers of tiny parts of an
-  item. If batches had to come out whole, every batch would be a turning point, and a busy world
-  would have one on almost every tick. Is a flow what the game wants?
-- A workshop whose store is full keeps working, and what doesn't fit is wasted, since SPEC.md asks
-  for an account of waste. Should some workshops pause instead, and save their ingredients?
-- Crumbs make a whole item as often as every 6 million ticks, and each time costs a few jumps. So
-  rule 6 counts that as something that happened, and nothing limits how long an absence may be.
-  Three weeks given in nanoseconds can take minutes, and a call can't be canceled. Should an advance
-  of, say, over a century be refused as a wrong clock?
-- SPEC.md gives no sizes. Each jump looks at the whole world, so 1,000 boosts at different times take
-  about 10 ms, and 30,000 about 15 s. Will a world have more than a few thousand boosts or workshops?
-  If so, a jump should only look at what changed, which is a larger design to prove.
-- Three weeks at 10^12 items a tick are refused, even if nearly all are wasted, because the account
-  would pass 10^18. Daily visits to the same world are accepted. Will the game get that far? If so,
-  the account needs wider numbers.
-- A starved workshop's share is rounded down, and a later rival may take the few parts that it leaves.
-  So a press that needs 17 apples, and is handed just 17 one by one, can stay a few parts short of its
-  juice for good, and an upgrade that costs that juice never starts. Is that acceptable? The
-  alternative is to keep those parts for the press, which changes what a tick does.
+None.
 
 ## Rules that always hold
-1. Coming back after three weeks gives me exactly what playing every tick would have.
+1. Coming back after three weeks gives me exactly what playing every tick would have, with or
+   without reserves and saving up.
 2. It makes no difference how often I look in: one long advance gives the same state as many short
-   ones.
+   ones, and their accounts add up to its own.
 3. None of my stores ever goes below zero or above its limit.
 4. My queued upgrade starts on the first tick when it's next in line and I can afford it, and I pay
    for it once.
 5. Nothing appears or vanishes: the account explains every change in a store, and goods are only
    wasted when their store is full.
-6. Catching up takes time for what happened while I was away, and not for how long I was away.
+6. Catching up takes time for what happened while I was away, such as a store reaching its floor,
+   and not for how long I was away.
 7. I'm never turned away unless my world really has a wrong name or number, a loop, a clock that went
    back, or a speed or a total past 10^18.
 8. A scarce good goes to the workshop that's listed first, unless a later one has to go early to
    supply it or one that's listed before it. A rival only gets what that workshop can't use in the
    tick.
+9. No workshop ever takes one of my stores below its floor, or takes from one that's below it. The
+   floor is the larger of the store's reserve and its share of the cost that's being saved for, but
+   at most its limit. It doesn't bind upgrades.
 
 ## Other rules
-- An upgrade that can't be afforded holds up those behind it, even for ever. Nothing is saved up for
-  it, so a workshop that uses a good as fast as it's made can keep it waiting.
+- An upgrade that can't be afforded holds up those behind it, even for ever. Unless it's marked,
+  nothing is saved for it or for them, so a workshop that uses a good as fast as it's made can keep
+  it waiting.
+- A marked upgrade is saved for even if it costs more than a store can hold. The store then fills,
+  and its workshops get what would have spilled.
+- A mark does nothing once its upgrade is paid for. Saving looks past paid upgrades, wherever the
+  server has put them.
+- A store takes back its crumbs before a tick is counted as ending below its floor. The tick counts
+  even if no workshop wanted the good, and the count is never refused as too large.
 - An upgrade takes at least one tick, and changes one workshop's speed or one store's limit. To have
   one build a new workshop, list that workshop from the start with a speed of 0 batches.
 - An upgrade's cost comes out of whole items of stock, and never out of crumbs.
