@@ -228,3 +228,74 @@ test "the clock can run to its last tick" {
   state.speeds[orchard].ticks = 10
   expect advance(farm_rules(), state, Int.max_value()).state.tick == Int.max_value()
 }
+
+const wood = 0
+const planks = 1
+const copse = 0
+
+// A copse grows wood, and a saw turns each into a plank.
+fn yard_rules() -> Rules {
+  Rules {
+    recipes: [
+      Recipe { inputs: [], outputs: portions([(wood, 1)]) },
+      Recipe { inputs: portions([(wood, 1)]), outputs: portions([(planks, 1)]) },
+    ],
+  }
+}
+
+// The saw is twice as fast as the copse, so it takes any wood that isn't held back.
+fn yard(woodpile: Store = Store { limit: 500 }, take queue: List<Upgrade> = []) -> State {
+  State {
+    tick: 0,
+    stores: [woodpile, Store { limit: 100 }],
+    speeds: [Speed { batches: 1, ticks: 60 }, Speed { batches: 1, ticks: 30 }],
+    queue,
+  }
+}
+
+const shed = Upgrade {
+  costs: [Cost { store: wood, items: 50 }],
+  ticks: 60,
+  effect: :limit(NewLimit { store: planks, limit: 1000 }),
+}
+
+// Says whether the stores hold just these items, with no parts or crumbs.
+fn State.holds(self, items: [Items]) -> Bool {
+  @stores.map(store => store.stock) == items.map(whole) and @stores.all(store => store.crumbs == 0)
+}
+
+test "a saw stops at the reserve, and then gets what's grown" {
+  saved = yard(Store { limit: 500, stock: whole(30), reserve: 20 })
+  Outcome { state, account } = advance(yard_rules(), saved, 1200)
+  expect state.holds([20, 30]) and account.totals[wood].used == whole(30)
+}
+
+test "an upgrade may spend a reserve, which then builds up again" {
+  saved = yard(Store { limit: 500, stock: whole(60), reserve: 60 }, [shed])
+  Outcome { state, account } = advance(yard_rules(), saved, 3600)
+  expect account.starts == [0] and state.holds([60, 10])
+}
+
+test "a reserve above the limit leaves the saw what would have spilled" {
+  saved = yard(Store { limit: 40, reserve: max_items })
+  Outcome { state, account } = advance(yard_rules(), saved, 3000)
+  expect state.holds([40, 10]) and state.stores[wood].reserve == max_items
+  expect account.totals.all(totals => totals.wasted == whole(0))
+}
+
+test "a starved press that leaves crumbs above a reserve is jumped over" {
+  var rules = farm_rules(), saved = farm(1)
+  rules.recipes[press].inputs[0].count = 17
+  saved.stores = [Store { limit: 1000, reserve: 10 }, Store { limit: 1_000_000 }]
+  Outcome { state, account } = advance(rules, saved, three_weeks)
+  expect state.stores[apples].stock == whole(10) and state.stores[apples].crumbs == 14_515_120
+  expect state.stores[juice].stock == Amount { items: 106_728, parts: 5_128_133_922_640 }
+  expect account.jumps <= 10
+}
+
+test "a store that creeps up to its floor by a part in each tick is jumped over" {
+  var saved = yard(Store { limit: 500, reserve: 2 })
+  saved.speeds[copse].ticks = parts_per_item
+  Outcome { state, account } = advance(yard_rules(), saved, 2 * parts_per_item)
+  expect state.holds([2, 0]) and account.jumps == 2
+}

@@ -2,7 +2,7 @@
 // with the library on small worlds, where things fill, empty and finish within a few dozen ticks.
 
 import random
-import ./amounts { Amount, parts_per_item }
+import ./amounts { Amount, max_items, parts_per_item }
 import ./boosts { Boost }
 import ./idle { Outcome, advance }
 import ./stores { Store }
@@ -76,6 +76,22 @@ pub fn any_game(seed: Int, size: Int) -> Game {
   Game { rules, state }
 }
 
+// Returns the same game with some goods held back. A reserve may be above its store's limit.
+fn holding_back(take game: Game, seed: Int) -> Game {
+  var rng = random.new(~seed)
+  for edit store in game.state.stores {
+    store.reserve = pick(edit rng, [0, 0, 0, 1, 1, 2, 5, 25, store.stock.items, max_items])
+  }
+
+  game
+}
+
+// Returns a game that holds nothing back, and one that does.
+fn any_games(seed: Int, size: Int) -> List<Game> {
+  game = any_game(seed, size)
+  [game, holding_back(game, seed)]
+}
+
 fn any_upgrade(edit rng: random.Rng, goods: Int, workshops: Int) -> Upgrade {
   ticks = 1 + rng.below(12)
   Upgrade {
@@ -97,6 +113,7 @@ data Good {
   limit: i128,
   stock: i128,
   crumbs: i128,
+  reserve: i128,
   made: i128 = 0,
   used: i128 = 0,
   spent: i128 = 0,
@@ -118,6 +135,7 @@ fn model_of(state: State) -> Model {
     limit: store.limit * item,
     stock: parts(store.stock),
     crumbs: store.crumbs,
+    reserve: store.reserve * item,
   })
 
   Model { tick: state.tick, goods, speeds: state.speeds, queue: state.queue, starts: [] }
@@ -168,9 +186,12 @@ fn Model.play(edit self, rules: Rules, turns: [Int]) {
     }
   }
 
+  floors = @goods.map(good => min(good.reserve, good.limit))
   made_before = @goods.map(good => good.made)
-  for workshop in turns { @run(rules, workshop) }
-  for at in 0..@goods.size { tidy(edit @goods[at], @goods[at].made > made_before[at]) }
+  for workshop in turns { @run(rules, workshop, floors) }
+  for at in 0..@goods.size {
+    tidy(edit @goods[at], floors[at], @goods[at].made > made_before[at])
+  }
 
   @tick += 1
   if not is_building { return }
@@ -185,7 +206,7 @@ fn Model.play(edit self, rules: Rules, turns: [Int]) {
   }
 }
 
-fn Model.run(edit self, rules: Rules, workshop: Int) {
+fn Model.run(edit self, rules: Rules, workshop: Int, floors: [i128]) {
   var percent = 100
   for boost in rules.boosts {
     if boost.workshop == workshop and boost.from <= @tick < boost.until {
@@ -196,7 +217,11 @@ fn Model.run(edit self, rules: Rules, workshop: Int) {
   Speed { batches, ticks } = @speeds[workshop]
   Recipe { inputs, outputs } = rules.recipes[workshop]
   var done = (item * batches * percent + ticks * 100 - 1) / (ticks * 100)
-  for input in inputs { done = min(done, @goods[input.store].stock / input.count) }
+  for input in inputs {
+    (stock, floor) = (@goods[input.store].stock, floors[input.store])
+    done = if stock < floor { 0 } else { min(done, (stock - floor) / input.count) }
+  }
+
   for input in inputs {
     @goods[input.store].stock -= done * input.count
     @goods[input.store].used += done * input.count
@@ -208,8 +233,8 @@ fn Model.run(edit self, rules: Rules, workshop: Int) {
   }
 }
 
-fn tidy(edit good: Good, was_supplied: Bool) {
-  is_bare = was_supplied and good.stock < 1_000_000
+fn tidy(edit good: Good, floor: i128, was_supplied: Bool) {
+  is_bare = was_supplied and floor <= good.stock < floor + 1_000_000
   good.stock += good.crumbs
   good.crumbs = 0
   if good.stock > good.limit {
@@ -217,32 +242,37 @@ fn tidy(edit good: Good, was_supplied: Bool) {
     good.stock = good.limit
   }
 
-  if is_bare and good.stock < item { (good.stock, good.crumbs) = (0, good.stock) }
+  if is_bare and good.stock < floor + item {
+    (good.stock, good.crumbs) = (floor, good.stock - floor)
+  }
 }
 
 test "an advance gives the state and the account of playing every tick" (seed: Int) {
   for variation in 0..10 {
-    Game { rules, state } = any_game(seed +% variation *% 7919, 6)
-    turns = turns_of(rules.recipes)
-    var model = model_of(state)
-    for until in [5, 6, 21, 50, 160] {
-      while model.tick < until { model.play(rules, turns) }
-      expect model_after(advance(rules, state, until)) == model
+    for Game { rules, state } in any_games(seed +% variation *% 7919, 6) {
+      turns = turns_of(rules.recipes)
+      var model = model_of(state)
+      for until in [5, 6, 21, 50, 160] {
+        while model.tick < until { model.play(rules, turns) }
+        expect model_after(advance(rules, state, until)) == model
+      }
     }
   }
 }
 
 test "one long advance gives the state of many short ones" (seed: Int, spans: List<u8>) {
-  Game { rules, state } = any_game(seed, 6)
-  var stepped = copy state
-  for span in spans { stepped = advance(rules, stepped, stepped.tick + span).state }
-  expect advance(rules, state, stepped.tick).state == stepped
+  for Game { rules, state } in any_games(seed, 6) {
+    var stepped = copy state
+    for span in spans { stepped = advance(rules, stepped, stepped.tick + span).state }
+    expect advance(rules, state, stepped.tick).state == stepped
+  }
 }
 
 test "three weeks take a few jumps for each store, boost and upgrade" (seed: Int) {
   for variation in 0..10 {
-    Game { rules, state } = any_game(seed +% variation *% 7919, 12)
-    things = state.stores.size + rules.boosts.size + state.queue.size
-    expect advance(rules, state, 21 * 86_400).account.jumps <= 10 * things
+    for Game { rules, state } in any_games(seed +% variation *% 7919, 12) {
+      things = state.stores.size + rules.boosts.size + state.queue.size
+      expect advance(rules, state, 21 * 86_400).account.jumps <= 10 * things
+    }
   }
 }

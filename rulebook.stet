@@ -12,7 +12,7 @@ import ./world { Rules }
 pub spec fn is_too_large(parts: Int) -> Bool { parts / parts_per_item > 1_000_000_000_000_000_000 }
 
 // A store, all in parts of an item.
-pub spec data Good { limit: Int, stock: Int, crumbs: Int }
+pub spec data Good { limit: Int, stock: Int, crumbs: Int, reserve: Int }
 
 pub spec fn Good.is_in_bounds(self) -> Bool {
   @stock >= 0 and 0 <= @crumbs < parts_per_item and @stock + @crumbs <= @limit
@@ -24,13 +24,13 @@ pub spec fn Good.overflow(self, made: Int, used: Int) -> Int {
 }
 
 // Returns a store at the end of a tick.
-pub spec fn Good.tidied(self, made: Int, used: Int) -> Good {
+pub spec fn Good.tidied(self, floor: Int, made: Int, used: Int) -> Good {
   left = @stock + made - used
   held = left + @crumbs - @overflow(made, used)
-  if made > 0 and left < crumb_size and held < parts_per_item {
-    Good { limit: @limit, stock: 0, crumbs: held }
+  if made > 0 and 0 <= left - floor < crumb_size and held - floor < parts_per_item {
+    Good { ..self, stock: floor, crumbs: held - floor }
   } else {
-    Good { limit: @limit, stock: held, crumbs: 0 }
+    Good { ..self, stock: held, crumbs: 0 }
   }
 }
 
@@ -126,25 +126,33 @@ pub spec fn used_by(jobs: [Job], store: Int) -> Int {
   used_by(jobs[..jobs.size - 1], store) + job.parts * count_of(job.recipe.inputs, store)
 }
 
-// Returns what's in a store partway through a tick, once these jobs are done.
-pub spec fn on_hand(goods: [Good], done: [Job], store: Int) -> Int {
-  stock_of(goods, store) + made_by(done, store) - used_by(done, store)
+// Returns how far each store's stock is above its floor. It's negative for one that's below.
+pub spec fn spares_of(goods: [Good], floors: [Int]) -> [Int] {
+  require floors.size == goods.size
+
+  range_list(0, goods.size).map(store => goods[store].stock - floors[store])
+}
+
+// Returns what's above a store's floor partway through a tick, once these jobs are done.
+pub spec fn on_hand(spares: [Int], done: [Job], store: Int) -> Int {
+  if not 0 <= store < spares.size { return 0 }
+  max(spares[store] + made_by(done, store) - used_by(done, store), 0)
 }
 
 // Returns the least of `parts` and what each input allows.
-pub spec fn allowed(inputs: [Portion], parts: Int, goods: [Good], done: [Job]) -> Int {
+pub spec fn allowed(inputs: [Portion], parts: Int, spares: [Int], done: [Job]) -> Int {
   input = inputs.last() else return parts
-  others = allowed(inputs[..inputs.size - 1], parts, goods, done)
-  min(others, on_hand(goods, done, input.store) / input.count)
+  others = allowed(inputs[..inputs.size - 1], parts, spares, done)
+  min(others, on_hand(spares, done, input.store) / input.count)
 }
 
 // Returns how much of each job gets done, when they're taken in turn.
-pub spec fn carried_out(jobs: [Job], goods: [Good]) -> [Job] {
+pub spec fn carried_out(jobs: [Job], spares: [Int]) -> [Job] {
   claim result.size == jobs.size
 
   job = jobs.last() else return []
-  done = carried_out(jobs[..jobs.size - 1], goods)
-  done + [Job { recipe: job.recipe, parts: allowed(job.recipe.inputs, job.parts, goods, done) }]
+  done = carried_out(jobs[..jobs.size - 1], spares)
+  done + [Job { recipe: job.recipe, parts: allowed(job.recipe.inputs, job.parts, spares, done) }]
 }
 
 pub spec fn extra_percent(boosts: [Boost], workshop: Int, tick: Int) -> Int {
@@ -211,9 +219,18 @@ pub spec fn Game.paid(self) -> [Good] {
   if @starts() { after_paying(@queue[0].costs, @goods) } else { @goods }
 }
 
+// Returns what each store holds back from the workshops in this tick.
+pub spec fn Game.floors(self) -> [Int] {
+  claim result.size == @goods.size
+
+  @goods.map(good => min(good.reserve, good.limit))
+}
+
+pub spec fn Game.spares(self) -> [Int] { spares_of(@paid(), @floors()) }
+
 // Returns the work that's done in this tick.
 pub spec fn Game.work(self, rules: Rules, order: [Size]) -> [Job] {
-  carried_out(jobs_of(rules.recipes, order, paces_of(@speeds, rules.boosts, @tick)), @paid())
+  carried_out(jobs_of(rules.recipes, order, paces_of(@speeds, rules.boosts, @tick)), @spares())
 }
 
 // Returns the game after one more tick of building.
@@ -234,16 +251,19 @@ pub spec fn Game.built(self) -> Game {
   }
 }
 
-pub spec fn all_tidied(goods: [Good], done: [Job]) -> [Good] {
+pub spec fn all_tidied(goods: [Good], floors: [Int], done: [Job]) -> [Good] {
+  require floors.size == goods.size
+
   range_list(0, goods.size)
-    .map(store => goods[store].tidied(made_by(done, store), used_by(done, store)))
+    .map(store => goods[store].tidied(floors[store], made_by(done, store), used_by(done, store)))
 }
 
 // Plays one tick.
 pub spec fn Game.next(self, rules: Rules, order: [Size]) -> Game {
   claim result.tick == @tick + 1, result.goods.size == @goods.size
 
-  worked = Game { ..self, tick: @tick + 1, goods: all_tidied(@paid(), @work(rules, order)) }
+  goods = all_tidied(@paid(), @floors(), @work(rules, order))
+  worked = Game { ..self, tick: @tick + 1, goods }
   if @is_building() { worked.built() } else { worked }
 }
 
@@ -313,31 +333,34 @@ pub spec fn Game.outgrows(self, rules: Rules, order: [Size], ticks: Int) -> Bool
 // What one tick's work does to a store, in parts. What's missing from these was wasted.
 pub spec data Change { made: Int, used: Int, stock: Int, crumbs: Int }
 
-pub spec fn Good.change(self, made: Int, used: Int) -> Change {
-  after = @tidied(made, used)
+pub spec fn Good.change(self, floor: Int, made: Int, used: Int) -> Change {
+  after = @tidied(floor, made, used)
   Change { made, used, stock: after.stock - @stock, crumbs: after.crumbs - @crumbs }
 }
 
 pub spec fn Game.change(self, rules: Rules, order: [Size], store: Int) -> Change {
   require 0 <= store < @goods.size
 
-  @paid()[store].change(made_by(@work(rules, order), store), used_by(@work(rules, order), store))
+  done = @work(rules, order)
+  @paid()[store].change(@floors()[store], made_by(done, store), used_by(done, store))
 }
 
-// Says whether a store runs out in a tick that changes it like this, or stops being out.
-pub spec fn Good.empties_or_restocks(self, change: Change) -> Bool {
-  (@stock < crumb_size) != (@stock + change.stock < crumb_size)
+// Says whether a tick that changes a store like this brings it up to its floor, or makes it run out
+// of what's above the floor, or stop being out.
+pub spec fn Good.passes_a_level(self, floor: Int, change: Change) -> Bool {
+  (before, after) = (@stock - floor, @stock + change.stock - floor)
+  before < 0 <= after or (before < crumb_size) != (after < crumb_size)
 }
 
 // Says whether the next tick changes a store differently from this one, as it does when the store
-// fills or a workshop runs short, or whether the store empties or is restocked in one of the two.
+// fills or a workshop runs short, or whether the store passes a level in one of the two.
 pub spec fn Game.turns_store(self, rules: Rules, order: [Size], store: Int) -> Bool {
   require 0 <= store < @goods.size
 
   (after, change) = (@next(rules, order), @change(rules, order, store))
   after.change(rules, order, store) != change
-    or @paid()[store].empties_or_restocks(change)
-    or after.paid()[store].empties_or_restocks(change)
+    or @paid()[store].passes_a_level(@floors()[store], change)
+    or after.paid()[store].passes_a_level(after.floors()[store], change)
 }
 
 // Says whether some store has come to hold its share of these costs.

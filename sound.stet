@@ -10,7 +10,7 @@ import ./workshops { Portion }
 import ./world { Rules }
 
 pub spec fn is_sound(game: Game, rules: Rules) -> Bool {
-  (every good in game.goods { good.is_in_bounds() })
+  (every good in game.goods { good.is_in_bounds() and good.reserve >= 0 })
     and (every recipe in rules.recipes { recipe.is_sound(game.goods.size) })
     and every upgrade in game.queue { upgrades.are_sound(upgrade.costs, game.goods.size) }
 }
@@ -26,69 +26,75 @@ pub spec fn is_within(part: Sums, whole: Sums) -> Bool {
     and 0 <= part.wasted <= whole.wasted
 }
 
-// Says whether these jobs could be tried on these stores.
-pub spec fn are_workable(jobs: [Job], goods: [Good]) -> Bool {
-  (every good in goods { good.stock >= 0 })
-    and every job in jobs { job.parts >= 0 and job.recipe.is_sound(goods.size) }
+// Says whether these jobs could be tried on this many stores.
+pub spec fn are_workable(jobs: [Job], store_count: Int) -> Bool {
+  every job in jobs { job.parts >= 0 and job.recipe.is_sound(store_count) }
+}
+
+// Says whether these jobs took nothing from a store, or else left it at its floor or above.
+pub spec fn keeps_floor(spares: [Int], done: [Job], store: Int) -> Bool {
+  require 0 <= store < spares.size
+
+  used_by(done, store) <= max(spares[store] + made_by(done, store), 0)
 }
 
 // One workshop's share takes no more of a good than is on hand.
-proof fn share_is_on_hand(inputs: [Portion], pace: Int, goods: [Good], done: [Job], store: Int) {
-  spec parts = allowed(inputs, pace, goods, done)
+proof fn share_is_on_hand(inputs: [Portion], pace: Int, spares: [Int], done: [Job], store: Int) {
+  spec parts = allowed(inputs, pace, spares, done)
 
-  require pace >= 0, workshops.are_sound(inputs, goods.size)
-  require every each in 0..goods.size { on_hand(goods, done, each) >= 0 }, 0 <= store < goods.size
+  require pace >= 0, workshops.are_sound(inputs, spares.size)
+  require 0 <= store < spares.size
 
-  claim parts >= 0, parts * count_of(inputs, store) <= on_hand(goods, done, store)
+  claim parts >= 0, parts * count_of(inputs, store) <= on_hand(spares, done, store)
 
   if inputs.last() is some(input) {
     others = inputs[..inputs.size - 1]
-    share_is_on_hand(others, pace, goods, done, store)
+    share_is_on_hand(others, pace, spares, done, store)
   }
 }
 
-// No workshop does less than nothing, or uses more than there is.
-pub proof fn work_is_on_hand(jobs: [Job], goods: [Good]) {
-  spec done = carried_out(jobs, goods)
+// No workshop does less than nothing, or uses more than there is above a floor.
+pub proof fn work_is_on_hand(jobs: [Job], spares: [Int]) {
+  spec done = carried_out(jobs, spares)
 
-  require are_workable(jobs, goods)
+  require are_workable(jobs, spares.size)
 
   claim every job in done { job.parts >= 0 }
-  claim every store in 0..goods.size {
-    made_by(done, store) >= 0 and used_by(done, store) >= 0 and on_hand(goods, done, store) >= 0
+  claim every store in 0..spares.size {
+    made_by(done, store) >= 0 and used_by(done, store) >= 0 and keeps_floor(spares, done, store)
   }
 
   if jobs.last() is some(job) {
     earlier = jobs[..jobs.size - 1]
-    before = carried_out(earlier, goods)
-    parts = allowed(job.recipe.inputs, job.parts, goods, before)
-    work_is_on_hand(earlier, goods)
+    before = carried_out(earlier, spares)
+    parts = allowed(job.recipe.inputs, job.parts, spares, before)
+    work_is_on_hand(earlier, spares)
     prove parts >= 0
 
-    prove every store in 0..goods.size {
-      parts * count_of(job.recipe.inputs, store) <= on_hand(goods, before, store)
+    prove every store in 0..spares.size {
+      parts * count_of(job.recipe.inputs, store) <= on_hand(spares, before, store)
     } by {
-      share_is_on_hand(job.recipe.inputs, job.parts, goods, before, store)
+      share_is_on_hand(job.recipe.inputs, job.parts, spares, before, store)
     }
   }
 }
 
 // So what the first turns make and use is no more than what they all do.
-pub proof fn later_turns_only_add(jobs: [Job], goods: [Good], turns: Int) {
-  spec some_done = carried_out(jobs[..turns], goods)
-  spec done = carried_out(jobs, goods)
+pub proof fn later_turns_only_add(jobs: [Job], spares: [Int], turns: Int) {
+  spec some_done = carried_out(jobs[..turns], spares)
+  spec done = carried_out(jobs, spares)
 
-  require are_workable(jobs, goods), 0 <= turns <= jobs.size
+  require are_workable(jobs, spares.size), 0 <= turns <= jobs.size
 
-  claim every store in 0..goods.size {
+  claim every store in 0..spares.size {
     made_by(some_done, store) <= made_by(done, store)
       and used_by(some_done, store) <= used_by(done, store)
   }
 
   if turns < jobs.size {
     earlier = jobs[..jobs.size - 1]
-    later_turns_only_add(earlier, goods, turns)
-    work_is_on_hand(jobs, goods)
+    later_turns_only_add(earlier, spares, turns)
+    work_is_on_hand(jobs, spares)
   }
 }
 
@@ -110,17 +116,17 @@ pub proof fn tick_is_sound(game: Game, rules: Rules, order: [Size]) {
 
   require is_sound(game, rules)
 
-  claim are_workable(jobs, game.paid()), is_sound(game.next(rules, order), rules)
+  claim are_workable(jobs, game.goods.size), is_sound(game.next(rules, order), rules)
   claim every store in 0..game.goods.size {
     has_no_debts(game.sums(rules, order, store))
-      and on_hand(game.paid(), game.work(rules, order), store) >= 0
+      and keeps_floor(game.spares(), game.work(rules, order), store)
   }
 
   prove every store in 0..game.goods.size { game.paid()[store].is_in_bounds() } by {
     if game.starts() { cost_is_in_stock(game.queue[0].costs, game.goods, store) }
   }
 
-  work_is_on_hand(jobs, game.paid())
+  work_is_on_hand(jobs, game.spares())
 }
 
 // So do any number of ticks.

@@ -12,7 +12,7 @@ import ./world { Rules }
 
 pub spec fn drifted(good: Good, trend: Trend, ticks: Int) -> Good {
   Good {
-    limit: good.limit,
+    ..good,
     stock: good.stock + trend.gain * ticks,
     crumbs: good.crumbs + trend.crumbs * ticks,
   }
@@ -30,11 +30,18 @@ pub spec fn is_as_good(stock: Int, other: Int, needed: Int) -> Bool {
   other >= needed and (other <= stock or stock - needed >= crumb_size)
 }
 
+// Says whether workshops are offered just the same by a store that begins a tick at either of these
+// distances above its floor. They are if what's made wouldn't lift it over the floor from either.
+pub spec fn offers_the_same(spare: Int, other: Int, made: Int) -> Bool {
+  other == spare or max(spare, other) + made <= 0
+}
+
 // Says whether the tick that comes after `ticks` others of a trend follows it too.
-pub spec fn follows(good: Good, flow: Flow, trend: Trend, ticks: Int) -> Bool {
+pub spec fn follows(good: Good, floor: Int, flow: Flow, trend: Trend, ticks: Int) -> Bool {
   now = drifted(good, trend, ticks)
-  is_as_good(good.stock, now.stock, flow.needed)
-    and now.tidied(flow.made, flow.used) == drifted(good, trend, ticks + 1)
+  (spare, other) = (good.stock - floor, now.stock - floor)
+  (is_as_good(spare, other, flow.needed) or offers_the_same(spare, other, flow.made))
+    and now.tidied(floor, flow.made, flow.used) == drifted(good, trend, ticks + 1)
     and now.overflow(flow.made, flow.used) == trend.wasted
 }
 
@@ -51,53 +58,54 @@ pub spec fn needed_by(jobs: [Job], store: Int) -> Int {
 proof fn same_share(
   inputs: [Portion],
   pace: Int,
-  goods: [Good],
-  others: [Good],
+  spares: [Int],
+  others: [Int],
   done: [Job],
   parts: Int,
 ) {
   require 0 <= parts <= pace
   require every input in inputs {
     is_as_good(
-      on_hand(goods, done, input.store),
+      on_hand(spares, done, input.store),
       on_hand(others, done, input.store),
       parts * input.count,
     )
   }
 
   claim allowed(inputs, pace, others, done) >= parts
-  claim if allowed(inputs, pace, goods, done) <= parts {
+  claim if allowed(inputs, pace, spares, done) <= parts {
     allowed(inputs, pace, others, done) <= parts
   }
 
   if inputs.last() is some(input) {
-    same_share(inputs[..inputs.size - 1], pace, goods, others, done, parts)
+    same_share(inputs[..inputs.size - 1], pace, spares, others, done, parts)
   }
 }
 
 // So do all the workshops in turn.
-proof fn same_work(jobs: [Job], goods: [Good], others: [Good]) {
-  spec done = carried_out(jobs, goods)
+proof fn same_work(jobs: [Job], spares: [Int], others: [Int]) {
+  spec done = carried_out(jobs, spares)
 
-  require goods.size == others.size, every job in done { job.parts >= 0 }
+  require spares.size == others.size, every job in done { job.parts >= 0 }
   require every job in jobs {
-    every input in job.recipe.inputs { input.store < goods.size }
+    every input in job.recipe.inputs { input.store < spares.size }
   }
 
-  require every store in 0..goods.size {
-    is_as_good(goods[store].stock, others[store].stock, needed_by(done, store))
+  require every store in 0..spares.size {
+    is_as_good(spares[store], others[store], needed_by(done, store))
+      or offers_the_same(spares[store], others[store], made_by(done, store))
   }
 
   claim carried_out(jobs, others) == done
 
   if jobs.last() is some(job) {
     earlier = jobs[..jobs.size - 1]
-    before = carried_out(earlier, goods)
+    before = carried_out(earlier, spares)
     inputs = job.recipe.inputs
-    parts = allowed(inputs, job.parts, goods, before)
-    same_work(earlier, goods, others)
+    parts = allowed(inputs, job.parts, spares, before)
+    same_work(earlier, spares, others)
 
-    same_share(inputs, job.parts, goods, others, before, parts)
+    same_share(inputs, job.parts, spares, others, before, parts)
   }
 }
 
@@ -150,7 +158,9 @@ pub spec fn Stretch.lasts(self, ticks: Int) -> Bool {
         and flow.needed == needed_by(done, store)
     })
     and (every store, good in @game.paid() {
-      every tick in 0..ticks { follows(good, @flows[store], @trends[store], tick) }
+      every tick in 0..ticks {
+        follows(good, @game.floors()[store], @flows[store], @trends[store], tick)
+      }
     })
     and have_same_boosts(@rules.boosts, @game.tick, ticks)
     and queue_waits(@game.queue, @game.is_building(), @game.paid(), @trends, ticks)
@@ -206,7 +216,7 @@ pub proof fn tick_is_alike(stretch: Stretch, ticks: Int, tick: Int) {
 
   claim now.starts() == (tick == 0 and game.starts()), now.is_building() == game.is_building()
   claim now.paid() == all_drifted(game.paid(), stretch.trends, tick)
-  claim now.tick == game.tick + tick, now.speeds == game.speeds
+  claim now.tick == game.tick + tick, now.speeds == game.speeds, now.floors() == game.floors()
   claim now.is_too_fast(stretch.rules) == game.is_too_fast(stretch.rules)
   claim now.work(stretch.rules, stretch.order) == game.work(stretch.rules, stretch.order)
 
@@ -216,8 +226,8 @@ pub proof fn tick_is_alike(stretch: Stretch, ticks: Int, tick: Int) {
   prove paces_of(now.speeds, boosts, now.tick) == paces_of(game.speeds, boosts, game.tick)
   same_work(
     jobs_of(stretch.rules.recipes, stretch.order, paces_of(game.speeds, boosts, game.tick)),
-    game.paid(),
-    now.paid(),
+    game.spares(),
+    now.spares(),
   )
 }
 
@@ -237,7 +247,7 @@ proof fn tick_extends(stretch: Stretch, ticks: Int, tick: Int) {
   tick_is_alike(stretch, ticks, tick)
   paid = stretch.game.paid()
 
-  prove all_tidied(now.paid(), now.work(stretch.rules, stretch.order))
+  prove all_tidied(now.paid(), now.floors(), now.work(stretch.rules, stretch.order))
     == all_drifted(paid, stretch.trends, tick + 1)
 }
 

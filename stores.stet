@@ -1,7 +1,7 @@
 // A store holds one kind of good, up to a limit.
 
 import ./amounts { Amount, Fraction, Items, Parts, in_parts, parts_per_item }
-import ./rulebook { Good }
+import ./rulebook { Good, spares_of }
 import ./steady { all_drifted, drifted, follows }
 import ./turning { trend_ends }
 
@@ -12,7 +12,9 @@ export const crumb_size = 1_000_000
 // divided by 3. If it were offered them again it would do 3, 3, 4, 3, 3, 4, and there would be no
 // steady stretch to jump over. So they're set aside as `crumbs`, until the supply stops, there's
 // stock to spare or they make a whole item.
-pub data Store { limit: Items, stock: Amount = Amount {}, crumbs: Fraction = 0 }
+//
+// The `reserve` is held back from workshops, and may be more than the limit.
+pub data Store { limit: Items, stock: Amount = Amount {}, crumbs: Fraction = 0, reserve: Items = 0 }
   where stock.total() + crumbs <= in_parts(limit)
 
 pub spec fn Store.good(self) -> Good {
@@ -20,14 +22,30 @@ pub spec fn Store.good(self) -> Good {
     limit: @limit * parts_per_item,
     stock: @stock.items * parts_per_item + @stock.parts,
     crumbs: @crumbs,
+    reserve: @reserve * parts_per_item,
   }
 }
 
 pub spec fn goods_of(stores: [Store]) -> [Good] { stores.map(store => store.good()) }
 
-// What the workshops do to one store in one tick. `needed` is the least stock with which they
-// could have done it.
+pub spec fn all_in_parts(floors: [Items]) -> [Int] { floors.map(floor => floor * parts_per_item) }
+
+// Returns how far each store's stock is above its floor. It's negative for one that's below.
+pub fn above_floors(stores: [Store], floors: [Items]) -> List<i128> {
+  proved require floors.size == stores.size
+  claim result == spares_of(goods_of(stores), all_in_parts(floors))
+
+  List.filled_by(stores.size, at => stores[at].stock.total() - in_parts(floors[at]))
+}
+
+// What the workshops do to one store in one tick. `needed` is the most that they drew, at any
+// point, on the stock that it had above its floor.
 pub data Flow { made: Parts = 0, used: Parts = 0, needed: Parts = 0 }
+
+// Says whether a store that began this far above its floor had enough for the flow.
+pub spec fn Flow.is_covered_by(self, spare: Int) -> Bool {
+  @used - @made <= @needed <= max(spare, 0) and @used <= max(spare + @made, 0)
+}
 
 // What each tick adds to a store's stock and crumbs, and wastes. It holds for at least `lasts`
 // ticks, during which the store gives no workshop a reason to change its pace.
@@ -37,59 +55,64 @@ pub data Trend { gain: i128, crumbs: Int, wasted: i128, lasts: i128 }
 pub const forever: i128 = Int.max_value()
 
 // Returns the store as it is at the end of a tick, and what didn't fit in it.
-fn Store.settled(self, flow: Flow) -> (Store, i128) {
-  require flow.used <= @stock.total() + flow.made
-  claim result.0.good() == @good().tidied(flow.made, flow.used)
+fn Store.settled(self, floor: Items, flow: Flow) -> (Store, i128) {
+  require floor <= @limit, flow.used <= @stock.total() + flow.made
+  claim result.0.good() == @good().tidied(in_parts(floor), flow.made, flow.used)
   claim result.1 == @good().overflow(flow.made, flow.used)
 
   left = @stock.total() + flow.made - flow.used
   held = min(left + @crumbs, in_parts(@limit))
-  is_swept = flow.made > 0 and left < crumb_size and held < parts_per_item
+  above = held - in_parts(floor)
+  is_swept = flow.made > 0 and 0 <= left - in_parts(floor) < crumb_size and above < parts_per_item
   store = if is_swept {
-    Store { limit: @limit, crumbs: Int(held) }
+    Store { ..self, stock: Amount { items: floor }, crumbs: Int(above) }
   } else {
-    Store { limit: @limit, stock: Amount.of(held) }
+    Store { ..self, stock: Amount.of(held), crumbs: 0 }
   }
 
   (store, left + @crumbs - held)
 }
 
 // Returns how the store changes for as long as this flow is repeated.
-fn Store.trend(self, flow: Flow) -> Trend {
-  require flow.used - flow.made <= flow.needed <= @stock.total()
+fn Store.trend(self, floor: Items, flow: Flow) -> Trend {
+  proved require floor <= @limit, flow.is_covered_by(@stock.total() - in_parts(floor))
   claim result.lasts >= 1, result.wasted >= 0
-  claim every ticks in 0..result.lasts { follows(@good(), flow, result, ticks) }
+  claim every ticks in 0..result.lasts { follows(@good(), in_parts(floor), flow, result, ticks) }
   claim every ticks in 0..=result.lasts { drifted(@good(), result, ticks).is_in_bounds() }
 
   // It's cut no shorter than it has to be.
   claim if result.lasts < forever and flow.needed == max(flow.used - flow.made, 0) {
-    trend_ends(@good(), flow, result, result.lasts)
+    trend_ends(@good(), in_parts(floor), flow, result, result.lasts)
   }
 
-  (next, wasted) = @settled(flow)
+  (next, wasted) = @settled(floor, flow)
   stock = @stock.total()
+  spare = stock - in_parts(floor)
   gain = next.stock.total() - stock
   crumbs = next.crumbs - @crumbs
   lasts: i128 = if gain == 0 and crumbs == 0 {
     forever
-  } else if gain == 0 and stock == 0 {
+  } else if gain == 0 and spare == 0 {
     // Crumbs gather until they make an item.
     (parts_per_item - 1 - @crumbs) / crumbs
   } else if @crumbs > 0 or next.crumbs > 0 or wasted > 0 {
     1
+  } else if spare < 0 {
+    // It keeps all that's made. The tick that reaches the floor may leave the workshops some.
+    max((-spare - 1) / gain, 1)
   } else if gain > 0 {
     // It fills, unless it was so low that it may have held a workshop back.
-    if stock - flow.needed < crumb_size { 1 } else { (in_parts(@limit) - stock) / gain }
+    if spare - flow.needed < crumb_size { 1 } else { (in_parts(@limit) - stock) / gain }
   } else {
-    // It empties. While it's supplied, its last few parts would be set aside.
-    suffices = (stock - flow.needed) / -gain + 1
-    above_crumbs = (stock - crumb_size) / -gain
+    // It falls to its floor. While it's supplied, its last few parts would be set aside.
+    suffices = (spare - flow.needed) / -gain + 1
+    above_crumbs = (spare - crumb_size) / -gain
 
     // Each of those ticks starts with enough, and ends above the crumbs. These keep the proof
     // quick.
-    prove every ticks in 0..suffices { flow.needed <= stock + gain * ticks <= stock }
+    prove every ticks in 0..suffices { flow.needed <= spare + gain * ticks <= spare }
     prove gain == flow.made - flow.used
-    prove every ticks in 1..above_crumbs { stock + gain * (ticks + 1) >= crumb_size }
+    prove every ticks in 1..above_crumbs { spare + gain * (ticks + 1) >= crumb_size }
     if flow.made == 0 { suffices } else { min(suffices, max(above_crumbs, 1)) }
   }
 
@@ -102,21 +125,24 @@ fn Store.after(self, trend: Trend, ticks: Int) -> Store {
   claim result.good() == drifted(@good(), trend, ticks)
 
   Store {
-    limit: @limit,
+    ..self,
     stock: Amount.of(@stock.total() + trend.gain * ticks),
     crumbs: @crumbs + trend.crumbs * ticks,
   }
 }
 
-pub fn trends_of(stores: [Store], flows: [Flow]) -> List<Trend> {
-  proved require flows.size == stores.size
+pub fn trends_of(stores: [Store], floors: [Items], flows: [Flow]) -> List<Trend> {
+  proved require floors.size == stores.size, flows.size == stores.size
   proved require every at, flow in flows {
-    flow.used - flow.made <= flow.needed <= stores[at].good().stock
+    floors[at] <= stores[at].limit
+      and flow.is_covered_by(stores[at].good().stock - in_parts(floors[at]))
   }
 
   claim result.size == stores.size, every trend in result { trend.lasts >= 1 and trend.wasted >= 0 }
   claim every at, trend in result {
-    every ticks in 0..trend.lasts { follows(stores[at].good(), flows[at], trend, ticks) }
+    every ticks in 0..trend.lasts {
+      follows(stores[at].good(), in_parts(floors[at]), flows[at], trend, ticks)
+    }
   }
 
   claim every at, trend in result {
@@ -125,11 +151,11 @@ pub fn trends_of(stores: [Store], flows: [Flow]) -> List<Trend> {
 
   claim every at, trend in result {
     if trend.lasts < forever and flows[at].needed == max(flows[at].used - flows[at].made, 0) {
-      trend_ends(stores[at].good(), flows[at], trend, trend.lasts)
+      trend_ends(stores[at].good(), in_parts(floors[at]), flows[at], trend, trend.lasts)
     }
   }
 
-  List.filled_by(stores.size, at => stores[at].trend(flows[at]))
+  List.filled_by(stores.size, at => stores[at].trend(floors[at], flows[at]))
 }
 
 // Moves every store along its trend.

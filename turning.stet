@@ -39,10 +39,10 @@ proof fn need_is_the_shortfall(jobs: [Job], store: Int) {
   if jobs.last() is some(job) { need_is_the_shortfall(jobs[..jobs.size - 1], store) }
 }
 
-proof fn work_keeps_its_recipes(jobs: [Job], goods: [Good]) {
-  claim every turn, job in carried_out(jobs, goods) { job.recipe == jobs[turn].recipe }
+proof fn work_keeps_its_recipes(jobs: [Job], spares: [Int]) {
+  claim every turn, job in carried_out(jobs, spares) { job.recipe == jobs[turn].recipe }
 
-  if jobs.size > 0 { work_keeps_its_recipes(jobs[..jobs.size - 1], goods) }
+  if jobs.size > 0 { work_keeps_its_recipes(jobs[..jobs.size - 1], spares) }
 }
 
 // That's so for every store in a tick, since suppliers go first.
@@ -58,7 +58,7 @@ pub proof fn needs_are_shortfalls(game: Game, rules: Rules, order: [Size]) {
 
   work_keeps_its_recipes(
     jobs_of(rules.recipes, order, paces_of(game.speeds, rules.boosts, game.tick)),
-    game.paid(),
+    game.spares(),
   )
   prove every store in 0..game.goods.size {
     needed_by(done, store) == max(used_by(done, store) - made_by(done, store), 0)
@@ -67,14 +67,14 @@ pub proof fn needs_are_shortfalls(game: Game, rules: Rules, order: [Size]) {
   }
 }
 
-// Says whether a store couldn't have another tick of a trend after these, or empties or restocks.
-pub spec fn trend_ends(good: Good, flow: Flow, trend: Trend, ticks: Int) -> Bool {
+// Says whether a store couldn't have another tick of a trend after these, or passes a level.
+pub spec fn trend_ends(good: Good, floor: Int, flow: Flow, trend: Trend, ticks: Int) -> Bool {
   (last, now) = (drifted(good, trend, ticks - 1), drifted(good, trend, ticks))
-  change = last.change(flow.made, flow.used)
-  now.stock + flow.made < flow.used
-    or now.change(flow.made, flow.used) != change
-    or last.empties_or_restocks(change)
-    or now.empties_or_restocks(change)
+  change = last.change(floor, flow.made, flow.used)
+  max(now.stock - floor + flow.made, 0) < flow.used
+    or now.change(floor, flow.made, flow.used) != change
+    or last.passes_a_level(floor, change)
+    or now.passes_a_level(floor, change)
 }
 
 // Says whether the first upgrade is finished by these ticks, or a cost comes in reach in the last.
@@ -104,7 +104,7 @@ pub spec fn ends(stretch: Stretch, ticks: Int) -> Bool {
   })
     or queue_moves(game.queue, game.is_building(), game.paid(), stretch.trends, ticks)
     or any store, good in game.paid() {
-      trend_ends(good, stretch.flows[store], stretch.trends[store], ticks)
+      trend_ends(good, game.floors()[store], stretch.flows[store], stretch.trends[store], ticks)
     }
 }
 
@@ -128,7 +128,13 @@ pub proof fn jump_ends_at_a_turning_point(stretch: Stretch, ticks: Int) {
   if after.queue.size == last.queue.size and not after.starts() {
     prove after.paid() == all_drifted(game.paid(), stretch.trends, ticks)
     prove every store, good in game.paid() {
-      if trend_ends(good, stretch.flows[store], stretch.trends[store], ticks) {
+      if trend_ends(
+        good,
+        game.floors()[store],
+        stretch.flows[store],
+        stretch.trends[store],
+        ticks,
+      ) {
         last.turns_store(rules, order, store)
       }
     }

@@ -7,7 +7,7 @@ import ./rulebook {
 }
 import ./sound { later_turns_only_add }
 import ./steady { needed_by }
-import ./stores { Flow, Store, are_distinct_stores, crumb_size, goods_of }
+import ./stores { Flow, are_distinct_stores, crumb_size }
 
 // An ingredient's count is the most that a workshop can leave over, so it has to stay a crumb.
 pub type Count = Int where 1 <= it <= crumb_size
@@ -51,16 +51,14 @@ pub fn Speed.pace(self, percent: i128) -> Parts fails TooLarge {
 }
 
 // Says whether the flows are those of these jobs, and the stores had enough for them.
-pub spec fn are_flows_of(flows: [Flow], done: [Job], stores: [Store]) -> Bool {
-  flows.size == stores.size
+pub spec fn are_flows_of(flows: [Flow], done: [Job], spares: [Int]) -> Bool {
+  flows.size == spares.size
     and (every job in done { job.parts >= 0 })
     and every store in 0..flows.size {
       flows[store].made == made_by(done, store)
         and flows[store].used == used_by(done, store)
         and flows[store].needed == needed_by(done, store)
-        and flows[store].used - flows[store].made
-          <= flows[store].needed
-          <= stores[store].good().stock
+        and flows[store].is_covered_by(spares[store])
     }
 }
 
@@ -72,33 +70,30 @@ pub spec fn is_too_much(done: [Job], store_count: Int) -> Bool {
 }
 
 // Returns what one tick's work does to each store. The workshops take turns in `order`, and each
-// can use what the ones before it have just made.
-pub fn work(recipes: [Recipe], order: [Size], paces: [Parts], stores: [Store]) -> List<Flow>
+// can use what's above a store's floor, counting what the ones before it have just made. `spares`
+// has how far above its floor each store began.
+pub fn work(recipes: [Recipe], order: [Size], paces: [Parts], spares: [i128]) -> List<Flow>
     fails TooLarge {
   spec jobs = jobs_of(recipes, order, paces)
   proved require paces.size == recipes.size
-  proved require every recipe in recipes { recipe.is_sound(stores.size) }
+  proved require every recipe in recipes { recipe.is_sound(spares.size) }
   proved require every workshop in order { workshop < recipes.size }
-  claim if succeeds {
-    are_flows_of(result, carried_out(jobs, goods_of(stores)), stores)
-  }
+  claim if succeeds { are_flows_of(result, carried_out(jobs, spares), spares) }
 
-  claim if fails {
-    is_too_much(carried_out(jobs, goods_of(stores)), stores.size)
-  }
+  claim if fails { is_too_much(carried_out(jobs, spares), spares.size) }
 
-  var flows = List.filled(stores.size, Flow {})
+  var flows = List.filled(spares.size, Flow {})
   for turn, workshop in order {
     // The flows add up the turns that have been taken.
-    invariant are_flows_of(flows, carried_out(jobs[..turn], goods_of(stores)), stores)
+    invariant are_flows_of(flows, carried_out(jobs[..turn], spares), spares)
 
-    proof later_turns_only_add(jobs, goods_of(stores), turn + 1)
+    proof later_turns_only_add(jobs, spares, turn + 1)
     take_turn(
       recipes[workshop],
       paces[workshop],
-      stores,
+      spares,
       edit flows,
-      proof_only(carried_out(jobs[..turn], goods_of(stores))),
+      proof_only(carried_out(jobs[..turn], spares)),
     )
   }
 
@@ -109,16 +104,16 @@ pub fn work(recipes: [Recipe], order: [Size], paces: [Parts], stores: [Store]) -
 fn take_turn(
   recipe: Recipe,
   pace: Parts,
-  stores: [Store],
+  spares: [i128],
   edit flows: [Flow],
   done: ProofOnly<List<Job>>,
 ) fails TooLarge {
-  spec job = Job { recipe, parts: allowed(recipe.inputs, pace, goods_of(stores), done) }
-  proved require recipe.is_sound(stores.size), are_flows_of(flows, done, stores)
-  claim if succeeds { are_flows_of(flows, done + [job], stores) }
-  claim if fails { is_too_much(done + [job], stores.size) }
+  spec job = Job { recipe, parts: allowed(recipe.inputs, pace, spares, done) }
+  proved require recipe.is_sound(spares.size), are_flows_of(flows, done, spares)
+  claim if succeeds { are_flows_of(flows, done + [job], spares) }
+  claim if fails { is_too_much(done + [job], spares.size) }
 
-  parts = work_possible(recipe.inputs, pace, stores, flows, done)
+  parts = work_possible(recipe.inputs, pace, spares, flows, done)
   use_up(recipe.inputs, parts, edit flows)
   produce(recipe.outputs, parts, edit flows)
 }
@@ -127,20 +122,18 @@ fn take_turn(
 fn work_possible(
   inputs: [Portion],
   pace: Parts,
-  stores: [Store],
+  spares: [i128],
   flows: [Flow],
   done: ProofOnly<List<Job>>,
 ) -> Parts {
-  proved require are_sound(inputs, stores.size), are_flows_of(flows, done, stores)
-  claim result == allowed(inputs, pace, goods_of(stores), done)
-  claim every input in inputs {
-    result * input.count <= on_hand(goods_of(stores), done, input.store)
-  }
+  proved require are_sound(inputs, spares.size), are_flows_of(flows, done, spares)
+  claim result == allowed(inputs, pace, spares, done)
+  claim every input in inputs { result * input.count <= on_hand(spares, done, input.store) }
 
   var parts = pace
   for input in inputs {
     flow = flows[input.store]
-    enough_for = (stores[input.store].stock.total() + flow.made - flow.used) / input.count
+    enough_for = max(spares[input.store] + flow.made - flow.used, 0) / input.count
     if enough_for < parts { parts = enough_for }
   }
 

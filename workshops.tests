@@ -1,5 +1,3 @@
-import ./amounts { Amount }
-
 const apples = 0
 const sugar = 1
 const juice = 2
@@ -11,10 +9,9 @@ fn recipe(inputs: [(Size, Count)], outputs: [(Size, Count)]) -> Recipe {
   }
 }
 
-// Returns the parts that are made and used of each good, given the parts in stock.
-fn worked(recipes: [Recipe], paces: [Parts], stocks: [Int]) -> List<(Parts, Parts)> {
-  stores = stocks.map(parts => Store { limit: 1, stock: Amount { parts } })
-  work(recipes, List.filled_by(recipes.size, at => Size(at)), paces, stores)
+// Returns the parts that are made and used of each good, given the parts above its floor.
+fn worked(recipes: [Recipe], paces: [Parts], spares: [i128]) -> List<(Parts, Parts)> {
+  work(recipes, List.filled_by(recipes.size, at => Size(at)), paces, spares)
     .map(flow => (flow.made, flow.used))
 }
 
@@ -38,4 +35,10 @@ test "workshops share what was just made in their order" {
   press = recipe([(apples, 3)], [(juice, 1)])
   boiler = recipe([(apples, 1)], [(sugar, 1)])
   expect worked([orchard, press, boiler], [10, 2, 9], [0, 0, 0]) == [(10, 10), (4, 0), (2, 0)]
+}
+
+test "what was just made goes to a store's floor before any workshop gets it" {
+  (orchard, press) = (recipe([], [(apples, 1)]), recipe([(apples, 3)], [(juice, 1)]))
+  expect worked([orchard, press], [10, 5], [-3, 0, 0]) == [(10, 6), (0, 0), (2, 0)]
+  expect worked([orchard, press], [10, 5], [-30, 0, 0]) == [(10, 0), (0, 0), (0, 0)]
 }

@@ -1,12 +1,12 @@
 // A whole game, and how time passes in it.
 
 import ./account { Ledger }
-import ./amounts { TooLarge }
+import ./amounts { Items, TooLarge }
 import ./boosts { Boost }
 import ./rulebook { Game, Sums, cost_of, is_affordable, is_too_large }
 import ./sound { is_sound, later_ticks_only_add }
 import ./steady { Stretch, built_for, have_same_boosts, jump_is_exact, queue_waits }
-import ./stores { Store, Trend, follow, goods_of, trends_of }
+import ./stores { Store, Trend, above_floors, all_in_parts, follow, goods_of, trends_of }
 import ./turning {
   ends, flows_forward, jump_ends_at_a_turning_point, needs_are_shortfalls, queue_moves,
 }
@@ -94,8 +94,9 @@ pub fn State.jump(edit self, rules: Rules, order: [Size], until: Tick, edit ledg
   proof first_tick_overfills(game, rules, order, until - game.tick, ledger)
   is_building = @start_upgrade(edit ledger)
   paces = boosts.paces(@speeds, rules.boosts, @tick)
-  flows = workshops.work(rules.recipes, order, paces, @stores)
-  trends = trends_of(@stores, flows)
+  floors = @floors()
+  flows = workshops.work(rules.recipes, order, paces, above_floors(@stores, floors))
+  trends = trends_of(@stores, floors, flows)
   ticks = @steady_ticks(rules, trends, is_building, until)
   proof jump_is_exact(Stretch { rules, order, game, flows, trends }, ticks, ticks)
   proof later_ticks_only_add(game, rules, order, ticks, until - game.tick)
@@ -107,6 +108,13 @@ pub fn State.jump(edit self, rules: Rules, order: [Size], until: Tick, edit ledg
   ledger.record_work(flows, trends, ticks)
   @tick += ticks
   if is_building { @build(ticks) }
+}
+
+// Returns what each store holds back from the workshops in this tick.
+fn State.floors(self) -> List<Items> {
+  claim all_in_parts(result) == @game().floors()
+
+  @stores.map(store => min(store.reserve, store.limit))
 }
 
 // Returns how many ticks from this one are just like it.
