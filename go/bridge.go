@@ -156,6 +156,7 @@ func (c *call) store(good string) (to C.idle_Store) {
 	to.stock.items = c.number(owner, "Stock.Items", store.Stock.Items, 0, store.Limit)
 	to.stock.parts = c.number(owner, "Stock.Parts", store.Stock.Parts, 0, PartsPerItem-1)
 	to.crumbs = c.number(owner, "Crumbs", store.Crumbs, 0, PartsPerItem-1)
+	to.reserve = c.number(owner, "Reserve", store.Reserve, 0, MaxItems)
 	if store.Stock.Items+(store.Stock.Parts+store.Crumbs+PartsPerItem-1)/PartsPerItem > store.Limit {
 		c.refuse("%s: its Parts and Crumbs take it over its Limit", owner)
 	}
@@ -225,7 +226,12 @@ func amountFromC(amount C.idle_Amount) Amount {
 func (c *call) worldAfter(state C.idle_State) World {
 	world := World{Tick: int64(state.tick), Stores: map[string]Store{}}
 	for at, store := range unsafe.Slice(state.stores.data, state.stores.size) {
-		world.Stores[c.goods[at]] = Store{int64(store.limit), amountFromC(store.stock), int64(store.crumbs)}
+		world.Stores[c.goods[at]] = Store{
+			Limit:   int64(store.limit),
+			Stock:   amountFromC(store.stock),
+			Crumbs:  int64(store.crumbs),
+			Reserve: int64(store.reserve),
+		}
 	}
 	for at, speed := range unsafe.Slice(state.speeds.data, state.speeds.size) {
 		workshop := c.world.Workshops[at]

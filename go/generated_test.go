@@ -14,7 +14,8 @@ import (
 // A generator makes small worlds, in which things fill, empty and finish within a few dozen ticks.
 type generator struct {
 	*rand.Rand
-	huge bool // Whether numbers are sometimes as large as they can be.
+	huge      bool // Whether numbers are sometimes as large as they can be.
+	holdsBack bool // Whether goods are sometimes held back.
 }
 
 func (g generator) oneOf(choices ...int64) int64 { return choices[g.Intn(len(choices))] }
@@ -112,6 +113,19 @@ func (g generator) world() World {
 	return world
 }
 
+// holdBack changes about half of the world's reserves.
+func (g generator) holdBack(world *World) {
+	if !g.holdsBack {
+		return
+	}
+	for _, good := range slices.Sorted(maps.Keys(world.Stores)) {
+		if store := world.Stores[good]; g.Intn(2) == 0 {
+			store.Reserve = g.orHuge(g.oneOf(0, 1, 1, 2, 7, 25, store.Stock.Items), MaxItems-1, MaxItems)
+			world.Stores[good] = store
+		}
+	}
+}
+
 // meddle does one of the things that a server may do between advances.
 func (g generator) meddle(world *World) {
 	switch queue := world.Queue; g.Intn(6) {
@@ -148,6 +162,7 @@ func casesIn(before, after World, account Account, err error) map[string]bool {
 	finished := len(account.Finished)
 	isPaid := func(upgrade Upgrade) bool { return upgrade.Progress > 0 }
 	passedPaid := finished > 1 && slices.ContainsFunc(before.Queue[1:finished], isPaid)
+	stores := slices.Collect(maps.Values(after.Stores))
 	return map[string]bool{
 		"a loop":                       errors.Is(err, ErrInvalid),
 		"a number that's too large":    errors.Is(err, ErrTooLarge),
@@ -156,15 +171,18 @@ func casesIn(before, after World, account Account, err error) map[string]bool {
 		"a queue that's partly built":  finished > 0 && len(after.Queue) > 0 && isPaid(after.Queue[0]),
 		"a boost that has just ended":  err == nil && slices.ContainsFunc(before.Boosts, func(b Boost) bool { return b.Until == after.Tick }),
 		"a boost that's yet to begin":  slices.ContainsFunc(after.Boosts, func(b Boost) bool { return b.From > after.Tick }),
+		"crumbs above a reserve":       slices.ContainsFunc(stores, func(s Store) bool { return s.Reserve > 0 && s.Crumbs > 0 && s.Stock.Items == s.Reserve }),
+		"a reserve above its limit":    slices.ContainsFunc(stores, func(s Store) bool { return s.Reserve > s.Limit }),
 	}
 }
 
 func TestAgreesWithTheModel(t *testing.T) {
 	seen := map[string]int{}
-	for seed := range int64(1500) {
-		g := generator{rand.New(rand.NewSource(seed)), seed%4 == 0}
+	for seed := range int64(3000) {
+		g := generator{rand.New(rand.NewSource(seed)), seed%4 == 0, seed >= 1500}
 		world := g.world()
 		for range 5 {
+			g.holdBack(&world)
 			until, before := world.Tick+g.oneOf(0, 1, 2, 5, 13, 40), reloaded(world)
 			want, wantAccount, wantErr := play(world, until)
 			got, account, err := Advance(world, until)

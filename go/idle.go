@@ -7,7 +7,7 @@ import "errors"
 // PartsPerItem is how many parts make a whole item.
 const PartsPerItem = 6_227_020_800_000
 
-// MaxItems is the most that a limit, a cost, a speed or a total can be.
+// MaxItems is the most that a limit, a reserve, a cost, a speed or a total can be.
 const MaxItems = 1_000_000_000_000_000_000
 
 // MaxCount is the most of a good that one batch can take or give.
@@ -33,6 +33,10 @@ type Store struct {
 	Limit  int64 // In items.
 	Stock  Amount
 	Crumbs int64 // Parts that are set aside for now. Start it at 0, and save it with the rest.
+
+	// Whole items that workshops may not use, though an upgrade may spend them. It may be more than
+	// Limit, and then workshops only get what wouldn't fit.
+	Reserve int64 `json:",omitempty"`
 }
 
 // Goods is a number of whole items of each good.

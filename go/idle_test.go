@@ -148,10 +148,11 @@ func TestEveryRangeEndsWhereItShould(t *testing.T) {
 	}{
 		{"world: Tick", 0, most, func(w *World, n int64) { w.Tick = n }},
 		{"barn: Limit", 0, 1e18, func(w *World, n int64) { barn(w, Store{Limit: n}) }},
-		{"barn: Stock.Items", 0, 7, func(w *World, n int64) { barn(w, Store{7, Amount{n, 0}, 0}) }},
-		{"barn: Stock.Parts", 0, PartsPerItem - 1, func(w *World, n int64) { barn(w, Store{7, Amount{0, n}, 0}) }},
-		{"barn: Crumbs", 0, PartsPerItem - 1, func(w *World, n int64) { barn(w, Store{7, Amount{}, n}) }},
-		{"store barn", 0, 5, func(w *World, n int64) { barn(w, Store{7, Amount{6, PartsPerItem - 5}, n}) }},
+		{"barn: Stock.Items", 0, 7, func(w *World, n int64) { barn(w, Store{7, Amount{n, 0}, 0, 0}) }},
+		{"barn: Stock.Parts", 0, PartsPerItem - 1, func(w *World, n int64) { barn(w, Store{7, Amount{0, n}, 0, 0}) }},
+		{"barn: Crumbs", 0, PartsPerItem - 1, func(w *World, n int64) { barn(w, Store{7, Amount{}, n, 0}) }},
+		{"barn: Reserve", 0, 1e18, func(w *World, n int64) { barn(w, Store{Limit: 7, Reserve: n}) }},
+		{"store barn", 0, 5, func(w *World, n int64) { barn(w, Store{7, Amount{6, PartsPerItem - 5}, n, 0}) }},
 		{"press: apples", 1, 1e6, func(w *World, n int64) { w.Workshops[1].Inputs["apples"] = n }},
 		{"press: juice", 1, 1e6, func(w *World, n int64) { w.Workshops[1].Outputs["juice"] = n }},
 		{"press: Speed.Batches", 0, 1e18, func(w *World, n int64) { w.Workshops[1].Speed.Batches = n }},

@@ -99,15 +99,16 @@ func (m *model) add(total *Amount, parts *big.Int) {
 
 func (m *model) tick(turns []int) {
 	building := m.start()
+	floors := m.floors()
 	onHand, supplied := map[string]*big.Int{}, map[string]bool{}
 	for good, store := range m.world.Stores {
 		onHand[good] = inParts(store.Stock)
 	}
 	for _, at := range turns {
-		m.work(m.world.Workshops[at], onHand, supplied)
+		m.work(m.world.Workshops[at], onHand, floors, supplied)
 	}
 	for good, left := range onHand {
-		m.tidy(good, left, supplied[good])
+		m.tidy(good, left, floors[good], supplied[good])
 	}
 	if building {
 		m.build()
@@ -139,7 +140,16 @@ func (m *model) start() bool {
 	return true
 }
 
-func (m *model) work(workshop Workshop, onHand map[string]*big.Int, supplied map[string]bool) {
+// floors returns the parts that each store holds back in this tick.
+func (m *model) floors() map[string]*big.Int {
+	floors := map[string]*big.Int{}
+	for good, store := range m.world.Stores {
+		floors[good] = product(item, min(store.Reserve, store.Limit))
+	}
+	return floors
+}
+
+func (m *model) work(workshop Workshop, onHand, floors map[string]*big.Int, supplied map[string]bool) {
 	percent := big.NewInt(100)
 	for _, boost := range m.world.Boosts {
 		if boost.Workshop == workshop.Name && boost.From <= m.world.Tick && m.world.Tick < boost.Until {
@@ -153,7 +163,11 @@ func (m *model) work(workshop Workshop, onHand map[string]*big.Int, supplied map
 	m.amount(done) // The speed itself mustn't be too large.
 
 	for good, count := range workshop.Inputs {
-		if allowed := new(big.Int).Quo(onHand[good], big.NewInt(count)); allowed.Cmp(done) < 0 {
+		above := new(big.Int).Sub(onHand[good], floors[good])
+		if above.Sign() < 0 {
+			return
+		}
+		if allowed := above.Quo(above, big.NewInt(count)); allowed.Cmp(done) < 0 {
 			done = allowed
 		}
 	}
@@ -172,15 +186,16 @@ func (m *model) work(workshop Workshop, onHand map[string]*big.Int, supplied map
 	}
 }
 
-func (m *model) tidy(good string, left *big.Int, supplied bool) {
+func (m *model) tidy(good string, left, floor *big.Int, supplied bool) {
 	store, totals := m.world.Stores[good], m.account.Goods[good]
 	held, limit := new(big.Int).Add(left, big.NewInt(store.Crumbs)), product(item, store.Limit)
 	if held.Cmp(limit) > 0 {
 		m.add(&totals.Wasted, new(big.Int).Sub(held, limit))
 		held = limit
 	}
-	if supplied && left.Cmp(big.NewInt(1_000_000)) < 0 && held.Cmp(item) < 0 {
-		store.Stock, store.Crumbs = Amount{}, held.Int64()
+	above, crumbs := new(big.Int).Sub(left, floor), new(big.Int).Sub(held, floor)
+	if supplied && above.Sign() >= 0 && above.Cmp(big.NewInt(1_000_000)) < 0 && crumbs.Cmp(item) < 0 {
+		store.Stock, store.Crumbs = m.amount(floor), crumbs.Int64()
 	} else {
 		store.Stock, store.Crumbs = m.amount(held), 0
 	}

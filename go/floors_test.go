@@ -1,0 +1,46 @@
+package idle
+
+import (
+	"errors"
+	"strings"
+	"testing"
+)
+
+// The saw is twice as fast as the copse, so it takes any wood that isn't held back.
+func yard(wood Store, queue ...Upgrade) World {
+	return World{
+		Stores: map[string]Store{"wood": wood, "planks": {Limit: 100}},
+		Workshops: []Workshop{
+			{Name: "copse", Outputs: Goods{"wood": 1}, Speed: Speed{1, 60}},
+			{Name: "saw", Inputs: Goods{"wood": 1}, Outputs: Goods{"planks": 1}, Speed: Speed{1, 30}},
+		},
+		Queue: queue,
+	}
+}
+
+func expectStock(t *testing.T, world World, wood, planks int64) {
+	t.Helper()
+	expectEqual(t, world.Stores["wood"].Stock, Amount{Items: wood})
+	expectEqual(t, world.Stores["planks"].Stock, Amount{Items: planks})
+}
+
+func TestAReserveIsSavedAndCanBeChanged(t *testing.T) {
+	world, _ := advance(t, yard(Store{Limit: 500, Stock: Amount{Items: 30}, Reserve: 20}), 100)
+	world, _ = advance(t, reloaded(world), 1200)
+	expectStock(t, world, 20, 30)
+
+	wood := world.Stores["wood"]
+	wood.Reserve = 15
+	world.Stores["wood"] = wood
+	world, _ = advance(t, world, 1800)
+	expectStock(t, world, 15, 45)
+}
+
+func TestAWrongReserveNamesItsStore(t *testing.T) {
+	for _, reserve := range []int64{-1, MaxItems + 1} {
+		_, _, err := Advance(yard(Store{Limit: 40, Reserve: reserve}), 3000)
+		if !errors.Is(err, ErrInvalid) || !strings.Contains(err.Error(), "store wood: Reserve") {
+			t.Errorf("a reserve of %d: got %v", reserve, err)
+		}
+	}
+}
