@@ -232,6 +232,7 @@ test "the clock can run to its last tick" {
 const wood = 0
 const planks = 1
 const copse = 0
+const saw = 1
 
 // A copse grows wood, and a saw turns each into a plank.
 fn yard_rules() -> Rules {
@@ -298,4 +299,59 @@ test "a store that creeps up to its floor by a part in each tick is jumped over"
   saved.speeds[copse].ticks = parts_per_item
   Outcome { state, account } = advance(yard_rules(), saved, 2 * parts_per_item)
   expect state.holds([2, 0]) and account.jumps == 2
+}
+
+const marked_shed = Upgrade { ..shed, save_up: true }
+
+test "a shed only starts if it's saved up for" {
+  marked = advance(yard_rules(), yard(queue: [marked_shed]), 6000)
+  expect marked.account.starts == [3000] and marked.state.holds([0, 50])
+
+  unmarked = advance(yard_rules(), yard(queue: [shed]), 6000)
+  expect unmarked.account.starts == [] and unmarked.state.holds([0, 100])
+}
+
+test "a reserve and a cost that's saved for don't add up" {
+  saved = yard(Store { limit: 500, reserve: 20 }, [marked_shed])
+  Outcome { state, account } = advance(yard_rules(), saved, 4800)
+  expect account.starts == [3000] and state.holds([20, 10])
+}
+
+const loft = Upgrade {
+  costs: [],
+  ticks: 3000,
+  effect: :limit(NewLimit { store: wood, limit: 500 }),
+}
+
+test "saving goes on while an earlier upgrade is built, up to the limit of the time" {
+  saved = yard(Store { limit: 40 }, [loft, marked_shed])
+  Outcome { state, account } = advance(yard_rules(), saved, 4200)
+  expect account.starts == [0, 3600] and state.holds([0, 20])
+  expect account.totals.all(totals => totals.wasted == whole(0))
+}
+
+test "nothing is saved for an upgrade behind an unpaid one" {
+  dear_loft = Upgrade { ..loft, costs: [Cost { store: wood, items: 10 }] }
+  saved = yard(Store { limit: 40 }, [dear_loft, marked_shed])
+  Outcome { state, account } = advance(yard_rules(), saved, three_weeks)
+  expect account.starts == [] and state.holds([0, 100])
+}
+
+test "saving passes to the next upgrade in the very tick when one is paid for" {
+  saved = yard(Store { limit: 500, stock: whole(60) }, [each(shed, marked_shed), marked_shed])
+  account = advance(yard_rules(), saved, 1).account
+  expect account.starts == [0] and account.totals[wood].used == whole(0)
+}
+
+test "saving looks past upgrades that are paid for" {
+  paid = Upgrade { ..loft, progress: 1, save_up: each(false, true) }
+  expect advance(yard_rules(), yard(queue: [paid, paid, marked_shed]), 600).state.holds([10, 0])
+}
+
+test "saving can delay an upgrade that also costs what's made from the saved good" {
+  (save_up, start) = each((false, 6000), (true, 9000))
+  costs = shed.costs + [Cost { store: planks, items: 50 }]
+  var saved = yard(queue: [Upgrade { ..shed, costs, save_up }])
+  saved.speeds[saw].ticks = 120
+  expect advance(yard_rules(), saved, three_weeks).account.starts == [start]
 }

@@ -83,6 +83,8 @@ fn holding_back(take game: Game, seed: Int) -> Game {
     store.reserve = pick(edit rng, [0, 0, 0, 1, 1, 2, 5, 25, store.stock.items, max_items])
   }
 
+  for edit upgrade in game.state.queue { upgrade.save_up = rng.below(3) > 0 }
+
   game
 }
 
@@ -186,7 +188,7 @@ fn Model.play(edit self, rules: Rules, turns: [Int]) {
     }
   }
 
-  floors = @goods.map(good => min(good.reserve, good.limit))
+  floors = List.filled_by(@goods.size, store => @floor(store))
   made_before = @goods.map(good => good.made)
   for workshop in turns { @run(rules, workshop, floors) }
   for at in 0..@goods.size {
@@ -204,6 +206,20 @@ fn Model.play(edit self, rules: Rules, turns: [Int]) {
     :speed(new) => @speeds[new.workshop] = new.speed
     :limit(new) => @goods[new.store].limit = max(@goods[new.store].limit, new.limit * item)
   }
+}
+
+fn Model.floor(self, store: Int) -> i128 {
+  var share: i128 = 0
+  for at, upgrade in @queue {
+    if upgrade.progress > 0 or (at == 0 and @starts.has(@tick)) { continue }
+    for cost in upgrade.costs {
+      if upgrade.save_up and cost.store == store { share = cost.items * item }
+    }
+
+    break
+  }
+
+  min(max(@goods[store].reserve, share), @goods[store].limit)
 }
 
 fn Model.run(edit self, rules: Rules, workshop: Int, floors: [i128]) {

@@ -152,6 +152,7 @@ pub spec fn is_rest_of(after: [Upgrade], before: [Upgrade]) -> Bool {
     upgrade.costs == was.costs
       and upgrade.ticks == was.ticks
       and upgrade.effect == was.effect
+      and upgrade.save_up == was.save_up
       and if at == 0 { upgrade.progress >= was.progress } else { upgrade.progress == was.progress }
   }
 }

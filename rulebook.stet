@@ -219,11 +219,24 @@ pub spec fn Game.paid(self) -> [Good] {
   if @starts() { after_paying(@queue[0].costs, @goods) } else { @goods }
 }
 
-// Returns what each store holds back from the workshops in this tick.
+// Returns the costs of the first of these upgrades that's unpaid, if it's marked.
+pub spec fn saved_for(queue: [Upgrade]) -> [Cost] {
+  at = queue.find_where(upgrade => upgrade.progress == 0) else return []
+  if queue[at].save_up { queue[at].costs } else { [] }
+}
+
+// Returns each store's floor while these costs are being saved for.
+pub spec fn floors_for(costs: [Cost], goods: [Good]) -> [Int] {
+  range_list(0, goods.size)
+    .map(store => min(max(goods[store].reserve, cost_of(costs, store)), goods[store].limit))
+}
+
+// Returns what each store holds back from the workshops in this tick. An upgrade that starts in it
+// has been paid for, though it has no progress yet.
 pub spec fn Game.floors(self) -> [Int] {
   claim result.size == @goods.size
 
-  @goods.map(good => min(good.reserve, good.limit))
+  floors_for(saved_for(if @is_building() { @queue[1..] } else { @queue }), @paid())
 }
 
 pub spec fn Game.spares(self) -> [Int] { spares_of(@paid(), @floors()) }

@@ -2,10 +2,11 @@
 
 import ./amounts { Items, divide_up, in_parts }
 import ./rulebook {
-  Good, after_paying, comes_in_reach, cost_of, is_affordable, with_limits, with_speeds,
+  Good, after_paying, comes_in_reach, cost_of, floors_for, is_affordable, saved_for, with_limits,
+  with_speeds,
 }
 import ./steady { all_drifted }
-import ./stores { Store, Trend, are_distinct_stores, forever, goods_of }
+import ./stores { Store, Trend, all_in_parts, are_distinct_stores, forever, goods_of }
 import ./workshops { Speed, Ticks }
 
 pub data Cost { store: Size, items: Items }
@@ -18,9 +19,15 @@ pub data NewLimit { store: Size, limit: Items }
 pub type Effect = speed(NewSpeed) | limit(NewLimit)
 
 // It's paid for in the tick when it starts, and takes effect once `ticks` ticks have been played.
-// `progress` counts those, so an upgrade with any progress has been paid for.
-pub data Upgrade { costs: List<Cost>, ticks: Ticks, effect: Effect, progress: Int = 0 }
-  where 0 <= progress < ticks
+// `progress` counts those, so an upgrade with any progress has been paid for. With `save_up`, its
+// costs are held back from the workshops while it's the first in the queue that's unpaid.
+pub data Upgrade {
+  costs: List<Cost>,
+  ticks: Ticks,
+  effect: Effect,
+  progress: Int = 0,
+  save_up: Bool = false,
+} where 0 <= progress < ticks
 
 pub spec fn are_sound(costs: [Cost], store_count: Int) -> Bool {
   every at in 0..costs.size {
@@ -84,6 +91,22 @@ pub fn ticks_to_afford(costs: [Cost], stores: [Store], trends: [Trend]) -> i128 
   }
 
   ticks
+}
+
+// Returns the whole items that each store holds back from the workshops while these upgrades wait.
+pub fn floors_of(stores: [Store], waiting: [Upgrade]) -> List<Items> {
+  proved require every upgrade in waiting { are_sound(upgrade.costs, stores.size) }
+  claim all_in_parts(result) == floors_for(saved_for(waiting), goods_of(stores))
+
+  var floors: List<Items> = stores.map(store => min(store.reserve, store.limit))
+  if waiting.first_where(upgrade => upgrade.progress == 0) is some(next) and next.save_up {
+    for cost in next.costs {
+      store = stores[cost.store]
+      floors[cost.store] = min(max(store.reserve, cost.items), store.limit)
+    }
+  }
+
+  floors
 }
 
 pub fn pay(costs: [Cost], edit stores: [Store]) {

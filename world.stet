@@ -1,16 +1,16 @@
 // A whole game, and how time passes in it.
 
 import ./account { Ledger }
-import ./amounts { Items, TooLarge }
+import ./amounts { TooLarge }
 import ./boosts { Boost }
 import ./rulebook { Game, Sums, cost_of, is_affordable, is_too_large }
 import ./sound { is_sound, later_ticks_only_add }
 import ./steady { Stretch, built_for, have_same_boosts, jump_is_exact, queue_waits }
-import ./stores { Store, Trend, above_floors, all_in_parts, follow, goods_of, trends_of }
+import ./stores { Store, Trend, above_floors, follow, goods_of, trends_of }
 import ./turning {
   ends, flows_forward, jump_ends_at_a_turning_point, needs_are_shortfalls, queue_moves,
 }
-import ./upgrades { Upgrade, can_afford, pay, ticks_to_afford }
+import ./upgrades { Upgrade, can_afford, floors_of, pay, ticks_to_afford }
 import ./workshops { Recipe, Speed, is_too_much }
 
 pub type Tick = Int where it >= 0
@@ -94,7 +94,7 @@ pub fn State.jump(edit self, rules: Rules, order: [Size], until: Tick, edit ledg
   proof first_tick_overfills(game, rules, order, until - game.tick, ledger)
   is_building = @start_upgrade(edit ledger)
   paces = boosts.paces(@speeds, rules.boosts, @tick)
-  floors = @floors()
+  floors = floors_of(@stores, if is_building { @queue[1..] } else { @queue[..] })
   flows = workshops.work(rules.recipes, order, paces, above_floors(@stores, floors))
   trends = trends_of(@stores, floors, flows)
   ticks = @steady_ticks(rules, trends, is_building, until)
@@ -108,13 +108,6 @@ pub fn State.jump(edit self, rules: Rules, order: [Size], until: Tick, edit ledg
   ledger.record_work(flows, trends, ticks)
   @tick += ticks
   if is_building { @build(ticks) }
-}
-
-// Returns what each store holds back from the workshops in this tick.
-fn State.floors(self) -> List<Items> {
-  claim all_in_parts(result) == @game().floors()
-
-  @stores.map(store => min(store.reserve, store.limit))
 }
 
 // Returns how many ticks from this one are just like it.

@@ -182,6 +182,7 @@ func (c *call) upgrade(upgrade Upgrade) (to C.idle_Upgrade) {
 	})
 	to.ticks = c.number(owner, "Ticks", upgrade.Ticks, 1, math.MaxInt64)
 	to.progress = c.number(owner, "Progress", upgrade.Progress, 0, upgrade.Ticks-1)
+	to.save_up = C.bool(upgrade.SaveUp)
 	switch {
 	case upgrade.Workshop != "" && upgrade.Store == "" && upgrade.Limit == 0:
 		to.effect = C.speed_effect(C.idle_NewSpeed{

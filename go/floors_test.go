@@ -44,3 +44,21 @@ func TestAWrongReserveNamesItsStore(t *testing.T) {
 		}
 	}
 }
+
+func markedShed() Upgrade {
+	return Upgrade{Name: "shed", Cost: Goods{"wood": 50}, Ticks: 60, Store: "planks", Limit: 1000, SaveUp: true}
+}
+
+func TestAMarkIsSavedAndCanBeChanged(t *testing.T) {
+	saving, _ := advance(t, yard(Store{Limit: 500}, markedShed()), 1200)
+	expectStock(t, saving, 20, 0)
+
+	world, account := advance(t, reloaded(saving), 6000)
+	expectEqual(t, account.Started, []Start{{"shed", 3000}})
+	expectStock(t, world, 0, 50)
+
+	saving.Queue[0].SaveUp = false
+	world, account = advance(t, saving, 6000)
+	expectEqual(t, len(account.Started), 0)
+	expectStock(t, world, 0, 100)
+}

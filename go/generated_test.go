@@ -113,7 +113,7 @@ func (g generator) world() World {
 	return world
 }
 
-// holdBack changes about half of the world's reserves.
+// holdBack changes about half of the world's reserves and marks.
 func (g generator) holdBack(world *World) {
 	if !g.holdsBack {
 		return
@@ -123,6 +123,9 @@ func (g generator) holdBack(world *World) {
 			store.Reserve = g.orHuge(g.oneOf(0, 1, 1, 2, 7, 25, store.Stock.Items), MaxItems-1, MaxItems)
 			world.Stores[good] = store
 		}
+	}
+	for at := range world.Queue {
+		world.Queue[at].SaveUp = g.Intn(2) == 0
 	}
 }
 
@@ -161,6 +164,7 @@ func scribble(world World) {
 func casesIn(before, after World, account Account, err error) map[string]bool {
 	finished := len(account.Finished)
 	isPaid := func(upgrade Upgrade) bool { return upgrade.Progress > 0 }
+	isMarked := func(upgrade Upgrade) bool { return upgrade.SaveUp && !isPaid(upgrade) }
 	passedPaid := finished > 1 && slices.ContainsFunc(before.Queue[1:finished], isPaid)
 	stores := slices.Collect(maps.Values(after.Stores))
 	return map[string]bool{
@@ -173,6 +177,8 @@ func casesIn(before, after World, account Account, err error) map[string]bool {
 		"a boost that's yet to begin":  slices.ContainsFunc(after.Boosts, func(b Boost) bool { return b.From > after.Tick }),
 		"crumbs above a reserve":       slices.ContainsFunc(stores, func(s Store) bool { return s.Reserve > 0 && s.Crumbs > 0 && s.Stock.Items == s.Reserve }),
 		"a reserve above its limit":    slices.ContainsFunc(stores, func(s Store) bool { return s.Reserve > s.Limit }),
+		"saving behind a paid upgrade": len(after.Queue) > 1 && isPaid(after.Queue[0]) && isMarked(after.Queue[1]),
+		"a mark behind an unpaid one":  len(after.Queue) > 1 && !isPaid(after.Queue[0]) && isMarked(after.Queue[1]),
 	}
 }
 

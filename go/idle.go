@@ -72,6 +72,10 @@ type Upgrade struct {
 	Store    string // or this store gets
 	Limit    int64  // this limit, unless it has a higher one.
 
+	// Whether to hold its Cost back from the workshops, while it's the first in the queue that's
+	// unpaid. That can delay it, if it also costs something that's made from a saved good.
+	SaveUp bool `json:",omitempty"`
+
 	Progress int64 // The ticks that it has been built for. If it has any, it's been paid for.
 }
 

@@ -99,7 +99,7 @@ func (m *model) add(total *Amount, parts *big.Int) {
 
 func (m *model) tick(turns []int) {
 	building := m.start()
-	floors := m.floors()
+	floors := m.floors(building)
 	onHand, supplied := map[string]*big.Int{}, map[string]bool{}
 	for good, store := range m.world.Stores {
 		onHand[good] = inParts(store.Stock)
@@ -141,10 +141,20 @@ func (m *model) start() bool {
 }
 
 // floors returns the parts that each store holds back in this tick.
-func (m *model) floors() map[string]*big.Int {
+func (m *model) floors(building bool) map[string]*big.Int {
+	var saving Goods
+	for at, upgrade := range m.world.Queue {
+		if upgrade.Progress > 0 || at == 0 && building {
+			continue
+		}
+		if upgrade.SaveUp {
+			saving = upgrade.Cost
+		}
+		break
+	}
 	floors := map[string]*big.Int{}
 	for good, store := range m.world.Stores {
-		floors[good] = product(item, min(store.Reserve, store.Limit))
+		floors[good] = product(item, min(max(store.Reserve, saving[good]), store.Limit))
 	}
 	return floors
 }
