@@ -6,21 +6,46 @@ import ./stores { Flow, Trend }
 import ./upgrades { Cost }
 
 // What happened to one store's good. Workshops `made` and `used` it, it was `spent` on upgrades,
-// and it was `wasted` because the store was full.
-pub data Totals { made: Amount, used: Amount, spent: Amount, wasted: Amount }
+// and it was `wasted` because the store was full. `ticks_below_floor` counts the ticks that ended
+// with its stock below that tick's floor.
+pub data Totals {
+  made: Amount,
+  used: Amount,
+  spent: Amount,
+  wasted: Amount,
+  ticks_below_floor: Int,
+}
 
 // `totals` has an entry for each store, and `starts` has the tick at which each upgrade started.
 // `jumps` measures the work that the advance took.
 pub data Account { totals: List<Totals>, starts: List<Int>, jumps: Int }
 
-pub data Tally { made: Parts = 0, used: Parts = 0, spent: Parts = 0, wasted: Parts = 0 }
+pub data Tally {
+  made: Parts = 0,
+  used: Parts = 0,
+  spent: Parts = 0,
+  wasted: Parts = 0,
+  ticks_below_floor: Int = 0,
+}
 
 pub spec fn Totals.sums(self) -> Sums {
-  Sums { made: @made.total(), used: @used.total(), spent: @spent.total(), wasted: @wasted.total() }
+  Sums {
+    made: @made.total(),
+    used: @used.total(),
+    spent: @spent.total(),
+    wasted: @wasted.total(),
+    ticks_below_floor: @ticks_below_floor,
+  }
 }
 
 pub spec fn Tally.sums(self) -> Sums {
-  Sums { made: @made, used: @used, spent: @spent, wasted: @wasted }
+  Sums {
+    made: @made,
+    used: @used,
+    spent: @spent,
+    wasted: @wasted,
+    ticks_below_floor: @ticks_below_floor,
+  }
 }
 
 pub data Ledger { tallies: List<Tally>, starts: List<Int> = [] }
@@ -29,20 +54,31 @@ pub fn Ledger.new(store_count: Size) -> Ledger {
   Ledger { tallies: List.filled(store_count, Tally {}) }
 }
 
-spec fn work_sums(flow: Flow, trend: Trend, ticks: Int) -> Sums {
-  Sums { made: flow.made * ticks, used: flow.used * ticks, wasted: trend.wasted * ticks }
+// Says whether no store has been below its floor for more than these ticks.
+pub spec fn Ledger.counts_at_most(self, ticks: Int) -> Bool {
+  every tally in @tallies { tally.ticks_below_floor <= ticks }
 }
 
-// Records some ticks that each had these flows, and the waste of these trends.
+spec fn work_sums(flow: Flow, trend: Trend, ticks: Int) -> Sums {
+  Sums {
+    made: flow.made * ticks,
+    used: flow.used * ticks,
+    wasted: trend.wasted * ticks,
+    ticks_below_floor: if trend.is_below_floor { ticks } else { 0 },
+  }
+}
+
+// Records some ticks that each had these flows and trends.
 pub fn Ledger.record_work(edit self, flows: [Flow], trends: [Trend], ticks: Int) fails TooLarge {
   proved require flows.size == @tallies.size, trends.size == @tallies.size
+  proved require ticks >= 0, @counts_at_most(Int.max_value() - ticks)
   claim if succeeds {
     every store, before in old @tallies {
       @tallies[store].sums() == before.sums().plus(work_sums(flows[store], trends[store], ticks))
     }
   }
 
-  claim if fails and ticks >= 0 and every trend in trends { trend.wasted >= 0 } {
+  claim if fails and every trend in trends { trend.wasted >= 0 } {
     any store, before in old @tallies {
       before.sums().plus(work_sums(flows[store], trends[store], ticks)).are_too_large()
     }
@@ -53,6 +89,7 @@ pub fn Ledger.record_work(edit self, flows: [Flow], trends: [Trend], ticks: Int)
     tally.made = add_times(tally.made, flow.made, ticks)
     tally.used = add_times(tally.used, flow.used, ticks)
     tally.wasted = add_times(tally.wasted, trends[store].wasted, ticks)
+    if trends[store].is_below_floor { tally.ticks_below_floor += ticks }
   }
 }
 
@@ -89,6 +126,7 @@ pub fn Ledger.account(self, jumps: Int) -> Account {
     used: Amount.of(tally.used),
     spent: Amount.of(tally.spent),
     wasted: Amount.of(tally.wasted),
+    ticks_below_floor: tally.ticks_below_floor,
   })
 
   Account { totals, starts: @starts, jumps }

@@ -265,22 +265,27 @@ fn State.holds(self, items: [Items]) -> Bool {
   @stores.map(store => store.stock) == items.map(whole) and @stores.all(store => store.crumbs == 0)
 }
 
+fn Account.ticks_below_floors(self) -> List<Int> { @totals.map(totals => totals.ticks_below_floor) }
+
 test "a saw stops at the reserve, and then gets what's grown" {
   saved = yard(Store { limit: 500, stock: whole(30), reserve: 20 })
   Outcome { state, account } = advance(yard_rules(), saved, 1200)
   expect state.holds([20, 30]) and account.totals[wood].used == whole(30)
+  expect account.ticks_below_floors() == [0, 0]
 }
 
 test "an upgrade may spend a reserve, which then builds up again" {
   saved = yard(Store { limit: 500, stock: whole(60), reserve: 60 }, [shed])
   Outcome { state, account } = advance(yard_rules(), saved, 3600)
   expect account.starts == [0] and state.holds([60, 10])
+  expect account.ticks_below_floors() == [2999, 0]
 }
 
 test "a reserve above the limit leaves the saw what would have spilled" {
   saved = yard(Store { limit: 40, reserve: max_items })
   Outcome { state, account } = advance(yard_rules(), saved, 3000)
   expect state.holds([40, 10]) and state.stores[wood].reserve == max_items
+  expect account.ticks_below_floors() == [2399, 0]
   expect account.totals.all(totals => totals.wasted == whole(0))
 }
 
@@ -291,6 +296,7 @@ test "a starved press that leaves crumbs above a reserve is jumped over" {
   Outcome { state, account } = advance(rules, saved, three_weeks)
   expect state.stores[apples].stock == whole(10) and state.stores[apples].crumbs == 14_515_120
   expect state.stores[juice].stock == Amount { items: 106_728, parts: 5_128_133_922_640 }
+  expect account.ticks_below_floors() == [9, 0]
   expect account.jumps <= 10
 }
 
@@ -299,6 +305,7 @@ test "a store that creeps up to its floor by a part in each tick is jumped over"
   saved.speeds[copse].ticks = parts_per_item
   Outcome { state, account } = advance(yard_rules(), saved, 2 * parts_per_item)
   expect state.holds([2, 0]) and account.jumps == 2
+  expect account.ticks_below_floors() == [2 * parts_per_item - 1, 0]
 }
 
 const marked_shed = Upgrade { ..shed, save_up: true }
@@ -306,15 +313,18 @@ const marked_shed = Upgrade { ..shed, save_up: true }
 test "a shed only starts if it's saved up for" {
   marked = advance(yard_rules(), yard(queue: [marked_shed]), 6000)
   expect marked.account.starts == [3000] and marked.state.holds([0, 50])
+  expect marked.account.ticks_below_floors() == [2999, 0]
 
   unmarked = advance(yard_rules(), yard(queue: [shed]), 6000)
   expect unmarked.account.starts == [] and unmarked.state.holds([0, 100])
+  expect unmarked.account.ticks_below_floors() == [0, 0]
 }
 
 test "a reserve and a cost that's saved for don't add up" {
   saved = yard(Store { limit: 500, reserve: 20 }, [marked_shed])
   Outcome { state, account } = advance(yard_rules(), saved, 4800)
   expect account.starts == [3000] and state.holds([20, 10])
+  expect account.ticks_below_floors() == [4198, 0]
 }
 
 const loft = Upgrade {
@@ -327,6 +337,7 @@ test "saving goes on while an earlier upgrade is built, up to the limit of the t
   saved = yard(Store { limit: 40 }, [loft, marked_shed])
   Outcome { state, account } = advance(yard_rules(), saved, 4200)
   expect account.starts == [0, 3600] and state.holds([0, 20])
+  expect account.ticks_below_floors() == [2998, 0]
   expect account.totals.all(totals => totals.wasted == whole(0))
 }
 
@@ -354,4 +365,20 @@ test "saving can delay an upgrade that also costs what's made from the saved goo
   var saved = yard(queue: [Upgrade { ..shed, costs, save_up }])
   saved.speeds[saw].ticks = 120
   expect advance(yard_rules(), saved, three_weeks).account.starts == [start]
+}
+
+test "a tick isn't counted if the crumbs that a store takes back bring it to its floor" {
+  (crumbs, count) = each((4, 1), (5, 0))
+  var saved =
+    yard(Store { limit: 5, stock: Amount { parts: parts_per_item - 5 }, crumbs, reserve: 1 })
+  saved.speeds[copse].batches = 0
+  expect advance(yard_rules(), saved, 1).account.ticks_below_floors() == [count, 0]
+}
+
+test "a store can be below its floor until the clock's last tick" {
+  var saved = yard(Store { limit: 500, stock: whole(5), reserve: 20 })
+  saved.speeds[copse].batches = 0
+  Outcome { state, account } = advance(yard_rules(), saved, Int.max_value())
+  expect state.holds([5, 0]) and account.jumps == 1
+  expect account.ticks_below_floors() == [Int.max_value(), 0]
 }

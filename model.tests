@@ -120,6 +120,7 @@ data Good {
   used: i128 = 0,
   spent: i128 = 0,
   wasted: i128 = 0,
+  ticks_below_floor: Int = 0,
 }
 
 data Model {
@@ -149,6 +150,7 @@ fn model_after(outcome: Outcome) -> Model {
     edit good = model.goods[at]
     (good.made, good.used) = (parts(totals.made), parts(totals.used))
     (good.spent, good.wasted) = (parts(totals.spent), parts(totals.wasted))
+    good.ticks_below_floor = totals.ticks_below_floor
   }
 
   model
@@ -261,6 +263,8 @@ fn tidy(edit good: Good, floor: i128, was_supplied: Bool) {
   if is_bare and good.stock < floor + item {
     (good.stock, good.crumbs) = (floor, good.stock - floor)
   }
+
+  if good.stock < floor { good.ticks_below_floor += 1 }
 }
 
 test "an advance gives the state and the account of playing every tick" (seed: Int) {

@@ -287,8 +287,14 @@ pub spec fn Game.played(self, rules: Rules, order: [Size], ticks: Int) -> Game {
   if ticks <= 0 { self } else { @played(rules, order, ticks - 1).next(rules, order) }
 }
 
-// The account of one store, in parts.
-pub spec data Sums { made: Int = 0, used: Int = 0, spent: Int = 0, wasted: Int = 0 }
+// The account of one store, in parts, and how many ticks left it below its floor.
+pub spec data Sums {
+  made: Int = 0,
+  used: Int = 0,
+  spent: Int = 0,
+  wasted: Int = 0,
+  ticks_below_floor: Int = 0,
+}
 
 pub spec fn Sums.plus(self, other: Sums) -> Sums {
   Sums {
@@ -296,6 +302,7 @@ pub spec fn Sums.plus(self, other: Sums) -> Sums {
     used: @used + other.used,
     spent: @spent + other.spent,
     wasted: @wasted + other.wasted,
+    ticks_below_floor: @ticks_below_floor + other.ticks_below_floor,
   }
 }
 
@@ -305,7 +312,9 @@ pub spec fn Game.sums(self, rules: Rules, order: [Size], store: Int) -> Sums {
 
   (made, used) = (made_by(@work(rules, order), store), used_by(@work(rules, order), store))
   spent = if @starts() { cost_of(@queue[0].costs, store) } else { 0 }
-  Sums { made, used, spent, wasted: @paid()[store].overflow(made, used) }
+  (good, floor) = (@paid()[store], @floors()[store])
+  ticks_below_floor = if good.tidied(floor, made, used).stock < floor { 1 } else { 0 }
+  Sums { made, used, spent, wasted: good.overflow(made, used), ticks_below_floor }
 }
 
 pub spec fn Game.sums_over(self, rules: Rules, order: [Size], ticks: Int, store: Int) -> Sums {

@@ -43,6 +43,7 @@ pub spec fn follows(good: Good, floor: Int, flow: Flow, trend: Trend, ticks: Int
   (is_as_good(spare, other, flow.needed) or offers_the_same(spare, other, flow.made))
     and now.tidied(floor, flow.made, flow.used) == drifted(good, trend, ticks + 1)
     and now.overflow(flow.made, flow.used) == trend.wasted
+    and (drifted(good, trend, ticks + 1).stock < floor) == trend.is_below_floor
 }
 
 // Returns the least stock with which these jobs could be done in turn.
@@ -204,6 +205,7 @@ pub spec fn Stretch.sums(self, ticks: Int, store: Int) -> Sums {
     used: @flows[store].used * ticks,
     spent: if ticks > 0 and @game.starts() { cost_of(@game.queue[0].costs, store) } else { 0 },
     wasted: @trends[store].wasted * ticks,
+    ticks_below_floor: if @trends[store].is_below_floor { ticks } else { 0 },
   }
 }
 

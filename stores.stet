@@ -47,9 +47,10 @@ pub spec fn Flow.is_covered_by(self, spare: Int) -> Bool {
   @used - @made <= @needed <= max(spare, 0) and @used <= max(spare + @made, 0)
 }
 
-// What each tick adds to a store's stock and crumbs, and wastes. It holds for at least `lasts`
-// ticks, during which the store gives no workshop a reason to change its pace.
-pub data Trend { gain: i128, crumbs: Int, wasted: i128, lasts: i128 }
+// What each tick adds to a store's stock and crumbs, and wastes, and whether it leaves the stock
+// below the floor. It holds for at least `lasts` ticks, during which the store gives no workshop a
+// reason to change its pace.
+pub data Trend { gain: i128, crumbs: Int, is_below_floor: Bool, wasted: i128, lasts: i128 }
 
 // No advance is longer than this.
 pub const forever: i128 = Int.max_value()
@@ -116,7 +117,7 @@ fn Store.trend(self, floor: Items, flow: Flow) -> Trend {
     if flow.made == 0 { suffices } else { min(suffices, max(above_crumbs, 1)) }
   }
 
-  Trend { gain, crumbs, wasted, lasts }
+  Trend { gain, crumbs, is_below_floor: next.stock.items < floor, wasted, lasts }
 }
 
 // Returns the store after some ticks of a trend, which has to last that long.

@@ -69,8 +69,9 @@ pub fn State.jump(edit self, rules: Rules, order: [Size], until: Tick, edit ledg
     fails TooLarge {
   spec game = (old self).game()
   proved require @fits(rules), flows_forward(order, rules.recipes)
-  proved require @tick < until, ledger.tallies.size == @stores.size
+  proved require @tick < until, ledger.tallies.size == @stores.size, ledger.counts_at_most(@tick)
   claim if succeeds { @fits(rules) and old @tick < @tick <= until }
+  claim if succeeds { ledger.counts_at_most(@tick) }
   claim if succeeds { @game() == game.played(rules, order, @tick - game.tick) }
   claim if succeeds {
     ledger.starts == old ledger.starts + game.starts_over(rules, order, @tick - game.tick)

@@ -262,6 +262,8 @@ func (c *call) account(outcome C.idle_Outcome) Account {
 			Used:   amountFromC(totals.used),
 			Spent:  amountFromC(totals.spent),
 			Wasted: amountFromC(totals.wasted),
+
+			TicksBelowFloor: int64(totals.ticks_below_floor),
 		}
 	}
 

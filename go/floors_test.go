@@ -62,3 +62,17 @@ func TestAMarkIsSavedAndCanBeChanged(t *testing.T) {
 	expectEqual(t, len(account.Started), 0)
 	expectStock(t, world, 0, 100)
 }
+
+func TestTheCountsOfShortAdvancesAddUp(t *testing.T) {
+	start := yard(Store{Limit: 500, Reserve: 20}, markedShed())
+	for _, span := range []int64{1, 7, 2999, 3000, 4800} {
+		world, below := start, int64(0)
+		for world.Tick < 4800 {
+			var account Account
+			world, account = advance(t, world, min(world.Tick+span, 4800))
+			below += account.Goods["wood"].TicksBelowFloor
+		}
+		expectStock(t, world, 20, 10)
+		expectEqual(t, below, int64(4198))
+	}
+}

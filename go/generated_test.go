@@ -165,6 +165,7 @@ func casesIn(before, after World, account Account, err error) map[string]bool {
 	finished := len(account.Finished)
 	isPaid := func(upgrade Upgrade) bool { return upgrade.Progress > 0 }
 	isMarked := func(upgrade Upgrade) bool { return upgrade.SaveUp && !isPaid(upgrade) }
+	wasBelowForSome := func(t Totals) bool { return 0 < t.TicksBelowFloor && t.TicksBelowFloor < after.Tick-before.Tick }
 	passedPaid := finished > 1 && slices.ContainsFunc(before.Queue[1:finished], isPaid)
 	stores := slices.Collect(maps.Values(after.Stores))
 	return map[string]bool{
@@ -178,6 +179,7 @@ func casesIn(before, after World, account Account, err error) map[string]bool {
 		"crumbs above a reserve":       slices.ContainsFunc(stores, func(s Store) bool { return s.Reserve > 0 && s.Crumbs > 0 && s.Stock.Items == s.Reserve }),
 		"a reserve above its limit":    slices.ContainsFunc(stores, func(s Store) bool { return s.Reserve > s.Limit }),
 		"saving behind a paid upgrade": len(after.Queue) > 1 && isPaid(after.Queue[0]) && isMarked(after.Queue[1]),
+		"some ticks below a floor":     slices.ContainsFunc(slices.Collect(maps.Values(account.Goods)), wasBelowForSome),
 		"a mark behind an unpaid one":  len(after.Queue) > 1 && !isPaid(after.Queue[0]) && isMarked(after.Queue[1]),
 	}
 }

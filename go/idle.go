@@ -99,6 +99,10 @@ type Totals struct {
 	Used   Amount // By workshops.
 	Spent  Amount // On upgrades.
 	Wasted Amount // Because the store was full.
+
+	// How many ticks ended with the stock below that tick's floor, so that workshops got none of it.
+	// The floor is the larger of the Reserve and any Cost that's being saved up, but at most the Limit.
+	TicksBelowFloor int64
 }
 
 // Every error from Advance wraps one of these.

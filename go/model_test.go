@@ -209,6 +209,9 @@ func (m *model) tidy(good string, left, floor *big.Int, supplied bool) {
 	} else {
 		store.Stock, store.Crumbs = m.amount(held), 0
 	}
+	if inParts(store.Stock).Cmp(floor) < 0 {
+		totals.TicksBelowFloor++
+	}
 	m.world.Stores[good], m.account.Goods[good] = store, totals
 }
 
