@@ -35,6 +35,24 @@ func TestThreeWeeks(t *testing.T) {
 	}
 }
 
+const yardReport = `Caught up 4800 ticks in 7 jumps.
+
+    good  made  used  spent  wasted  in store
+  planks    10     0      0       0   10/1000
+    wood    80    10     50       0    20/500
+
+The store of wood was below its floor for 4198 of the ticks.
+Started shed at tick 3000.
+Upgrades: 1 finished, 0 still queued.
+`
+
+func TestOnlyStoresThatWereBelowTheirFloorsAreReported(t *testing.T) {
+	var out strings.Builder
+	if err := welcome(&out, "yard.json", 4800*time.Second, ""); err != nil || out.String() != yardReport {
+		t.Fatalf("got %v, and\n%s", err, out.String())
+	}
+}
+
 func TestDailyVisitsSaveTheSameGame(t *testing.T) {
 	visit := func(from string, away time.Duration, to string) string {
 		if err := welcome(io.Discard, from, away, to); err != nil {
