@@ -30,12 +30,10 @@ pub spec fn goods_of(stores: [Store]) -> [Good] { stores.map(store => store.good
 
 pub spec fn all_in_parts(floors: [Items]) -> [Int] { floors.map(floor => floor * parts_per_item) }
 
-// Returns how far each store's stock is above its floor. It's negative for one that's below.
-pub fn above_floors(stores: [Store], floors: [Items]) -> List<i128> {
-  proved require floors.size == stores.size
-  claim result == spares_of(goods_of(stores), all_in_parts(floors))
+pub spec fn above_floors(stores: [Store], floors: [Items]) -> [Int] {
+  require floors.size == stores.size
 
-  List.filled_by(stores.size, at => stores[at].stock.total() - in_parts(floors[at]))
+  spares_of(goods_of(stores), all_in_parts(floors))
 }
 
 // What the workshops do to one store in one tick. `needed` is the most that they drew, at any
@@ -67,6 +65,9 @@ fn Store.settled(self, floor: Items, flow: Flow) -> (Store, i128) {
   is_swept = flow.made > 0 and 0 <= left - in_parts(floor) < crumb_size and above < parts_per_item
   store = if is_swept {
     Store { ..self, stock: Amount { items: floor }, crumbs: Int(above) }
+  } else if held == in_parts(@limit) {
+    // Many stores are full, and this saves dividing.
+    Store { ..self, stock: Amount { items: @limit }, crumbs: 0 }
   } else {
     Store { ..self, stock: Amount.of(held), crumbs: 0 }
   }
@@ -168,7 +169,10 @@ pub fn follow(edit stores: [Store], trends: [Trend], ticks: Int) {
 
   claim goods_of(stores) == all_drifted(goods_of(old stores), trends, ticks)
 
-  for at, trend in trends { stores[at] = stores[at].after(trend, ticks) }
+  for at, trend in trends {
+    // Most stores are full or at their floors, and so stay as they are.
+    if trend.gain != 0 or trend.crumbs != 0 { stores[at] = stores[at].after(trend, ticks) }
+  }
 }
 
 pub spec fn are_distinct(positions: [Size], store_count: Int) -> Bool {

@@ -1,13 +1,13 @@
 // A workshop turns goods into other goods, at a speed. Stores and workshops are named by their
 // positions in their lists.
 
-import ./amounts { Items, Parts, TooLarge, add_times, parts_per_item, scale_up }
+import ./amounts { Items, Parts, TooLarge, add_times, in_parts, parts_per_item, scale_up }
 import ./rulebook {
   Job, allowed, carried_out, count_of, is_too_large, jobs_of, made_by, on_hand, pace_of, used_by,
 }
 import ./sound { later_turns_only_add }
 import ./steady { needed_by }
-import ./stores { Flow, are_distinct_stores, crumb_size }
+import ./stores { Flow, Store, above_floors, are_distinct_stores, crumb_size }
 
 // An ingredient's count is the most that a workshop can leave over, so it has to stay a crumb.
 pub type Count = Int where 1 <= it <= crumb_size
@@ -70,19 +70,25 @@ pub spec fn is_too_much(done: [Job], store_count: Int) -> Bool {
 }
 
 // Returns what one tick's work does to each store. The workshops take turns in `order`, and each
-// can use what's above a store's floor, counting what the ones before it have just made. `spares`
-// has how far above its floor each store began.
-pub fn work(recipes: [Recipe], order: [Size], paces: [Parts], spares: [i128]) -> List<Flow>
-    fails TooLarge {
+// can use what's above a store's floor, counting what the ones before it have just made.
+pub fn work(
+  recipes: [Recipe],
+  order: [Size],
+  paces: [Parts],
+  stores: [Store],
+  floors: [Items],
+) -> List<Flow> fails TooLarge {
+  spec spares = above_floors(stores, floors)
   spec jobs = jobs_of(recipes, order, paces)
+  proved require floors.size == stores.size
   proved require paces.size == recipes.size
-  proved require every recipe in recipes { recipe.is_sound(spares.size) }
+  proved require every recipe in recipes { recipe.is_sound(stores.size) }
   proved require every workshop in order { workshop < recipes.size }
   claim if succeeds { are_flows_of(result, carried_out(jobs, spares), spares) }
 
-  claim if fails { is_too_much(carried_out(jobs, spares), spares.size) }
+  claim if fails { is_too_much(carried_out(jobs, spares), stores.size) }
 
-  var flows = List.filled(spares.size, Flow {})
+  var flows = List.filled(stores.size, Flow {})
   for turn, workshop in order {
     // The flows add up the turns that have been taken.
     invariant are_flows_of(flows, carried_out(jobs[..turn], spares), spares)
@@ -91,7 +97,8 @@ pub fn work(recipes: [Recipe], order: [Size], paces: [Parts], spares: [i128]) ->
     take_turn(
       recipes[workshop],
       paces[workshop],
-      spares,
+      stores,
+      floors,
       edit flows,
       proof_only(carried_out(jobs[..turn], spares)),
     )
@@ -104,16 +111,20 @@ pub fn work(recipes: [Recipe], order: [Size], paces: [Parts], spares: [i128]) ->
 fn take_turn(
   recipe: Recipe,
   pace: Parts,
-  spares: [i128],
+  stores: [Store],
+  floors: [Items],
   edit flows: [Flow],
   done: ProofOnly<List<Job>>,
 ) fails TooLarge {
+  spec spares = above_floors(stores, floors)
   spec job = Job { recipe, parts: allowed(recipe.inputs, pace, spares, done) }
-  proved require recipe.is_sound(spares.size), are_flows_of(flows, done, spares)
+  proved require floors.size == stores.size
+  proved require recipe.is_sound(stores.size), are_flows_of(flows, done, spares)
   claim if succeeds { are_flows_of(flows, done + [job], spares) }
-  claim if fails { is_too_much(done + [job], spares.size) }
+  claim if fails { is_too_much(done + [job], stores.size) }
 
-  parts = work_possible(recipe.inputs, pace, spares, flows, done)
+  parts = work_possible(recipe.inputs, pace, stores, floors, flows, done)
+  if parts == 0 { return }
   use_up(recipe.inputs, parts, edit flows)
   produce(recipe.outputs, parts, edit flows)
 }
@@ -122,19 +133,23 @@ fn take_turn(
 fn work_possible(
   inputs: [Portion],
   pace: Parts,
-  spares: [i128],
+  stores: [Store],
+  floors: [Items],
   flows: [Flow],
   done: ProofOnly<List<Job>>,
 ) -> Parts {
-  proved require are_sound(inputs, spares.size), are_flows_of(flows, done, spares)
+  spec spares = above_floors(stores, floors)
+  proved require floors.size == stores.size
+  proved require are_sound(inputs, stores.size), are_flows_of(flows, done, spares)
   claim result == allowed(inputs, pace, spares, done)
   claim every input in inputs { result * input.count <= on_hand(spares, done, input.store) }
 
   var parts = pace
   for input in inputs {
     flow = flows[input.store]
-    enough_for = max(spares[input.store] + flow.made - flow.used, 0) / input.count
-    if enough_for < parts { parts = enough_for }
+    spare = stores[input.store].stock.total() - in_parts(floors[input.store])
+    usable = max(spare + flow.made - flow.used, 0)
+    if usable < parts * input.count { parts = usable / input.count }
   }
 
   parts

@@ -1,3 +1,5 @@
+import ./amounts { Amount }
+
 const apples = 0
 const sugar = 1
 const juice = 2
@@ -9,9 +11,11 @@ fn recipe(inputs: [(Size, Count)], outputs: [(Size, Count)]) -> Recipe {
   }
 }
 
-// Returns the parts that are made and used of each good, given the parts above its floor.
-fn worked(recipes: [Recipe], paces: [Parts], spares: [i128]) -> List<(Parts, Parts)> {
-  work(recipes, List.filled_by(recipes.size, at => Size(at)), paces, spares)
+// Returns the parts that are made and used of each good, given the parts above a floor of one item.
+fn worked(recipes: [Recipe], paces: [Parts], spares: [Int]) -> List<(Parts, Parts)> {
+  stores = spares.map(spare => Store { limit: 2, stock: Amount.of(parts_per_item + spare) })
+  floors = List.filled(stores.size, Items(1))
+  work(recipes, List.filled_by(recipes.size, at => Size(at)), paces, stores, floors)
     .map(flow => (flow.made, flow.used))
 }
 

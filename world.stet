@@ -6,7 +6,7 @@ import ./boosts { Boost }
 import ./rulebook { Game, Sums, cost_of, is_affordable, is_too_large }
 import ./sound { is_sound, later_ticks_only_add }
 import ./steady { Stretch, built_for, have_same_boosts, jump_is_exact, queue_waits }
-import ./stores { Store, Trend, above_floors, follow, goods_of, trends_of }
+import ./stores { Store, Trend, follow, goods_of, trends_of }
 import ./turning {
   ends, flows_forward, jump_ends_at_a_turning_point, needs_are_shortfalls, queue_moves,
 }
@@ -96,7 +96,7 @@ pub fn State.jump(edit self, rules: Rules, order: [Size], until: Tick, edit ledg
   is_building = @start_upgrade(edit ledger)
   paces = boosts.paces(@speeds, rules.boosts, @tick)
   floors = floors_of(@stores, if is_building { @queue[1..] } else { @queue[..] })
-  flows = workshops.work(rules.recipes, order, paces, above_floors(@stores, floors))
+  flows = workshops.work(rules.recipes, order, paces, @stores, floors)
   trends = trends_of(@stores, floors, flows)
   ticks = @steady_ticks(rules, trends, is_building, until)
   proof jump_is_exact(Stretch { rules, order, game, flows, trends }, ticks, ticks)
