@@ -1,6 +1,6 @@
 // Upgrades are built one at a time, in the order of their queue.
 
-import ./amounts { Items, divide_up, in_parts }
+import ./amounts { Items, divide_up, in_parts, parts_per_item }
 import ./rulebook {
   Good, after_paying, comes_in_reach, cost_of, floors_for, is_affordable, saved_for, with_limits,
   with_speeds,
@@ -100,7 +100,12 @@ pub fn floors_of(stores: [Store], waiting: [Upgrade]) -> List<Items> {
 
   var floors: List<Items> = stores.map(store => min(store.reserve, store.limit))
   if waiting.first_where(upgrade => upgrade.progress == 0) is some(next) and next.save_up {
-    for cost in next.costs {
+    for at, cost in next.costs {
+      invariant every store, floor in floors {
+        floor * parts_per_item == floors_for(next.costs[..at], goods_of(stores))[store]
+      }
+
+      prove cost_of(next.costs[..at], cost.store) == 0
       store = stores[cost.store]
       floors[cost.store] = min(max(store.reserve, cost.items), store.limit)
     }

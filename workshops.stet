@@ -85,7 +85,6 @@ pub fn work(
   proved require every recipe in recipes { recipe.is_sound(stores.size) }
   proved require every workshop in order { workshop < recipes.size }
   claim if succeeds { are_flows_of(result, carried_out(jobs, spares), spares) }
-
   claim if fails { is_too_much(carried_out(jobs, spares), stores.size) }
 
   var flows = List.filled(stores.size, Flow {})
