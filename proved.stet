@@ -5,7 +5,7 @@ import ./amounts { parts_per_item }
 import ./boosts { Boost }
 import ./idle { advance, is_playable }
 import ./rulebook { Game, cost_of, extra_percent, paces_of, turn_order }
-import ./sound { later_ticks_only_add }
+import ./sound { is_sound, later_ticks_only_add, tick_is_sound, ticks_are_sound }
 import ./steady { ticks_add_up }
 import ./stores { Store }
 import ./upgrades { Upgrade }
@@ -133,6 +133,131 @@ pub proof fn only_a_full_store_wastes(rules: Rules, saved: State, store: Size) {
   claim if advance(rules, saved, saved.tick + 1) returns after
       and after.account.totals[store].wasted.total() > 0 {
     contents(after.state.stores[store]) == saved.stores[store].limit * parts_per_item
+  }
+}
+
+// Says whether a queued upgrade is still unpaid once any that's due has started.
+pub spec fn stays_unpaid(state: State, at: Int) -> Bool {
+  0 <= at < state.queue.size and state.queue[at].progress == 0 and not (at == 0 and is_due(state))
+}
+
+pub spec fn is_saved_for(state: State, at: Int) -> Bool {
+  stays_unpaid(state, at)
+    and state.queue[at].save_up
+    and every earlier in 0..at { not stays_unpaid(state, earlier) }
+}
+
+// Says whether this many parts are a store's floor in the state's next tick.
+pub spec fn is_floor(state: State, store: Int, floor: Int) -> Bool {
+  require 0 <= store < state.stores.size
+
+  reserve = state.stores[store].reserve * parts_per_item
+  limit = state.stores[store].limit * parts_per_item
+  if any at in 0..state.queue.size { is_saved_for(state, at) } {
+    any at, upgrade in state.queue {
+      is_saved_for(state, at) and floor == min(max(reserve, cost_of(upgrade.costs, store)), limit)
+    }
+  } else {
+    floor == min(reserve, limit)
+  }
+}
+
+// The rulebook's floors are the ones that a player would work out from her saved game.
+pub proof fn floors_follow_the_game(state: State, store: Size) {
+  require store < state.stores.size
+  require every upgrade in state.queue { upgrades.are_sound(upgrade.costs, state.stores.size) }
+  claim is_floor(state, store, state.game().floors()[store])
+
+  prove is_due(state) == state.game().starts()
+}
+
+// Workshops only get what's above a floor, so a store that they took from ends the tick at its
+// floor or above. The account counts the tick just if the store ends it below.
+pub proof fn workshops_keep_above_the_floor(rules: Rules, saved: State, store: Size) {
+  require store < saved.stores.size, saved.tick < Int.max_value()
+  claim if advance(rules, saved, saved.tick + 1) returns after {
+    (floor, totals) = (saved.game().floors()[store], after.account.totals[store])
+    offered = saved.stores[store].stock.total() - totals.spent.total() + totals.made.total()
+    is_below = after.state.stores[store].stock.total() < floor
+    totals.used.total() <= max(offered - floor, 0)
+      and not (is_below and totals.used.total() > 0)
+      and totals.ticks_below_floor == if is_below { 1 } else { 0 }
+  }
+
+  if advance(rules, saved, saved.tick + 1) succeeds {
+    tick_is_sound(saved.game(), rules, turn_order(rules.recipes))
+  }
+}
+
+// However long the absence, only an upgrade can take from a reserve. Until a store holds its
+// reserve or is full, it keeps all that's made. The reserve itself never changes.
+pub proof fn only_upgrades_spend_a_reserve(rules: Rules, saved: State, until: Int, store: Size) {
+  require store < saved.stores.size
+  claim if advance(rules, saved, until) returns after {
+    (was, now, totals) =
+      (saved.stores[store], after.state.stores[store], after.account.totals[store])
+    held_back = min(was.reserve, was.limit) * parts_per_item
+    now.reserve == was.reserve
+      and now.stock.total() + totals.spent.total()
+        >= min(held_back, was.stock.total() + totals.made.total())
+  }
+
+  if advance(rules, saved, until) succeeds {
+    ticks_keep_reserves(saved.game(), rules, turn_order(rules.recipes), until - saved.tick, store)
+  }
+}
+
+proof fn ticks_keep_reserves(game: Game, rules: Rules, order: [Size], ticks: Int, store: Int) {
+  spec before = game.goods[store]
+  spec after = game.played(rules, order, ticks).goods[store]
+  spec sums = game.sums_over(rules, order, ticks, store)
+
+  require is_sound(game, rules), 0 <= store < game.goods.size
+
+  claim after.reserve == before.reserve, after.limit >= before.limit
+  claim after.stock + sums.spent >= min(min(before.reserve, before.limit), before.stock + sums.made)
+
+  if ticks > 0 {
+    ticks_keep_reserves(game, rules, order, ticks - 1, store)
+    ticks_are_sound(game, rules, order, ticks - 1)
+    tick_is_sound(game.played(rules, order, ticks - 1), rules, order)
+  }
+}
+
+// While a marked upgrade waits at the head of the queue, each store keeps all that's made, until it
+// holds its share of the cost or is full. So no workshop can eat what the upgrade is waiting for.
+pub proof fn savings_build_up(rules: Rules, saved: State, until: Int, store: Size) {
+  require store < saved.stores.size
+  require saved.queue.size > 0, saved.queue[0].save_up, saved.queue[0].progress == 0
+  claim if advance(rules, saved, until) returns after and after.account.starts.is_empty() {
+    was = saved.stores[store]
+    held_back = min(cost_of(saved.queue[0].costs, store), was.limit * parts_per_item)
+    after.state.stores[store].stock.total()
+      >= min(held_back, was.stock.total() + after.account.totals[store].made.total())
+  }
+
+  if advance(rules, saved, until) returns after and after.account.starts.is_empty() {
+    ticks_keep_savings(saved.game(), rules, turn_order(rules.recipes), until - saved.tick, store)
+  }
+}
+
+proof fn ticks_keep_savings(game: Game, rules: Rules, order: [Size], ticks: Int, store: Int) {
+  spec before = game.goods[store]
+  spec after = game.played(rules, order, ticks)
+  spec made = game.sums_over(rules, order, ticks, store).made
+
+  require is_sound(game, rules), 0 <= store < game.goods.size
+  require game.queue.size > 0, game.queue[0].save_up, game.queue[0].progress == 0
+  require game.starts_over(rules, order, ticks).is_empty()
+
+  claim after.queue == game.queue, after.goods[store].limit == before.limit
+  claim after.goods[store].stock
+    >= min(min(cost_of(game.queue[0].costs, store), before.limit), before.stock + made)
+
+  if ticks > 0 {
+    ticks_keep_savings(game, rules, order, ticks - 1, store)
+    ticks_are_sound(game, rules, order, ticks - 1)
+    tick_is_sound(game.played(rules, order, ticks - 1), rules, order)
   }
 }
 
