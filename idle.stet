@@ -125,7 +125,9 @@ fn catch_up(rules: Rules, order: [Size], edit state: State, until: Int) -> Accou
       tally.sums() == saved.game().sums_over(rules, order, played, store)
     }
 
+    // A count of ticks can't overflow, since it never gets ahead of the clock.
     invariant ledger.counts_at_most(state.tick)
+
     invariant jumps
       <= if state.tick < until {
         saved.game().turning_points(rules, order, played)

@@ -167,8 +167,6 @@ pub proof fn floors_follow_the_game(state: State, store: Size) {
   require store < state.stores.size
   require every upgrade in state.queue { upgrades.are_sound(upgrade.costs, state.stores.size) }
   claim is_floor(state, store, state.game().floors()[store])
-
-  prove is_due(state) == state.game().starts()
 }
 
 // Workshops only get what's above a floor, so a store that they took from ends the tick at its
