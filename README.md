@@ -43,22 +43,74 @@ Production is a flow: a press that takes 600 ticks for a batch does a 600th of o
 an amount is a whole number of `Items` and a whole number of `Parts` of one more, of which an item
 has 6,227,020,800,000. Show the player the items, and save both.
 
-Limits, costs and speeds go up to 10^18, and a recipe's counts up to 1,000,000. An advance is refused
-if the world has a loop, a wrong name or a number out of range, if the clock went back, if a boosted
-speed would pass 10^18 batches in a tick, or if a total in its account would pass 10^18 items.
-Shorter advances get round the last, unless one tick is enough to pass it.
+## Holding goods back
+A workshop takes whatever it can, so an upgrade that costs the same good may never start. There are
+two ways to stop it. Both are saved with the game, and the server may change them between advances.
+- A store's `Reserve` is a number of whole items that workshops have to leave in it.
+- An upgrade that's marked `SaveUp` has its cost held back while it's the first unpaid one in the
+  queue. That goes on while those ahead of it are being built.
+
+```go
+world := idle.World{
+	Stores: map[string]idle.Store{"wood": {Limit: 500, Reserve: 20}, "planks": {Limit: 100}},
+	Workshops: []idle.Workshop{
+		{Name: "copse", Outputs: idle.Goods{"wood": 1}, Speed: idle.Speed{Batches: 1, Ticks: 60}},
+		{Name: "saw", Inputs: idle.Goods{"wood": 1}, Outputs: idle.Goods{"planks": 1},
+			Speed: idle.Speed{Batches: 1, Ticks: 30}},
+	},
+	Queue: []idle.Upgrade{
+		{Name: "shed", Cost: idle.Goods{"wood": 50}, SaveUp: true, Ticks: 60, Store: "planks", Limit: 1000},
+	},
+}
+
+world, account, err := idle.Advance(world, 4800)
+if err != nil {
+	log.Fatal(err)
+}
+fmt.Println(account.Started, world.Stores["wood"].Stock.Items, account.Goods["wood"].TicksBelowFloor)
+// [{shed 3000}] 20 4198
+```
+
+A store's *floor* is the larger of its reserve and its share of the cost that's being saved for, but
+at most its limit. So the wood's floor is 50 until the shed is paid for, and then 20. Floors don't
+bind upgrades, which may spend a reserve. `TicksBelowFloor` lets the game explain why the saw stood
+still, as `go run ./cmd/welcome -away 80m cmd/welcome/yard.json` does.
+
+**Saving can delay an upgrade that also costs something made from the saved good.** Suppose that the
+shed cost 50 planks as well, and the saw took 120 ticks. Unmarked, it would start at tick 6,000.
+Marked, it would start at 9,000, since the saw makes nothing until all 50 wood are in.
+
+## Limits
+- Limits, reserves, costs and speeds go from 0 to 10^18, and a recipe's counts from 1 to 1,000,000. A
+  reserve may be above its store's limit.
+- An advance is refused if the world has a loop, a wrong name or a number out of range, if the clock
+  went back, or if a boosted speed would pass 10^18 batches in a tick.
+- It's also refused if a total in its account would pass 10^18 items, as three weeks at 10^12 items a
+  tick would. Shorter advances get round that, unless one tick is enough to pass it.
+- No absence is refused for its length, so checking the clock is the server's job. An `until` that's
+  wildly wrong, such as nanoseconds, can take minutes, and a call can't be canceled.
+- It's meant for worlds with at most a few thousand workshops and boosts. Larger ones are accepted,
+  but they're slow.
+- Production is always a flow. A workshop can't be made to deliver only whole batches.
+- A workshop doesn't pause when its store is full. It keeps using its ingredients, and what it makes
+  is wasted. A reserve is how to protect them.
+- A starved workshop's share is rounded down. Where rivals share a supply that ends, a batch can stay
+  a few parts short, so a designer should hand out a little to spare.
 
 ## What a tick does
 1. If the first upgrade in the queue hasn't started and the stores hold its cost, it's paid for and
    starts.
-2. Each workshop does one tick's share of its batches, or as much as its scarcest input allows. They
-   go in their listed order, except that a workshop's suppliers go ahead of it: each turn is offered
-   to the earliest listed workshop that's left, which passes it to its earliest listed supplier
-   that's left, and so on. Whoever goes first gets a scarce good.
-3. Whatever doesn't fit in a store is wasted. If a store was supplied, and less than a million parts
-   are left in it, they're set aside as `Crumbs`. Those go back when the supply stops, when there's
-   stock to spare or when they make a whole item.
-4. An upgrade that has now been built for all of its ticks takes effect.
+2. Each store's floor is set. So saving passes to the next upgrade in the tick when one is paid for.
+3. Each workshop does one tick's share of its batches, or as much as its scarcest input allows. It
+   may use only what's above a floor, counting what was made earlier in the tick. They go in their
+   listed order, except that a workshop's suppliers go ahead of it: each turn is offered to the
+   earliest listed workshop that's left, which passes it to its earliest listed supplier that's
+   left, and so on. Whoever goes first gets a scarce good.
+4. Whatever doesn't fit in a store is wasted. If a store was supplied, and is left at its floor or
+   less than a million parts above it, what's above is set aside as `Crumbs`. Those go back when the
+   supply stops, when there's stock to spare, when they make a whole item or when the store is left
+   below its floor. If its stock is then still below the floor, the tick is counted.
+5. An upgrade that has now been built for all of its ticks takes effect.
 
 Crumbs are what let a starved workshop be jumped over. Without them, dividing 10 by 3 in each tick
 would go 3, 3, 4 for ever. They're always less than one item, and they stay in the store.
@@ -69,12 +121,12 @@ moment between two ticks when:
 - a boost begins or ends, or an upgrade is finished;
 - a store comes to hold its share of a waiting upgrade's cost;
 - the two ticks change some store differently, as when it fills or a workshop runs short;
-- or in one of the two, a store's stock falls below a million parts or gets back to that.
+- or in one of the two, a store's stock rises to its floor, falls to less than a million parts above
+  its floor, or gets back to that million.
 
 Crumbs that make a whole item are among these, and they recur, at worst every 6 million ticks for
 each store. Each time can set off more turning points in other stores, so a century of seconds can
-cost thousands of jumps for each store. An `until` that's wildly wrong, such as nanoseconds, can make
-a call very slow.
+cost thousands of jumps for each store.
 
 Each jump looks at every store, workshop and boost. So a world with ten times as many of them can
 take a hundred times as long.
@@ -90,8 +142,9 @@ These are three weeks (1,814,400 ticks) of tangled chains, called from Go on one
 
 ## What's proved
 These are about the library's `advance`, for any world and any length of absence. rulebook.stet
-defines a tick, the order of turns, a loop and a turning point, and calls none of the library's code.
-It shares two constants with that code: the parts in an item, and the size of a crumb.
+defines a tick, a floor, the order of turns, a loop and a turning point, and calls none of the
+library's code. It shares two constants with that code: the parts in an item, and the size of a
+crumb.
 
 **What a player gets**
 - **An advance gives the state and the account of playing every tick,** in the rulebook's order.
@@ -100,6 +153,11 @@ It shares two constants with that code: the parts in an item, and the size of a 
 - **No store goes negative or exceeds its limit.**
 - **An upgrade starts at just the ticks when it's next in line, not yet started and affordable.**
   Upgrades leave the queue in order, and each is paid for once.
+- **No workshop takes a store below its floor, or takes from one that's below it:** in a tick, they
+  use no more than its stock and what's made put above the floor. The account counts just the ticks
+  that end with the stock below it.
+- Over any absence, only an upgrade can take from a reserve. While a marked upgrade waits at the head
+  of the queue, each store keeps all that's made until it holds its share of the cost or is full.
 - The account explains the change in every store to the last part, and a tick only wastes a good if
   it leaves the store at the limit that it had during that tick.
 - Every workshop gets one turn in each tick, after all of its suppliers. It only goes ahead of an
@@ -139,8 +197,10 @@ The claims are in idle.stet, order.stet and proved.stet, and on `State.jump` in 
   workshops are listed in any order.
 - The Go package: that it turns names into positions and back, names the upgrades that started and
   finished, keeps the right ones queued, drops just the ended boosts and leaves its argument alone.
-  The model in Go checks all of these, while the server moves, adds and removes upgrades between
-  advances.
+  The model in Go checks all of these, while the server moves, adds and removes upgrades and changes
+  reserves and marks between advances.
+- That reserves and marks survive saving, and that a game saved without them plays as it did before
+  there were any.
 - That many goroutines can call at once, that a server can vendor the package, and the demo.
 
 ## What's checked at run time

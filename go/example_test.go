@@ -29,3 +29,25 @@ func ExampleAdvance() {
 	fmt.Println(world.Stores["juice"].Stock.Items, account.Goods["apples"].Wasted.Items, account.Started)
 	// Output: 2930 20650 [{big tank 56400}]
 }
+
+// This is README.md's example of a reserve, and of saving up.
+func ExampleAdvance_holdingGoodsBack() {
+	world := idle.World{
+		Stores: map[string]idle.Store{"wood": {Limit: 500, Reserve: 20}, "planks": {Limit: 100}},
+		Workshops: []idle.Workshop{
+			{Name: "copse", Outputs: idle.Goods{"wood": 1}, Speed: idle.Speed{Batches: 1, Ticks: 60}},
+			{Name: "saw", Inputs: idle.Goods{"wood": 1}, Outputs: idle.Goods{"planks": 1},
+				Speed: idle.Speed{Batches: 1, Ticks: 30}},
+		},
+		Queue: []idle.Upgrade{
+			{Name: "shed", Cost: idle.Goods{"wood": 50}, SaveUp: true, Ticks: 60, Store: "planks", Limit: 1000},
+		},
+	}
+
+	world, account, err := idle.Advance(world, 4800)
+	if err != nil {
+		log.Fatal(err)
+	}
+	fmt.Println(account.Started, world.Stores["wood"].Stock.Items, account.Goods["wood"].TicksBelowFloor)
+	// Output: [{shed 3000}] 20 4198
+}
