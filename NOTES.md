@@ -1,14 +1,18 @@
 # Notes
 
 ## Open questions
-None.
+1. **Should a player lose what's in rented room when the rent ends?** The ticket says that the limit
+   goes back, and none of its cases has a store above it then. For now, what no longer fits is wasted
+   as soon as the boost's last tick has been played, and the account says so. Letting her keep it
+   would break rule 3. So a barn only helps if it lasts until she's back, or the goods are used first.
 
 ## Rules that always hold
 1. Coming back after three weeks gives me exactly what playing every tick would have, with or
-   without reserves and saving up.
+   without reserves, saving up and rented room.
 2. It makes no difference how often I look in: one long advance gives the same state as many short
    ones, and their accounts add up to its own.
-3. None of my stores ever goes below zero or above its limit.
+3. None of my stores ever goes below zero or above its limit. Here and below, that's its own limit
+   and any room that I'm renting at the time, up to 10^18.
 4. My queued upgrade starts on the first tick when it's next in line and I can afford it, and I pay
    for it once.
 5. Nothing appears or vanishes: the account explains every change in a store, and goods are only
@@ -23,6 +27,8 @@ None.
 9. No workshop ever takes one of my stores below its floor, or takes from one that's below it. The
    floor is the larger of the store's reserve and its share of the cost that's being saved for, but
    at most its limit. It doesn't bind upgrades.
+10. While I rent room, what my workshops make fills it before any spills.
+11. Renting never changes my store's own limit, or what an upgrade raises it to.
 
 ## Other rules
 - An upgrade that can't be afforded holds up those behind it, even for ever. Unless it's marked,
@@ -45,7 +51,14 @@ None.
   be.
 - A speed is too large if, with its boosts, it passes 10^18 batches in a tick that's played, even if
   the workshop has nothing to work with. Its batches and ticks alone don't make it so.
-- A saved game whose store is over its limit is refused, and not trimmed.
-- A workshop or a store may have an empty name, but an upgrade can't name it.
+- A saved game's limits are those of its next tick, and the demo shows those. One whose store is over
+  its limit is refused, and not trimmed, even if that's because the server took a boost away.
+- When rented room ends, a boost that begins or an upgrade that takes effect at that same moment
+  counts before anything is wasted. An upgrade that would start in the next tick comes too late to
+  spend the excess.
+- What's lost when rented room ends includes crumbs, and any reserve or savings above the new limit.
+  That loss doesn't make the boost's last tick count as ending below its floor.
+- A workshop or a store may have an empty name, but an upgrade can't name it. A boost can name such a
+  workshop, and not such a store.
 - The demo saves last, so a run that fails leaves the game as it was, even if it printed a report. A
   saved game keeps its permissions, and a new one is private. Of two saves at once, the later wins.
