@@ -1,20 +1,38 @@
-// A boost speeds up one workshop for a while.
+// A boost speeds up one workshop, or enlarges one store, for a while.
 
-import ./amounts { Parts, TooLarge }
+import ./amounts { Items, Parts, TooLarge, max_items }
 import ./rulebook { extra_percent, is_too_large, pace_of, paces_of }
 import ./steady { have_same_boosts }
-import ./stores { forever }
+import ./stores { Store, forever }
 import ./workshops { Speed }
 
 pub type Percent = Int where it >= 0
 
-// It applies to the ticks in from..until. An `extra_percent` of 100 doubles the speed, and boosts
-// that overlap add up.
-pub data Boost { workshop: Size, extra_percent: Percent, from: Int, until: Int }
+// A `percent` of 100 doubles the speed.
+pub data ExtraSpeed { workshop: Size, percent: Percent }
+
+// It goes on top of the store's own limit, which it doesn't change.
+pub data ExtraRoom { store: Size, items: Items }
+
+pub type Extra = speed(ExtraSpeed) | room(ExtraRoom)
+
+// It applies to the ticks in from..until, and boosts that overlap add up.
+pub data Boost { extra: Extra, from: Int, until: Int }
+
+// Says whether the boost names a store or a workshop that exists.
+pub fn Boost.is_valid(self, store_count: Size, workshop_count: Size) -> Bool {
+  match @extra {
+    :speed(extra) => extra.workshop < workshop_count
+    :room(extra) => extra.store < store_count
+  }
+}
 
 // Returns the parts of a batch that each workshop can do in this tick.
 pub fn paces(speeds: [Speed], boosts: [Boost], tick: Int) -> List<Parts> fails TooLarge {
-  proved require every boost in boosts { boost.workshop < speeds.size }
+  proved require every boost in boosts {
+    if boost.extra is :speed(extra) { extra.workshop < speeds.size }
+  }
+
   claim if succeeds { result == paces_of(speeds, boosts, tick) }
   claim fails == any pace in paces_of(speeds, boosts, tick) { is_too_large(pace) }
 
@@ -24,13 +42,31 @@ pub fn paces(speeds: [Speed], boosts: [Boost], tick: Int) -> List<Parts> fails T
       percent == 100 + extra_percent(boosts[..at], workshop, tick)
     }
 
-    if boost.from <= tick < boost.until { percents[boost.workshop] += boost.extra_percent }
+    if boost.from <= tick < boost.until and boost.extra is :speed(extra) {
+      percents[extra.workshop] += extra.percent
+    }
   }
 
   var found = List<Parts>()
   for workshop, speed in speeds {
     prove paces_of(speeds, boosts, tick)[workshop] == pace_of(speed, percents[workshop])
     found.push(speed.pace(percents[workshop]))
+  }
+
+  found
+}
+
+// Returns the whole items that each store can hold in this tick.
+pub fn limits(stores: [Store], boosts: [Boost], tick: Int) -> List<Items> {
+  proved require every boost in boosts {
+    if boost.extra is :room(extra) { extra.store < stores.size }
+  }
+
+  var found: List<Items> = stores.map(store => store.limit)
+  for boost in boosts {
+    if boost.from <= tick < boost.until and boost.extra is :room(extra) {
+      found[extra.store] = min(found[extra.store] + extra.items, max_items)
+    }
   }
 
   found

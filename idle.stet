@@ -4,6 +4,7 @@ must not panic
 
 import ./account { Account, Ledger }
 import ./amounts { TooLarge }
+import ./boosts
 import ./order { Loop, work_order }
 import ./rulebook { depends_on, has_loop, turn_order }
 import ./steady { ticks_add_up }
@@ -20,10 +21,12 @@ pub type Problem =
   | wrong_speed_count
   // It names a store that doesn't exist, or the same one twice among its inputs or its outputs.
   | bad_recipe(Size)
-  // It names a workshop that doesn't exist.
+  // It names a store or a workshop that doesn't exist.
   | bad_boost(Size)
   // It names a store or a workshop that doesn't exist, or has two costs from one store.
   | bad_upgrade(Size)
+  // It holds more than its limit, counting the room that's rented for the saved tick.
+  | overfull_store(Size)
   // The workshop needs something that it makes, directly or through others.
   | looping_workshop(Size)
   // A speed, or a total in the account, came to more than `max_items`.
@@ -76,7 +79,10 @@ export fn advance(rules: Rules, saved: State, until: Int) -> Outcome fails Probl
   claim if fails :clock_went_back { until < saved.tick }
   claim if fails :wrong_speed_count { saved.speeds.size != rules.recipes.size }
   claim if fails :bad_recipe(at) { not rules.recipes[at].is_sound(saved.stores.size) }
-  claim if fails :bad_boost(at) { rules.boosts[at].workshop >= rules.recipes.size }
+  claim if fails :bad_boost(at) {
+    not rules.boosts[at].is_valid(saved.stores.size, rules.recipes.size)
+  }
+
   claim if fails :bad_upgrade(at) {
     not saved.queue[at].is_sound(saved.stores.size, rules.recipes.size)
   }
@@ -87,7 +93,7 @@ export fn advance(rules: Rules, saved: State, until: Int) -> Outcome fails Probl
   }
 
   if until < saved.tick { fail :clock_went_back }
-  check_names(rules, saved)
+  check_fit(rules, saved)
   order = work_order(rules.recipes, saved.stores.size) catch Loop { workshop } {
     fail :looping_workshop(workshop)
   }
@@ -146,8 +152,9 @@ fn catch_up(rules: Rules, order: [Size], edit state: State, until: Int) -> Accou
   ledger.account(jumps)
 }
 
-// Checks that everything which is named by its position exists.
-fn check_names(rules: Rules, state: State) fails Problem {
+// Checks that everything which is named by its position exists, and that no store is over its
+// limit.
+fn check_fit(rules: Rules, state: State) fails Problem {
   claim succeeds == state.fits(rules)
 
   if state.speeds.size != rules.recipes.size { fail :wrong_speed_count }
@@ -156,10 +163,14 @@ fn check_names(rules: Rules, state: State) fails Problem {
   }
 
   for at, boost in rules.boosts {
-    if boost.workshop >= state.speeds.size { fail :bad_boost(at) }
+    if not boost.is_valid(state.stores.size, state.speeds.size) { fail :bad_boost(at) }
   }
 
   for at, upgrade in state.queue {
     if not upgrade.is_valid(state.stores.size, state.speeds.size) { fail :bad_upgrade(at) }
+  }
+
+  for at, limit in boosts.limits(state.stores, rules.boosts, state.tick) {
+    if state.stores[at].is_over(limit) { fail :overfull_store(at) }
   }
 }

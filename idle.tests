@@ -1,5 +1,5 @@
 import ./amounts { Amount, Items, max_items, parts_per_item }
-import ./boosts { Boost }
+import ./boosts { Boost, ExtraRoom, ExtraSpeed }
 import ./stores { Store }
 import ./upgrades { Cost, Effect, NewLimit, NewSpeed, Upgrade }
 import ./workshops { Count, Portion, Recipe, Speed, Ticks }
@@ -125,7 +125,12 @@ test "an account that's too large to report is refused" {
 
 test "a boosted speed is judged by what it comes to in a tick, however it's written" {
   var rules = farm_rules(), state = farm(6)
-  rules.boosts.push(Boost { workshop: orchard, extra_percent: 100_000_000, from: 0, until: 1 })
+  rules.boosts.push(Boost {
+    extra: :speed(ExtraSpeed { workshop: orchard, percent: 100_000_000 }),
+    from: 0,
+    until: 1,
+  })
+
   batches: Items = each(1, max_items)
   state.speeds[orchard] = Speed { batches, ticks: batches }
   expect advance(rules, state, 1).account.totals[apples].made == whole(1_000_001)
@@ -133,9 +138,14 @@ test "a boosted speed is judged by what it comes to in a tick, however it's writ
 
 test "a boost counts for just its own ticks" {
   var rules = farm_rules()
-  rules.boosts.push(Boost { workshop: orchard, extra_percent: 150, from: 10, until: 30 })
+  rules.boosts.push(Boost {
+    extra: :speed(ExtraSpeed { workshop: orchard, percent: 150 }),
+    from: 10,
+    until: 30,
+  })
+
   expect advance(rules, farm(6), 40).account.totals[apples].made == whole(70)
-  rules.boosts[0].workshop = 2
+  rules.boosts[0].extra = :speed(ExtraSpeed { workshop: 2, percent: 150 })
   expect advance(rules, farm(6), 40) fails :bad_boost(0)
 }
 
@@ -381,4 +391,78 @@ test "a store can be below its floor until the clock's last tick" {
   Outcome { state, account } = advance(yard_rules(), saved, Int.max_value())
   expect state.holds([5, 0]) and account.jumps == 1
   expect account.ticks_below_floors() == [Int.max_value(), 0]
+}
+
+fn barn(items: Items = 60, from: Int = 0, until: Int = 12_000) -> Boost {
+  Boost { extra: :room(ExtraRoom { store: wood, items }), from, until }
+}
+
+fn renting(take boosts: List<Boost>) -> Rules { Rules { ..yard_rules(), boosts } }
+
+// The woodpile is small and the saw is stopped, so wood spills unless there's extra room.
+fn small_yard(woodpile: Store = Store { limit: 40 }, take queue: List<Upgrade> = []) -> State {
+  var state = yard(woodpile, queue)
+  state.speeds[saw].batches = 0
+  state
+}
+
+fn Outcome.has_wood(self, items: Items, wasted: Items) -> Bool {
+  @state.holds([items, 0]) and @account.totals[wood].wasted == whole(wasted)
+}
+
+test "a barn fills before wood spills, and the store's own limit stays" {
+  rules = renting([barn()])
+  outcome = advance(rules, small_yard(), 9000)
+  expect outcome.has_wood(100, 50) and outcome.state.stores[wood].limit == 40
+
+  visit = advance(rules, small_yard(), 4800)
+  expect visit.has_wood(80, 0) and advance(rules, visit.state, 9000).state == outcome.state
+}
+
+expect advance(renting([barn(from: 3000)]), small_yard(), 4200).has_wood(60, 10)
+expect advance(renting([barn(), barn(25, from: 6000)]), small_yard(), 9000).has_wood(125, 25)
+
+const big_shed = Upgrade { ..shed, costs: [Cost { store: wood, items: 90 }] }
+
+test "a barn lets an upgrade cost more than the store's own limit" {
+  saved = small_yard(queue: [big_shed])
+  outcome = advance(renting([barn(until: 6000)]), saved, 9000)
+  expect outcome.account.starts == [5400] and outcome.has_wood(40, 20)
+  expect advance(renting([]), saved, three_weeks).account.starts == []
+}
+
+test "an upgrade raises the store's own limit, and the barn goes on top" {
+  low_loft = Upgrade { costs: [], ticks: 600, effect: :limit(NewLimit { store: wood, limit: 70 }) }
+  outcome = advance(renting([barn()]), small_yard(queue: [low_loft]), 9000)
+  expect outcome.has_wood(130, 20) and outcome.state.stores[wood].limit == 70
+}
+
+test "a barn makes room for a reserve" {
+  Outcome { state, account } =
+    advance(renting([barn()]), yard(Store { limit: 40, reserve: 80 }), 6000)
+  expect state.holds([80, 20]) and account.ticks_below_floors() == [4799, 0]
+  expect account.totals.all(totals => totals.wasted == whole(0))
+}
+
+test "a barn makes room for savings" {
+  saved = yard(Store { limit: 40 }, [Upgrade { ..big_shed, save_up: true }])
+  expect advance(renting([barn()]), saved, 6000).account.starts == [5400]
+}
+
+test "a boosted limit stops at 10^18" {
+  saved = small_yard(Store { limit: max_items, stock: whole(max_items) })
+  expect advance(renting(List.filled(each(1, 20), barn(max_items))), saved, 60)
+    .has_wood(max_items, 1)
+}
+
+test "a barn has to name a store that exists" {
+  stray = Boost { ..barn(), extra: :room(ExtraRoom { store: 2, items: 60 }) }
+  expect advance(renting([barn(), stray]), small_yard(), 1) fails :bad_boost(1)
+}
+
+test "a saved store has to fit in the room that's rented for its next tick" {
+  saved = State { ..small_yard(Store { limit: 40, stock: whole(99), crumbs: 1 }), tick: 10 }
+  expect advance(renting([barn(from: 10, until: 11)]), saved, 10).state == saved
+  wrong = each(barn(59), barn(from: 11), barn(until: 10))
+  expect advance(renting([wrong]), saved, 10) fails :overfull_store(wood)
 }

@@ -3,7 +3,7 @@
 
 import random
 import ./amounts { Amount, max_items, parts_per_item }
-import ./boosts { Boost }
+import ./boosts { Boost, ExtraSpeed }
 import ./idle { Outcome, advance }
 import ./stores { Store }
 import ./upgrades { Cost, NewLimit, NewSpeed, Upgrade }
@@ -65,8 +65,8 @@ pub fn any_game(seed: Int, size: Int) -> Game {
   if rng.below(4) > 0 { rng.shuffle(edit rules.recipes) }
   for _ in 0..rng.below(size) {
     (workshop, from) = (rng.below(state.speeds.size), rng.below(80))
-    extra_percent = pick(edit rng, [0, 33, 100, 250])
-    rules.boosts.push(Boost { workshop, extra_percent, from, until: from - 2 + rng.below(40) })
+    extra = ExtraSpeed { workshop, percent: pick(edit rng, [0, 33, 100, 250]) }
+    rules.boosts.push(Boost { extra: :speed(extra), from, until: from - 2 + rng.below(40) })
   }
 
   for _ in 0..rng.below(size) {
@@ -227,9 +227,8 @@ fn Model.floor(self, store: Int) -> i128 {
 fn Model.run(edit self, rules: Rules, workshop: Int, floors: [i128]) {
   var percent = 100
   for boost in rules.boosts {
-    if boost.workshop == workshop and boost.from <= @tick < boost.until {
-      percent += boost.extra_percent
-    }
+    :speed(extra) = boost.extra else continue
+    if extra.workshop == workshop and boost.from <= @tick < boost.until { percent += extra.percent }
   }
 
   Speed { batches, ticks } = @speeds[workshop]

@@ -159,9 +159,10 @@ pub spec fn extra_percent(boosts: [Boost], workshop: Int, tick: Int) -> Int {
   claim result >= 0
 
   boost = boosts.last() else return 0
-  applies = boost.workshop == workshop and boost.from <= tick < boost.until
-  extra_percent(boosts[..boosts.size - 1], workshop, tick)
-    + if applies { Int(boost.extra_percent) } else { 0 }
+  others = extra_percent(boosts[..boosts.size - 1], workshop, tick)
+  :speed(extra) = boost.extra else return others
+  applies = extra.workshop == workshop and boost.from <= tick < boost.until
+  others + if applies { Int(extra.percent) } else { 0 }
 }
 
 // Returns the parts of a batch that a workshop can do in a tick, rounded up.

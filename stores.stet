@@ -13,9 +13,11 @@ export const crumb_size = 1_000_000
 // steady stretch to jump over. So they're set aside as `crumbs`, until the supply stops, there's
 // stock to spare or they make a whole item.
 //
-// The `reserve` is held back from workshops, and may be more than the limit.
+// The `limit` is the store's own, and a boost may add to it. The `reserve` is held back from
+// workshops, and may be more than the limit.
 pub data Store { limit: Items, stock: Amount = Amount {}, crumbs: Fraction = 0, reserve: Items = 0 }
-  where stock.total() + crumbs <= in_parts(limit)
+
+pub fn Store.is_over(self, limit: Items) -> Bool { @stock.total() + @crumbs > in_parts(limit) }
 
 pub spec fn Store.good(self) -> Good {
   Good {
@@ -54,20 +56,20 @@ pub data Trend { gain: i128, crumbs: Int, is_below_floor: Bool, wasted: i128, la
 pub const forever: i128 = Int.max_value()
 
 // Returns the store as it is at the end of a tick, and what didn't fit in it.
-fn Store.settled(self, floor: Items, flow: Flow) -> (Store, i128) {
-  require floor <= @limit, flow.used <= @stock.total() + flow.made
+fn Store.settled(self, limit: Items, floor: Items, flow: Flow) -> (Store, i128) {
+  require floor <= limit, flow.used <= @stock.total() + flow.made
   claim result.0.good() == @good().tidied(in_parts(floor), flow.made, flow.used)
   claim result.1 == @good().overflow(flow.made, flow.used)
 
   left = @stock.total() + flow.made - flow.used
-  held = min(left + @crumbs, in_parts(@limit))
+  held = min(left + @crumbs, in_parts(limit))
   above = held - in_parts(floor)
   is_swept = flow.made > 0 and 0 <= left - in_parts(floor) < crumb_size and above < parts_per_item
   store = if is_swept {
     Store { ..self, stock: Amount { items: floor }, crumbs: Int(above) }
-  } else if held == in_parts(@limit) {
+  } else if held == in_parts(limit) {
     // Many stores are full, and this saves dividing.
-    Store { ..self, stock: Amount { items: @limit }, crumbs: 0 }
+    Store { ..self, stock: Amount { items: limit }, crumbs: 0 }
   } else {
     Store { ..self, stock: Amount.of(held), crumbs: 0 }
   }
@@ -76,8 +78,8 @@ fn Store.settled(self, floor: Items, flow: Flow) -> (Store, i128) {
 }
 
 // Returns how the store changes for as long as this flow is repeated.
-fn Store.trend(self, floor: Items, flow: Flow) -> Trend {
-  proved require floor <= @limit, flow.is_covered_by(@stock.total() - in_parts(floor))
+fn Store.trend(self, limit: Items, floor: Items, flow: Flow) -> Trend {
+  proved require floor <= limit, flow.is_covered_by(@stock.total() - in_parts(floor))
   claim result.lasts >= 1, result.wasted >= 0
   claim every ticks in 0..result.lasts { follows(@good(), in_parts(floor), flow, result, ticks) }
   claim every ticks in 0..=result.lasts { drifted(@good(), result, ticks).is_in_bounds() }
@@ -87,7 +89,7 @@ fn Store.trend(self, floor: Items, flow: Flow) -> Trend {
     trend_ends(@good(), in_parts(floor), flow, result, result.lasts)
   }
 
-  (next, wasted) = @settled(floor, flow)
+  (next, wasted) = @settled(limit, floor, flow)
   stock = @stock.total()
   spare = stock - in_parts(floor)
   gain = next.stock.total() - stock
@@ -104,7 +106,7 @@ fn Store.trend(self, floor: Items, flow: Flow) -> Trend {
     max((-spare - 1) / gain, 1)
   } else if gain > 0 {
     // It fills, unless it was so low that it may have held a workshop back.
-    if spare - flow.needed < crumb_size { 1 } else { (in_parts(@limit) - stock) / gain }
+    if spare - flow.needed < crumb_size { 1 } else { (in_parts(limit) - stock) / gain }
   } else {
     // It falls to its floor. While it's supplied, its last few parts would be set aside.
     suffices = (spare - flow.needed) / -gain + 1
@@ -133,11 +135,10 @@ fn Store.after(self, trend: Trend, ticks: Int) -> Store {
   }
 }
 
-pub fn trends_of(stores: [Store], floors: [Items], flows: [Flow]) -> List<Trend> {
-  proved require floors.size == stores.size, flows.size == stores.size
+pub fn trends_of(stores: [Store], limits: [Items], floors: [Items], flows: [Flow]) -> List<Trend> {
+  proved require limits.size == stores.size, floors.size == stores.size, flows.size == stores.size
   proved require every at, flow in flows {
-    floors[at] <= stores[at].limit
-      and flow.is_covered_by(stores[at].good().stock - in_parts(floors[at]))
+    floors[at] <= limits[at] and flow.is_covered_by(stores[at].good().stock - in_parts(floors[at]))
   }
 
   claim result.size == stores.size, every trend in result { trend.lasts >= 1 and trend.wasted >= 0 }
@@ -157,7 +158,7 @@ pub fn trends_of(stores: [Store], floors: [Items], flows: [Flow]) -> List<Trend>
     }
   }
 
-  List.filled_by(stores.size, at => stores[at].trend(floors[at], flows[at]))
+  List.filled_by(stores.size, at => stores[at].trend(limits[at], floors[at], flows[at]))
 }
 
 // Moves every store along its trend.

@@ -94,11 +94,12 @@ pub fn ticks_to_afford(costs: [Cost], stores: [Store], trends: [Trend]) -> i128 
 }
 
 // Returns the whole items that each store holds back from the workshops while these upgrades wait.
-pub fn floors_of(stores: [Store], waiting: [Upgrade]) -> List<Items> {
+pub fn floors_of(stores: [Store], limits: [Items], waiting: [Upgrade]) -> List<Items> {
+  proved require limits.size == stores.size
   proved require every upgrade in waiting { are_sound(upgrade.costs, stores.size) }
   claim all_in_parts(result) == floors_for(saved_for(waiting), goods_of(stores))
 
-  var floors: List<Items> = stores.map(store => min(store.reserve, store.limit))
+  var floors: List<Items> = List.filled_by(stores.size, at => min(stores[at].reserve, limits[at]))
   if waiting.first_where(upgrade => upgrade.progress == 0) is some(next) and next.save_up {
     for at, cost in next.costs {
       invariant every store, floor in floors {
@@ -106,8 +107,7 @@ pub fn floors_of(stores: [Store], waiting: [Upgrade]) -> List<Items> {
       }
 
       prove cost_of(next.costs[..at], cost.store) == 0
-      store = stores[cost.store]
-      floors[cost.store] = min(max(store.reserve, cost.items), store.limit)
+      floors[cost.store] = min(max(stores[cost.store].reserve, cost.items), limits[cost.store])
     }
   }
 

@@ -30,7 +30,7 @@ pub spec fn State.game(self) -> Game {
 pub spec fn State.fits(self, rules: Rules) -> Bool {
   @speeds.size == rules.recipes.size
     and (every recipe in rules.recipes { recipe.is_sound(@stores.size) })
-    and (every boost in rules.boosts { boost.workshop < @speeds.size })
+    and (every boost in rules.boosts { boost.is_valid(@stores.size, @speeds.size) })
     and (every upgrade in @queue { upgrade.is_sound(@stores.size, @speeds.size) })
 }
 
@@ -95,9 +95,10 @@ pub fn State.jump(edit self, rules: Rules, order: [Size], until: Tick, edit ledg
   proof first_tick_overfills(game, rules, order, until - game.tick, ledger)
   is_building = @start_upgrade(edit ledger)
   paces = boosts.paces(@speeds, rules.boosts, @tick)
-  floors = floors_of(@stores, if is_building { @queue[1..] } else { @queue[..] })
+  limits = boosts.limits(@stores, rules.boosts, @tick)
+  floors = floors_of(@stores, limits, if is_building { @queue[1..] } else { @queue[..] })
   flows = workshops.work(rules.recipes, order, paces, @stores, floors)
-  trends = trends_of(@stores, floors, flows)
+  trends = trends_of(@stores, limits, floors, flows)
   ticks = @steady_ticks(rules, trends, is_building, until)
   proof jump_is_exact(Stretch { rules, order, game, flows, trends }, ticks, ticks)
   proof later_ticks_only_add(game, rules, order, ticks, until - game.tick)

@@ -14,6 +14,9 @@ static int64_t max_items(void) { return idle_max_items; }
 static idle_Outcome outcome_of(idle_OutcomeOrProblem result) { return result.ok; }
 static idle_Problem problem_of(idle_OutcomeOrProblem result) { return result.failed; }
 static int64_t looping_workshop(idle_Problem problem) { return problem.looping_workshop; }
+static idle_Extra speed_extra(idle_ExtraSpeed speed) {
+  return (idle_Extra){.kind = idle_Extra_speed, .speed = speed};
+}
 static idle_Effect speed_effect(idle_NewSpeed speed) {
   return (idle_Effect){.kind = idle_Effect_speed, .speed = speed};
 }
@@ -163,13 +166,13 @@ func (c *call) store(good string) (to C.idle_Store) {
 	return to
 }
 
-func (c *call) boost(boost Boost) C.idle_Boost {
-	return C.idle_Boost{
-		workshop:      c.find("a boost", c.workshops, "workshop", boost.Workshop),
-		extra_percent: c.number("a boost of "+boost.Workshop, "ExtraPercent", boost.ExtraPercent, 0, math.MaxInt64),
-		from:          C.int64_t(boost.From),
-		until:         C.int64_t(boost.Until),
-	}
+func (c *call) boost(boost Boost) (to C.idle_Boost) {
+	to.from, to.until = C.int64_t(boost.From), C.int64_t(boost.Until)
+	to.extra = C.speed_extra(C.idle_ExtraSpeed{
+		workshop: c.find("a boost", c.workshops, "workshop", boost.Workshop),
+		percent:  c.number("a boost of "+boost.Workshop, "ExtraPercent", boost.ExtraPercent, 0, math.MaxInt64),
+	})
+	return to
 }
 
 func (c *call) upgrade(upgrade Upgrade) (to C.idle_Upgrade) {
