@@ -93,6 +93,12 @@ pub fn Ledger.record_work(edit self, flows: [Flow], trends: [Trend], ticks: Int)
   }
 }
 
+pub fn Ledger.record_spill(edit self, store: Size, parts: i128) fails TooLarge {
+  proved require store < @tallies.size
+
+  @tallies[store].wasted = add_times(@tallies[store].wasted, parts, 1)
+}
+
 pub fn Ledger.record_start(edit self, tick: Int, costs: [Cost]) fails TooLarge {
   proved require every cost in costs { cost.store < @tallies.size }
   claim if succeeds { @starts == old @starts + [tick] }

@@ -466,3 +466,49 @@ test "a saved store has to fit in the room that's rented for its next tick" {
   wrong = each(barn(59), barn(from: 11), barn(until: 10))
   expect advance(renting([wrong]), saved, 10) fails :overfull_store(wood)
 }
+
+test "what's in a barn is wasted once its last tick is played, so the saved game still fits" {
+  rules = renting([barn()])
+  expect advance(rules, small_yard(), 11_999).state.holds([100, 0])
+
+  ended = advance(rules, small_yard(), 12_000)
+  expect ended.has_wood(40, 160)
+  expect advance(renting([]), ended.state, 12_060).has_wood(40, 1)
+  expect advance(rules, small_yard(), 12_060).has_wood(40, 161)
+}
+
+test "a barn that begins as another ends keeps what it has room for" {
+  (from, items, kept) = each((6000, 60, 100), (6000, 25, 65), (6001, 60, 40))
+  rules = renting([barn(until: 6000), barn(items, from)])
+  expect advance(rules, small_yard(), 6000).has_wood(kept, 100 - kept)
+}
+
+test "an upgrade that takes effect as a barn ends keeps what it has room for" {
+  (ticks, kept) = each((6000, 100), (6001, 40))
+  saved = small_yard(queue: [Upgrade { ..loft, ticks }])
+  expect advance(renting([barn(until: 6000)]), saved, 6000).has_wood(kept, 100 - kept)
+}
+
+test "an upgrade can't spend what was in a barn that has just ended" {
+  (until, starts) = each<(Int, List<Int>)>((5400, []), (5401, [5400]))
+  expect advance(renting([barn(until: until)]), small_yard(queue: [big_shed]), 9000).account.starts
+    == starts
+}
+
+test "a reserve and crumbs go with the barn, and its last tick isn't counted as below the floor" {
+  (reserve, lost) = each((80, 40), (40, 0))
+  var saved = small_yard(Store { limit: 40, stock: whole(reserve), crumbs: 5, reserve })
+  saved.speeds[copse].ticks = parts_per_item
+  Outcome { state, account } = advance(renting([barn(until: 10)]), saved, 10)
+  expect state.holds([40, 0]) and account.ticks_below_floors() == [0, 0]
+  expect account.totals[wood].wasted == Amount { items: lost, parts: 15 }
+}
+
+test "what's lost with a barn counts toward the largest total" {
+  var saved = small_yard(Store { limit: 0, stock: whole(max_items) })
+  saved.speeds[copse].ticks = 1
+  rules = renting([barn(max_items, until: 1)])
+  expect advance(rules, saved, 1) fails :too_large
+  saved.speeds[copse].batches = 0
+  expect advance(rules, saved, 1).has_wood(0, max_items)
+}

@@ -19,6 +19,15 @@ pub data Store { limit: Items, stock: Amount = Amount {}, crumbs: Fraction = 0, 
 
 pub fn Store.is_over(self, limit: Items) -> Bool { @stock.total() + @crumbs > in_parts(limit) }
 
+// Empties the store down to a limit that it's over, and returns the parts that it lost.
+pub fn Store.spill(edit self, limit: Items) -> i128 {
+  proved require @is_over(limit)
+
+  excess = @stock.total() + @crumbs - in_parts(limit)
+  (@stock, @crumbs) = (Amount { items: limit }, 0)
+  excess
+}
+
 pub spec fn Store.good(self) -> Good {
   Good {
     limit: @limit * parts_per_item,

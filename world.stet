@@ -110,6 +110,14 @@ pub fn State.jump(edit self, rules: Rules, order: [Size], until: Tick, edit ledg
   ledger.record_work(flows, trends, ticks)
   @tick += ticks
   if is_building { @build(ticks) }
+  @spill(rules, edit ledger)
+}
+
+// Wastes whatever doesn't fit under the next tick's limits, now that some rented room may be gone.
+fn State.spill(edit self, rules: Rules, edit ledger: Ledger) fails TooLarge {
+  for at, limit in boosts.limits(@stores, rules.boosts, @tick) {
+    if @stores[at].is_over(limit) { ledger.record_spill(at, @stores[at].spill(limit)) }
+  }
 }
 
 // Returns how many ticks from this one are just like it.
