@@ -3,7 +3,7 @@
 
 import random
 import ./amounts { Amount, max_items, parts_per_item }
-import ./boosts { Boost, ExtraSpeed }
+import ./boosts { Boost, ExtraRoom, ExtraSpeed }
 import ./idle { Outcome, advance }
 import ./stores { Store }
 import ./upgrades { Cost, NewLimit, NewSpeed, Upgrade }
@@ -88,10 +88,30 @@ fn holding_back(take game: Game, seed: Int) -> Game {
   game
 }
 
-// Returns a game that holds nothing back, and one that does.
+// Returns the same game with some rented room. Some begins just as the last ends, and some already
+// has goods in it.
+fn renting_room(take game: Game, seed: Int) -> Game {
+  var rng = random.new(seed *% 31 +% 17), until = 0
+  for _ in 0..1 + rng.below(game.state.stores.size + 1) {
+    store = rng.below(game.state.stores.size)
+    items = pick(edit rng, [0, 1, 1, 2, 5, 25, max_items])
+    from = pick(edit rng, [0, until, rng.below(60)])
+    until = pick(edit rng, [5, 6, 21, 50, from - 2 + rng.below(40), from + rng.below(200)])
+    game.rules.boosts.push(Boost { extra: :room(ExtraRoom { store, items }), from, until })
+    if from <= game.state.tick < until and rng.below(2) == 0 {
+      game.state.stores[store].stock.items += min(items, 25)
+    }
+  }
+
+  rng.shuffle(edit game.rules.boosts)
+  game
+}
+
+// Returns a game that holds nothing back and one that does, each without rented room and with it.
 fn any_games(seed: Int, size: Int) -> List<Game> {
   game = any_game(seed, size)
-  [game, holding_back(game, seed)]
+  rented = renting_room(game, seed)
+  [game, holding_back(game, seed), rented, holding_back(rented, seed)]
 }
 
 fn any_upgrade(edit rng: random.Rng, goods: Int, workshops: Int) -> Upgrade {
@@ -190,15 +210,27 @@ fn Model.play(edit self, rules: Rules, turns: [Int]) {
     }
   }
 
-  floors = List.filled_by(@goods.size, store => @floor(store))
+  floors = List.filled_by(@goods.size, store => @floor(rules, store))
   made_before = @goods.map(good => good.made)
   for workshop in turns { @run(rules, workshop, floors) }
   for at in 0..@goods.size {
-    tidy(edit @goods[at], floors[at], @goods[at].made > made_before[at])
+    limit = @limit(rules, at)
+    tidy(edit @goods[at], limit, floors[at], @goods[at].made > made_before[at])
   }
 
   @tick += 1
-  if not is_building { return }
+  if is_building { @build() }
+  for at in 0..@goods.size {
+    limit = @limit(rules, at)
+    edit good = @goods[at]
+    if good.stock + good.crumbs > limit {
+      good.wasted += good.stock + good.crumbs - limit
+      (good.stock, good.crumbs) = (limit, 0)
+    }
+  }
+}
+
+fn Model.build(edit self) {
   if @queue[0].progress + 1 < @queue[0].ticks {
     @queue[0].progress += 1
     return
@@ -210,7 +242,17 @@ fn Model.play(edit self, rules: Rules, turns: [Int]) {
   }
 }
 
-fn Model.floor(self, store: Int) -> i128 {
+fn Model.limit(self, rules: Rules, store: Int) -> i128 {
+  var limit = @goods[store].limit
+  for boost in rules.boosts {
+    :room(extra) = boost.extra else continue
+    if extra.store == store and boost.from <= @tick < boost.until { limit += extra.items * item }
+  }
+
+  min(limit, 1_000_000_000_000_000_000 * item)
+}
+
+fn Model.floor(self, rules: Rules, store: Int) -> i128 {
   var share: i128 = 0
   for at, upgrade in @queue {
     if upgrade.progress > 0 or (at == 0 and @starts.has(@tick)) { continue }
@@ -221,7 +263,7 @@ fn Model.floor(self, store: Int) -> i128 {
     break
   }
 
-  min(max(@goods[store].reserve, share), @goods[store].limit)
+  min(max(@goods[store].reserve, share), @limit(rules, store))
 }
 
 fn Model.run(edit self, rules: Rules, workshop: Int, floors: [i128]) {
@@ -250,13 +292,13 @@ fn Model.run(edit self, rules: Rules, workshop: Int, floors: [i128]) {
   }
 }
 
-fn tidy(edit good: Good, floor: i128, was_supplied: Bool) {
+fn tidy(edit good: Good, limit: i128, floor: i128, was_supplied: Bool) {
   is_bare = was_supplied and floor <= good.stock < floor + 1_000_000
   good.stock += good.crumbs
   good.crumbs = 0
-  if good.stock > good.limit {
-    good.wasted += good.stock - good.limit
-    good.stock = good.limit
+  if good.stock > limit {
+    good.wasted += good.stock - limit
+    good.stock = limit
   }
 
   if is_bare and good.stock < floor + item {
