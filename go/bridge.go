@@ -17,6 +17,9 @@ static int64_t looping_workshop(idle_Problem problem) { return problem.looping_w
 static idle_Extra speed_extra(idle_ExtraSpeed speed) {
   return (idle_Extra){.kind = idle_Extra_speed, .speed = speed};
 }
+static idle_Extra room_extra(idle_ExtraRoom room) {
+  return (idle_Extra){.kind = idle_Extra_room, .room = room};
+}
 static idle_Effect speed_effect(idle_NewSpeed speed) {
   return (idle_Effect){.kind = idle_Effect_speed, .speed = speed};
 }
@@ -153,14 +156,14 @@ func (c *call) speed(owner string, speed Speed) C.idle_Speed {
 	}
 }
 
-func (c *call) store(good string) (to C.idle_Store) {
+func (c *call) store(good string, limit int64) (to C.idle_Store) {
 	store, owner := c.world.Stores[good], "store "+good
 	to.limit = c.number(owner, "Limit", store.Limit, 0, MaxItems)
-	to.stock.items = c.number(owner, "Stock.Items", store.Stock.Items, 0, store.Limit)
+	to.stock.items = c.number(owner, "Stock.Items", store.Stock.Items, 0, limit)
 	to.stock.parts = c.number(owner, "Stock.Parts", store.Stock.Parts, 0, PartsPerItem-1)
 	to.crumbs = c.number(owner, "Crumbs", store.Crumbs, 0, PartsPerItem-1)
 	to.reserve = c.number(owner, "Reserve", store.Reserve, 0, MaxItems)
-	if store.Stock.Items+(store.Stock.Parts+store.Crumbs+PartsPerItem-1)/PartsPerItem > store.Limit {
+	if store.Stock.Items+(store.Stock.Parts+store.Crumbs+PartsPerItem-1)/PartsPerItem > limit {
 		c.refuse("%s: its Parts and Crumbs take it over its Limit", owner)
 	}
 	return to
@@ -168,10 +171,22 @@ func (c *call) store(good string) (to C.idle_Store) {
 
 func (c *call) boost(boost Boost) (to C.idle_Boost) {
 	to.from, to.until = C.int64_t(boost.From), C.int64_t(boost.Until)
-	to.extra = C.speed_extra(C.idle_ExtraSpeed{
-		workshop: c.find("a boost", c.workshops, "workshop", boost.Workshop),
-		percent:  c.number("a boost of "+boost.Workshop, "ExtraPercent", boost.ExtraPercent, 0, math.MaxInt64),
-	})
+	switch {
+	case boost.Store == "" && boost.ExtraRoom == 0:
+		to.extra = C.speed_extra(C.idle_ExtraSpeed{
+			workshop: c.find("a boost", c.workshops, "workshop", boost.Workshop),
+			percent:  c.number("a boost of "+boost.Workshop, "ExtraPercent", boost.ExtraPercent, 0, math.MaxInt64),
+		})
+	case boost.Store == "":
+		c.refuse("a boost of workshop %q: ExtraRoom is only for a Store", boost.Workshop)
+	case boost.Workshop == "" && boost.ExtraPercent == 0:
+		to.extra = C.room_extra(C.idle_ExtraRoom{
+			store: c.find("a boost", c.stores, "store for", boost.Store),
+			items: c.number("a boost of store "+boost.Store, "ExtraRoom", boost.ExtraRoom, 0, MaxItems),
+		})
+	default:
+		c.refuse("a boost of store %s: it can't have a Workshop or an ExtraPercent too", boost.Store)
+	}
 	return to
 }
 
@@ -214,7 +229,10 @@ func (c *call) rules() (rules C.idle_Rules) {
 
 func (c *call) state() (state C.idle_State) {
 	state.tick = c.number("world", "Tick", c.world.Tick, 0, math.MaxInt64)
-	state.stores.data, state.stores.size = lend(c, c.goods, c.store)
+	limits := c.world.Limits()
+	state.stores.data, state.stores.size = lend(c, c.goods, func(good string) C.idle_Store {
+		return c.store(good, limits[good])
+	})
 	state.speeds.data, state.speeds.size = lend(c, c.world.Workshops, func(w Workshop) C.idle_Speed {
 		return c.speed("workshop "+w.Name, w.Speed)
 	})
@@ -294,6 +312,6 @@ func (c *call) explain(problem C.idle_Problem) error {
 		name := c.world.Workshops[C.looping_workshop(problem)].Name
 		return fmt.Errorf("%w: workshop %q is part of a loop", ErrInvalid, name)
 	}
-	// The other problems are wrong positions, which only this file could have made.
-	return fmt.Errorf("%w: it was passed a wrong position (problem %d)", ErrStopped, problem.kind)
+	// The others are wrong positions or an overfull store, which only a slip in this file could pass on.
+	return fmt.Errorf("%w: it was passed a wrong position or stock (problem %d)", ErrStopped, problem.kind)
 }

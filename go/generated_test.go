@@ -66,7 +66,7 @@ func (g generator) workshopOf(world World) string {
 func (g generator) boost(world World) Boost {
 	from := world.Tick - 10 + g.Int63n(50)
 	percent := g.orHuge(g.oneOf(0, 33, 100, 250), 1e9, math.MaxInt64)
-	return Boost{g.workshopOf(world), percent, from, from - 2 + g.Int63n(30)}
+	return Boost{Workshop: g.workshopOf(world), ExtraPercent: percent, From: from, Until: from - 2 + g.Int63n(30)}
 }
 
 // An upgrade may share its name with another, and may have been started.

@@ -7,7 +7,7 @@ import "errors"
 // PartsPerItem is how many parts make a whole item.
 const PartsPerItem = 6_227_020_800_000
 
-// MaxItems is the most that a limit, a reserve, a cost, a speed or a total can be.
+// MaxItems is the most that a limit, extra room, a reserve, a cost, a speed or a total can be.
 const MaxItems = 1_000_000_000_000_000_000
 
 // MaxCount is the most of a good that one batch can take or give.
@@ -28,14 +28,15 @@ type World struct {
 // An Amount is some whole items, and the parts of one more. A player is usually shown just Items.
 type Amount struct{ Items, Parts int64 }
 
-// A Store holds one kind of good. Stock and Crumbs together can't be more than Limit.
+// A Store holds one kind of good. Stock and Crumbs together can't be more than its limit, which is
+// its own Limit and any ExtraRoom that boosts give it at the time.
 type Store struct {
-	Limit  int64 // In items.
+	Limit  int64 // In items. A boost never changes it.
 	Stock  Amount
 	Crumbs int64 // Parts that are set aside for now. Start it at 0, and save it with the rest.
 
 	// Whole items that workshops may not use, though an upgrade may spend them. It may be more than
-	// Limit, and then workshops only get what wouldn't fit.
+	// the limit, and then workshops only get what wouldn't fit.
 	Reserve int64 `json:",omitempty"`
 }
 
@@ -52,12 +53,18 @@ type Workshop struct {
 // A Speed is so many Batches in so many Ticks, spread evenly over them.
 type Speed struct{ Batches, Ticks int64 }
 
-// A Boost speeds up a workshop from the tick From, up to but not including Until. An ExtraPercent of
-// 100 doubles its speed, and boosts that overlap add up.
+// A Boost lasts from the tick From, up to but not including Until. It names either a Workshop or a
+// Store, and boosts that overlap add up.
 type Boost struct {
-	Workshop     string
-	ExtraPercent int64
-	From, Until  int64
+	Workshop     string // This workshop is faster
+	ExtraPercent int64  // by this much, where 100 doubles its speed,
+
+	// or this store holds this many more whole items, up to MaxItems in all. When the boost ends,
+	// whatever no longer fits is wasted.
+	Store     string `json:",omitempty"`
+	ExtraRoom int64  `json:",omitempty"`
+
+	From, Until int64
 }
 
 // An Upgrade is paid for on the first tick when it's next in line and affordable, and takes effect
@@ -70,7 +77,7 @@ type Upgrade struct {
 	Workshop string // This workshop gets
 	Speed    Speed  // this speed,
 	Store    string // or this store gets
-	Limit    int64  // this limit, unless it has a higher one.
+	Limit    int64  // this limit of its own, unless its own is higher.
 
 	// Whether to hold its Cost back from the workshops, while it's the first in the queue that's
 	// unpaid. That can delay it, if it also costs something that's made from a saved good.
@@ -98,10 +105,10 @@ type Totals struct {
 	Made   Amount // By workshops, including what was then wasted.
 	Used   Amount // By workshops.
 	Spent  Amount // On upgrades.
-	Wasted Amount // Because the store was full.
+	Wasted Amount // Because the store was full, or its extra room ended.
 
 	// How many ticks ended with the stock below that tick's floor, so that workshops got none of it.
-	// The floor is the larger of the Reserve and any Cost that's being saved up, but at most the Limit.
+	// The floor is the larger of the Reserve and any Cost that's being saved up, but at most the limit.
 	TicksBelowFloor int64
 }
 
@@ -112,6 +119,21 @@ var (
 	ErrTooLarge      = errors.New("idle: a speed or a total is more than 10^18 items")
 	ErrStopped       = errors.New("idle: the library stopped") // It has a bug, or ran out of memory.
 )
+
+// Limits returns how many items each store can hold at the world's Tick, with its extra room. They're
+// the limits to show a player.
+func (world World) Limits() Goods {
+	limits := make(Goods, len(world.Stores))
+	for good, store := range world.Stores {
+		limits[good] = store.Limit
+	}
+	for _, boost := range world.Boosts {
+		if boost.Store != "" && boost.From <= world.Tick && world.Tick < boost.Until {
+			limits[boost.Store] = min(limits[boost.Store]+boost.ExtraRoom, MaxItems)
+		}
+	}
+	return limits
+}
 
 // Advance plays the ticks from world.Tick up to until, which is the Tick of the world that it
 // returns. It doesn't change its argument, and any number of goroutines may call it at once.

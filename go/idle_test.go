@@ -120,7 +120,7 @@ func TestRefusals(t *testing.T) {
 		{func(w *World) { w.Stores["juice"] = Store{Limit: 1, Stock: Amount{1, 1}} }, ErrInvalid, "over its Limit"},
 		{func(w *World) { w.Stores["juice"] = Store{Limit: 1, Stock: Amount{-1, 0}} }, ErrInvalid, "store juice: Stock.Items is -1"},
 		{func(w *World) { w.Boosts = []Boost{{Workshop: "mill"}} }, ErrInvalid, `no workshop "mill"`},
-		{func(w *World) { w.Boosts = []Boost{{"press", -1, 0, 1}} }, ErrInvalid, "ExtraPercent is -1"},
+		{func(w *World) { w.Boosts = []Boost{{Workshop: "press", ExtraPercent: -1, Until: 1}} }, ErrInvalid, "ExtraPercent is -1"},
 		{func(w *World) { w.Queue = []Upgrade{{Ticks: 1}} }, ErrInvalid, "needs either"},
 		{func(w *World) { w.Queue = []Upgrade{{Ticks: 1, Store: "juice", Workshop: "press"}} }, ErrInvalid, "needs either"},
 		{func(w *World) { w.Queue = []Upgrade{{Ticks: 1, Store: "jam"}} }, ErrInvalid, `no store for "jam"`},
@@ -157,7 +157,10 @@ func TestEveryRangeEndsWhereItShould(t *testing.T) {
 		{"press: juice", 1, 1e6, func(w *World, n int64) { w.Workshops[1].Outputs["juice"] = n }},
 		{"press: Speed.Batches", 0, 1e18, func(w *World, n int64) { w.Workshops[1].Speed.Batches = n }},
 		{"press: Speed.Ticks", 1, most, func(w *World, n int64) { w.Workshops[1].Speed.Ticks = n }},
-		{"press: ExtraPercent", 0, most, func(w *World, n int64) { w.Boosts = []Boost{{"press", n, math.MinInt64, most}} }},
+		{"press: ExtraPercent", 0, most, func(w *World, n int64) { w.Boosts[0].ExtraPercent = n }},
+		{"juice: ExtraRoom", 0, 1e18, func(w *World, n int64) { w.Boosts[1].ExtraRoom = n }},
+		{"juice: Stock.Items", 0, 1005, func(w *World, n int64) { w.Stores["juice"] = Store{1000, Amount{n, 0}, 0, 0} }},
+		{"store juice", 0, 5, func(w *World, n int64) { w.Stores["juice"] = Store{1000, Amount{1004, PartsPerItem - 5}, n, 0} }},
 		{"tank: juice", 0, 1e18, func(w *World, n int64) { w.Queue[0].Cost = Goods{"juice": n} }},
 		{"tank: Ticks", 1, most, func(w *World, n int64) { w.Queue[0].Ticks = n }},
 		{"tank: Progress", 0, 2, func(w *World, n int64) { w.Queue[0].Progress = n }},
@@ -168,6 +171,10 @@ func TestEveryRangeEndsWhereItShould(t *testing.T) {
 		// One past the largest int64 wraps round to the smallest, which is out of range too.
 		for _, n := range []int64{test.low - 1, test.low, test.high, test.high + 1} {
 			world := farm()
+			world.Boosts = []Boost{
+				{Workshop: "press", From: math.MinInt64, Until: most},
+				{Store: "juice", ExtraRoom: 5, From: math.MinInt64, Until: most},
+			}
 			world.Queue = []Upgrade{
 				{Name: "tank", Ticks: 3, Store: "juice", Limit: 2000},
 				{Name: "crank", Ticks: 3, Workshop: "press", Speed: Speed{1, 2}},

@@ -30,7 +30,8 @@ func estate(size int) World {
 		world.Workshops = append(world.Workshops, Workshop{name(at), inputs, Goods{name(at): upTo(19)}, Speed{upTo(3), upTo(120)}})
 
 		from := upTo(threeWeeks)
-		world.Boosts = append(world.Boosts, Boost{name(random.Intn(size)), upTo(200), from, from + upTo(86_400)})
+		boost := Boost{Workshop: name(random.Intn(size)), ExtraPercent: upTo(200), From: from, Until: from + upTo(86_400)}
+		world.Boosts = append(world.Boosts, boost)
 
 		upgrade := Upgrade{Cost: Goods{"coins": upTo(300_000)}, Ticks: upTo(threeWeeks / int64(size))}
 		if at%2 == 0 {

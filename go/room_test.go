@@ -1,0 +1,107 @@
+package idle
+
+import (
+	"encoding/json"
+	"errors"
+	"slices"
+	"strings"
+	"testing"
+)
+
+var barn = Boost{Store: "wood", ExtraRoom: 60, Until: 12_000}
+
+// The woodpile is small and there's no saw, so wood spills unless there's extra room.
+func smallYard(boosts ...Boost) World {
+	world := yard(Store{Limit: 40})
+	world.Workshops, world.Boosts = world.Workshops[:1], boosts
+	return world
+}
+
+func TestABarnIsSavedUntilItEnds(t *testing.T) {
+	want, account := advance(t, smallYard(barn), 9000)
+	expectEqual(t, want.Stores["wood"], Store{Limit: 40, Stock: Amount{Items: 100}})
+	expectEqual(t, account.Goods["wood"].Wasted, Amount{Items: 50})
+	expectEqual(t, want.Boosts, []Boost{barn})
+	expectEqual(t, want.Limits(), Goods{"wood": 100, "planks": 100})
+
+	world, _ := advance(t, smallYard(barn), 4800)
+	expectStock(t, world, 80, 0)
+	world, _ = advance(t, reloaded(world), 9000)
+	expectEqual(t, world, want)
+
+	// A game that's saved just as the barn ends has lost both it and its wood, and can go on.
+	world, account = advance(t, reloaded(world), 12_000)
+	expectEqual(t, account.Goods["wood"].Wasted, Amount{Items: 50 + 60})
+	expectEqual(t, len(world.Boosts), 0)
+	expectEqual(t, world.Limits(), Goods{"wood": 40, "planks": 100})
+	world, _ = advance(t, reloaded(world), 12_001)
+	expectStock(t, world, 40, 0)
+}
+
+func TestABarnPaysForAShed(t *testing.T) {
+	world := smallYard(Boost{Store: "wood", ExtraRoom: 60, Until: 6000})
+	world.Queue = []Upgrade{{Name: "shed", Cost: Goods{"wood": 90}, Ticks: 60, Store: "planks", Limit: 1000}}
+	world, account := advance(t, world, 9000)
+	expectEqual(t, account.Started, []Start{{"shed", 5400}})
+	expectEqual(t, account.Goods["wood"].Wasted, Amount{Items: 20})
+	expectStock(t, world, 40, 0)
+	expectEqual(t, len(world.Boosts), 0)
+}
+
+func TestTheLargestBarnsDoNotOverflow(t *testing.T) {
+	world := smallYard(slices.Repeat([]Boost{{Store: "wood", ExtraRoom: MaxItems, Until: 12_000}}, 20)...)
+	world.Stores["wood"] = Store{Limit: MaxItems, Stock: Amount{Items: MaxItems}}
+	world, account := advance(t, world, 60)
+	expectStock(t, world, MaxItems, 0)
+	expectEqual(t, account.Goods["wood"].Wasted, Amount{Items: 1})
+	expectEqual(t, world.Limits()["wood"], int64(MaxItems))
+}
+
+func TestAWrongBarnIsNamed(t *testing.T) {
+	for boost, message := range map[Boost]string{
+		{Store: "wood", ExtraRoom: -1}:                      "store wood: ExtraRoom is -1",
+		{Store: "wood", ExtraRoom: MaxItems + 1}:            "store wood: ExtraRoom is 1000000000000000001",
+		{Store: "wood", ExtraRoom: 60, Workshop: "copse"}:   "store wood: it can't have",
+		{Store: "wood", ExtraRoom: 60, ExtraPercent: 1}:     "store wood: it can't have",
+		{Store: "wood", Workshop: "copse", ExtraPercent: 1}: "store wood: it can't have",
+		{Store: "stone", ExtraRoom: 60}:                     `no store for "stone"`,
+		{Workshop: "copse", ExtraRoom: 60}:                  `workshop "copse": ExtraRoom`,
+		{Workshop: "copse", ExtraRoom: -1}:                  `workshop "copse": ExtraRoom`,
+	} {
+		// It's wrong even if it has ended.
+		for _, boost.Until = range []int64{0, 12_000} {
+			_, _, err := Advance(smallYard(boost), 60)
+			if !errors.Is(err, ErrInvalid) || !strings.Contains(err.Error(), message) {
+				t.Errorf("%+v: got %v, want it to be invalid with %q", boost, err, message)
+			}
+		}
+	}
+}
+
+func TestAStoreIsNotTrimmedIfTheServerTakesItsBarnAway(t *testing.T) {
+	world, _ := advance(t, smallYard(barn), 4800)
+	for _, boosts := range [][]Boost{
+		nil,
+		{{Store: "wood", ExtraRoom: 60, Until: 4800}},
+		{{Store: "wood", ExtraRoom: 60, From: 4801, Until: 12_000}},
+	} {
+		world.Boosts = boosts
+		_, _, err := Advance(world, 9000)
+		if !errors.Is(err, ErrInvalid) || !strings.Contains(err.Error(), "store wood: Stock.Items is 80") {
+			t.Errorf("%+v: got %v", boosts, err)
+		}
+	}
+}
+
+func TestABoostWithNoNameIsStillAWorkshops(t *testing.T) {
+	world := smallYard(Boost{ExtraPercent: 100, Until: 600})
+	world.Workshops[0].Name, world.Stores[""] = "", Store{Limit: 5}
+	world, _ = advance(t, world, 600)
+	expectStock(t, world, 20, 0)
+}
+
+func TestAWorkshopsBoostIsSavedAsItAlwaysWas(t *testing.T) {
+	saved, err := json.Marshal(Boost{Workshop: "copse", ExtraPercent: 50, From: 1, Until: 2})
+	expectEqual(t, err, nil)
+	expectEqual(t, string(saved), `{"Workshop":"copse","ExtraPercent":50,"From":1,"Until":2}`)
+}
