@@ -16,6 +16,7 @@ type generator struct {
 	*rand.Rand
 	huge      bool // Whether numbers are sometimes as large as they can be.
 	holdsBack bool // Whether goods are sometimes held back.
+	rents     bool // Whether most boosts give extra room.
 }
 
 func (g generator) oneOf(choices ...int64) int64 { return choices[g.Intn(len(choices))] }
@@ -65,6 +66,11 @@ func (g generator) workshopOf(world World) string {
 // A boost may have ended already, or end before it begins.
 func (g generator) boost(world World) Boost {
 	from := world.Tick - 10 + g.Int63n(50)
+	if g.rents && g.Intn(4) > 0 {
+		goods := slices.Sorted(maps.Keys(world.Stores))
+		from, room := g.oneOf(from, world.Tick), g.orHuge(g.oneOf(0, 1, 1, 2, 7, 25), MaxItems-1, MaxItems)
+		return Boost{Store: goods[g.Intn(len(goods))], ExtraRoom: room, From: from, Until: from - 2 + g.Int63n(30)}
+	}
 	percent := g.orHuge(g.oneOf(0, 33, 100, 250), 1e9, math.MaxInt64)
 	return Boost{Workshop: g.workshopOf(world), ExtraPercent: percent, From: from, Until: from - 2 + g.Int63n(30)}
 }
@@ -168,6 +174,11 @@ func casesIn(before, after World, account Account, err error) map[string]bool {
 	wasBelowForSome := func(t Totals) bool { return 0 < t.TicksBelowFloor && t.TicksBelowFloor < after.Tick-before.Tick }
 	passedPaid := finished > 1 && slices.ContainsFunc(before.Queue[1:finished], isPaid)
 	stores := slices.Collect(maps.Values(after.Stores))
+	isInUse := func(b Boost) bool { return before.Stores[b.Store].Stock.Items > before.Stores[b.Store].Limit }
+	isEmptied := func(b Boost) bool {
+		return isInUse(b) && b.Until == after.Tick && after.Stores[b.Store].Stock.Items < before.Stores[b.Store].Stock.Items
+	}
+	holdsAReserve := func(s Store) bool { return s.Reserve > s.Limit && s.Stock.Items == s.Reserve }
 	return map[string]bool{
 		"a loop":                       errors.Is(err, ErrInvalid),
 		"a number that's too large":    errors.Is(err, ErrTooLarge),
@@ -181,13 +192,16 @@ func casesIn(before, after World, account Account, err error) map[string]bool {
 		"saving behind a paid upgrade": len(after.Queue) > 1 && isPaid(after.Queue[0]) && isMarked(after.Queue[1]),
 		"some ticks below a floor":     slices.ContainsFunc(slices.Collect(maps.Values(account.Goods)), wasBelowForSome),
 		"a mark behind an unpaid one":  len(after.Queue) > 1 && !isPaid(after.Queue[0]) && isMarked(after.Queue[1]),
+		"goods saved in rented room":   slices.ContainsFunc(before.Boosts, isInUse),
+		"a barn that's just emptied":   err == nil && slices.ContainsFunc(before.Boosts, isEmptied),
+		"a reserve in rented room":     slices.ContainsFunc(stores, holdsAReserve),
 	}
 }
 
 func TestAgreesWithTheModel(t *testing.T) {
 	seen := map[string]int{}
-	for seed := range int64(3000) {
-		g := generator{rand.New(rand.NewSource(seed)), seed%4 == 0, seed >= 1500}
+	for seed := range int64(6000) {
+		g := generator{rand.New(rand.NewSource(seed)), seed%4 == 0, seed%3000 >= 1500, seed >= 3000}
 		world := g.world()
 		for range 5 {
 			g.holdBack(&world)

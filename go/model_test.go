@@ -114,6 +114,34 @@ func (m *model) tick(turns []int) {
 		m.build()
 	}
 	m.world.Tick++
+	for good := range m.world.Stores {
+		m.spill(good)
+	}
+}
+
+// limit returns the parts that a store can hold in this tick.
+func (m *model) limit(good string) *big.Int {
+	items := big.NewInt(m.world.Stores[good].Limit)
+	for _, boost := range m.world.Boosts {
+		if boost.Store == good && boost.From <= m.world.Tick && m.world.Tick < boost.Until {
+			items.Add(items, big.NewInt(boost.ExtraRoom))
+		}
+	}
+	if items.Cmp(big.NewInt(1e18)) > 0 {
+		return product(item, 1e18)
+	}
+	return items.Mul(items, item)
+}
+
+// spill wastes what was in rented room that's gone.
+func (m *model) spill(good string) {
+	store, totals := m.world.Stores[good], m.account.Goods[good]
+	held, limit := new(big.Int).Add(inParts(store.Stock), big.NewInt(store.Crumbs)), m.limit(good)
+	if held.Cmp(limit) > 0 {
+		m.add(&totals.Wasted, held.Sub(held, limit))
+		store.Stock, store.Crumbs = m.amount(limit), 0
+	}
+	m.world.Stores[good], m.account.Goods[good] = store, totals
 }
 
 // start pays for the first upgrade if that's due, and says whether it's being built.
@@ -154,7 +182,7 @@ func (m *model) floors(building bool) map[string]*big.Int {
 	}
 	floors := map[string]*big.Int{}
 	for good, store := range m.world.Stores {
-		floors[good] = product(item, min(max(store.Reserve, saving[good]), store.Limit))
+		floors[good] = product(item, min(max(store.Reserve, saving[good]), m.amount(m.limit(good)).Items))
 	}
 	return floors
 }
@@ -198,7 +226,7 @@ func (m *model) work(workshop Workshop, onHand, floors map[string]*big.Int, supp
 
 func (m *model) tidy(good string, left, floor *big.Int, supplied bool) {
 	store, totals := m.world.Stores[good], m.account.Goods[good]
-	held, limit := new(big.Int).Add(left, big.NewInt(store.Crumbs)), product(item, store.Limit)
+	held, limit := new(big.Int).Add(left, big.NewInt(store.Crumbs)), m.limit(good)
 	if held.Cmp(limit) > 0 {
 		m.add(&totals.Wasted, new(big.Int).Sub(held, limit))
 		held = limit
