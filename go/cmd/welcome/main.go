@@ -98,13 +98,13 @@ func report(to io.Writer, before, after idle.World, account idle.Account) error 
 	out := bufio.NewWriter(to) // Its Flush returns the error of any write.
 	fmt.Fprintf(out, "Caught up %d ticks in %d jumps.\n\n", after.Tick-before.Tick, account.Jumps)
 
-	goods := slices.Sorted(maps.Keys(after.Stores))
+	goods, limits := slices.Sorted(maps.Keys(after.Stores)), after.Limits()
 	table := tabwriter.NewWriter(out, 0, 0, 2, ' ', tabwriter.AlignRight)
 	fmt.Fprintln(table, "good\tmade\tused\tspent\twasted\tin store\t")
 	for _, good := range goods {
 		totals, store := account.Goods[good], after.Stores[good]
 		fmt.Fprintf(table, "%s\t%d\t%d\t%d\t%d\t%d/%d\t\n", good, totals.Made.Items, totals.Used.Items,
-			totals.Spent.Items, totals.Wasted.Items, store.Stock.Items, store.Limit)
+			totals.Spent.Items, totals.Wasted.Items, store.Stock.Items, limits[good])
 	}
 	if err := table.Flush(); err != nil {
 		return err

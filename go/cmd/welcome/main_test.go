@@ -53,6 +53,24 @@ func TestOnlyStoresThatWereBelowTheirFloorsAreReported(t *testing.T) {
 	}
 }
 
+func TestTheBoostedLimitIsShownUntilTheBarnEnds(t *testing.T) {
+	path := savedGame(t, contents(t, "barn.json"))
+	for _, visit := range []struct {
+		away time.Duration
+		row  string
+	}{
+		{4800, "wood    80     0      0       0    80/100\n"},
+		{4200, "wood    70     0      0      50   100/100\n"},
+		{3000, "wood    50     0      0     110     40/40\n"},
+		{60, "wood     1     0      0       1     40/40\n"},
+	} {
+		var out strings.Builder
+		if err := welcome(&out, path, visit.away*time.Second, path); err != nil || !strings.Contains(out.String(), visit.row) {
+			t.Fatalf("want %q, got %v, and\n%s", visit.row, err, out.String())
+		}
+	}
+}
+
 func TestDailyVisitsSaveTheSameGame(t *testing.T) {
 	visit := func(from string, away time.Duration, to string) string {
 		if err := welcome(io.Discard, from, away, to); err != nil {
