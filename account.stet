@@ -86,10 +86,13 @@ pub fn Ledger.record_work(edit self, flows: [Flow], trends: [Trend], ticks: Int)
 
   for store, flow in flows {
     edit tally = @tallies[store]
-    tally.made = add_times(tally.made, flow.made, ticks)
-    tally.used = add_times(tally.used, flow.used, ticks)
-    tally.wasted = add_times(tally.wasted, trends[store].wasted, ticks)
-    if trends[store].is_below_floor { tally.ticks_below_floor += ticks }
+    trend = trends[store]
+
+    // Many of these are nothing, and testing for that costs less than multiplying.
+    if flow.made != 0 { tally.made = add_times(tally.made, flow.made, ticks) }
+    if flow.used != 0 { tally.used = add_times(tally.used, flow.used, ticks) }
+    if trend.wasted != 0 { tally.wasted = add_times(tally.wasted, trend.wasted, ticks) }
+    if trend.is_below_floor { tally.ticks_below_floor += ticks }
   }
 }
 

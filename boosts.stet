@@ -72,6 +72,11 @@ pub fn limits(stores: [Store], boosts: [Boost], tick: Int) -> List<Items> {
   found
 }
 
+// Says whether some extra room begins or ends at this tick.
+pub fn room_changes(boosts: [Boost], tick: Int) -> Bool {
+  boosts.any(boost => boost.extra is :room(_) and (boost.from == tick or boost.until == tick))
+}
+
 // Returns how many ticks from this one have the same boosts.
 pub fn ticks_unchanged(boosts: [Boost], tick: Int) -> i128 {
   claim result >= 1

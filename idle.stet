@@ -118,6 +118,7 @@ fn catch_up(rules: Rules, order: [Size], edit state: State, until: Int) -> Accou
   claim if succeeds { result.jumps <= most_jumps }
 
   var ledger = Ledger(state.stores.size), jumps = 0
+  var limits = boosts.limits(state.stores, rules.boosts, state.tick)
   while state.tick < until {
     spec played = state.tick - saved.tick
 
@@ -143,7 +144,7 @@ fn catch_up(rules: Rules, order: [Size], edit state: State, until: Int) -> Accou
 
     spec from = state.tick
     proof ticks_add_up(saved.game(), rules, order, from - saved.tick, until - from)
-    state.jump(rules, order, until, edit ledger)
+    state.jump(rules, order, until, edit limits, edit ledger)
     proof ticks_add_up(saved.game(), rules, order, from - saved.tick, state.tick - from)
     proof jump_counts(saved.game(), rules, order, from - saved.tick, state.tick - from)
     jumps += 1

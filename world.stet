@@ -1,7 +1,7 @@
 // A whole game, and how time passes in it.
 
 import ./account { Ledger }
-import ./amounts { TooLarge }
+import ./amounts { Items, TooLarge }
 import ./boosts { Boost }
 import ./rulebook { Game, Sums, cost_of, is_affordable, is_too_large }
 import ./sound { is_sound, later_ticks_only_add }
@@ -64,9 +64,16 @@ spec fn overspends(game: Game, ledger: Ledger) -> Bool {
 }
 
 // Moves to the next turning point, or to `until` if that's sooner. It works out one tick, and
-// repeats it for as long as nothing fills, empties, starts or finishes.
-pub fn State.jump(edit self, rules: Rules, order: [Size], until: Tick, edit ledger: Ledger)
-    fails TooLarge {
+// repeats it for as long as nothing fills, empties, starts or finishes. `limits` are those of
+// the next tick to be played, and are kept from one jump to the next since they seldom change.
+pub fn State.jump(
+  edit self,
+  rules: Rules,
+  order: [Size],
+  until: Tick,
+  edit limits: List<Items>,
+  edit ledger: Ledger,
+) fails TooLarge {
   spec game = (old self).game()
   proved require @fits(rules), flows_forward(order, rules.recipes)
   proved require @tick < until, ledger.tallies.size == @stores.size, ledger.counts_at_most(@tick)
@@ -95,7 +102,6 @@ pub fn State.jump(edit self, rules: Rules, order: [Size], until: Tick, edit ledg
   proof first_tick_overfills(game, rules, order, until - game.tick, ledger)
   is_building = @start_upgrade(edit ledger)
   paces = boosts.paces(@speeds, rules.boosts, @tick)
-  limits = boosts.limits(@stores, rules.boosts, @tick)
   floors = floors_of(@stores, limits, if is_building { @queue[1..] } else { @queue[..] })
   flows = workshops.work(rules.recipes, order, paces, @stores, floors)
   trends = trends_of(@stores, limits, floors, flows)
@@ -109,13 +115,16 @@ pub fn State.jump(edit self, rules: Rules, order: [Size], until: Tick, edit ledg
   follow(edit @stores, trends, ticks)
   ledger.record_work(flows, trends, ticks)
   @tick += ticks
-  if is_building { @build(ticks) }
-  @spill(rules, edit ledger)
+  is_finished = is_building and @build(ticks)
+  if is_finished or boosts.room_changes(rules.boosts, @tick) {
+    limits = boosts.limits(@stores, rules.boosts, @tick)
+    @spill(limits, edit ledger)
+  }
 }
 
-// Wastes whatever doesn't fit under the next tick's limits, now that some rented room may be gone.
-fn State.spill(edit self, rules: Rules, edit ledger: Ledger) fails TooLarge {
-  for at, limit in boosts.limits(@stores, rules.boosts, @tick) {
+// Wastes whatever doesn't fit under these limits, now that some rented room may be gone.
+fn State.spill(edit self, limits: [Items], edit ledger: Ledger) fails TooLarge {
+  for at, limit in limits {
     if @stores[at].is_over(limit) { ledger.record_spill(at, @stores[at].spill(limit)) }
   }
 }
@@ -184,8 +193,9 @@ fn State.start_upgrade(edit self, edit ledger: Ledger) -> Bool fails TooLarge {
   true
 }
 
-// Works on the first upgrade for some ticks, which mustn't be more than it has left.
-fn State.build(edit self, ticks: Int) {
+// Works on the first upgrade for some ticks, which mustn't be more than it has left. Returns
+// whether that finished it.
+fn State.build(edit self, ticks: Int) -> Bool {
   proved require @queue.size > 0, ticks >= 0
   proved require every upgrade in @queue { upgrade.is_sound(@stores.size, @speeds.size) }
   claim @game() == built_for((old self).game(), ticks)
@@ -193,7 +203,9 @@ fn State.build(edit self, ticks: Int) {
 
   if ticks < @queue[0].ticks - @queue[0].progress {
     @queue[0].progress += ticks
+    false
   } else {
     @queue.remove(0).effect.apply(edit @stores, edit @speeds)
+    true
   }
 }

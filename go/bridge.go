@@ -156,8 +156,9 @@ func (c *call) speed(owner string, speed Speed) C.idle_Speed {
 	}
 }
 
-func (c *call) store(good string, limit int64) (to C.idle_Store) {
+func (c *call) store(good string, room int64) (to C.idle_Store) {
 	store, owner := c.world.Stores[good], "store "+good
+	limit := store.limitWith(room)
 	to.limit = c.number(owner, "Limit", store.Limit, 0, MaxItems)
 	to.stock.items = c.number(owner, "Stock.Items", store.Stock.Items, 0, limit)
 	to.stock.parts = c.number(owner, "Stock.Parts", store.Stock.Parts, 0, PartsPerItem-1)
@@ -229,9 +230,9 @@ func (c *call) rules() (rules C.idle_Rules) {
 
 func (c *call) state() (state C.idle_State) {
 	state.tick = c.number("world", "Tick", c.world.Tick, 0, math.MaxInt64)
-	limits := c.world.Limits()
+	room := c.world.extraRoom()
 	state.stores.data, state.stores.size = lend(c, c.goods, func(good string) C.idle_Store {
-		return c.store(good, limits[good])
+		return c.store(good, room[good])
 	})
 	state.speeds.data, state.speeds.size = lend(c, c.world.Workshops, func(w Workshop) C.idle_Speed {
 		return c.speed("workshop "+w.Name, w.Speed)

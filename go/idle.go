@@ -123,17 +123,25 @@ var (
 // Limits returns how many items each store can hold at the world's Tick, with its extra room. They're
 // the limits to show a player.
 func (world World) Limits() Goods {
-	limits := make(Goods, len(world.Stores))
+	limits, room := Goods{}, world.extraRoom()
 	for good, store := range world.Stores {
-		limits[good] = store.Limit
-	}
-	for _, boost := range world.Boosts {
-		if boost.Store != "" && boost.From <= world.Tick && world.Tick < boost.Until {
-			limits[boost.Store] = min(limits[boost.Store]+boost.ExtraRoom, MaxItems)
-		}
+		limits[good] = store.limitWith(room[good])
 	}
 	return limits
 }
+
+// extraRoom returns what boosts give stores at the world's Tick. It leaves out those that get none.
+func (world World) extraRoom() Goods {
+	room := Goods{}
+	for _, boost := range world.Boosts {
+		if boost.Store != "" && boost.From <= world.Tick && world.Tick < boost.Until {
+			room[boost.Store] = min(room[boost.Store]+boost.ExtraRoom, MaxItems)
+		}
+	}
+	return room
+}
+
+func (store Store) limitWith(room int64) int64 { return min(store.Limit+room, MaxItems) }
 
 // Advance plays the ticks from world.Tick up to until, which is the Tick of the world that it
 // returns. It doesn't change its argument, and any number of goroutines may call it at once.
