@@ -1,9 +1,9 @@
 // A boost speeds up one workshop, or enlarges one store, for a while.
 
-import ./amounts { Items, Parts, TooLarge, max_items }
-import ./rulebook { extra_percent, is_too_large, pace_of, paces_of }
+import ./amounts { Items, Parts, TooLarge, max_items, parts_per_item }
+import ./rulebook { extra_percent, is_too_large, limits_of, pace_of, paces_of }
 import ./steady { have_same_boosts }
-import ./stores { Store, forever }
+import ./stores { Store, all_in_parts, forever, goods_of }
 import ./workshops { Speed }
 
 pub type Percent = Int where it >= 0
@@ -19,8 +19,17 @@ pub type Extra = speed(ExtraSpeed) | room(ExtraRoom)
 // It applies to the ticks in from..until, and boosts that overlap add up.
 pub data Boost { extra: Extra, from: Int, until: Int }
 
+pub spec fn Boost.is_sound(self, store_count: Int, workshop_count: Int) -> Bool {
+  match @extra {
+    :speed(extra) => extra.workshop < workshop_count
+    :room(extra) => extra.store < store_count
+  }
+}
+
 // Says whether the boost names a store or a workshop that exists.
 pub fn Boost.is_valid(self, store_count: Size, workshop_count: Size) -> Bool {
+  claim result == @is_sound(store_count, workshop_count)
+
   match @extra {
     :speed(extra) => extra.workshop < workshop_count
     :room(extra) => extra.store < store_count
@@ -62,8 +71,14 @@ pub fn limits(stores: [Store], boosts: [Boost], tick: Int) -> List<Items> {
     if boost.extra is :room(extra) { extra.store < stores.size }
   }
 
+  claim all_in_parts(result) == limits_of(goods_of(stores), boosts, tick)
+
   var found: List<Items> = stores.map(store => store.limit)
-  for boost in boosts {
+  for at, boost in boosts {
+    invariant every store, limit in found {
+      limit * parts_per_item == limits_of(goods_of(stores), boosts[..at], tick)[store]
+    }
+
     if boost.from <= tick < boost.until and boost.extra is :room(extra) {
       found[extra.store] = min(found[extra.store] + extra.items, max_items)
     }

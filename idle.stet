@@ -8,6 +8,7 @@ import ./boosts
 import ./order { Loop, work_order }
 import ./rulebook { depends_on, has_loop, turn_order }
 import ./steady { ticks_add_up }
+import ./stores { all_in_parts }
 import ./turning { flows_forward, jump_counts }
 import ./world { Rules, State }
 
@@ -32,7 +33,8 @@ pub type Problem =
   // A speed, or a total in the account, came to more than `max_items`.
   | too_large
 
-// A player is only turned away for a wrong name, a clock that went back, a loop or a huge number.
+// A player is only turned away for a wrong name, an overfull store, a clock that went back, a loop
+// or a huge number.
 pub spec fn is_playable(rules: Rules, saved: State, until: Int) -> Bool {
   saved.fits(rules)
     and saved.tick <= until
@@ -80,13 +82,14 @@ export fn advance(rules: Rules, saved: State, until: Int) -> Outcome fails Probl
   claim if fails :wrong_speed_count { saved.speeds.size != rules.recipes.size }
   claim if fails :bad_recipe(at) { not rules.recipes[at].is_sound(saved.stores.size) }
   claim if fails :bad_boost(at) {
-    not rules.boosts[at].is_valid(saved.stores.size, rules.recipes.size)
+    not rules.boosts[at].is_sound(saved.stores.size, rules.recipes.size)
   }
 
   claim if fails :bad_upgrade(at) {
     not saved.queue[at].is_sound(saved.stores.size, rules.recipes.size)
   }
 
+  claim if fails :overfull_store(at) { saved.is_overfull(rules, at) }
   claim if fails :looping_workshop(workshop) { depends_on(rules.recipes, workshop, workshop) }
   claim if fails :too_large {
     saved.game().outgrows(rules, turn_order(rules.recipes), until - saved.tick)
@@ -124,6 +127,7 @@ fn catch_up(rules: Rules, order: [Size], edit state: State, until: Int) -> Accou
 
     // The state is always that of playing every tick so far.
     invariant state.game() == saved.game().played(rules, order, played)
+    invariant all_in_parts(limits) == state.game().limits(rules)
 
     // So is the ledger, and no speed has been too high.
     invariant ledger.starts == saved.game().starts_over(rules, order, played)

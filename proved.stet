@@ -4,9 +4,9 @@ import ./account { Totals }
 import ./amounts { parts_per_item }
 import ./boosts { Boost }
 import ./idle { advance, is_playable }
-import ./rulebook { Game, cost_of, extra_percent, paces_of, turn_order }
+import ./rulebook { Game, cost_of, extra_percent, extra_room, paces_of, turn_order }
 import ./sound { is_sound, later_ticks_only_add, tick_is_sound, ticks_are_sound }
-import ./steady { ticks_add_up }
+import ./steady { same_room, ticks_add_up }
 import ./stores { Store }
 import ./upgrades { Upgrade }
 import ./world { Rules, State }
@@ -85,16 +85,51 @@ pub spec fn contents(store: Store) -> Int {
   store.stock.items * parts_per_item + store.stock.parts + store.crumbs
 }
 
+// Returns the whole items that a boost adds to a store's limit in a tick.
+pub spec fn room_from(boost: Boost, store: Int, tick: Int) -> Int {
+  :room(extra) = boost.extra else return 0
+  if extra.store == store and boost.from <= tick < boost.until { extra.items } else { 0 }
+}
+
+// Returns the parts that a store can hold in the state's next tick, as a player would work them
+// out.
+pub spec fn limit_of(rules: Rules, state: State, store: Int) -> Int {
+  require 0 <= store < state.stores.size
+
+  rented = rules.boosts.sum(boost => room_from(boost, store, state.tick))
+  min(state.stores[store].limit + rented, 1_000_000_000_000_000_000) * parts_per_item
+}
+
+// The rulebook's limits are those.
+proof fn limits_follow_the_game(rules: Rules, state: State) {
+  claim every store in 0..state.stores.size {
+    state.game().limits(rules)[store] == limit_of(rules, state, store)
+  }
+
+  room_adds_up(rules.boosts, state.tick)
+}
+
+proof fn room_adds_up(boosts: [Boost], tick: Int) {
+  claim every store: Int {
+    extra_room(boosts, store, tick)
+      == boosts.sum(boost => room_from(boost, store, tick)) * parts_per_item
+  }
+
+  if boosts.size > 0 { room_adds_up(boosts[..boosts.size - 1], tick) }
+}
+
 // No store is ever returned with less than nothing in it, or with more than its limit.
 pub proof fn stores_stay_in_bounds(rules: Rules, saved: State, until: Int) {
   claim if advance(rules, saved, until) returns after {
-    every store in after.state.stores {
+    every at, store in after.state.stores {
       store.stock.items >= 0
         and store.stock.parts >= 0
         and store.crumbs >= 0
-        and contents(store) <= store.limit * parts_per_item
+        and contents(store) <= limit_of(rules, after.state, at)
     }
   }
+
+  if advance(rules, saved, until) returns after { limits_follow_the_game(rules, after.state) }
 }
 
 pub spec fn net_gain(totals: Totals) -> Int {
@@ -127,12 +162,19 @@ proof fn ticks_balance(game: Game, rules: Rules, order: [Size], ticks: Int, stor
   if ticks > 0 { ticks_balance(game, rules, order, ticks - 1, store) }
 }
 
-// A tick only wastes a good if it leaves that store holding all that its limit allowed.
+// A tick only wastes a good if it leaves that store holding all that its limit allowed, or all
+// that it now allows if some room has just ended.
 pub proof fn only_a_full_store_wastes(rules: Rules, saved: State, store: Size) {
   require store < saved.stores.size, saved.tick < Int.max_value()
   claim if advance(rules, saved, saved.tick + 1) returns after
       and after.account.totals[store].wasted.total() > 0 {
-    contents(after.state.stores[store]) == saved.stores[store].limit * parts_per_item
+    contents(after.state.stores[store])
+      == min(limit_of(rules, saved, store), limit_of(rules, after.state, store))
+  }
+
+  limits_follow_the_game(rules, saved)
+  if advance(rules, saved, saved.tick + 1) returns after {
+    limits_follow_the_game(rules, after.state)
   }
 }
 
@@ -148,11 +190,11 @@ pub spec fn is_saved_for(state: State, at: Int) -> Bool {
 }
 
 // Says whether this many parts are a store's floor in the state's next tick.
-pub spec fn is_floor(state: State, store: Int, floor: Int) -> Bool {
+pub spec fn is_floor(rules: Rules, state: State, store: Int, floor: Int) -> Bool {
   require 0 <= store < state.stores.size
 
   reserve = state.stores[store].reserve * parts_per_item
-  limit = state.stores[store].limit * parts_per_item
+  limit = limit_of(rules, state, store)
   if any at in 0..state.queue.size { is_saved_for(state, at) } {
     any at, upgrade in state.queue {
       is_saved_for(state, at) and floor == min(max(reserve, cost_of(upgrade.costs, store)), limit)
@@ -163,26 +205,37 @@ pub spec fn is_floor(state: State, store: Int, floor: Int) -> Bool {
 }
 
 // The rulebook's floors are the ones that a player would work out from her saved game.
-pub proof fn floors_follow_the_game(state: State, store: Size) {
+pub proof fn floors_follow_the_game(rules: Rules, state: State, store: Size) {
   require store < state.stores.size
   require every upgrade in state.queue { upgrades.are_sound(upgrade.costs, state.stores.size) }
-  claim is_floor(state, store, state.game().floors()[store])
+  claim is_floor(rules, state, store, state.game().floors(rules)[store])
+
+  limits_follow_the_game(rules, state)
 }
 
 // Workshops only get what's above a floor, so a store that they took from ends the tick at its
-// floor or above. The account counts the tick just if the store ends it below.
+// floor or above. The account counts the tick just if the store ends it below. If some room ends
+// with the tick and takes the limit under that floor, this is so of the store before it spilled.
 pub proof fn workshops_keep_above_the_floor(rules: Rules, saved: State, store: Size) {
   require store < saved.stores.size, saved.tick < Int.max_value()
   claim if advance(rules, saved, saved.tick + 1) returns after {
-    (floor, totals) = (saved.game().floors()[store], after.account.totals[store])
+    (floor, totals) = (saved.game().floors(rules)[store], after.account.totals[store])
     offered = saved.stores[store].stock.total() - totals.spent.total() + totals.made.total()
-    is_below = after.state.stores[store].stock.total() < floor
+    stock = after.state.stores[store].stock.total()
+    lost = if stock == limit_of(rules, after.state, store) < floor {
+      totals.wasted.total()
+    } else {
+      0
+    }
+
+    is_below = stock + lost < floor
     totals.used.total() <= max(offered - floor, 0)
       and not (is_below and totals.used.total() > 0)
       and totals.ticks_below_floor == if is_below { 1 } else { 0 }
   }
 
-  if advance(rules, saved, saved.tick + 1) succeeds {
+  if advance(rules, saved, saved.tick + 1) returns after {
+    limits_follow_the_game(rules, after.state)
     tick_is_sound(saved.game(), rules, turn_order(rules.recipes))
   }
 }
@@ -212,8 +265,9 @@ proof fn ticks_keep_reserves(game: Game, rules: Rules, order: [Size], ticks: Int
 
   require is_sound(game, rules), 0 <= store < game.goods.size
 
-  claim after.reserve == before.reserve, after.limit >= before.limit
-  claim after.stock + sums.spent >= min(min(before.reserve, before.limit), before.stock + sums.made)
+  claim after.reserve == before.reserve, after.own_limit >= before.own_limit
+  claim after.stock + sums.spent
+    >= min(min(before.reserve, before.own_limit), before.stock + sums.made)
 
   if ticks > 0 {
     ticks_keep_reserves(game, rules, order, ticks - 1, store)
@@ -248,9 +302,9 @@ proof fn ticks_keep_savings(game: Game, rules: Rules, order: [Size], ticks: Int,
   require game.queue.size > 0, game.queue[0].save_up, game.queue[0].progress == 0
   require game.starts_over(rules, order, ticks).is_empty()
 
-  claim after.queue == game.queue, after.goods[store].limit == before.limit
+  claim after.queue == game.queue, after.goods[store].own_limit == before.own_limit
   claim after.goods[store].stock
-    >= min(min(cost_of(game.queue[0].costs, store), before.limit), before.stock + made)
+    >= min(min(cost_of(game.queue[0].costs, store), before.own_limit), before.stock + made)
 
   if ticks > 0 {
     ticks_keep_savings(game, rules, order, ticks - 1, store)
@@ -336,6 +390,7 @@ pub proof fn ended_boosts_can_go(rules: Rules, fewer: Rules, saved: State, until
       }
   }
 
+  ended_boosts_add_no_room(rules.boosts, saved.tick, saved.tick)
   ticks_ignore_ended_boosts(
     saved.game(),
     rules,
@@ -373,6 +428,12 @@ proof fn ticks_ignore_ended_boosts(
 
     prove paces_of(last.speeds, fewer.boosts, last.tick)
       == paces_of(last.speeds, rules.boosts, last.tick)
+    ended_boosts_add_no_room(rules.boosts, game.tick, last.tick)
+    ended_boosts_add_no_room(rules.boosts, game.tick, last.tick + 1)
+    prove last.limits(fewer) == last.limits(rules)
+    worked = last.worked(rules, order)
+    prove last.worked(fewer, order) == worked
+    prove worked.limits(fewer) == worked.limits(rules)
   }
 }
 
@@ -383,6 +444,18 @@ proof fn ended_boosts_add_nothing(boosts: [Boost], saved: Int, workshop: Int, ti
 
   if boosts.size > 0 {
     ended_boosts_add_nothing(boosts[..boosts.size - 1], saved, workshop, tick)
+  }
+}
+
+proof fn ended_boosts_add_no_room(boosts: [Boost], saved: Int, tick: Int) {
+  require saved <= tick
+  claim every store: Int {
+    extra_room(boosts.filter(boost => boost.until > saved), store, tick)
+      == extra_room(boosts, store, tick)
+  }
+
+  if boosts.size > 0 {
+    ended_boosts_add_no_room(boosts[..boosts.size - 1], saved, tick)
   }
 }
 
@@ -420,6 +493,10 @@ proof fn settled_games_never_turn(game: Game, rules: Rules, order: [Size], ticks
         and extra_percent(rules.boosts, workshop, game.tick) == 0
     }
 
+    same_room(rules.boosts, game.tick, game.tick + 1)
+    same_room(rules.boosts, game.tick, last.tick)
+    same_room(rules.boosts, game.tick, now.tick)
+    prove last.limits(rules) == game.limits(rules) and now.limits(rules) == game.limits(rules)
     prove paces_of(game.speeds, rules.boosts, last.tick)
       == paces_of(game.speeds, rules.boosts, game.tick)
     prove paces_of(game.speeds, rules.boosts, now.tick)

@@ -11,27 +11,38 @@ import ./world { Rules }
 // Says whether these parts make more than 10^18 whole items.
 pub spec fn is_too_large(parts: Int) -> Bool { parts / parts_per_item > 1_000_000_000_000_000_000 }
 
-// A store, all in parts of an item.
-pub spec data Good { limit: Int, stock: Int, crumbs: Int, reserve: Int }
+// No limit is higher than these parts.
+pub spec fn highest_limit() -> Int { 1_000_000_000_000_000_000 * parts_per_item }
 
-pub spec fn Good.is_in_bounds(self) -> Bool {
-  @stock >= 0 and 0 <= @crumbs < parts_per_item and @stock + @crumbs <= @limit
+// A store, all in parts of an item. Its limit in a tick is its own and any extra room.
+pub spec data Good { own_limit: Int, stock: Int, crumbs: Int, reserve: Int }
+
+pub spec fn Good.is_in_bounds(self, limit: Int) -> Bool {
+  @stock >= 0 and 0 <= @crumbs < parts_per_item and @stock + @crumbs <= limit
 }
 
 // Returns what doesn't fit in a store at the end of a tick.
-pub spec fn Good.overflow(self, made: Int, used: Int) -> Int {
-  max(@stock + @crumbs + made - used - @limit, 0)
+pub spec fn Good.overflow(self, limit: Int, made: Int, used: Int) -> Int {
+  max(@stock + @crumbs + made - used - limit, 0)
 }
 
 // Returns a store at the end of a tick.
-pub spec fn Good.tidied(self, floor: Int, made: Int, used: Int) -> Good {
+pub spec fn Good.tidied(self, limit: Int, floor: Int, made: Int, used: Int) -> Good {
   left = @stock + made - used
-  held = left + @crumbs - @overflow(made, used)
+  held = left + @crumbs - @overflow(limit, made, used)
   if made > 0 and 0 <= left - floor < crumb_size and held - floor < parts_per_item {
     Good { ..self, stock: floor, crumbs: held - floor }
   } else {
     Good { ..self, stock: held, crumbs: 0 }
   }
+}
+
+// Returns what a store holds above a limit that has fallen.
+pub spec fn Good.excess(self, limit: Int) -> Int { max(@stock + @crumbs - limit, 0) }
+
+// Returns the store without that.
+pub spec fn Good.spilled(self, limit: Int) -> Good {
+  if @excess(limit) > 0 { Good { ..self, stock: limit, crumbs: 0 } } else { self }
 }
 
 pub spec fn stock_of(goods: [Good], store: Int) -> Int {
@@ -175,6 +186,22 @@ pub spec fn paces_of(speeds: [Speed], boosts: [Boost], tick: Int) -> [Int] {
     .map(workshop => pace_of(speeds[workshop], 100 + extra_percent(boosts, workshop, tick)))
 }
 
+// Returns the parts that boosts add to a store's limit in a tick.
+pub spec fn extra_room(boosts: [Boost], store: Int, tick: Int) -> Int {
+  claim result >= 0
+
+  boost = boosts.last() else return 0
+  others = extra_room(boosts[..boosts.size - 1], store, tick)
+  :room(extra) = boost.extra else return others
+  applies = extra.store == store and boost.from <= tick < boost.until
+  others + if applies { extra.items * parts_per_item } else { 0 }
+}
+
+pub spec fn limits_of(goods: [Good], boosts: [Boost], tick: Int) -> [Int] {
+  range_list(0, goods.size)
+    .map(store => min(goods[store].own_limit + extra_room(boosts, store, tick), highest_limit()))
+}
+
 pub spec fn cost_of(costs: [Cost], store: Int) -> Int {
   claim result >= 0
 
@@ -194,7 +221,10 @@ pub spec fn with_limits(goods: [Good], effect: Effect) -> [Good] {
   :limit(new) = effect else return goods
   if new.store >= goods.size { return goods }
   good = goods[new.store]
-  goods.with_item_at(new.store, Good { ..good, limit: max(good.limit, new.limit * parts_per_item) })
+  goods.with_item_at(new.store, Good {
+    ..good,
+    own_limit: max(good.own_limit, new.limit * parts_per_item),
+  })
 }
 
 pub spec fn with_speeds(speeds: [Speed], effect: Effect) -> [Speed] {
@@ -227,24 +257,33 @@ pub spec fn saved_for(queue: [Upgrade]) -> [Cost] {
 }
 
 // Returns each store's floor while these costs are being saved for.
-pub spec fn floors_for(costs: [Cost], goods: [Good]) -> [Int] {
+pub spec fn floors_for(costs: [Cost], goods: [Good], limits: [Int]) -> [Int] {
+  require limits.size == goods.size
+
   range_list(0, goods.size)
-    .map(store => min(max(goods[store].reserve, cost_of(costs, store)), goods[store].limit))
+    .map(store => min(max(goods[store].reserve, cost_of(costs, store)), limits[store]))
+}
+
+// Returns what each store can hold in this tick.
+pub spec fn Game.limits(self, rules: Rules) -> [Int] {
+  claim result.size == @goods.size
+
+  limits_of(@goods, rules.boosts, @tick)
 }
 
 // Returns what each store holds back from the workshops in this tick. An upgrade that starts in it
 // has been paid for, though it has no progress yet.
-pub spec fn Game.floors(self) -> [Int] {
+pub spec fn Game.floors(self, rules: Rules) -> [Int] {
   claim result.size == @goods.size
 
-  floors_for(saved_for(if @is_building() { @queue[1..] } else { @queue }), @paid())
+  floors_for(saved_for(if @is_building() { @queue[1..] } else { @queue }), @paid(), @limits(rules))
 }
 
-pub spec fn Game.spares(self) -> [Int] { spares_of(@paid(), @floors()) }
+pub spec fn Game.spares(self, rules: Rules) -> [Int] { spares_of(@paid(), @floors(rules)) }
 
 // Returns the work that's done in this tick.
 pub spec fn Game.work(self, rules: Rules, order: [Size]) -> [Job] {
-  carried_out(jobs_of(rules.recipes, order, paces_of(@speeds, rules.boosts, @tick)), @spares())
+  carried_out(jobs_of(rules.recipes, order, paces_of(@speeds, rules.boosts, @tick)), @spares(rules))
 }
 
 // Returns the game after one more tick of building.
@@ -265,20 +304,51 @@ pub spec fn Game.built(self) -> Game {
   }
 }
 
-pub spec fn all_tidied(goods: [Good], floors: [Int], done: [Job]) -> [Good] {
-  require floors.size == goods.size
+pub spec fn all_tidied(goods: [Good], limits: [Int], floors: [Int], done: [Job]) -> [Good] {
+  require limits.size == goods.size, floors.size == goods.size
 
-  range_list(0, goods.size)
-    .map(store => goods[store].tidied(floors[store], made_by(done, store), used_by(done, store)))
+  range_list(0, goods.size).map(
+    store => goods[store].tidied(
+      limits[store],
+      floors[store],
+      made_by(done, store),
+      used_by(done, store),
+    )
+  )
+}
+
+// Plays one tick, apart from losing any room that ends with it.
+pub spec fn Game.worked(self, rules: Rules, order: [Size]) -> Game {
+  claim result.tick == @tick + 1, result.goods.size == @goods.size
+
+  goods = all_tidied(@paid(), @limits(rules), @floors(rules), @work(rules, order))
+  tidied = Game { ..self, tick: @tick + 1, goods }
+  if @is_building() { tidied.built() } else { tidied }
+}
+
+pub spec fn all_spilled(goods: [Good], limits: [Int]) -> [Good] {
+  require limits.size == goods.size
+
+  range_list(0, goods.size).map(store => goods[store].spilled(limits[store]))
+}
+
+// Returns the game without whatever is above its limits.
+pub spec fn Game.spilled(self, rules: Rules) -> Game {
+  Game { ..self, goods: all_spilled(@goods, @limits(rules)) }
+}
+
+// Returns how much of one good that is.
+pub spec fn Game.excess(self, rules: Rules, store: Int) -> Int {
+  require 0 <= store < @goods.size
+
+  @goods[store].excess(@limits(rules)[store])
 }
 
 // Plays one tick.
 pub spec fn Game.next(self, rules: Rules, order: [Size]) -> Game {
   claim result.tick == @tick + 1, result.goods.size == @goods.size
 
-  goods = all_tidied(@paid(), @floors(), @work(rules, order))
-  worked = Game { ..self, tick: @tick + 1, goods }
-  if @is_building() { worked.built() } else { worked }
+  @worked(rules, order).spilled(rules)
 }
 
 // Plays each of some ticks.
@@ -313,9 +383,10 @@ pub spec fn Game.sums(self, rules: Rules, order: [Size], store: Int) -> Sums {
 
   (made, used) = (made_by(@work(rules, order), store), used_by(@work(rules, order), store))
   spent = if @starts() { cost_of(@queue[0].costs, store) } else { 0 }
-  (good, floor) = (@paid()[store], @floors()[store])
-  ticks_below_floor = if good.tidied(floor, made, used).stock < floor { 1 } else { 0 }
-  Sums { made, used, spent, wasted: good.overflow(made, used), ticks_below_floor }
+  (good, limit, floor) = (@paid()[store], @limits(rules)[store], @floors(rules)[store])
+  wasted = good.overflow(limit, made, used) + @worked(rules, order).excess(rules, store)
+  ticks_below_floor = if good.tidied(limit, floor, made, used).stock < floor { 1 } else { 0 }
+  Sums { made, used, spent, wasted, ticks_below_floor }
 }
 
 pub spec fn Game.sums_over(self, rules: Rules, order: [Size], ticks: Int, store: Int) -> Sums {
@@ -356,8 +427,8 @@ pub spec fn Game.outgrows(self, rules: Rules, order: [Size], ticks: Int) -> Bool
 // What one tick's work does to a store, in parts. What's missing from these was wasted.
 pub spec data Change { made: Int, used: Int, stock: Int, crumbs: Int }
 
-pub spec fn Good.change(self, floor: Int, made: Int, used: Int) -> Change {
-  after = @tidied(floor, made, used)
+pub spec fn Good.change(self, limit: Int, floor: Int, made: Int, used: Int) -> Change {
+  after = @tidied(limit, floor, made, used)
   Change { made, used, stock: after.stock - @stock, crumbs: after.crumbs - @crumbs }
 }
 
@@ -365,7 +436,8 @@ pub spec fn Game.change(self, rules: Rules, order: [Size], store: Int) -> Change
   require 0 <= store < @goods.size
 
   done = @work(rules, order)
-  @paid()[store].change(@floors()[store], made_by(done, store), used_by(done, store))
+  (limit, floor) = (@limits(rules)[store], @floors(rules)[store])
+  @paid()[store].change(limit, floor, made_by(done, store), used_by(done, store))
 }
 
 // Says whether a tick that changes a store like this brings it up to its floor, or makes it run out
@@ -382,8 +454,8 @@ pub spec fn Game.turns_store(self, rules: Rules, order: [Size], store: Int) -> B
 
   (after, change) = (@next(rules, order), @change(rules, order, store))
   after.change(rules, order, store) != change
-    or @paid()[store].passes_a_level(@floors()[store], change)
-    or after.paid()[store].passes_a_level(after.floors()[store], change)
+    or @paid()[store].passes_a_level(@floors(rules)[store], change)
+    or after.paid()[store].passes_a_level(after.floors(rules)[store], change)
 }
 
 // Says whether some store has come to hold its share of these costs.

@@ -1,8 +1,8 @@
 // The rulebook keeps a sound game sound: nobody takes what isn't there, so an account only grows.
 
 import ./rulebook {
-  Game, Good, Job, Sums, allowed, carried_out, cost_of, count_of, is_affordable, jobs_of, made_by,
-  on_hand, paces_of, stock_of, used_by,
+  Game, Good, Job, Sums, allowed, carried_out, cost_of, count_of, highest_limit, is_affordable,
+  jobs_of, made_by, on_hand, paces_of, stock_of, used_by,
 }
 import ./steady { ticks_add_up }
 import ./upgrades { Cost }
@@ -10,7 +10,11 @@ import ./workshops { Portion }
 import ./world { Rules }
 
 pub spec fn is_sound(game: Game, rules: Rules) -> Bool {
-  (every good in game.goods { good.is_in_bounds() and good.reserve >= 0 })
+  (every store, good in game.goods {
+    good.is_in_bounds(game.limits(rules)[store])
+      and 0 <= good.own_limit <= highest_limit()
+      and good.reserve >= 0
+  })
     and (every recipe in rules.recipes { recipe.is_sound(game.goods.size) })
     and every upgrade in game.queue { upgrades.are_sound(upgrade.costs, game.goods.size) }
 }
@@ -119,14 +123,16 @@ pub proof fn tick_is_sound(game: Game, rules: Rules, order: [Size]) {
   claim are_workable(jobs, game.goods.size), is_sound(game.next(rules, order), rules)
   claim every store in 0..game.goods.size {
     has_no_debts(game.sums(rules, order, store))
-      and keeps_floor(game.spares(), game.work(rules, order), store)
+      and keeps_floor(game.spares(rules), game.work(rules, order), store)
   }
 
-  prove every store in 0..game.goods.size { game.paid()[store].is_in_bounds() } by {
+  prove every store in 0..game.goods.size {
+    game.paid()[store].is_in_bounds(game.limits(rules)[store])
+  } by {
     if game.starts() { cost_is_in_stock(game.queue[0].costs, game.goods, store) }
   }
 
-  work_is_on_hand(jobs, game.spares())
+  work_is_on_hand(jobs, game.spares(rules))
 }
 
 // So do any number of ticks.

@@ -2,8 +2,8 @@
 
 import ./boosts { Boost }
 import ./rulebook {
-  Game, Good, Job, Sums, all_tidied, allowed, carried_out, cost_of, is_affordable, jobs_of, made_by,
-  on_hand, paces_of, used_by, with_limits, with_speeds,
+  Game, Good, Job, Sums, all_tidied, allowed, carried_out, cost_of, extra_room, is_affordable,
+  jobs_of, made_by, on_hand, paces_of, used_by, with_limits, with_speeds,
 }
 import ./stores { Flow, Trend, crumb_size }
 import ./upgrades { Upgrade }
@@ -37,12 +37,19 @@ pub spec fn offers_the_same(spare: Int, other: Int, made: Int) -> Bool {
 }
 
 // Says whether the tick that comes after `ticks` others of a trend follows it too.
-pub spec fn follows(good: Good, floor: Int, flow: Flow, trend: Trend, ticks: Int) -> Bool {
+pub spec fn follows(
+  good: Good,
+  limit: Int,
+  floor: Int,
+  flow: Flow,
+  trend: Trend,
+  ticks: Int,
+) -> Bool {
   now = drifted(good, trend, ticks)
   (spare, other) = (good.stock - floor, now.stock - floor)
   (is_as_good(spare, other, flow.needed) or offers_the_same(spare, other, flow.made))
-    and now.tidied(floor, flow.made, flow.used) == drifted(good, trend, ticks + 1)
-    and now.overflow(flow.made, flow.used) == trend.wasted
+    and now.tidied(limit, floor, flow.made, flow.used) == drifted(good, trend, ticks + 1)
+    and now.overflow(limit, flow.made, flow.used) == trend.wasted
     and (drifted(good, trend, ticks + 1).stock < floor) == trend.is_below_floor
 }
 
@@ -160,7 +167,14 @@ pub spec fn Stretch.lasts(self, ticks: Int) -> Bool {
     })
     and (every store, good in @game.paid() {
       every tick in 0..ticks {
-        follows(good, @game.floors()[store], @flows[store], @trends[store], tick)
+        follows(
+          good,
+          @game.limits(@rules)[store],
+          @game.floors(@rules)[store],
+          @flows[store],
+          @trends[store],
+          tick,
+        )
       }
     })
     and have_same_boosts(@rules.boosts, @game.tick, ticks)
@@ -184,9 +198,11 @@ pub spec fn queue_waits(
   }
 }
 
-// Returns where a jump of this many ticks lands.
-pub spec fn Stretch.landing(self, ticks: Int) -> Game {
-  if ticks <= 0 { return @game }
+// Returns the game after this many ticks, before it loses any room that ends with them.
+pub spec fn Stretch.worked(self, ticks: Int) -> Game {
+  require ticks >= 1
+  claim result.goods.size == @game.goods.size
+
   moved = Game {
     ..@game,
     tick: @game.tick + ticks,
@@ -196,16 +212,64 @@ pub spec fn Stretch.landing(self, ticks: Int) -> Game {
   if @game.is_building() { built_for(moved, ticks) } else { moved }
 }
 
+// Returns where a jump of this many ticks lands.
+pub spec fn Stretch.landing(self, ticks: Int) -> Game {
+  if ticks <= 0 { @game } else { @worked(ticks).spilled(@rules) }
+}
+
 // Returns a store's account of such a jump.
 pub spec fn Stretch.sums(self, ticks: Int, store: Int) -> Sums {
   require 0 <= store < @game.goods.size
 
+  excess = if ticks > 0 { @worked(ticks).excess(@rules, store) } else { 0 }
   Sums {
     made: @flows[store].made * ticks,
     used: @flows[store].used * ticks,
     spent: if ticks > 0 and @game.starts() { cost_of(@game.queue[0].costs, store) } else { 0 },
-    wasted: @trends[store].wasted * ticks,
+    wasted: @trends[store].wasted * ticks + excess,
     ticks_below_floor: if @trends[store].is_below_floor { ticks } else { 0 },
+  }
+}
+
+// A store's extra room only changes when one of the boosts that give some begins or ends.
+pub proof fn same_room(boosts: [Boost], from: Int, to: Int) {
+  require from <= to
+  require every boost in boosts {
+    boost.extra is :speed(_) or not (from < boost.from <= to or from < boost.until <= to)
+  }
+
+  claim every store: Int {
+    extra_room(boosts, store, to) == extra_room(boosts, store, from)
+  }
+
+  if boosts.size > 0 { same_room(boosts[..boosts.size - 1], from, to) }
+}
+
+// So nothing is lost after these ticks, unless that happens then or an upgrade changes a limit.
+pub proof fn room_is_kept(stretch: Stretch, ticks: Int, tick: Int) {
+  spec (game, rules) = (stretch.game, stretch.rules)
+  spec now = stretch.worked(tick)
+
+  require stretch.lasts(ticks), 1 <= tick <= ticks, now.queue.size == game.queue.size
+  require every boost in rules.boosts {
+    boost.extra is :speed(_) or (boost.from != now.tick and boost.until != now.tick)
+  }
+
+  claim now.limits(rules) == game.limits(rules), stretch.landing(tick) == now
+  claim every store in 0..game.goods.size { now.excess(rules, store) == 0 }
+
+  same_room(rules.boosts, game.tick, now.tick)
+  prove now.goods == all_drifted(game.paid(), stretch.trends, tick)
+  prove now.limits(rules) == game.limits(rules)
+  prove every store, good in game.paid() {
+    follows(
+      good,
+      game.limits(rules)[store],
+      game.floors(rules)[store],
+      stretch.flows[store],
+      stretch.trends[store],
+      tick - 1,
+    ) and now.excess(rules, store) == 0
   }
 }
 
@@ -218,18 +282,21 @@ pub proof fn tick_is_alike(stretch: Stretch, ticks: Int, tick: Int) {
 
   claim now.starts() == (tick == 0 and game.starts()), now.is_building() == game.is_building()
   claim now.paid() == all_drifted(game.paid(), stretch.trends, tick)
-  claim now.tick == game.tick + tick, now.speeds == game.speeds, now.floors() == game.floors()
+  claim now.tick == game.tick + tick, now.speeds == game.speeds
+  claim now.limits(stretch.rules) == game.limits(stretch.rules)
+  claim now.floors(stretch.rules) == game.floors(stretch.rules)
   claim now.is_too_fast(stretch.rules) == game.is_too_fast(stretch.rules)
   claim now.work(stretch.rules, stretch.order) == game.work(stretch.rules, stretch.order)
 
   boosts = stretch.rules.boosts
+  if tick > 0 { room_is_kept(stretch, ticks, tick) }
   prove now.starts() == (tick == 0 and game.starts())
 
   prove paces_of(now.speeds, boosts, now.tick) == paces_of(game.speeds, boosts, game.tick)
   same_work(
     jobs_of(stretch.rules.recipes, stretch.order, paces_of(game.speeds, boosts, game.tick)),
-    game.spares(),
-    now.spares(),
+    game.spares(stretch.rules),
+    now.spares(stretch.rules),
   )
 }
 
@@ -247,10 +314,16 @@ proof fn tick_extends(stretch: Stretch, ticks: Int, tick: Int) {
   }
 
   tick_is_alike(stretch, ticks, tick)
+  if tick > 0 { room_is_kept(stretch, ticks, tick) }
   paid = stretch.game.paid()
 
-  prove all_tidied(now.paid(), now.floors(), now.work(stretch.rules, stretch.order))
-    == all_drifted(paid, stretch.trends, tick + 1)
+  prove all_tidied(
+    now.paid(),
+    now.limits(stretch.rules),
+    now.floors(stretch.rules),
+    now.work(stretch.rules, stretch.order),
+  ) == all_drifted(paid, stretch.trends, tick + 1)
+  prove now.worked(stretch.rules, stretch.order) == stretch.worked(tick + 1)
 }
 
 // A jump gives the game and the account of playing each of its ticks.

@@ -1,7 +1,7 @@
 // A store holds one kind of good, up to a limit.
 
 import ./amounts { Amount, Fraction, Items, Parts, in_parts, parts_per_item }
-import ./rulebook { Good, spares_of }
+import ./rulebook { Good, highest_limit, spares_of }
 import ./steady { all_drifted, drifted, follows }
 import ./turning { trend_ends }
 
@@ -22,6 +22,8 @@ pub fn Store.is_over(self, limit: Items) -> Bool { @stock.total() + @crumbs > in
 // Empties the store down to a limit that it's over, and returns the parts that it lost.
 pub fn Store.spill(edit self, limit: Items) -> i128 {
   proved require @is_over(limit)
+  claim @good() == (old self).good().spilled(in_parts(limit))
+  claim result == (old self).good().excess(in_parts(limit))
 
   excess = @stock.total() + @crumbs - in_parts(limit)
   (@stock, @crumbs) = (Amount { items: limit }, 0)
@@ -30,7 +32,7 @@ pub fn Store.spill(edit self, limit: Items) -> i128 {
 
 pub spec fn Store.good(self) -> Good {
   Good {
-    limit: @limit * parts_per_item,
+    own_limit: @limit * parts_per_item,
     stock: @stock.items * parts_per_item + @stock.parts,
     crumbs: @crumbs,
     reserve: @reserve * parts_per_item,
@@ -39,7 +41,7 @@ pub spec fn Store.good(self) -> Good {
 
 pub spec fn goods_of(stores: [Store]) -> [Good] { stores.map(store => store.good()) }
 
-pub spec fn all_in_parts(floors: [Items]) -> [Int] { floors.map(floor => floor * parts_per_item) }
+pub spec fn all_in_parts(levels: [Items]) -> [Int] { levels.map(level => level * parts_per_item) }
 
 pub spec fn above_floors(stores: [Store], floors: [Items]) -> [Int] {
   require floors.size == stores.size
@@ -67,8 +69,8 @@ pub const forever: i128 = Int.max_value()
 // Returns the store as it is at the end of a tick, and what didn't fit in it.
 fn Store.settled(self, limit: Items, floor: Items, flow: Flow) -> (Store, i128) {
   require floor <= limit, flow.used <= @stock.total() + flow.made
-  claim result.0.good() == @good().tidied(in_parts(floor), flow.made, flow.used)
-  claim result.1 == @good().overflow(flow.made, flow.used)
+  claim result.0.good() == @good().tidied(in_parts(limit), in_parts(floor), flow.made, flow.used)
+  claim result.1 == @good().overflow(in_parts(limit), flow.made, flow.used)
 
   left = @stock.total() + flow.made - flow.used
   held = min(left + @crumbs, in_parts(limit))
@@ -88,14 +90,20 @@ fn Store.settled(self, limit: Items, floor: Items, flow: Flow) -> (Store, i128) 
 
 // Returns how the store changes for as long as this flow is repeated.
 fn Store.trend(self, limit: Items, floor: Items, flow: Flow) -> Trend {
+  proved require @good().is_in_bounds(in_parts(limit))
   proved require floor <= limit, flow.is_covered_by(@stock.total() - in_parts(floor))
   claim result.lasts >= 1, result.wasted >= 0
-  claim every ticks in 0..result.lasts { follows(@good(), in_parts(floor), flow, result, ticks) }
-  claim every ticks in 0..=result.lasts { drifted(@good(), result, ticks).is_in_bounds() }
+  claim every ticks in 0..result.lasts {
+    follows(@good(), in_parts(limit), in_parts(floor), flow, result, ticks)
+  }
+
+  claim every ticks in 0..=result.lasts {
+    drifted(@good(), result, ticks).is_in_bounds(in_parts(limit))
+  }
 
   // It's cut no shorter than it has to be.
   claim if result.lasts < forever and flow.needed == max(flow.used - flow.made, 0) {
-    trend_ends(@good(), in_parts(floor), flow, result, result.lasts)
+    trend_ends(@good(), in_parts(limit), in_parts(floor), flow, result, result.lasts)
   }
 
   (next, wasted) = @settled(limit, floor, flow)
@@ -112,7 +120,12 @@ fn Store.trend(self, limit: Items, floor: Items, flow: Flow) -> Trend {
     1
   } else if spare < 0 {
     // It keeps all that's made. The tick that reaches the floor may leave the workshops some.
-    max((-spare - 1) / gain, 1)
+    short_of_floor = (-spare - 1) / gain
+    prove every ticks in 0..short_of_floor {
+      spare <= spare + gain * ticks and spare + gain * (ticks + 1) < 0
+    }
+
+    max(short_of_floor, 1)
   } else if gain > 0 {
     // It fills, unless it was so low that it may have held a workshop back.
     if spare - flow.needed < crumb_size { 1 } else { (in_parts(limit) - stock) / gain }
@@ -134,7 +147,7 @@ fn Store.trend(self, limit: Items, floor: Items, flow: Flow) -> Trend {
 
 // Returns the store after some ticks of a trend, which has to last that long.
 fn Store.after(self, trend: Trend, ticks: Int) -> Store {
-  proved require drifted(@good(), trend, ticks).is_in_bounds()
+  proved require drifted(@good(), trend, ticks).is_in_bounds(highest_limit())
   claim result.good() == drifted(@good(), trend, ticks)
 
   Store {
@@ -147,23 +160,41 @@ fn Store.after(self, trend: Trend, ticks: Int) -> Store {
 pub fn trends_of(stores: [Store], limits: [Items], floors: [Items], flows: [Flow]) -> List<Trend> {
   proved require limits.size == stores.size, floors.size == stores.size, flows.size == stores.size
   proved require every at, flow in flows {
-    floors[at] <= limits[at] and flow.is_covered_by(stores[at].good().stock - in_parts(floors[at]))
+    stores[at].good().is_in_bounds(in_parts(limits[at]))
+      and floors[at] <= limits[at]
+      and flow.is_covered_by(stores[at].good().stock - in_parts(floors[at]))
   }
 
   claim result.size == stores.size, every trend in result { trend.lasts >= 1 and trend.wasted >= 0 }
   claim every at, trend in result {
     every ticks in 0..trend.lasts {
-      follows(stores[at].good(), in_parts(floors[at]), flows[at], trend, ticks)
+      follows(
+        stores[at].good(),
+        in_parts(limits[at]),
+        in_parts(floors[at]),
+        flows[at],
+        trend,
+        ticks,
+      )
     }
   }
 
   claim every at, trend in result {
-    every ticks in 0..=trend.lasts { drifted(stores[at].good(), trend, ticks).is_in_bounds() }
+    every ticks in 0..=trend.lasts {
+      drifted(stores[at].good(), trend, ticks).is_in_bounds(in_parts(limits[at]))
+    }
   }
 
   claim every at, trend in result {
     if trend.lasts < forever and flows[at].needed == max(flows[at].used - flows[at].made, 0) {
-      trend_ends(stores[at].good(), in_parts(floors[at]), flows[at], trend, trend.lasts)
+      trend_ends(
+        stores[at].good(),
+        in_parts(limits[at]),
+        in_parts(floors[at]),
+        flows[at],
+        trend,
+        trend.lasts,
+      )
     }
   }
 
@@ -174,7 +205,7 @@ pub fn trends_of(stores: [Store], limits: [Items], floors: [Items], flows: [Flow
 pub fn follow(edit stores: [Store], trends: [Trend], ticks: Int) {
   proved require trends.size == stores.size
   proved require every at, trend in trends {
-    drifted(stores[at].good(), trend, ticks).is_in_bounds()
+    drifted(stores[at].good(), trend, ticks).is_in_bounds(highest_limit())
   }
 
   claim goods_of(stores) == all_drifted(goods_of(old stores), trends, ticks)

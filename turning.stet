@@ -6,7 +6,8 @@ import ./rulebook {
 }
 import ./sound { is_sound, tick_is_sound, ticks_are_sound }
 import ./steady {
-  Stretch, all_drifted, drifted, jump_is_exact, needed_by, tick_is_alike, ticks_add_up,
+  Stretch, all_drifted, drifted, jump_is_exact, needed_by, room_is_kept, tick_is_alike,
+  ticks_add_up,
 }
 import ./stores { Flow, Trend }
 import ./upgrades { Upgrade }
@@ -58,7 +59,7 @@ pub proof fn needs_are_shortfalls(game: Game, rules: Rules, order: [Size]) {
 
   work_keeps_its_recipes(
     jobs_of(rules.recipes, order, paces_of(game.speeds, rules.boosts, game.tick)),
-    game.spares(),
+    game.spares(rules),
   )
   prove every store in 0..game.goods.size {
     needed_by(done, store) == max(used_by(done, store) - made_by(done, store), 0)
@@ -68,11 +69,18 @@ pub proof fn needs_are_shortfalls(game: Game, rules: Rules, order: [Size]) {
 }
 
 // Says whether a store couldn't have another tick of a trend after these, or passes a level.
-pub spec fn trend_ends(good: Good, floor: Int, flow: Flow, trend: Trend, ticks: Int) -> Bool {
+pub spec fn trend_ends(
+  good: Good,
+  limit: Int,
+  floor: Int,
+  flow: Flow,
+  trend: Trend,
+  ticks: Int,
+) -> Bool {
   (last, now) = (drifted(good, trend, ticks - 1), drifted(good, trend, ticks))
-  change = last.change(floor, flow.made, flow.used)
+  change = last.change(limit, floor, flow.made, flow.used)
   max(now.stock - floor + flow.made, 0) < flow.used
-    or now.change(floor, flow.made, flow.used) != change
+    or now.change(limit, floor, flow.made, flow.used) != change
     or last.passes_a_level(floor, change)
     or now.passes_a_level(floor, change)
 }
@@ -104,7 +112,8 @@ pub spec fn ends(stretch: Stretch, ticks: Int) -> Bool {
   })
     or queue_moves(game.queue, game.is_building(), game.paid(), stretch.trends, ticks)
     or any store, good in game.paid() {
-      trend_ends(good, game.floors()[store], stretch.flows[store], stretch.trends[store], ticks)
+      (limit, floor) = (game.limits(stretch.rules)[store], game.floors(stretch.rules)[store])
+      trend_ends(good, limit, floor, stretch.flows[store], stretch.trends[store], ticks)
     }
 }
 
@@ -125,12 +134,18 @@ pub proof fn jump_ends_at_a_turning_point(stretch: Stretch, ticks: Int) {
   tick_is_sound(after, rules, order)
   prove after == stretch.landing(ticks)
 
-  if after.queue.size == last.queue.size and not after.starts() {
+  boosts_stay = every boost in rules.boosts {
+    boost.from != after.tick and boost.until != after.tick
+  }
+
+  if boosts_stay and after.queue.size == last.queue.size { room_is_kept(stretch, ticks, ticks) }
+  if boosts_stay and after.queue.size == last.queue.size and not after.starts() {
     prove after.paid() == all_drifted(game.paid(), stretch.trends, ticks)
     prove every store, good in game.paid() {
       if trend_ends(
         good,
-        game.floors()[store],
+        game.limits(rules)[store],
+        game.floors(rules)[store],
         stretch.flows[store],
         stretch.trends[store],
         ticks,

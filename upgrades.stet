@@ -97,13 +97,15 @@ pub fn ticks_to_afford(costs: [Cost], stores: [Store], trends: [Trend]) -> i128 
 pub fn floors_of(stores: [Store], limits: [Items], waiting: [Upgrade]) -> List<Items> {
   proved require limits.size == stores.size
   proved require every upgrade in waiting { are_sound(upgrade.costs, stores.size) }
-  claim all_in_parts(result) == floors_for(saved_for(waiting), goods_of(stores))
+  claim all_in_parts(result)
+    == floors_for(saved_for(waiting), goods_of(stores), all_in_parts(limits))
 
   var floors: List<Items> = List.filled_by(stores.size, at => min(stores[at].reserve, limits[at]))
   if waiting.first_where(upgrade => upgrade.progress == 0) is some(next) and next.save_up {
     for at, cost in next.costs {
       invariant every store, floor in floors {
-        floor * parts_per_item == floors_for(next.costs[..at], goods_of(stores))[store]
+        floor * parts_per_item
+          == floors_for(next.costs[..at], goods_of(stores), all_in_parts(limits))[store]
       }
 
       prove cost_of(next.costs[..at], cost.store) == 0

@@ -1,12 +1,12 @@
 // A whole game, and how time passes in it.
 
 import ./account { Ledger }
-import ./amounts { Items, TooLarge }
+import ./amounts { Items, TooLarge, in_parts }
 import ./boosts { Boost }
-import ./rulebook { Game, Sums, cost_of, is_affordable, is_too_large }
+import ./rulebook { Game, Sums, all_spilled, cost_of, is_affordable, is_too_large }
 import ./sound { is_sound, later_ticks_only_add }
-import ./steady { Stretch, built_for, have_same_boosts, jump_is_exact, queue_waits }
-import ./stores { Store, Trend, follow, goods_of, trends_of }
+import ./steady { Stretch, built_for, have_same_boosts, jump_is_exact, queue_waits, room_is_kept }
+import ./stores { Store, Trend, all_in_parts, follow, goods_of, trends_of }
 import ./turning {
   ends, flows_forward, jump_ends_at_a_turning_point, needs_are_shortfalls, queue_moves,
 }
@@ -27,11 +27,20 @@ pub spec fn State.game(self) -> Game {
 }
 
 // Says whether everything that's named by its position exists.
-pub spec fn State.fits(self, rules: Rules) -> Bool {
+pub spec fn State.has_names(self, rules: Rules) -> Bool {
   @speeds.size == rules.recipes.size
     and (every recipe in rules.recipes { recipe.is_sound(@stores.size) })
-    and (every boost in rules.boosts { boost.is_valid(@stores.size, @speeds.size) })
+    and (every boost in rules.boosts { boost.is_sound(@stores.size, @speeds.size) })
     and (every upgrade in @queue { upgrade.is_sound(@stores.size, @speeds.size) })
+}
+
+// Says whether a store holds more than its limit for the next tick.
+pub spec fn State.is_overfull(self, rules: Rules, store: Int) -> Bool {
+  0 <= store < @stores.size and @game().excess(rules, store) > 0
+}
+
+pub spec fn State.fits(self, rules: Rules) -> Bool {
+  @has_names(rules) and every store in 0..@stores.size { not @is_overfull(rules, store) }
 }
 
 // Says whether playing these ticks would take a speed past 10^18, or a total that this ledger
@@ -77,8 +86,12 @@ pub fn State.jump(
   spec game = (old self).game()
   proved require @fits(rules), flows_forward(order, rules.recipes)
   proved require @tick < until, ledger.tallies.size == @stores.size, ledger.counts_at_most(@tick)
+  proved require all_in_parts(limits) == game.limits(rules)
   claim if succeeds { @fits(rules) and old @tick < @tick <= until }
-  claim if succeeds { ledger.counts_at_most(@tick) }
+  claim if succeeds {
+    ledger.counts_at_most(@tick) and all_in_parts(limits) == @game().limits(rules)
+  }
+
   claim if succeeds { @game() == game.played(rules, order, @tick - game.tick) }
   claim if succeeds {
     ledger.starts == old ledger.starts + game.starts_over(rules, order, @tick - game.tick)
@@ -116,22 +129,48 @@ pub fn State.jump(
   ledger.record_work(flows, trends, ticks)
   @tick += ticks
   is_finished = is_building and @build(ticks)
+  prove @game() == Stretch { rules, order, game, flows, trends }.worked(ticks)
   if is_finished or boosts.room_changes(rules.boosts, @tick) {
     limits = boosts.limits(@stores, rules.boosts, @tick)
     @spill(limits, edit ledger)
+  } else {
+    proof room_is_kept(Stretch { rules, order, game, flows, trends }, ticks, ticks)
   }
 }
 
 // Wastes whatever doesn't fit under these limits, now that some rented room may be gone.
 fn State.spill(edit self, limits: [Items], edit ledger: Ledger) fails TooLarge {
+  spec game = (old self).game()
+  proved require limits.size == @stores.size, ledger.tallies.size == @stores.size
+  claim if succeeds {
+    @game() == Game { ..game, goods: all_spilled(game.goods, all_in_parts(limits)) }
+  }
+
+  claim if succeeds {
+    every store, before in old ledger.tallies {
+      ledger.tallies[store].sums()
+        == before.sums().plus(Sums { wasted: game.goods[store].excess(in_parts(limits[store])) })
+    }
+  }
+
+  claim if fails {
+    any store, before in old ledger.tallies {
+      is_too_large(before.wasted + game.goods[store].excess(in_parts(limits[store])))
+    }
+  }
+
   for at, limit in limits {
+    invariant every store, good in game.goods {
+      @stores[store].good() == if store < at { good.spilled(in_parts(limits[store])) } else { good }
+    }
+
     if @stores[at].is_over(limit) { ledger.record_spill(at, @stores[at].spill(limit)) }
   }
 }
 
 // Returns how many ticks from this one are just like it.
 fn State.steady_ticks(self, rules: Rules, trends: [Trend], is_building: Bool, until: Tick) -> Int {
-  proved require @fits(rules), trends.size == @stores.size, @tick < until
+  proved require @has_names(rules), trends.size == @stores.size, @tick < until
   proved require every trend in trends { trend.lasts >= 1 }
   proved require if @queue.size > 0 and not is_building {
     not is_affordable(@queue[0].costs, goods_of(@stores))
@@ -198,7 +237,7 @@ fn State.start_upgrade(edit self, edit ledger: Ledger) -> Bool fails TooLarge {
 fn State.build(edit self, ticks: Int) -> Bool {
   proved require @queue.size > 0, ticks >= 0
   proved require every upgrade in @queue { upgrade.is_sound(@stores.size, @speeds.size) }
-  claim @game() == built_for((old self).game(), ticks)
+  claim @game() == built_for((old self).game(), ticks), result == (@queue.size < old @queue.size)
   claim every upgrade in @queue { upgrade.is_sound(@stores.size, @speeds.size) }
 
   if ticks < @queue[0].ticks - @queue[0].progress {
