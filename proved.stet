@@ -4,7 +4,7 @@ import ./account { Totals }
 import ./amounts { parts_per_item }
 import ./boosts { Boost }
 import ./idle { advance, is_playable }
-import ./rulebook { Game, cost_of, extra_percent, extra_room, paces_of, turn_order }
+import ./rulebook { Game, cost_of, extra_percent, extra_room, highest_limit, paces_of, turn_order }
 import ./sound { is_sound, later_ticks_only_add, tick_is_sound, ticks_are_sound }
 import ./steady { same_room, ticks_add_up }
 import ./stores { Store }
@@ -91,12 +91,16 @@ pub spec fn room_from(boost: Boost, store: Int, tick: Int) -> Int {
   if extra.store == store and boost.from <= tick < boost.until { extra.items } else { 0 }
 }
 
+pub spec fn rented_room(boosts: [Boost], store: Int, tick: Int) -> Int {
+  boosts.sum(boost => room_from(boost, store, tick))
+}
+
 // Returns the parts that a store can hold in the state's next tick, as a player would work them
 // out.
 pub spec fn limit_of(rules: Rules, state: State, store: Int) -> Int {
   require 0 <= store < state.stores.size
 
-  rented = rules.boosts.sum(boost => room_from(boost, store, state.tick))
+  rented = rented_room(rules.boosts, store, state.tick)
   min(state.stores[store].limit + rented, 1_000_000_000_000_000_000) * parts_per_item
 }
 
@@ -111,8 +115,7 @@ proof fn limits_follow_the_game(rules: Rules, state: State) {
 
 proof fn room_adds_up(boosts: [Boost], tick: Int) {
   claim every store: Int {
-    extra_room(boosts, store, tick)
-      == boosts.sum(boost => room_from(boost, store, tick)) * parts_per_item
+    extra_room(boosts, store, tick) == rented_room(boosts, store, tick) * parts_per_item
   }
 
   if boosts.size > 0 { room_adds_up(boosts[..boosts.size - 1], tick) }
@@ -175,6 +178,102 @@ pub proof fn only_a_full_store_wastes(rules: Rules, saved: State, store: Size) {
   limits_follow_the_game(rules, saved)
   if advance(rules, saved, saved.tick + 1) returns after {
     limits_follow_the_game(rules, after.state)
+  }
+}
+
+// However long the absence, if at least this much room is rented all through it and on the player's
+// return, nothing is wasted until what's made has filled that room, and no more than wouldn't fit.
+pub proof fn rented_room_fills_first(
+  rules: Rules,
+  saved: State,
+  until: Int,
+  store: Size,
+  room: Int,
+) {
+  require store < saved.stores.size
+  require every tick in saved.tick..=until { rented_room(rules.boosts, store, tick) >= room }
+  claim if advance(rules, saved, until) returns after {
+    (was, totals) = (saved.stores[store], after.account.totals[store])
+    space = min(was.limit + room, 1_000_000_000_000_000_000) * parts_per_item - contents(was)
+    totals.wasted.total() <= max(totals.made.total() - space, 0)
+  }
+
+  if advance(rules, saved, until) succeeds {
+    ticks_fill_room(saved.game(), rules, turn_order(rules.recipes), until - saved.tick, store, room)
+  }
+}
+
+proof fn ticks_fill_room(
+  game: Game,
+  rules: Rules,
+  order: [Size],
+  ticks: Int,
+  store: Int,
+  room: Int,
+) {
+  spec before = game.goods[store]
+  spec limit = min(before.own_limit + room * parts_per_item, highest_limit())
+  spec sums = game.sums_over(rules, order, ticks, store)
+
+  require is_sound(game, rules), 0 <= store < game.goods.size
+  require every tick in game.tick..=game.tick + ticks {
+    rented_room(rules.boosts, store, tick) >= room
+  }
+
+  claim sums.wasted <= max(before.stock + before.crumbs + sums.made - limit, 0)
+
+  if ticks > 0 {
+    last = game.played(rules, order, ticks - 1)
+    ticks_fill_room(game, rules, order, ticks - 1, store, room)
+    ticks_keep_reserves(game, rules, order, ticks - 1, store)
+    ticks_balance(game, rules, order, ticks, store)
+    ticks_are_sound(game, rules, order, ticks - 1)
+    tick_is_sound(last, rules, order)
+    room_adds_up(rules.boosts, last.tick)
+    room_adds_up(rules.boosts, last.tick + 1)
+    prove last.limits(rules)[store] >= limit
+    prove last.worked(rules, order).limits(rules)[store] >= limit
+  }
+}
+
+// Returns the highest of a limit and those that these upgrades give a store.
+pub spec fn raised(limit: Int, upgrades: [Upgrade], store: Int) -> Int {
+  upgrade = upgrades.last() else return limit
+  before = raised(limit, upgrades[..upgrades.size - 1], store)
+  if upgrade.effect is :limit(new) and new.store == store { max(before, new.limit) } else { before }
+}
+
+// Whatever is rented, a store's own limit is the one that it had, or that a finished upgrade names.
+pub proof fn only_upgrades_change_a_limit(rules: Rules, saved: State, until: Int, store: Size) {
+  require store < saved.stores.size
+  claim if advance(rules, saved, until) returns after {
+    finished = saved.queue[..saved.queue.size - after.state.queue.size]
+    after.state.stores[store].limit == raised(saved.stores[store].limit, finished, store)
+  }
+
+  (game, order, ticks) = (saved.game(), turn_order(rules.recipes), until - saved.tick)
+  ticks_raise_limits(game, rules, order, ticks, store, saved.stores[store].limit)
+}
+
+proof fn ticks_raise_limits(
+  game: Game,
+  rules: Rules,
+  order: [Size],
+  ticks: Int,
+  store: Int,
+  limit: Int,
+) {
+  spec after = game.played(rules, order, ticks)
+
+  require 0 <= store < game.goods.size, game.goods[store].own_limit == limit * parts_per_item
+
+  claim after.queue.size <= game.queue.size
+  claim after.goods[store].own_limit
+    == raised(limit, game.queue[..game.queue.size - after.queue.size], store) * parts_per_item
+
+  if ticks > 0 {
+    ticks_raise_limits(game, rules, order, ticks - 1, store, limit)
+    ticks_pay_once(game, rules, order, ticks - 1)
   }
 }
 
