@@ -127,7 +127,6 @@ fn catch_up(rules: Rules, order: [Size], edit state: State, until: Int) -> Accou
 
     // The state is always that of playing every tick so far.
     invariant state.game() == saved.game().played(rules, order, played)
-    invariant all_in_parts(limits) == state.game().limits(rules)
 
     // So is the ledger, and no speed has been too high.
     invariant ledger.starts == saved.game().starts_over(rules, order, played)
@@ -135,6 +134,9 @@ fn catch_up(rules: Rules, order: [Size], edit state: State, until: Int) -> Accou
     invariant every store, tally in ledger.tallies {
       tally.sums() == saved.game().sums_over(rules, order, played, store)
     }
+
+    // The limits that are kept between jumps are never stale.
+    invariant all_in_parts(limits) == state.game().limits(rules)
 
     // A count of ticks can't overflow, since it never gets ahead of the clock.
     invariant ledger.counts_at_most(state.tick)

@@ -109,8 +109,6 @@ proof fn limits_follow_the_game(rules: Rules, state: State) {
   claim every store in 0..state.stores.size {
     state.game().limits(rules)[store] == limit_of(rules, state, store)
   }
-
-  room_adds_up(rules.boosts, state.tick)
 }
 
 proof fn room_adds_up(boosts: [Boost], tick: Int) {
@@ -131,8 +129,6 @@ pub proof fn stores_stay_in_bounds(rules: Rules, saved: State, until: Int) {
         and contents(store) <= limit_of(rules, after.state, at)
     }
   }
-
-  if advance(rules, saved, until) returns after { limits_follow_the_game(rules, after.state) }
 }
 
 pub spec fn net_gain(totals: Totals) -> Int {
@@ -593,7 +589,6 @@ proof fn settled_games_never_turn(game: Game, rules: Rules, order: [Size], ticks
     }
 
     same_room(rules.boosts, game.tick, game.tick + 1)
-    same_room(rules.boosts, game.tick, last.tick)
     same_room(rules.boosts, game.tick, now.tick)
     prove last.limits(rules) == game.limits(rules) and now.limits(rules) == game.limits(rules)
     prove paces_of(game.speeds, rules.boosts, last.tick)

@@ -258,19 +258,8 @@ pub proof fn room_is_kept(stretch: Stretch, ticks: Int, tick: Int) {
   claim now.limits(rules) == game.limits(rules), stretch.landing(tick) == now
   claim every store in 0..game.goods.size { now.excess(rules, store) == 0 }
 
+  // The limits are still those that the last of the ticks left each store within.
   same_room(rules.boosts, game.tick, now.tick)
-  prove now.goods == all_drifted(game.paid(), stretch.trends, tick)
-  prove now.limits(rules) == game.limits(rules)
-  prove every store, good in game.paid() {
-    follows(
-      good,
-      game.limits(rules)[store],
-      game.floors(rules)[store],
-      stretch.flows[store],
-      stretch.trends[store],
-      tick - 1,
-    ) and now.excess(rules, store) == 0
-  }
 }
 
 // A tick inside a stretch starts no other upgrade, and does the same work as the first.
