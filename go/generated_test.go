@@ -213,6 +213,9 @@ func TestAgreesWithTheModel(t *testing.T) {
 				t.Fatalf("seed %d, advancing to %d from %+v\ngot  %+v %+v %v\nwant %+v %+v %v",
 					seed, until, before, got, account, err, want, wantAccount, wantErr)
 			}
+			for good, limit := range got.Limits() {
+				expectEqual(t, product(item, limit).String(), (&model{world: want}).limit(good).String())
+			}
 			scribble(got)
 			expectEqual(t, world, before)
 
