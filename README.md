@@ -80,9 +80,39 @@ still, as `go run ./cmd/welcome -away 80m cmd/welcome/yard.json` does.
 shed cost 50 planks as well, and the saw took 120 ticks. Unmarked, it would start at tick 6,000.
 Marked, it would start at 9,000, since the saw makes nothing until all 50 wood are in.
 
+## Renting room
+A boost can name a `Store` and some whole items of `ExtraRoom`, in place of a workshop and a
+percentage. In the ticks that it covers, the store's limit is that much higher, for floors too.
+
+```go
+world := idle.World{
+	Stores: map[string]idle.Store{"wood": {Limit: 40}},
+	Workshops: []idle.Workshop{
+		{Name: "copse", Outputs: idle.Goods{"wood": 1}, Speed: idle.Speed{Batches: 1, Ticks: 60}},
+	},
+	Boosts: []idle.Boost{{Store: "wood", ExtraRoom: 60, From: 0, Until: 12_000}},
+}
+
+world, _, err := idle.Advance(world, 9000)
+if err != nil {
+	log.Fatal(err)
+}
+fmt.Println(world.Stores["wood"].Stock.Items, world.Limits()["wood"], world.Stores["wood"].Limit)
+// 100 100 40
+```
+
+The `Limit` that's saved stays the store's own. An upgrade raises that one, and the room goes on top.
+Show the player `world.Limits()`, as `go run ./cmd/welcome -away 150m cmd/welcome/barn.json` does.
+
+**When the rent ends, whatever no longer fits is wasted.** At tick 12,000 this store is back to 40
+wood. So rent until after the player is back. To renew, raise `Until`, or add a boost that begins as
+this one ends, before advancing that far. To end a rent early, lower `Until` to `world.Tick + 1`. If
+the server just removes the boost, a store that's left over its limit is refused.
+
 ## Limits
-- Limits, reserves, costs and speeds go from 0 to 10^18, and a recipe's counts from 1 to 1,000,000. A
-  reserve may be above its store's limit.
+- Limits, extra room, reserves, costs and speeds go from 0 to 10^18, and a recipe's counts from 1 to
+  1,000,000. A reserve may be above its store's limit. Boosts that overlap add up, and a boosted limit
+  stops at 10^18.
 - An advance is refused if the world has a loop, a wrong name or a number out of range, if the clock
   went back, or if a boosted speed would pass 10^18 batches in a tick.
 - It's also refused if a total in its account would pass 10^18 items, as three weeks at 10^12 items a
@@ -100,7 +130,8 @@ Marked, it would start at 9,000, since the saw makes nothing until all 50 wood a
 ## What a tick does
 1. If the first upgrade in the queue hasn't started and the stores hold its cost, it's paid for and
    starts.
-2. Each store's floor is set. So saving passes to the next upgrade in the tick when one is paid for.
+2. Each store's limit is set, from its own and the boosts that cover the tick, and then its floor. So
+   saving passes to the next upgrade in the tick when one is paid for.
 3. Each workshop does one tick's share of its batches, or as much as its scarcest input allows. It
    may use only what's above a floor, counting what was made earlier in the tick. They go in their
    listed order, except that a workshop's suppliers go ahead of it: each turn is offered to the
@@ -111,6 +142,7 @@ Marked, it would start at 9,000, since the saw makes nothing until all 50 wood a
    supply stops, when there's stock to spare, when they make a whole item or when the store is left
    below its floor. If its stock is then still below the floor, the tick is counted.
 5. An upgrade that has now been built for all of its ticks takes effect.
+6. If rented room has ended, whatever doesn't fit under the next tick's limit is wasted.
 
 Crumbs are what let a starved workshop be jumped over. Without them, dividing 10 by 3 in each tick
 would go 3, 3, 4 for ever. They're always less than one item, and they stay in the store.
@@ -142,33 +174,38 @@ These are three weeks (1,814,400 ticks) of tangled chains, called from Go on one
 
 ## What's proved
 These are about the library's `advance`, for any world and any length of absence. rulebook.stet
-defines a tick, a floor, the order of turns, a loop and a turning point, and calls none of the
-library's code. It shares two constants with that code: the parts in an item, and the size of a
-crumb.
+defines a tick, a limit, a floor, the order of turns, a loop and a turning point, and calls none of
+the library's code. It shares two constants with that code: the parts in an item, and the size of a
+crumb. A limit includes any rented room, unless it's called the store's own.
 
 **What a player gets**
 - **An advance gives the state and the account of playing every tick,** in the rulebook's order.
 - **One long advance gives the same state as short ones,** and their accounts add up to its own. If
   the long one is accepted, so are they.
-- **No store goes negative or exceeds its limit.**
+- **No store goes negative or exceeds its limit,** even just as a rent ends.
+- **Rented room fills before anything spills.** Until the rent ends, no more is wasted than would be
+  if all that's made had to fit in the store and that room.
+- **Renting never changes a store's own limit.** It's the highest of the one that it had and those
+  that finished upgrades gave it.
 - **An upgrade starts at just the ticks when it's next in line, not yet started and affordable.**
   Upgrades leave the queue in order, and each is paid for once.
 - **No workshop takes a store below its floor, or takes from one that's below it:** in a tick, they
   use no more than its stock and what's made put above the floor. The account counts just the ticks
-  that end with the stock below it.
-- Over any absence, only an upgrade can take from a reserve. While a marked upgrade waits at the head
-  of the queue, each store keeps all that's made until it holds its share of the cost or is full.
+  that end with the stock below it, before any rented room is lost.
+- Over any absence, only an upgrade can take from as much of a reserve as fits in the store's own
+  limit. While a marked upgrade waits at the head of the queue, each store keeps all that's made
+  until it holds its share of the cost or reaches its own limit.
 - The account explains the change in every store to the last part, and a tick only wastes a good if
-  it leaves the store at the limit that it had during that tick.
+  it leaves the store at the limit that it had during that tick, or at the next tick's if that's lower.
 - Every workshop gets one turn in each tick, after all of its suppliers. It only goes ahead of an
   earlier listed rival if it supplies that rival or one listed earlier still, directly or through
   others.
 - Dropping the boosts that have ended changes no later state, start or total.
 
 **Who is refused**
-- **An advance is accepted exactly when** everything that it names exists and isn't named twice, the
-  clock hasn't gone back, there's no loop, and playing every tick would take no speed or total past
-  10^18.
+- **An advance is accepted exactly when** everything that it names exists and isn't named twice, no
+  saved store is over its limit, the clock hasn't gone back, there's no loop, and playing every tick
+  would take no speed or total past 10^18.
 - The reason for a refusal is true, and a workshop that's blamed for a loop is in one.
 - An advance always ends and never panics, though it could run out of memory.
 
@@ -201,6 +238,8 @@ The claims are in idle.stet, order.stet and proved.stet, and on `State.jump` in 
   reserves and marks between advances.
 - That reserves and marks survive saving, and that a game saved without them plays as it did before
   there were any.
+- That rented room survives saving, that `World.Limits` gives the limits that the library uses, and
+  that a boost is refused if it mixes a store's fields with a workshop's.
 - That many goroutines can call at once, that a server can vendor the package, and the demo.
 
 ## What's checked at run time

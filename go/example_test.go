@@ -51,3 +51,21 @@ func ExampleAdvance_holdingGoodsBack() {
 	fmt.Println(account.Started, world.Stores["wood"].Stock.Items, account.Goods["wood"].TicksBelowFloor)
 	// Output: [{shed 3000}] 20 4198
 }
+
+// This is README.md's example of renting room.
+func ExampleAdvance_rentingRoom() {
+	world := idle.World{
+		Stores: map[string]idle.Store{"wood": {Limit: 40}},
+		Workshops: []idle.Workshop{
+			{Name: "copse", Outputs: idle.Goods{"wood": 1}, Speed: idle.Speed{Batches: 1, Ticks: 60}},
+		},
+		Boosts: []idle.Boost{{Store: "wood", ExtraRoom: 60, From: 0, Until: 12_000}},
+	}
+
+	world, _, err := idle.Advance(world, 9000)
+	if err != nil {
+		log.Fatal(err)
+	}
+	fmt.Println(world.Stores["wood"].Stock.Items, world.Limits()["wood"], world.Stores["wood"].Limit)
+	// Output: 100 100 40
+}
