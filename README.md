@@ -173,57 +173,56 @@ These are three weeks (1,814,400 ticks) of tangled chains, called from Go on one
 | 1,000 of each | 4,217 | 230 ms |
 
 ## What's proved
-These are about the library's `advance`, for any world and any length of absence. rulebook.stet
-defines a tick, a limit, a floor, the order of turns, a loop and a turning point, and calls none of
-the library's code. It shares two constants with that code: the parts in an item, and the size of a
-crumb. A limit includes any rented room, unless it's called the store's own.
+These hold for any world and any length of absence. They're about `advance` in idle.stet, which does
+the work for Go's `Advance`. **The Go code around it is only tested.** A store's limit includes any
+rented room, unless it's called the store's own.
 
 **What a player gets**
-- **An advance gives the state and the account of playing every tick,** in the rulebook's order.
-- **One long advance gives the same state as short ones,** and their accounts add up to its own. If
-  the long one is accepted, so are they.
+- **An advance gives the state and the account of playing every tick.**
+- **One long advance gives the same state as short ones,** and their accounts add up to its own, apart
+  from the count of jumps. If the long one is accepted, so are they.
 - **No store goes negative or exceeds its limit,** even just as a rent ends.
-- **Rented room fills before anything spills.** Until the rent ends, no more is wasted than would be
-  if all that's made had to fit in the store and that room.
-- **Renting never changes a store's own limit.** It's the highest of the one that it had and those
-  that finished upgrades gave it.
-- **An upgrade starts at just the ticks when it's next in line, not yet started and affordable.**
-  Upgrades leave the queue in order, and each is paid for once.
-- **No workshop takes a store below its floor, or takes from one that's below it:** in a tick, they
-  use no more than its stock and what's made put above the floor. The account counts just the ticks
-  that end with the stock below it, before any rented room is lost.
-- Over any absence, only an upgrade can take from as much of a reserve as fits in the store's own
-  limit. While a marked upgrade waits at the head of the queue, each store keeps all that's made
-  until it holds its share of the cost or reaches its own limit.
-- The account explains the change in every store to the last part, and a tick only wastes a good if
-  it leaves the store at the limit that it had during that tick, or at the next tick's if that's lower.
+- **Nothing appears or vanishes.** The account explains the change in every store, to the last part.
+- **Rented room fills before anything spills.** A good is only wasted if its store is full, or if a
+  rent ends and it no longer fits.
+- **Renting never changes a store's own limit.** Only a finished upgrade does, by raising it to the
+  limit that the upgrade names.
+- **An upgrade starts on the first tick when it's next in line and affordable.** Upgrades leave the
+  queue in order, and each is paid for once.
+- **No workshop takes a store below its floor, or takes from one that's below it.** The account
+  counts the ticks that end below the floor, going by the stock before any rented room is lost.
+- **Reserves and savings build up.** A store keeps all that's made until it holds its reserve, or its
+  share of the cost of a marked upgrade that waits at the head of the queue. Only an upgrade can spend
+  that. This holds up to the store's own limit: whatever is in rented room can be lost with the rent.
 - Every workshop gets one turn in each tick, after all of its suppliers. It only goes ahead of an
   earlier listed rival if it supplies that rival or one listed earlier still, directly or through
   others.
-- Dropping the boosts that have ended changes no later state, start or total.
+- Dropping the boosts that have ended changes nothing that happens in the game afterwards.
 
 **Who is refused**
-- **An advance is accepted exactly when** everything that it names exists and isn't named twice, no
-  saved store is over its limit, the clock hasn't gone back, there's no loop, and playing every tick
-  would take no speed or total past 10^18.
+- **An advance whose numbers are in range is accepted exactly when** everything that it names exists
+  and isn't named twice, no saved store is over its limit, the clock hasn't gone back, there's no
+  loop, and playing every tick would take no speed or total past 10^18.
 - The reason for a refusal is true, and a workshop that's blamed for a loop is in one.
 - An advance always ends and never panics, though it could run out of memory.
 
-**How long it takes**
+**How many jumps it takes**
 - **A jump goes at least as far as the next turning point,** or to the end. So there's at most one
-  more jump than there are turning points.
+  more jump than there are turning points. That there are few of those is only tested.
 - The account's count of jumps is the number that were really made.
 - Once a tick changes no store, and no boost or upgrade is under way or to come, any absence takes
   one jump.
 
-The claims are in idle.stet, order.stet and proved.stet, and on `State.jump` in world.stet.
-
 **Where the proofs stop**
-- They end at the C interface. Nothing in Go is proved.
-- They count jumps, and say nothing of how long one takes, or of checking the names and finding the
-  order beforehand.
-- `stet prove` says that the count of jumps depends on any code that the host hands over. It hands
-  over none, since `advance` takes only data.
+- They take the meaning of a tick, a limit, a floor, the order of turns, a loop and a turning point
+  from the *rulebook*, rulebook.stet. It calls none of the library's code, but shares two of its
+  constants: the parts in an item, and the size of a crumb.
+- They count jumps, and not time. They say nothing of how long a jump takes, or of checking the names
+  and finding the order beforehand.
+- `stet prove` warns that the count of jumps depends on any code that the caller passes in. None can
+  be, since `advance` takes only data.
+
+The claims are in idle.stet, order.stet and proved.stet, and on `State.jump` in world.stet.
 
 ## What's only tested
 - That a world has few turning points to jump to: at most ten jumps for each store, boost and upgrade
