@@ -1,10 +1,7 @@
 # Notes
 
 ## Open questions
-1. **Should a player lose what's in rented room when the rent ends?** The ticket says that the limit
-   goes back, and none of its cases has a store above it then. For now, what no longer fits is wasted
-   as soon as the boost's last tick has been played, and the account says so. Letting her keep it
-   would break rule 3. So a barn only helps if it lasts until she's back, or the goods are used first.
+None.
 
 ## Rules that always hold
 1. Coming back after three weeks gives me exactly what playing every tick would have, with or
@@ -29,6 +26,8 @@
    at most its limit. It doesn't bind upgrades.
 10. While I rent room, what my workshops make fills it before any spills.
 11. Renting never changes my store's own limit, or what an upgrade raises it to.
+12. When a rent ends, what no longer fits is wasted as soon as the boost's last tick has been played,
+    and the account says so.
 
 ## Other rules
 - An upgrade that can't be afforded holds up those behind it, even for ever. Unless it's marked,

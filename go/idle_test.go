@@ -206,8 +206,8 @@ func TestUpgradeHasOneEffect(t *testing.T) {
 	}
 }
 
-// NOTES.md asks the owner about this. 17 doesn't divide an item's parts, so the press leaves 8 parts
-// of each apple, which only come back to it if nobody else takes them.
+// 17 doesn't divide an item's parts, so the press leaves 8 parts of each apple, which only come back
+// to it if nobody else takes them.
 func TestARivalTakesWhatAStarvedWorkshopLeavesOver(t *testing.T) {
 	world := World{
 		Stores: map[string]Store{"crate": {Limit: 17, Stock: Amount{Items: 17}}, "apples": {Limit: 50}, "juice": {Limit: 5}},
