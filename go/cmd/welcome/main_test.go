@@ -197,3 +197,29 @@ func TestAGameIsAlwaysWholeWhileSeveralVisitsSaveIt(t *testing.T) {
 		t.Errorf("got the files %v, and %v", files, err)
 	}
 }
+
+// A copse grows wood just as fast as a saw uses it, at speeds that don't divide an item's parts.
+const balancedYard = `{
+  "Stores": {"wood": {"Limit": 100, "Stock": {"Items": 100}}, "planks": {"Limit": 1000}},
+  "Workshops": [
+    {"Name": "copse", "Outputs": {"wood": 1}, "Speed": {"Batches": 5, "Ticks": 17}},
+    {"Name": "saw", "Inputs": {"wood": 5}, "Outputs": {"planks": 1}, "Speed": {"Batches": 1, "Ticks": 17}}
+  ],
+  "Queue": [{"Name": "shed", "Cost": {"wood": 100, "planks": 10}, "Ticks": 60, "Store": "planks", "Limit": 2000}]
+}`
+
+func TestAnAmountThatIsASliverShortIsShownWhole(t *testing.T) {
+	path := savedGame(t, balancedYard)
+	for _, visit := range []struct {
+		away time.Duration
+		rows string
+	}{
+		{170, "wood    50    50      0       0   100/100\n\nUpgrades"},
+		{1, "wood     0     0    100       0     0/100\n\nStarted shed at tick 170.\n"},
+	} {
+		var out strings.Builder
+		if err := welcome(&out, path, visit.away*time.Second, path); err != nil || !strings.Contains(out.String(), visit.rows) {
+			t.Errorf("want %q, got %v, and\n%s", visit.rows, err, out.String())
+		}
+	}
+}
