@@ -629,3 +629,23 @@ test "rounding that has come to more than a sliver still blocks an upgrade" {
   (rules, saved) = balanced_yard(5, 17, plank_cost)
   expect advance(rules, saved, 100 * three_weeks).account.starts == starts
 }
+
+type FewItems = Int where 1 <= it <= 100
+type SmallCount = Int where 1 <= it <= 20
+type UpToAnHour = Int where 1 <= it <= 3600
+
+// The answers are those of exact fractions, worked out by hand. The models can't stand in for this,
+// since they round as the library does.
+test "an upgrade with nothing to spare starts when exact fractions would start it" (
+  count: SmallCount,
+  ticks: UpToAnHour,
+  cost: FewItems,
+) {
+  ((rules, saved), start) = each(
+    (balanced_yard(count, ticks, cost), cost * ticks),
+    ((yard_rules(), dwindling_yard(cost, ticks)), cost * ticks),
+    (boatyard(count, ticks, cost), count * cost * ticks),
+  )
+
+  expect advance(rules, saved, start + three_weeks).account.starts == [start]
+}

@@ -1,7 +1,7 @@
 // What a player can count on, stated about `advance` itself and not about the rulebook.
 
 import ./account { Totals }
-import ./amounts { parts_per_item }
+import ./amounts { Amount, parts_per_item }
 import ./boosts { Boost }
 import ./idle { advance, is_playable }
 import ./rulebook { Game, cost_of, extra_percent, extra_room, highest_limit, paces_of, turn_order }
@@ -49,11 +49,17 @@ proof fn game_leaves_nothing_out(a: State, b: State) {
   claim a == b
 }
 
-// Says whether the first upgrade is waiting, and the stores hold all that it costs.
+// Says whether an amount counts as at least this many items. It does if it's short of them by less
+// than a hundred-thousandth of an item, or not at all.
+pub spec fn covers(amount: Amount, items: Int) -> Bool {
+  (items * parts_per_item - amount.total()) * 100_000 < parts_per_item
+}
+
+// Says whether the first upgrade is waiting, and the stocks cover all that it costs.
 pub spec fn is_due(state: State) -> Bool {
   next = state.queue.first() else return false
   next.progress == 0 and every cost in next.costs {
-    cost.store < state.stores.size and state.stores[cost.store].stock.items >= cost.items
+    cost.store < state.stores.size and covers(state.stores[cost.store].stock, cost.items)
   }
 }
 
