@@ -10,10 +10,11 @@ None.
    ones, and their accounts add up to its own.
 3. None of my stores ever goes below zero or above its limit. Here and below, that's its own limit
    and any room that I'm renting at the time, up to 10^18.
-4. My queued upgrade starts on the first tick when it's next in line and I can afford it, and I pay
-   for it once.
-5. Nothing appears or vanishes: the account explains every change in a store, and goods are only
-   wasted when their store is full.
+4. My queued upgrade starts on the first tick when it's next in line and the counts that I'm shown
+   cover its cost, and I pay for it once. An amount that's short of a whole number by a sliver, which
+   is less than a hundred-thousandth of an item, counts as that number.
+5. Nothing appears or vanishes, even when a sliver is forgiven: the account explains every part of
+   every change in a store, and goods are only wasted when their store is full.
 6. Catching up takes time for what happened while I was away, such as a store reaching its floor,
    and not for how long I was away.
 7. I'm never turned away unless my world really has a wrong name or number, a loop, a clock that went
@@ -41,7 +42,8 @@ None.
   even if no workshop wanted the good, and the count is never refused as too large.
 - An upgrade takes at least one tick, and changes one workshop's speed or one store's limit. To have
   one build a new workshop, list that workshop from the start with a speed of 0 batches.
-- An upgrade's cost comes out of whole items of stock, and never out of crumbs.
+- A store that's a sliver short of its floor is shown as holding it, but the tick still counts as
+  ending below the floor.
 - If the server moves a started upgrade down the queue, it pauses and isn't paid for again. If the
   server removes it, any refund is the server's job.
 - A boost can't slow a workshop. One that ends before it begins does nothing.

@@ -34,14 +34,29 @@ world, account, err := idle.Advance(world, 21*86_400) // Three weeks, if a tick 
 if err != nil {
 	log.Fatal(err)
 }
-fmt.Println(world.Stores["juice"].Stock.Items, account.Goods["apples"].Wasted.Items, account.Started)
+fmt.Println(world.Stores["juice"].Stock.Count(), account.Goods["apples"].Wasted.Count(), account.Started)
 // 2930 20650 [{big tank 56400}]
 ```
 
 A `World` is plain data, which `encoding/json` can save and the server can change between advances.
 Production is a flow: a press that takes 600 ticks for a batch does a 600th of one in each tick. So
 an amount is a whole number of `Items` and a whole number of `Parts` of one more, of which an item
-has 6,227,020,800,000. Show the player the items, and save both.
+has 6,227,020,800,000. Save both, and show the player the amount's `Count()`.
+
+## Slivers
+Rounding can leave a stock a few parts short for good. So **an amount that's short of a whole number
+by less than a hundred-thousandth of an item (62,270,208 parts) counts as that number.** That's what
+`Count()` returns, and an upgrade is affordable when the counts of the stocks cover its cost.
+
+A store that's short by such a sliver pays all of its stock, and the account shows exactly what was
+paid. Crumbs neither count nor pay. Everything else goes by exact amounts: saved games, speeds, floors,
+limits and what workshops take. The rule has two limits:
+- **A very slow good may start an upgrade slightly early.** A gem that takes 1,000,000 ticks pays for
+  a safe at tick 999,990. One that takes 86,400 is on time.
+- **A larger shortfall still blocks an upgrade.** Rounding adds up, by as much as a recipe's count in
+  each tick. If a saw takes 5 wood in 17 ticks and a copse grows just that, the wood loses 2 parts in
+  each tick, and is shown one short after about a year of seconds. Large counts get there far sooner.
+  So a designer should hand out a little to spare, or mark the upgrade.
 
 ## Holding goods back
 A workshop takes whatever it can, so an upgrade that costs the same good may never start. There are
@@ -67,7 +82,7 @@ world, account, err := idle.Advance(world, 4800)
 if err != nil {
 	log.Fatal(err)
 }
-fmt.Println(account.Started, world.Stores["wood"].Stock.Items, account.Goods["wood"].TicksBelowFloor)
+fmt.Println(account.Started, world.Stores["wood"].Stock.Count(), account.Goods["wood"].TicksBelowFloor)
 // [{shed 3000}] 20 4198
 ```
 
@@ -97,7 +112,7 @@ world, _, err := idle.Advance(world, 9000)
 if err != nil {
 	log.Fatal(err)
 }
-fmt.Println(world.Stores["wood"].Stock.Items, world.Limits()["wood"], world.Stores["wood"].Limit)
+fmt.Println(world.Stores["wood"].Stock.Count(), world.Limits()["wood"], world.Stores["wood"].Limit)
 // 100 100 40
 ```
 
@@ -124,12 +139,12 @@ the server just removes the boost, a store that's left over its limit is refused
 - Production is always a flow. A workshop can't be made to deliver only whole batches.
 - A workshop doesn't pause when its store is full. It keeps using its ingredients, and what it makes
   is wasted. A reserve is how to protect them.
-- A starved workshop's share is rounded down. Where rivals share a supply that ends, a batch can stay
-  a few parts short, so a designer should hand out a little to spare.
+- A speed is rounded up, and so uses a little more of its ingredients. A starved workshop's share is
+  rounded down. Either can leave a stock short, and only a sliver of that is forgiven.
 
 ## What a tick does
-1. If the first upgrade in the queue hasn't started and the stores hold its cost, it's paid for and
-   starts.
+1. If the first upgrade in the queue hasn't started and the counts of the stocks cover its cost, it's
+   paid for and starts.
 2. Each store's limit is set, from its own and the boosts that cover the tick, and then its floor. So
    saving passes to the next upgrade in the tick when one is paid for.
 3. Each workshop does one tick's share of its batches, or as much as its scarcest input allows. It
@@ -151,7 +166,7 @@ would go 3, 3, 4 for ever. They're always less than one item, and they stay in t
 The time depends on the turning points, and not on the ticks between them. A turning point is a
 moment between two ticks when:
 - a boost begins or ends, or an upgrade is finished;
-- a store comes to hold its share of a waiting upgrade's cost;
+- a store's count comes to cover its share of a waiting upgrade's cost;
 - the two ticks change some store differently, as when it fills or a workshop runs short;
 - or in one of the two, a store's stock rises to its floor, falls to less than a million parts above
   its floor, or gets back to that million.
@@ -187,8 +202,9 @@ rented room, unless it's called the store's own.
   rent ends and it no longer fits.
 - **Renting never changes a store's own limit.** Only a finished upgrade does, by raising it to the
   limit that the upgrade names.
-- **An upgrade starts on the first tick when it's next in line and affordable.** Upgrades leave the
-  queue in order, and each is paid for once.
+- **An upgrade starts on the first tick when it's next in line and affordable,** which is when no stock
+  is short of its cost by a hundred-thousandth of an item or more. Upgrades leave the queue in order,
+  and each is paid for once. A store pays its share of the cost, or all of its stock if that's less.
 - **No workshop takes a store below its floor, or takes from one that's below it.** The account
   counts the ticks that end below the floor, going by the stock before any rented room is lost.
 - **Reserves and savings build up.** A store keeps all that's made until it holds its reserve, or its
@@ -235,6 +251,8 @@ The claims are in idle.stet, order.stet and proved.stet, and on `State.jump` in 
   finished, keeps the right ones queued, drops just the ended boosts and leaves its argument alone.
   The model in Go checks all of these, while the server moves, adds and removes upgrades and changes
   reserves and marks between advances.
+- That `Amount.Count` gives the counts that upgrades go by, and that an upgrade with nothing to spare
+  starts when exact fractions would start it, in three kinds of small generated game.
 - That reserves and marks survive saving, and that a game saved without them plays as it did before
   there were any.
 - That rented room survives saving, that `World.Limits` gives the limits that the library uses, and

@@ -1,8 +1,8 @@
 // The account of an advance, and the ledger that it's added up in.
 
-import ./amounts { Amount, Parts, TooLarge, add_times, in_parts }
-import ./rulebook { Sums, cost_of, is_too_large }
-import ./stores { Flow, Trend }
+import ./amounts { Amount, Parts, TooLarge, add_times }
+import ./rulebook { Sums, is_too_large, payment }
+import ./stores { Flow, Store, Trend, goods_of }
 import ./upgrades { Cost }
 
 // What happened to one store's good. Workshops `made` and `used` it, it was `spent` on upgrades,
@@ -103,27 +103,30 @@ pub fn Ledger.record_spill(edit self, store: Size, parts: i128) fails TooLarge {
   @tallies[store].wasted = add_times(@tallies[store].wasted, parts, 1)
 }
 
-pub fn Ledger.record_start(edit self, tick: Int, costs: [Cost]) fails TooLarge {
-  proved require every cost in costs { cost.store < @tallies.size }
+// Records an upgrade that these stores are about to pay for.
+pub fn Ledger.record_start(edit self, tick: Int, costs: [Cost], stores: [Store]) fails TooLarge {
+  spec goods = goods_of(stores)
+  proved require stores.size == @tallies.size, upgrades.are_sound(costs, stores.size)
   claim if succeeds { @starts == old @starts + [tick] }
   claim if succeeds {
     every store, before in old @tallies {
-      @tallies[store].sums() == before.sums().plus(Sums { spent: cost_of(costs, store) })
+      @tallies[store].sums() == before.sums().plus(Sums { spent: payment(costs, goods, store) })
     }
   }
 
   claim if fails {
-    any store, before in old @tallies { is_too_large(before.spent + cost_of(costs, store)) }
+    any store, before in old @tallies { is_too_large(before.spent + payment(costs, goods, store)) }
   }
 
   @starts.push(tick)
   for at, cost in costs {
     invariant every store, before in old @tallies {
-      @tallies[store].sums() == before.sums().plus(Sums { spent: cost_of(costs[..at], store) })
+      @tallies[store].sums()
+        == before.sums().plus(Sums { spent: payment(costs[..at], goods, store) })
     }
 
     edit tally = @tallies[cost.store]
-    tally.spent = add_times(tally.spent, in_parts(cost.items), 1)
+    tally.spent = add_times(tally.spent, cost.paid_by(stores[cost.store]), 1)
   }
 }
 

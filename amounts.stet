@@ -6,6 +6,11 @@ import ./rulebook { is_too_large }
 // usual speeds, boosts and recipes divide it exactly. Saved games depend on it.
 export const parts_per_item = 86_400 * 100 * 720_720
 
+// Rounding can leave a stock a little short for good. So an amount that's short of a whole number
+// of items by less than this counts as that number, for affording an upgrade and for showing a
+// player.
+export const sliver_size = parts_per_item / 100_000
+
 // This is the largest power of ten that a 64-bit integer holds.
 export const max_items = 1_000_000_000_000_000_000
 

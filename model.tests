@@ -27,7 +27,17 @@ fn any_speed(edit rng: random.Rng) -> Speed {
 fn any_store(edit rng: random.Rng) -> Store {
   limit = pick(edit rng, [0, 1, 5, 20, 60, 1000])
   if limit == 0 { return Store { limit } }
-  parts = pick(edit rng, [0, 0, 0, 30, 999_980, 1_050_000, parts_per_item - 40])
+  short = pick(edit rng, [40, 40, 62_270_207, 62_270_208, 62_300_000, 70_000_000])
+  parts = pick(edit rng, [
+    0,
+    0,
+    0,
+    30,
+    999_980,
+    1_050_000,
+    parts_per_item - short,
+    parts_per_item - short,
+  ])
   if rng.below(4) == 0 { return Store { limit, crumbs: parts } }
   Store { limit, stock: Amount { items: rng.below(min(limit, 30)) * rng.below(2), parts } }
 }
@@ -153,6 +163,12 @@ data Model {
 
 fn parts(amount: Amount) -> i128 { amount.items * item + amount.parts }
 
+// Returns the items that these parts count as.
+fn shown(stock: i128) -> i128 {
+  next = stock / item + 1
+  if (next * item - stock) * 100_000 < item { next } else { next - 1 }
+}
+
 fn model_of(state: State) -> Model {
   goods = state.stores.map(store => Good {
     limit: store.limit * item,
@@ -200,12 +216,14 @@ fn Model.play(edit self, rules: Rules, turns: [Int]) {
   var is_building = false
   if @queue.first() is some(next) {
     is_building = next.progress > 0
-    if not is_building and next.costs.all(cost => @goods[cost.store].stock >= cost.items * item) {
+    if not is_building and next.costs.all(cost => shown(@goods[cost.store].stock) >= cost.items) {
       is_building = true
       @starts.push(@tick)
       for cost in next.costs {
-        @goods[cost.store].stock -= cost.items * item
-        @goods[cost.store].spent += cost.items * item
+        edit good = @goods[cost.store]
+        paid = if good.stock < cost.items * item { good.stock } else { cost.items * item }
+        good.stock -= paid
+        good.spent += paid
       }
     }
   }

@@ -4,11 +4,14 @@ import ./account { Totals }
 import ./amounts { Amount, parts_per_item }
 import ./boosts { Boost }
 import ./idle { advance, is_playable }
-import ./rulebook { Game, cost_of, extra_percent, extra_room, highest_limit, paces_of, turn_order }
+import ./rulebook {
+  Game, Good, cost_of, extra_percent, extra_room, highest_limit, is_affordable, paces_of, payment,
+  stock_of, turn_order,
+}
 import ./sound { is_sound, later_ticks_only_add, tick_is_sound, ticks_are_sound }
 import ./steady { same_room, ticks_add_up }
 import ./stores { Store }
-import ./upgrades { Upgrade }
+import ./upgrades { Cost, Upgrade }
 import ./world { Rules, State }
 
 // If a long advance is accepted, so are the two that a visit would split it into.
@@ -417,7 +420,7 @@ proof fn ticks_keep_savings(game: Game, rules: Rules, order: [Size], ticks: Int,
 // Returns how many of these upgrades have yet to be paid for.
 pub spec fn unpaid_count(queue: [Upgrade]) -> Int { queue.count(upgrade => upgrade.progress == 0) }
 
-// Returns what they'll take from one store.
+// Returns what they cost from one store.
 pub spec fn unpaid_cost(queue: [Upgrade], store: Int) -> Int {
   queue.sum(upgrade => if upgrade.progress == 0 { cost_of(upgrade.costs, store) } else { 0 })
 }
@@ -435,6 +438,12 @@ pub spec fn is_rest_of(after: [Upgrade], before: [Upgrade]) -> Bool {
   }
 }
 
+// Says whether this many upgrades were paid for in full, or else less than a hundred-thousandth of
+// an item short for each.
+pub spec fn is_fair_price(spent: Int, cost: Int, starts: Int) -> Bool {
+  0 <= cost - spent <= starts * (parts_per_item / 100_000 - 1)
+}
+
 // Upgrades leave the queue in order, and each is started and paid for once, even if the server has
 // moved it. The Go package relies on this to put names to the starts and to the queue.
 pub proof fn upgrades_are_paid_for_once(rules: Rules, saved: State, until: Int) {
@@ -442,12 +451,24 @@ pub proof fn upgrades_are_paid_for_once(rules: Rules, saved: State, until: Int) 
     is_rest_of(after.state.queue, saved.queue)
       and after.account.starts.size == unpaid_count(saved.queue) - unpaid_count(after.state.queue)
       and every store, totals in after.account.totals {
-        totals.spent.total()
-          == unpaid_cost(saved.queue, store) - unpaid_cost(after.state.queue, store)
+        cost = unpaid_cost(saved.queue, store) - unpaid_cost(after.state.queue, store)
+        is_fair_price(totals.spent.total(), cost, after.account.starts.size)
       }
   }
 
   ticks_pay_once(saved.game(), rules, turn_order(rules.recipes), until - saved.tick)
+}
+
+// In the tick when an upgrade starts, each store pays exactly its share of the cost, or all of its
+// stock if that's less. It pays nothing in any other tick.
+pub proof fn stores_pay_what_they_have(rules: Rules, saved: State, store: Size) {
+  require store < saved.stores.size, saved.tick < Int.max_value()
+  claim if advance(rules, saved, saved.tick + 1) returns after {
+    cost = if is_due(saved) { cost_of(saved.queue[0].costs, store) } else { 0 }
+    after.account.totals[store].spent.total() == min(cost, saved.stores[store].stock.total())
+  }
+
+  if advance(rules, saved, saved.tick + 1) succeeds { prove is_due(saved) == saved.game().starts() }
 }
 
 proof fn ticks_pay_once(game: Game, rules: Rules, order: [Size], ticks: Int) {
@@ -455,13 +476,19 @@ proof fn ticks_pay_once(game: Game, rules: Rules, order: [Size], ticks: Int) {
 
   claim is_rest_of(after, game.queue)
   claim game.starts_over(rules, order, ticks).size == unpaid_count(game.queue) - unpaid_count(after)
-  claim every store in 0..game.goods.size {
-    game.sums_over(rules, order, ticks, store).spent
-      == unpaid_cost(game.queue, store) - unpaid_cost(after, store)
+  claim if is_sound(game, rules) {
+    every store in 0..game.goods.size {
+      is_fair_price(
+        game.sums_over(rules, order, ticks, store).spent,
+        unpaid_cost(game.queue, store) - unpaid_cost(after, store),
+        game.starts_over(rules, order, ticks).size,
+      )
+    }
   }
 
   if ticks > 0 {
     ticks_pay_once(game, rules, order, ticks - 1)
+    if is_sound(game, rules) { ticks_are_sound(game, rules, order, ticks - 1) }
     tick_pays_once(game.played(rules, order, ticks - 1), rules, order)
   }
 }
@@ -471,9 +498,29 @@ proof fn tick_pays_once(game: Game, rules: Rules, order: [Size]) {
 
   claim is_rest_of(after, game.queue)
   claim unpaid_count(game.queue) - unpaid_count(after) == if game.starts() { 1 } else { 0 }
-  claim every store in 0..game.goods.size {
-    game.sums(rules, order, store).spent
-      == unpaid_cost(game.queue, store) - unpaid_cost(after, store)
+  claim if is_sound(game, rules) {
+    every store in 0..game.goods.size {
+      cost = unpaid_cost(game.queue, store) - unpaid_cost(after, store)
+      is_fair_price(game.spent(store), cost, if game.starts() { 1 } else { 0 })
+    }
+  }
+
+  if is_sound(game, rules) and game.starts() {
+    prove every store in 0..game.goods.size {
+      is_fair_price(game.spent(store), cost_of(game.queue[0].costs, store), 1)
+    } by {
+      only_a_sliver_is_forgiven(game.queue[0].costs, game.goods, store)
+    }
+  }
+}
+
+proof fn only_a_sliver_is_forgiven(costs: [Cost], goods: [Good], store: Int) {
+  require upgrades.are_sound(costs, goods.size), is_affordable(costs, goods)
+  require stock_of(goods, store) >= 0
+  claim is_fair_price(payment(costs, goods, store), cost_of(costs, store), 1)
+
+  if costs.size > 0 {
+    only_a_sliver_is_forgiven(costs[..costs.size - 1], goods, store)
   }
 }
 

@@ -208,13 +208,24 @@ pub spec fn cost_of(costs: [Cost], store: Int) -> Int {
   costs.sum(cost => if cost.store == store { cost.items * parts_per_item } else { 0 })
 }
 
+// Says whether a store's stock covers a cost. It may be short by less than a hundred-thousandth of
+// an item.
+pub spec fn is_covered(cost: Cost, goods: [Good]) -> Bool {
+  cost.items * parts_per_item - stock_of(goods, cost.store) < 62_270_208
+}
+
 pub spec fn is_affordable(costs: [Cost], goods: [Good]) -> Bool {
-  every cost in costs { stock_of(goods, cost.store) >= cost.items * parts_per_item }
+  every cost in costs { is_covered(cost, goods) }
+}
+
+// Returns what a store pays: its share of the costs, or all of its stock if that's less.
+pub spec fn payment(costs: [Cost], goods: [Good], store: Int) -> Int {
+  min(cost_of(costs, store), stock_of(goods, store))
 }
 
 pub spec fn after_paying(costs: [Cost], goods: [Good]) -> [Good] {
   range_list(0, goods.size)
-    .map(store => Good { ..goods[store], stock: goods[store].stock - cost_of(costs, store) })
+    .map(store => Good { ..goods[store], stock: goods[store].stock - payment(costs, goods, store) })
 }
 
 pub spec fn with_limits(goods: [Good], effect: Effect) -> [Good] {
@@ -241,6 +252,11 @@ pub spec fn Game.starts(self) -> Bool {
 
 pub spec fn Game.is_building(self) -> Bool {
   @starts() or (@queue.size > 0 and @queue[0].progress > 0)
+}
+
+// Returns what a store pays for an upgrade in this tick.
+pub spec fn Game.spent(self, store: Int) -> Int {
+  if @starts() { payment(@queue[0].costs, @goods, store) } else { 0 }
 }
 
 // Returns the stores once any upgrade that starts in this tick is paid for.
@@ -382,11 +398,10 @@ pub spec fn Game.sums(self, rules: Rules, order: [Size], store: Int) -> Sums {
   require 0 <= store < @goods.size
 
   (made, used) = (made_by(@work(rules, order), store), used_by(@work(rules, order), store))
-  spent = if @starts() { cost_of(@queue[0].costs, store) } else { 0 }
   (good, limit, floor) = (@paid()[store], @limits(rules)[store], @floors(rules)[store])
   wasted = good.overflow(limit, made, used) + @worked(rules, order).excess(rules, store)
   ticks_below_floor = if good.tidied(limit, floor, made, used).stock < floor { 1 } else { 0 }
-  Sums { made, used, spent, wasted, ticks_below_floor }
+  Sums { made, used, spent: @spent(store), wasted, ticks_below_floor }
 }
 
 pub spec fn Game.sums_over(self, rules: Rules, order: [Size], ticks: Int, store: Int) -> Sums {
@@ -458,11 +473,9 @@ pub spec fn Game.turns_store(self, rules: Rules, order: [Size], store: Int) -> B
     or after.paid()[store].passes_a_level(after.floors(rules)[store], change)
 }
 
-// Says whether some store has come to hold its share of these costs.
+// Says whether some store has come to cover its share of these costs.
 pub spec fn comes_in_reach(costs: [Cost], before: [Good], after: [Good]) -> Bool {
-  any cost in costs {
-    stock_of(before, cost.store) < cost.items * parts_per_item <= stock_of(after, cost.store)
-  }
+  any cost in costs { not is_covered(cost, before) and is_covered(cost, after) }
 }
 
 // Says whether the moment between this tick and the next is a turning point.

@@ -1,11 +1,11 @@
 // The rulebook keeps a sound game sound: nobody takes what isn't there, so an account only grows.
 
 import ./rulebook {
-  Game, Good, Job, Sums, allowed, carried_out, cost_of, count_of, highest_limit, is_affordable,
-  jobs_of, made_by, on_hand, paces_of, stock_of, used_by,
+  Game, Good, Job, Sums, allowed, carried_out, count_of, highest_limit, jobs_of, made_by, on_hand,
+  paces_of, used_by,
 }
 import ./steady { ticks_add_up }
-import ./upgrades { Cost }
+import ./upgrades
 import ./workshops { Portion }
 import ./world { Rules }
 
@@ -102,18 +102,6 @@ pub proof fn later_turns_only_add(jobs: [Job], spares: [Int], turns: Int) {
   }
 }
 
-proof fn cost_is_in_stock(costs: [Cost], goods: [Good], store: Int) {
-  require upgrades.are_sound(costs, goods.size),
-    is_affordable(costs, goods),
-    stock_of(goods, store) >= 0
-  claim cost_of(costs, store) <= stock_of(goods, store)
-
-  if costs.last() is some(cost) {
-    others = costs[..costs.size - 1]
-    cost_is_in_stock(others, goods, store)
-  }
-}
-
 // A tick leaves a sound game sound, and enters nothing negative in the account.
 pub proof fn tick_is_sound(game: Game, rules: Rules, order: [Size]) {
   spec jobs = jobs_of(rules.recipes, order, paces_of(game.speeds, rules.boosts, game.tick))
@@ -124,12 +112,6 @@ pub proof fn tick_is_sound(game: Game, rules: Rules, order: [Size]) {
   claim every store in 0..game.goods.size {
     has_no_debts(game.sums(rules, order, store))
       and keeps_floor(game.spares(rules), game.work(rules, order), store)
-  }
-
-  prove every store in 0..game.goods.size {
-    game.paid()[store].is_in_bounds(game.limits(rules)[store])
-  } by {
-    if game.starts() { cost_is_in_stock(game.queue[0].costs, game.goods, store) }
   }
 
   work_is_on_hand(jobs, game.spares(rules))

@@ -2,8 +2,8 @@
 
 import ./boosts { Boost }
 import ./rulebook {
-  Game, Good, Job, Sums, all_tidied, allowed, carried_out, cost_of, extra_room, is_affordable,
-  jobs_of, made_by, on_hand, paces_of, used_by, with_limits, with_speeds,
+  Game, Good, Job, Sums, all_tidied, allowed, carried_out, extra_room, is_affordable, jobs_of,
+  made_by, on_hand, paces_of, used_by, with_limits, with_speeds,
 }
 import ./stores { Flow, Trend, crumb_size }
 import ./upgrades { Upgrade }
@@ -225,7 +225,7 @@ pub spec fn Stretch.sums(self, ticks: Int, store: Int) -> Sums {
   Sums {
     made: @flows[store].made * ticks,
     used: @flows[store].used * ticks,
-    spent: if ticks > 0 and @game.starts() { cost_of(@game.queue[0].costs, store) } else { 0 },
+    spent: if ticks > 0 { @game.spent(store) } else { 0 },
     wasted: @trends[store].wasted * ticks + excess,
     ticks_below_floor: if @trends[store].is_below_floor { ticks } else { 0 },
   }

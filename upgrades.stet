@@ -1,15 +1,23 @@
 // Upgrades are built one at a time, in the order of their queue.
 
-import ./amounts { Items, divide_up, in_parts, parts_per_item }
+import ./amounts { Amount, Items, Parts, divide_up, in_parts, parts_per_item, sliver_size }
 import ./rulebook {
-  Good, after_paying, comes_in_reach, cost_of, floors_for, is_affordable, saved_for, with_limits,
-  with_speeds,
+  Good, after_paying, comes_in_reach, cost_of, floors_for, is_affordable, payment, saved_for,
+  with_limits, with_speeds,
 }
 import ./steady { all_drifted }
 import ./stores { Store, Trend, all_in_parts, are_distinct_stores, forever, goods_of }
 import ./workshops { Speed, Ticks }
 
 pub data Cost { store: Size, items: Items }
+
+// Returns how many more parts of stock the store needs to cover the cost, or 0 or less if it does.
+fn Cost.missing_from(self, store: Store) -> i128 {
+  in_parts(@items) - (sliver_size - 1) - store.stock.total()
+}
+
+// Returns what the store pays, which is all of its stock if that's a sliver short.
+pub fn Cost.paid_by(self, store: Store) -> Parts { min(in_parts(@items), store.stock.total()) }
 
 pub data NewSpeed { workshop: Size, speed: Speed }
 
@@ -63,7 +71,7 @@ pub fn can_afford(costs: [Cost], stores: [Store]) -> Bool {
   proved require are_sound(costs, stores.size)
   claim result == is_affordable(costs, goods_of(stores))
 
-  costs.all(cost => stores[cost.store].stock.items >= cost.items)
+  costs.all(cost => cost.missing_from(stores[cost.store]) <= 0)
 }
 
 // Returns how many ticks from this one the costs stay out of reach, if the trends last.
@@ -82,7 +90,7 @@ pub fn ticks_to_afford(costs: [Cost], stores: [Store], trends: [Trend]) -> i128 
 
   var ticks: i128 = 0
   for cost in costs {
-    missing = in_parts(cost.items) - stores[cost.store].stock.total()
+    missing = cost.missing_from(stores[cost.store])
     gain = trends[cost.store].gain
     if missing <= 0 { continue }
     wait = if gain > 0 { divide_up(missing, gain) } else { forever }
@@ -122,11 +130,14 @@ pub fn pay(costs: [Cost], edit stores: [Store]) {
 
   for at, cost in costs {
     invariant every store, before in old stores {
-      stores[store].good()
-        == Good { ..before.good(), stock: before.good().stock - cost_of(costs[..at], store) }
+      stores[store].good() == Good {
+        ..before.good(),
+        stock: before.good().stock - payment(costs[..at], goods_of(old stores), store),
+      }
     }
 
-    stores[cost.store].stock.items -= cost.items
+    edit payer = stores[cost.store]
+    payer.stock = Amount.of(payer.stock.total() - cost.paid_by(payer))
   }
 }
 

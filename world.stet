@@ -3,7 +3,7 @@
 import ./account { Ledger }
 import ./amounts { Items, TooLarge, in_parts }
 import ./boosts { Boost }
-import ./rulebook { Game, Sums, all_spilled, cost_of, is_affordable, is_too_large }
+import ./rulebook { Game, Sums, all_spilled, is_affordable, is_too_large }
 import ./sound { is_sound, later_ticks_only_add }
 import ./steady { Stretch, built_for, have_same_boosts, jump_is_exact, queue_waits, room_is_kept }
 import ./stores { Store, Trend, all_in_parts, follow, goods_of, trends_of }
@@ -67,9 +67,7 @@ proof fn first_tick_overfills(game: Game, rules: Rules, order: [Size], ticks: In
 }
 
 spec fn overspends(game: Game, ledger: Ledger) -> Bool {
-  game.starts() and any store, tally in ledger.tallies {
-    is_too_large(tally.spent + cost_of(game.queue[0].costs, store))
-  }
+  any store, tally in ledger.tallies { is_too_large(tally.spent + game.spent(store)) }
 }
 
 // Moves to the next turning point, or to `until` if that's sooner. It works out one tick, and
@@ -217,8 +215,7 @@ fn State.start_upgrade(edit self, edit ledger: Ledger) -> Bool fails TooLarge {
 
   claim if succeeds {
     every store, before in old ledger.tallies {
-      ledger.tallies[store].sums() == before.sums()
-        .plus(Sums { spent: if game.starts() { cost_of(game.queue[0].costs, store) } else { 0 } })
+      ledger.tallies[store].sums() == before.sums().plus(Sums { spent: game.spent(store) })
     }
   }
 
@@ -227,8 +224,8 @@ fn State.start_upgrade(edit self, edit ledger: Ledger) -> Bool fails TooLarge {
   next = @queue.first() else return false
   if next.progress > 0 { return true }
   if not can_afford(next.costs, @stores) { return false }
+  ledger.record_start(@tick, next.costs, @stores)
   pay(next.costs, edit @stores)
-  ledger.record_start(@tick, next.costs)
   true
 }
 

@@ -11,6 +11,7 @@ package idle
 // Go can't read a static constant, or reach into a union.
 static int64_t parts_per_item(void) { return idle_parts_per_item; }
 static int64_t max_items(void) { return idle_max_items; }
+static int64_t sliver_size(void) { return idle_sliver_size; }
 static idle_Outcome outcome_of(idle_OutcomeOrProblem result) { return result.ok; }
 static idle_Problem problem_of(idle_OutcomeOrProblem result) { return result.failed; }
 static int64_t looping_workshop(idle_Problem problem) { return problem.looping_workshop; }
@@ -47,7 +48,8 @@ var _ embed.FS
 
 // cgo can't make constants of the library's, so idle.go repeats them.
 func init() {
-	if C.parts_per_item() != PartsPerItem || C.max_items() != MaxItems || C.idle_crumb_size != MaxCount {
+	if C.parts_per_item() != PartsPerItem || C.max_items() != MaxItems || C.idle_crumb_size != MaxCount ||
+		C.sliver_size() != SliverSize {
 		panic("idle: the package's constants differ from the library's")
 	}
 }

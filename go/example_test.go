@@ -26,7 +26,7 @@ func ExampleAdvance() {
 	if err != nil {
 		log.Fatal(err)
 	}
-	fmt.Println(world.Stores["juice"].Stock.Items, account.Goods["apples"].Wasted.Items, account.Started)
+	fmt.Println(world.Stores["juice"].Stock.Count(), account.Goods["apples"].Wasted.Count(), account.Started)
 	// Output: 2930 20650 [{big tank 56400}]
 }
 
@@ -48,7 +48,7 @@ func ExampleAdvance_holdingGoodsBack() {
 	if err != nil {
 		log.Fatal(err)
 	}
-	fmt.Println(account.Started, world.Stores["wood"].Stock.Items, account.Goods["wood"].TicksBelowFloor)
+	fmt.Println(account.Started, world.Stores["wood"].Stock.Count(), account.Goods["wood"].TicksBelowFloor)
 	// Output: [{shed 3000}] 20 4198
 }
 
@@ -66,6 +66,6 @@ func ExampleAdvance_rentingRoom() {
 	if err != nil {
 		log.Fatal(err)
 	}
-	fmt.Println(world.Stores["wood"].Stock.Items, world.Limits()["wood"], world.Stores["wood"].Limit)
+	fmt.Println(world.Stores["wood"].Stock.Count(), world.Limits()["wood"], world.Stores["wood"].Limit)
 	// Output: 100 100 40
 }

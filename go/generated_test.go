@@ -40,7 +40,8 @@ func (g generator) store() Store {
 	if store.Limit == 0 {
 		return store
 	}
-	if parts := g.oneOf(0, 0, 30, 999_980, PartsPerItem-40); g.Intn(4) == 0 {
+	short := g.oneOf(40, 40, 62_270_207, 62_270_208, 62_300_000)
+	if parts := g.oneOf(0, 0, 30, 999_980, PartsPerItem-short, PartsPerItem-short); g.Intn(4) == 0 {
 		store.Crumbs = parts
 	} else {
 		store.Stock = Amount{g.orHuge(g.Int63n(min(store.Limit, 30)), store.Limit-1), parts}
@@ -179,6 +180,7 @@ func casesIn(before, after World, account Account, err error) map[string]bool {
 		return isInUse(b) && b.Until == after.Tick && after.Stores[b.Store].Stock.Items < before.Stores[b.Store].Stock.Items
 	}
 	holdsAReserve := func(s Store) bool { return s.Reserve > s.Limit && s.Stock.Items == s.Reserve }
+	paidShort := func(t Totals) bool { return t.Spent.Parts > 0 }
 	return map[string]bool{
 		"a loop":                       errors.Is(err, ErrInvalid),
 		"a number that's too large":    errors.Is(err, ErrTooLarge),
@@ -195,6 +197,7 @@ func casesIn(before, after World, account Account, err error) map[string]bool {
 		"goods saved in rented room":   slices.ContainsFunc(before.Boosts, isInUse),
 		"a barn that's just emptied":   err == nil && slices.ContainsFunc(before.Boosts, isEmptied),
 		"a reserve in rented room":     slices.ContainsFunc(stores, holdsAReserve),
+		"a sliver that's forgiven":     slices.ContainsFunc(slices.Collect(maps.Values(account.Goods)), paidShort),
 	}
 }
 
@@ -215,6 +218,7 @@ func TestAgreesWithTheModel(t *testing.T) {
 			}
 			for good, limit := range got.Limits() {
 				expectEqual(t, product(item, limit).String(), (&model{world: want}).limit(good).String())
+				expectEqual(t, got.Stores[good].Stock.Count(), shown(want.Stores[good].Stock))
 			}
 			scribble(got)
 			expectEqual(t, world, before)

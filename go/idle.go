@@ -7,6 +7,9 @@ import "errors"
 // PartsPerItem is how many parts make a whole item.
 const PartsPerItem = 6_227_020_800_000
 
+// SliverSize is a hundred-thousandth of an item, in parts. A shortfall of less is forgiven.
+const SliverSize = PartsPerItem / 100_000
+
 // MaxItems is the most that a limit, extra room, a reserve, a cost, a speed or a total can be.
 const MaxItems = 1_000_000_000_000_000_000
 
@@ -25,8 +28,14 @@ type World struct {
 	Queue     []Upgrade // Built one at a time, from the first. An advance leaves out those that are finished.
 }
 
-// An Amount is some whole items, and the parts of one more. A player is usually shown just Items.
+// An Amount is some whole items, and the parts of one more. Save both, and show a player its Count.
 type Amount struct{ Items, Parts int64 }
+
+// Count returns the whole items that an amount counts as: its Items, or one more if it's short of
+// that by less than SliverSize. An upgrade is affordable when the Count of each Stock covers its Cost.
+func (amount Amount) Count() int64 {
+	return amount.Items + (amount.Parts+SliverSize-1)/PartsPerItem
+}
 
 // A Store holds one kind of good. Stock and Crumbs together can't be more than its limit, which is
 // its own Limit and any ExtraRoom that boosts give it at the time.
@@ -71,7 +80,7 @@ type Boost struct {
 // once Ticks ticks have been played. It names either a Workshop or a Store.
 type Upgrade struct {
 	Name  string
-	Cost  Goods
+	Cost  Goods // A store that's a sliver short of this pays all of its Stock.
 	Ticks int64 // At least 1.
 
 	Workshop string // This workshop gets
@@ -104,7 +113,7 @@ type Start struct {
 type Totals struct {
 	Made   Amount // By workshops, including what was then wasted.
 	Used   Amount // By workshops.
-	Spent  Amount // On upgrades.
+	Spent  Amount // On upgrades. It's exactly what was paid.
 	Wasted Amount // Because the store was full, or its extra room ended.
 
 	// How many ticks ended with the stock below that tick's floor, so that workshops got none of it.

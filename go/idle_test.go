@@ -223,3 +223,23 @@ func TestARivalTakesWhatAStarvedWorkshopLeavesOver(t *testing.T) {
 	rivaled, _ := advance(t, world, threeWeeks)
 	expectEqual(t, rivaled.Stores["juice"].Stock, Amount{Parts: PartsPerItem - 8})
 }
+
+// The package works out a count for itself, so this checks that the library goes by the same one.
+func TestAnUpgradeStartsJustWhenTheCountCoversItsCost(t *testing.T) {
+	for _, cost := range []int64{1, 5, MaxItems} {
+		for short, isCovered := range map[int64]bool{1: true, 62_270_207: true, 62_270_208: false, PartsPerItem: false} {
+			stock := Amount{cost - 1, PartsPerItem - short}
+			world, account := advance(t, World{
+				Stores: map[string]Store{"wood": {Limit: cost, Stock: stock}},
+				Queue:  []Upgrade{{Name: "shed", Cost: Goods{"wood": cost}, Ticks: 60, Store: "wood", Limit: cost}},
+			}, threeWeeks)
+
+			got := []any{stock.Count(), account.Started, account.Goods["wood"].Spent, world.Stores["wood"].Stock}
+			if isCovered {
+				expectEqual(t, got, []any{cost, []Start{{"shed", 0}}, stock, Amount{}})
+			} else {
+				expectEqual(t, got, []any{cost - 1, []Start(nil), Amount{}, stock})
+			}
+		}
+	}
+}

@@ -18,6 +18,14 @@ func inParts(amount Amount) *big.Int {
 	return parts.Add(parts, big.NewInt(amount.Parts))
 }
 
+// shown returns the items that an amount counts as.
+func shown(amount Amount) int64 {
+	if short := item.Int64() - amount.Parts; short*100_000 < item.Int64() {
+		return amount.Items + 1
+	}
+	return amount.Items
+}
+
 // A model is a game that's being played, and the account of it so far.
 type model struct {
 	world    World
@@ -154,14 +162,19 @@ func (m *model) start() bool {
 		return true
 	}
 	for good, cost := range next.Cost {
-		if m.world.Stores[good].Stock.Items < cost {
+		if shown(m.world.Stores[good].Stock) < cost {
 			return false
 		}
 	}
 	for good, cost := range next.Cost {
 		store, totals := m.world.Stores[good], m.account.Goods[good]
-		store.Stock.Items -= cost
-		m.add(&totals.Spent, product(item, cost))
+		paid := Amount{Items: cost}
+		if store.Stock.Items < cost {
+			paid, store.Stock = store.Stock, Amount{}
+		} else {
+			store.Stock.Items -= cost
+		}
+		m.add(&totals.Spent, inParts(paid))
 		m.world.Stores[good], m.account.Goods[good] = store, totals
 	}
 	m.account.Started = append(m.account.Started, Start{next.Name, m.world.Tick})

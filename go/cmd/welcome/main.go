@@ -103,8 +103,8 @@ func report(to io.Writer, before, after idle.World, account idle.Account) error 
 	fmt.Fprintln(table, "good\tmade\tused\tspent\twasted\tin store\t")
 	for _, good := range goods {
 		totals, store := account.Goods[good], after.Stores[good]
-		fmt.Fprintf(table, "%s\t%d\t%d\t%d\t%d\t%d/%d\t\n", good, totals.Made.Items, totals.Used.Items,
-			totals.Spent.Items, totals.Wasted.Items, store.Stock.Items, limits[good])
+		fmt.Fprintf(table, "%s\t%d\t%d\t%d\t%d\t%d/%d\t\n", good, totals.Made.Count(), totals.Used.Count(),
+			totals.Spent.Count(), totals.Wasted.Count(), store.Stock.Count(), limits[good])
 	}
 	if err := table.Flush(); err != nil {
 		return err
