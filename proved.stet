@@ -5,13 +5,14 @@ import ./amounts { Amount, parts_per_item }
 import ./boosts { Boost }
 import ./idle { advance, is_playable }
 import ./rulebook {
-  Game, Good, cost_of, extra_percent, extra_room, highest_limit, is_affordable, paces_of, payment,
-  stock_of, turn_order,
+  Game, Good, Job, carried_out, cost_of, extra_percent, extra_room, highest_limit, is_affordable,
+  jobs_of, pace_of, paces_of, payment, stock_of, turn_order,
 }
 import ./sound { is_sound, later_ticks_only_add, tick_is_sound, ticks_are_sound }
 import ./steady { same_room, ticks_add_up }
 import ./stores { Store }
 import ./upgrades { Cost, Upgrade }
+import ./workshops { Speed }
 import ./world { Rules, State }
 
 // If a long advance is accepted, so are the two that a visit would split it into.
@@ -415,6 +416,42 @@ proof fn ticks_keep_savings(game: Game, rules: Rules, order: [Size], ticks: Int,
     ticks_are_sound(game, rules, order, ticks - 1)
     tick_is_sound(game.played(rules, order, ticks - 1), rules, order)
   }
+}
+
+// Says whether these parts of a batch, done in one tick, are at most 0.2% more than exact fractions
+// would give at this speed and percentage of it.
+pub spec fn is_true_to_speed(parts: Int, speed: Speed, percent: Int) -> Bool {
+  parts * speed.ticks * 100 * 1000 <= speed.batches * parts_per_item * percent * 1002
+}
+
+// In no tick does a workshop run more than 0.2% faster than its speed and boosts say. An advance is
+// made of these ticks, so that goes for the speeds that upgrades give too.
+pub proof fn no_workshop_runs_too_fast(rules: Rules, state: State, order: [Size], turn: Size) {
+  require state.fits(rules), turn < order.size, order[turn] < state.speeds.size
+  claim is_true_to_speed(
+    state.game().work(rules, order)[turn].parts,
+    state.speeds[order[turn]],
+    100 + extra_percent(rules.boosts, order[turn], state.tick),
+  )
+
+  game = state.game()
+  jobs = jobs_of(rules.recipes, order, paces_of(game.speeds, rules.boosts, game.tick))
+  work_is_within_pace(jobs, game.spares(rules))
+  rounding_adds_little(
+    state.speeds[order[turn]],
+    100 + extra_percent(rules.boosts, order[turn], state.tick),
+  )
+}
+
+proof fn rounding_adds_little(speed: Speed, percent: Int) {
+  require percent >= 100
+  claim is_true_to_speed(pace_of(speed, percent), speed, percent)
+}
+
+proof fn work_is_within_pace(jobs: [Job], spares: [Int]) {
+  claim every turn, job in carried_out(jobs, spares) { job.parts <= jobs[turn].parts }
+
+  if jobs.size > 0 { work_is_within_pace(jobs[..jobs.size - 1], spares) }
 }
 
 // Returns how many of these upgrades have yet to be paid for.
