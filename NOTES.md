@@ -18,7 +18,7 @@ None.
 6. Catching up takes time for what happened while I was away, such as a store reaching its floor,
    and not for how long I was away.
 7. I'm never turned away unless my world really has a wrong name or number, a loop, a clock that went
-   back, or a speed or a total past 10^18.
+   back, a speed or a total past 10^18, or a speed that takes more than 10^10 ticks for each batch.
 8. A scarce good goes to the workshop that's listed first, unless a later one has to go early to
    supply it or one that's listed before it. A rival only gets what that workshop can't use in the
    tick.
@@ -29,6 +29,7 @@ None.
 11. Renting never changes my store's own limit, or what an upgrade raises it to.
 12. When a rent ends, what no longer fits is wasted as soon as the boost's last tick has been played,
     and the account says so.
+13. No workshop in an accepted world runs more than 0.2% faster than its speed and boosts say.
 
 ## Other rules
 - An upgrade that can't be afforded holds up those behind it, even for ever. Unless it's marked,

@@ -128,6 +128,10 @@ the server just removes the boost, a store that's left over its limit is refused
 - Limits, extra room, reserves, costs and speeds go from 0 to 10^18, and a recipe's counts from 1 to
   1,000,000. A reserve may be above its store's limit. Boosts that overlap add up, and a boosted limit
   stops at 10^18.
+- A speed can take at most 10,000,000,000 ticks for each batch, unless it's 0 batches. A world is
+  invalid if a workshop or a queued upgrade has a slower one, whatever the boosts, and even if it was
+  saved that way. **Seconds or milliseconds suit a tick.** In nanoseconds, no batch could take more
+  than ten seconds.
 - An advance is refused if the world has a loop, a wrong name or a number out of range, if the clock
   went back, or if a boosted speed would pass 10^18 batches in a tick.
 - It's also refused if a total in its account would pass 10^18 items, as three weeks at 10^12 items a
@@ -210,6 +214,7 @@ rented room, unless it's called the store's own.
 - **Reserves and savings build up.** A store keeps all that's made until it holds its reserve, or its
   share of the cost of a marked upgrade that waits at the head of the queue. Only an upgrade can spend
   that. This holds up to the store's own limit: whatever is in rented room can be lost with the rent.
+- **No workshop runs more than 0.2% faster than its speed and boosts say,** in any tick.
 - Every workshop gets one turn in each tick, after all of its suppliers. It only goes ahead of an
   earlier listed rival if it supplies that rival or one listed earlier still, directly or through
   others.
@@ -260,6 +265,6 @@ The claims are in idle.stet, order.stet and proved.stet, and on `State.jump` in 
 - That many goroutines can call at once, that a server can vendor the package, and the demo.
 
 ## What's checked at run time
-The ranges of the numbers that come in, and that a saved store is within its limit, are checked on
-every call: by the Go package, which says whose number is wrong, and again by the library. A test
-tries both ends of each range.
+The ranges of the numbers that come in, including the slowest speed, and that a saved store is within
+its limit, are checked on every call: by the Go package, which says whose number is wrong, and again
+by the library. A test tries both ends of each range.

@@ -310,12 +310,22 @@ test "a starved press that leaves crumbs above a reserve is jumped over" {
   expect account.jumps <= 10
 }
 
+// Has the copse grow just one part in each tick. No speed is that slow, so it's starved of water,
+// which is in a third store. The slowest spring gives 623 parts in each tick.
+fn starve_copse(edit rules: Rules, edit state: State) {
+  water = 2
+  rules.recipes[copse].inputs = portions([(water, 623)])
+  rules.recipes.push(Recipe { inputs: [], outputs: portions([(water, 1)]) })
+  state.stores.push(Store { limit: 0 })
+  state.speeds.push(Speed { batches: 1, ticks: 10_000_000_000 })
+}
+
 test "a store that creeps up to its floor by a part in each tick is jumped over" {
-  var saved = yard(Store { limit: 500, reserve: 2 })
-  saved.speeds[copse].ticks = parts_per_item
-  Outcome { state, account } = advance(yard_rules(), saved, 2 * parts_per_item)
-  expect state.holds([2, 0]) and account.jumps == 2
-  expect account.ticks_below_floors() == [2 * parts_per_item - 1, 0]
+  var rules = yard_rules(), saved = yard(Store { limit: 500, reserve: 2 })
+  starve_copse(edit rules, edit saved)
+  Outcome { state, account } = advance(rules, saved, 2 * parts_per_item)
+  expect state.holds([2, 0, 0]) and account.jumps == 2
+  expect account.ticks_below_floors() == [2 * parts_per_item - 1, 0, 0]
 }
 
 const marked_shed = Upgrade { ..shed, save_up: true }
@@ -498,9 +508,10 @@ test "an upgrade can't spend what was in a barn that has just ended" {
 test "a reserve and crumbs go with the barn, and its last tick isn't counted as below the floor" {
   (reserve, lost) = each((80, 40), (40, 0))
   var saved = small_yard(Store { limit: 40, stock: whole(reserve), crumbs: 5, reserve })
-  saved.speeds[copse].ticks = parts_per_item
-  Outcome { state, account } = advance(renting([barn(until: 10)]), saved, 10)
-  expect state.holds([40, 0]) and account.ticks_below_floors() == [0, 0]
+  var rules = renting([barn(until: 10)])
+  starve_copse(edit rules, edit saved)
+  Outcome { state, account } = advance(rules, saved, 10)
+  expect state.holds([40, 0, 0]) and account.ticks_below_floors() == [0, 0, 0]
   expect account.totals[wood].wasted == Amount { items: lost, parts: 15 }
 }
 

@@ -19,8 +19,12 @@ fn pick(edit rng: random.Rng, choices: [Int]) -> Int { choices[rng.below(choices
 
 // Now and then a workshop is so slow that it only moves crumbs.
 fn any_speed(edit rng: random.Rng) -> Speed {
-  ticks = pick(edit rng, [1, 2, 3, 6, 17, 23, 40, 9_000_000, 700_000_000, 2_000_000_000_000])
-  Speed { batches: rng.below(4), ticks }
+  batches = rng.below(4)
+  slowest = if batches == 0 { 2_000_000_000_000 } else { batches * 10_000_000_000 }
+  Speed {
+    batches,
+    ticks: pick(edit rng, [1, 2, 3, 6, 17, 23, 40, 9_000_000, 700_000_000, slowest]),
+  }
 }
 
 // Its stock and crumbs may be just short of where something changes.

@@ -5,14 +5,14 @@ import ./amounts { Amount, parts_per_item }
 import ./boosts { Boost }
 import ./idle { advance, is_playable }
 import ./rulebook {
-  Game, Good, Job, carried_out, cost_of, extra_percent, extra_room, highest_limit, is_affordable,
-  jobs_of, pace_of, paces_of, payment, stock_of, turn_order,
+  Game, Good, Job, allowed, carried_out, cost_of, extra_percent, extra_room, highest_limit,
+  is_affordable, jobs_of, pace_of, paces_of, payment, stock_of, turn_order,
 }
 import ./sound { is_sound, later_ticks_only_add, tick_is_sound, ticks_are_sound }
 import ./steady { same_room, ticks_add_up }
 import ./stores { Store }
 import ./upgrades { Cost, Upgrade }
-import ./workshops { Speed }
+import ./workshops { Portion, Speed }
 import ./world { Rules, State }
 
 // If a long advance is accepted, so are the two that a visit would split it into.
@@ -451,7 +451,19 @@ proof fn rounding_adds_little(speed: Speed, percent: Int) {
 proof fn work_is_within_pace(jobs: [Job], spares: [Int]) {
   claim every turn, job in carried_out(jobs, spares) { job.parts <= jobs[turn].parts }
 
-  if jobs.size > 0 { work_is_within_pace(jobs[..jobs.size - 1], spares) }
+  if jobs.last() is some(job) {
+    earlier = jobs[..jobs.size - 1]
+    work_is_within_pace(earlier, spares)
+    share_is_within_pace(job.recipe.inputs, job.parts, spares, carried_out(earlier, spares))
+  }
+}
+
+proof fn share_is_within_pace(inputs: [Portion], pace: Int, spares: [Int], done: [Job]) {
+  claim allowed(inputs, pace, spares, done) <= pace
+
+  if inputs.size > 0 {
+    share_is_within_pace(inputs[..inputs.size - 1], pace, spares, done)
+  }
 }
 
 // Returns how many of these upgrades have yet to be paid for.

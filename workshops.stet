@@ -37,8 +37,12 @@ pub fn Recipe.is_valid(self, store_count: Size) -> Bool {
     and are_distinct_stores(@outputs.map(output => output.store), store_count)
 }
 
+// Even this slow, a tick does over 600 parts of a batch, so rounding that up adds less than 0.2%.
+export const max_ticks_per_batch = 10_000_000_000
+
 // So many batches in so many ticks, spread evenly over them.
 pub data Speed { batches: Items, ticks: Ticks }
+  where batches == 0 or ticks <= i128(batches) * max_ticks_per_batch
 
 // Returns the parts of a batch that can be done in each tick. It's rounded up, so that a batch that
 // takes 17 ticks is whole after 17 and not 18.

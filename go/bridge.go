@@ -12,6 +12,7 @@ package idle
 static int64_t parts_per_item(void) { return idle_parts_per_item; }
 static int64_t max_items(void) { return idle_max_items; }
 static int64_t sliver_size(void) { return idle_sliver_size; }
+static int64_t max_ticks_per_batch(void) { return idle_max_ticks_per_batch; }
 static idle_Outcome outcome_of(idle_OutcomeOrProblem result) { return result.ok; }
 static idle_Problem problem_of(idle_OutcomeOrProblem result) { return result.failed; }
 static int64_t looping_workshop(idle_Problem problem) { return problem.looping_workshop; }
@@ -49,7 +50,7 @@ var _ embed.FS
 // cgo can't make constants of the library's, so idle.go repeats them.
 func init() {
 	if C.parts_per_item() != PartsPerItem || C.max_items() != MaxItems || C.idle_crumb_size != MaxCount ||
-		C.sliver_size() != SliverSize {
+		C.sliver_size() != SliverSize || C.max_ticks_per_batch() != MaxTicksPerBatch {
 		panic("idle: the package's constants differ from the library's")
 	}
 }
@@ -151,11 +152,14 @@ func (c *call) portions(owner string, goods Goods) (list C.idle_PortionList) {
 	return list
 }
 
-func (c *call) speed(owner string, speed Speed) C.idle_Speed {
-	return C.idle_Speed{
-		batches: c.number(owner, "Speed.Batches", speed.Batches, 0, MaxItems),
-		ticks:   c.number(owner, "Speed.Ticks", speed.Ticks, 1, math.MaxInt64),
+func (c *call) speed(owner string, speed Speed) (to C.idle_Speed) {
+	to.batches = c.number(owner, "Speed.Batches", speed.Batches, 0, MaxItems)
+	to.ticks = c.number(owner, "Speed.Ticks", speed.Ticks, 1, math.MaxInt64)
+	// This divides, since multiplying could overflow.
+	if speed.Batches > 0 && (speed.Ticks-1)/MaxTicksPerBatch >= speed.Batches {
+		c.refuse("%s: Speed.Ticks is %d, which is more than %d for each batch", owner, speed.Ticks, MaxTicksPerBatch)
 	}
+	return to
 }
 
 func (c *call) store(good string, room int64) (to C.idle_Store) {

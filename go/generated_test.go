@@ -28,11 +28,16 @@ func (g generator) orHuge(usual int64, huge ...int64) int64 {
 	return usual
 }
 
+// One speed that's too slow has the whole world refused, so most become the slowest that's allowed.
 func (g generator) speed() Speed {
-	return Speed{
+	speed := Speed{
 		g.orHuge(g.Int63n(4), MaxItems/50, MaxItems),
 		g.orHuge(g.oneOf(1, 2, 3, 6, 17, 40, 700_000_000), MaxItems, math.MaxInt64),
 	}
+	if isTooSlow(speed) && g.Intn(20) > 0 {
+		speed.Ticks = speed.Batches * 1e10
+	}
+	return speed
 }
 
 func (g generator) store() Store {
@@ -182,7 +187,8 @@ func casesIn(before, after World, account Account, err error) map[string]bool {
 	holdsAReserve := func(s Store) bool { return s.Reserve > s.Limit && s.Stock.Items == s.Reserve }
 	paidShort := func(t Totals) bool { return t.Spent.Parts > 0 }
 	return map[string]bool{
-		"a loop":                       errors.Is(err, ErrInvalid),
+		"a loop":                       errors.Is(err, ErrInvalid) && !hasTooSlowASpeed(before),
+		"a speed that's too slow":      hasTooSlowASpeed(before),
 		"a number that's too large":    errors.Is(err, ErrTooLarge),
 		"starts around a paid upgrade": passedPaid && len(account.Started) > 1,
 		"a paid upgrade that waits":    len(after.Queue) > 1 && !isPaid(after.Queue[0]) && isPaid(after.Queue[1]),

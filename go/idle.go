@@ -16,6 +16,9 @@ const MaxItems = 1_000_000_000_000_000_000
 // MaxCount is the most of a good that one batch can take or give.
 const MaxCount = 1_000_000
 
+// MaxTicksPerBatch is the longest that a batch can take, before any boosts.
+const MaxTicksPerBatch = 10_000_000_000
+
 // A World is a saved game. It's plain data, so encoding/json can save it, and the server may change
 // it between advances.
 type World struct {
@@ -59,7 +62,8 @@ type Workshop struct {
 	Speed           Speed
 }
 
-// A Speed is so many Batches in so many Ticks, spread evenly over them.
+// A Speed is so many Batches in so many Ticks, spread evenly over them. Unless Batches is 0, it can't
+// take more than MaxTicksPerBatch for each.
 type Speed struct{ Batches, Ticks int64 }
 
 // A Boost lasts from the tick From, up to but not including Until. It names either a Workshop or a

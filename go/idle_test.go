@@ -156,7 +156,8 @@ func TestEveryRangeEndsWhereItShould(t *testing.T) {
 		{"press: apples", 1, 1e6, func(w *World, n int64) { w.Workshops[1].Inputs["apples"] = n }},
 		{"press: juice", 1, 1e6, func(w *World, n int64) { w.Workshops[1].Outputs["juice"] = n }},
 		{"press: Speed.Batches", 0, 1e18, func(w *World, n int64) { w.Workshops[1].Speed.Batches = n }},
-		{"press: Speed.Ticks", 1, most, func(w *World, n int64) { w.Workshops[1].Speed.Ticks = n }},
+		{"press: Speed.Ticks", 1, 1e10, func(w *World, n int64) { w.Workshops[1].Speed.Ticks = n }},
+		{"press: Speed.Ticks", 1, most, func(w *World, n int64) { w.Workshops[1].Speed = Speed{1e9, n} }},
 		{"press: ExtraPercent", 0, most, func(w *World, n int64) { w.Boosts[0].ExtraPercent = n }},
 		{"juice: ExtraRoom", 0, 1e18, func(w *World, n int64) { w.Boosts[1].ExtraRoom = n }},
 		{"juice: Stock.Items", 0, 1005, func(w *World, n int64) { w.Stores["juice"] = Store{1000, Amount{n, 0}, 0, 0} }},
@@ -166,7 +167,8 @@ func TestEveryRangeEndsWhereItShould(t *testing.T) {
 		{"tank: Progress", 0, 2, func(w *World, n int64) { w.Queue[0].Progress = n }},
 		{"tank: Limit", 0, 1e18, func(w *World, n int64) { w.Queue[0].Limit = n }},
 		{"crank: Speed.Batches", 0, 1e18, func(w *World, n int64) { w.Queue[1].Speed.Batches = n }},
-		{"crank: Speed.Ticks", 1, most, func(w *World, n int64) { w.Queue[1].Speed.Ticks = n }},
+		{"crank: Speed.Ticks", 1, 1e10, func(w *World, n int64) { w.Queue[1].Speed.Ticks = n }},
+		{"crank: Speed.Ticks", 1, most, func(w *World, n int64) { w.Queue[1].Speed = Speed{1e9, n} }},
 	} {
 		// One past the largest int64 wraps round to the smallest, which is out of range too.
 		for _, n := range []int64{test.low - 1, test.low, test.high, test.high + 1} {

@@ -39,6 +39,9 @@ func play(world World, until int64) (World, Account, error) {
 	for good := range world.Stores {
 		m.account.Goods[good] = Totals{}
 	}
+	if hasTooSlowASpeed(world) {
+		return World{}, Account{}, ErrInvalid
+	}
 	var turns []int
 	for at := range world.Workshops {
 		if !addTurn(world.Workshops, at, nil, &turns) {
@@ -58,6 +61,15 @@ func play(world World, until int64) (World, Account, error) {
 		m.world.Queue = nil
 	}
 	return m.world, m.account, nil
+}
+
+func isTooSlow(speed Speed) bool {
+	return speed.Batches > 0 && big.NewRat(speed.Ticks, speed.Batches).Cmp(big.NewRat(1e10, 1)) > 0
+}
+
+func hasTooSlowASpeed(world World) bool {
+	return slices.ContainsFunc(world.Workshops, func(w Workshop) bool { return isTooSlow(w.Speed) }) ||
+		slices.ContainsFunc(world.Queue, func(u Upgrade) bool { return isTooSlow(u.Speed) })
 }
 
 // reloaded saves a world and reads it back, which also makes a copy that shares nothing.
