@@ -1,8 +1,10 @@
 package main
 
 import (
+	"fmt"
 	"io"
 	"io/fs"
+	"maps"
 	"os"
 	"path/filepath"
 	"syscall"
@@ -56,5 +58,78 @@ func TestAPipeThatIsBothLoadedAndSavedIsRefusedWithoutWaiting(t *testing.T) {
 	must(t, syscall.Mkfifo(pipe, 0o600))
 	if err := anHourLater(t, pipe, pipe); err == nil || modeOf(t, pipe).Type() != fs.ModeNamedPipe {
 		t.Errorf("got %v, and the pipe is %v", err, modeOf(t, pipe))
+	}
+}
+
+// describe gives the kind and permissions of everything in a folder, and what each file or link holds.
+func describe(t *testing.T, folder string) map[string]string {
+	t.Helper()
+	found := map[string]string{}
+	must(t, filepath.WalkDir(folder, func(path string, entry fs.DirEntry, err error) error {
+		if err != nil {
+			return err
+		}
+		var holds string
+		if entry.Type().IsRegular() {
+			holds = contents(t, path)
+		} else if entry.Type() == fs.ModeSymlink {
+			holds, err = os.Readlink(path)
+		}
+		found[path] = fmt.Sprint(modeOf(t, path), holds)
+		return err
+	}))
+	return found
+}
+
+// Whatever has the name and however it's reached, a save changes one plain file or nothing at all.
+func TestASaveOnlyEverChangesThePlainFileThatItsNameLeadsTo(t *testing.T) {
+	later := savedGame(t, "")
+	must(t, anHourLater(t, "barn.json", later))
+
+	kinds := map[string]func(path string) error{
+		"a game":   func(path string) error { return os.WriteFile(path, []byte("{}"), 0o640) },
+		"nothing":  func(path string) error { return nil },
+		"a pipe":   func(path string) error { return syscall.Mkfifo(path, 0o600) },
+		"a folder": func(path string) error { return os.Mkdir(path, 0o700) },
+		"a loop":   func(path string) error { return os.Symlink(path, path) },
+	}
+	isLink := map[string]bool{
+		"saves/alice/game":   false,
+		"shortcut/game":      false,
+		"absolute":           true,
+		"relative":           true,
+		"chained":            true,
+		"shortcut/backwards": true,
+	}
+	for kind, create := range kinds {
+		for name := range isLink {
+			top := t.TempDir()
+			game := filepath.Join(top, "saves/alice/game")
+			must(t, os.MkdirAll(filepath.Dir(game), 0o700))
+			must(t, create(game))
+			for link, target := range map[string]string{
+				"shortcut":              "saves/alice",
+				"absolute":              game,
+				"relative":              "saves/alice/game",
+				"chained":               "relative",
+				"saves/alice/backwards": "../alice/game",
+			} {
+				must(t, os.Symlink(target, filepath.Join(top, link)))
+			}
+
+			want, isSaved := describe(t, top), true
+			switch {
+			case kind == "a game":
+				want[game] = fmt.Sprint(modeOf(t, game), contents(t, later))
+			case kind == "nothing" && !isLink[name]:
+				want[game] = fmt.Sprint(fs.FileMode(0o600), contents(t, later))
+			default:
+				isSaved = false
+			}
+			err := anHourLater(t, "barn.json", filepath.Join(top, name))
+			if got := describe(t, top); (err == nil) != isSaved || !maps.Equal(got, want) {
+				t.Errorf("%s leads to %s: got the error %v, and\n%q\nwant\n%q", name, kind, err, got, want)
+			}
+		}
 	}
 }
