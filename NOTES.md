@@ -64,3 +64,6 @@ None.
   workshop, and not such a store.
 - The demo saves last, so a run that fails leaves the game as it was, even if it printed a report. A
   saved game keeps its permissions, and a new one is private. Of two saves at once, the later wins.
+- The demo saves to the plain file that a symbolic link leads to, and leaves the link. It refuses
+  anything else that has the name and isn't a plain file, before it loads the game. A save replaces
+  the file whole, so another hard link to it keeps the old game.

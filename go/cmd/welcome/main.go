@@ -36,6 +36,12 @@ func main() {
 }
 
 func welcome(out io.Writer, path string, away time.Duration, savePath string) error {
+	// The game is often saved where it's loaded from, and loading a pipe would wait.
+	if savePath != "" {
+		if _, _, err := destination(savePath); err != nil {
+			return err
+		}
+	}
 	before, err := load(path)
 	if err != nil {
 		return err
@@ -70,16 +76,31 @@ func load(path string) (world idle.World, err error) {
 	return world, nil
 }
 
+// destination returns the plain file that a name leads to, or the name if nothing has it yet, and the
+// permissions to save it with.
+func destination(name string) (path string, mode os.FileMode, err error) {
+	if _, err := os.Lstat(name); errors.Is(err, os.ErrNotExist) {
+		return name, 0o600, nil
+	}
+	old, err := os.Stat(name)
+	if err != nil {
+		return "", 0, fmt.Errorf("can't save to %s: it doesn't lead to a plain file: %w", name, err)
+	}
+	if !old.Mode().IsRegular() {
+		return "", 0, fmt.Errorf("can't save to %s: it isn't a plain file", name)
+	}
+	path, err = filepath.EvalSymlinks(name)
+	return path, old.Mode().Perm(), err
+}
+
 // save writes beside the file and then renames, so that a failed write leaves the old game whole.
 func save(path string, world idle.World) error {
 	saved, err := json.MarshalIndent(world, "", "  ")
 	if err != nil {
 		return err
 	}
-	mode := os.FileMode(0o600)
-	if old, err := os.Stat(path); err == nil {
-		mode = old.Mode().Perm()
-	} else if !errors.Is(err, os.ErrNotExist) {
+	path, mode, err := destination(path)
+	if err != nil {
 		return err
 	}
 	file, err := os.CreateTemp(filepath.Dir(path), "welcome-*.new")
