@@ -67,3 +67,5 @@ None.
 - The demo saves to the plain file that a symbolic link leads to, and leaves the link. It refuses
   anything else that has the name and isn't a plain file, before it loads the game. A save replaces
   the file whole, so another hard link to it keeps the old game.
+- The demo refuses a game that gives the same store, the same good in one recipe or cost, or the same
+  field twice in one place, and names it. Case matters in a good's name, and not in a field's.
