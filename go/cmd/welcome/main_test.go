@@ -223,3 +223,17 @@ func TestAnAmountThatIsASliverShortIsShownWhole(t *testing.T) {
 		}
 	}
 }
+
+func TestAnAbsenceWithAPartSecondIsRefused(t *testing.T) {
+	game := contents(t, "barn.json")
+	path := savedGame(t, game)
+	for _, away := range []time.Duration{900, 1500, -900} {
+		if err := welcome(io.Discard, path, away*time.Millisecond, path); err == nil || contents(t, path) != game {
+			t.Fatalf("%dms: got %v, want an error and the file unchanged", away, err)
+		}
+	}
+	must(t, welcome(io.Discard, path, 2000*time.Millisecond, path))
+	if world, err := load(path); err != nil || world.Tick != 2 {
+		t.Fatalf("got tick %d, and %v", world.Tick, err)
+	}
+}
