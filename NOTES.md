@@ -69,3 +69,4 @@ None.
   the file whole, so another hard link to it keeps the old game.
 - The demo refuses a game that gives the same store, the same good in one recipe or cost, or the same
   field twice in one place, and names it. Case matters in a good's name, and not in a field's.
+- The demo refuses an absence that isn't a whole number of seconds.

@@ -24,7 +24,7 @@ import (
 )
 
 func main() {
-	away := flag.Duration("away", 21*24*time.Hour, "how long the player was away")
+	away := flag.Duration("away", 21*24*time.Hour, "how long the player was away, which must be a whole number of seconds")
 	save := flag.String("save", "", "a file to write the new game to")
 	flag.Parse()
 	if flag.NArg() != 1 {
@@ -38,6 +38,9 @@ func main() {
 }
 
 func welcome(out io.Writer, path string, away time.Duration, savePath string) error {
+	if away%time.Second != 0 {
+		return fmt.Errorf("an absence of %v isn't a whole number of seconds", away)
+	}
 	// The game is often saved where it's loaded from, and loading a pipe would wait.
 	if savePath != "" {
 		if _, _, err := destination(savePath); err != nil {
