@@ -5,13 +5,13 @@ import ./amounts { Amount, parts_per_item }
 import ./boosts { Boost }
 import ./idle { advance, is_playable }
 import ./rulebook {
-  Game, Good, Job, allowed, carried_out, cost_of, extra_percent, extra_room, highest_limit,
-  is_affordable, jobs_of, pace_of, paces_of, payment, stock_of, turn_order,
+  Game, Job, allowed, carried_out, cost_of, extra_percent, extra_room, highest_limit, jobs_of,
+  paces_of, turn_order,
 }
 import ./sound { is_sound, later_ticks_only_add, tick_is_sound, ticks_are_sound }
 import ./steady { same_room, ticks_add_up }
 import ./stores { Store }
-import ./upgrades { Cost, Upgrade }
+import ./upgrades { Upgrade }
 import ./workshops { Portion, Speed }
 import ./world { Rules, State }
 
@@ -437,15 +437,6 @@ pub proof fn no_workshop_runs_too_fast(rules: Rules, state: State, order: [Size]
   game = state.game()
   jobs = jobs_of(rules.recipes, order, paces_of(game.speeds, rules.boosts, game.tick))
   work_is_within_pace(jobs, game.spares(rules))
-  rounding_adds_little(
-    state.speeds[order[turn]],
-    100 + extra_percent(rules.boosts, order[turn], state.tick),
-  )
-}
-
-proof fn rounding_adds_little(speed: Speed, percent: Int) {
-  require percent >= 100
-  claim is_true_to_speed(pace_of(speed, percent), speed, percent)
 }
 
 proof fn work_is_within_pace(jobs: [Job], spares: [Int]) {
@@ -557,19 +548,7 @@ proof fn tick_pays_once(game: Game, rules: Rules, order: [Size]) {
   if is_sound(game, rules) and game.starts() {
     prove every store in 0..game.goods.size {
       is_fair_price(game.spent(store), cost_of(game.queue[0].costs, store), 1)
-    } by {
-      only_a_sliver_is_forgiven(game.queue[0].costs, game.goods, store)
     }
-  }
-}
-
-proof fn only_a_sliver_is_forgiven(costs: [Cost], goods: [Good], store: Int) {
-  require upgrades.are_sound(costs, goods.size), is_affordable(costs, goods)
-  require stock_of(goods, store) >= 0
-  claim is_fair_price(payment(costs, goods, store), cost_of(costs, store), 1)
-
-  if costs.size > 0 {
-    only_a_sliver_is_forgiven(costs[..costs.size - 1], goods, store)
   }
 }
 
