@@ -53,10 +53,10 @@ paid. Crumbs neither count nor pay. Everything else goes by exact amounts: saved
 limits and what workshops take. The rule has two limits:
 - **A very slow good may start an upgrade slightly early.** A gem that takes 1,000,000 ticks pays for
   a safe at tick 999,990. One that takes 86,400 is on time.
-- **A larger shortfall still blocks an upgrade.** Rounding adds up, by as much as a recipe's count in
-  each tick. If a saw takes 5 wood in 17 ticks and a copse grows just that, the wood loses 2 parts in
-  each tick, and is shown one short after about a year of seconds. Large counts get there far sooner.
-  So a designer should hand out a little to spare, or mark the upgrade.
+- **A larger shortfall still blocks an upgrade.** Rounding adds up from tick to tick. If a saw takes 5
+  wood in 17 ticks and a copse grows just that, the wood loses 2 parts in each tick, and is shown one
+  short after about a year of seconds. A recipe that takes 1,000,000 of a good can get there in
+  minutes. So a designer should hand out a little to spare.
 
 ## Holding goods back
 A workshop takes whatever it can, so an upgrade that costs the same good may never start. There are
