@@ -76,3 +76,11 @@ func TestTheCountsOfShortAdvancesAddUp(t *testing.T) {
 		expectEqual(t, below, int64(4198))
 	}
 }
+
+func TestAStoreThatIsASliverShortOfItsFloorIsShownAtItButCountedBelowIt(t *testing.T) {
+	wood := Store{Limit: 40, Stock: Amount{19, PartsPerItem - 1}, Reserve: 20}
+	world, account := advance(t, World{Stores: map[string]Store{"wood": wood}}, 10)
+	expectEqual(t, world.Stores["wood"], wood)
+	expectEqual(t, world.Stores["wood"].Stock.Count(), int64(20))
+	expectEqual(t, account.Goods["wood"].TicksBelowFloor, int64(10))
+}

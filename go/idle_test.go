@@ -4,6 +4,7 @@ import (
 	"errors"
 	"math"
 	"reflect"
+	"slices"
 	"strings"
 	"testing"
 )
@@ -244,4 +245,44 @@ func TestAnUpgradeStartsJustWhenTheCountCoversItsCost(t *testing.T) {
 			}
 		}
 	}
+}
+
+// The boatyard does nothing, but the saw is its supplier, and so takes its turn ahead of it.
+func TestAWorkshopThatIsNotBuiltStillPullsItsSupplierAhead(t *testing.T) {
+	built := []Workshop{
+		{Name: "copse", Outputs: Goods{"wood": 1}, Speed: Speed{1, 60}},
+		{Name: "kiln", Inputs: Goods{"wood": 1}, Outputs: Goods{"coal": 1}, Speed: Speed{1, 60}},
+		{Name: "saw", Inputs: Goods{"wood": 1}, Outputs: Goods{"planks": 1}, Speed: Speed{1, 60}},
+	}
+	boatyard := []Workshop{{Name: "boatyard", Inputs: Goods{"planks": 1}, Speed: Speed{0, 60}}}
+	for _, test := range []struct {
+		workshops    []Workshop
+		coal, planks int64
+	}{{slices.Concat(built, boatyard), 100, 0}, {slices.Concat(boatyard, built), 0, 100}} {
+		stores := map[string]Store{"wood": {Limit: 40}, "coal": {Limit: 1000}, "planks": {Limit: 1000}}
+		world, _ := advance(t, World{Stores: stores, Workshops: test.workshops}, 6000)
+		expectEqual(t, world.Stores["coal"].Stock, Amount{Items: test.coal})
+		expectEqual(t, world.Stores["planks"].Stock, Amount{Items: test.planks})
+	}
+}
+
+func TestAnUpgradeThatIsMovedDownTheQueuePausesAndIsNotPaidForAgain(t *testing.T) {
+	world, _ := advance(t, World{
+		Stores: map[string]Store{"wood": {Limit: 40, Stock: Amount{Items: 30}}, "planks": {Limit: 1000}},
+		Queue: []Upgrade{
+			{Name: "loft", Cost: Goods{"wood": 10}, Ticks: 100, Store: "wood", Limit: 70},
+			{Name: "shed", Cost: Goods{"wood": 5}, Ticks: 60, Store: "planks", Limit: 2000},
+		},
+	}, 40)
+	slices.Reverse(world.Queue)
+
+	_, account := advance(t, world, 160)
+	expectEqual(t, account.Started, []Start{{"shed", 40}})
+	expectEqual(t, account.Goods["wood"].Spent, Amount{Items: 5})
+	expectEqual(t, account.Finished, []string{"shed", "loft"})
+
+	world, _ = advance(t, world, 159)
+	expectEqual(t, world.Queue, []Upgrade{
+		{Name: "loft", Cost: Goods{"wood": 10}, Ticks: 100, Store: "wood", Limit: 70, Progress: 99},
+	})
 }

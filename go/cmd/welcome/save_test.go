@@ -1,12 +1,14 @@
 package main
 
 import (
+	"errors"
 	"fmt"
 	"io"
 	"io/fs"
 	"maps"
 	"os"
 	"path/filepath"
+	"strings"
 	"syscall"
 	"testing"
 	"time"
@@ -131,5 +133,30 @@ func TestASaveOnlyEverChangesThePlainFileThatItsNameLeadsTo(t *testing.T) {
 				t.Errorf("%s leads to %s: got the error %v, and\n%q\nwant\n%q", name, kind, err, got, want)
 			}
 		}
+	}
+}
+
+func TestAnotherHardLinkKeepsTheOldGame(t *testing.T) {
+	before := contents(t, "barn.json")
+	game, other := savedGame(t, before), filepath.Join(t.TempDir(), "other.json")
+	must(t, os.Link(game, other))
+	must(t, anHourLater(t, game, game))
+
+	world, err := load(game)
+	must(t, err)
+	if world.Tick != 3600 || contents(t, other) != before {
+		t.Errorf("the game is at tick %d, and its other name holds\n%s", world.Tick, contents(t, other))
+	}
+}
+
+func TestSavingIntoAMissingFolderReportsAndThenFailsAndCreatesNothing(t *testing.T) {
+	var want, got strings.Builder
+	must(t, welcome(&want, "barn.json", time.Hour, ""))
+
+	top := t.TempDir()
+	before := describe(t, top)
+	err := welcome(&got, "barn.json", time.Hour, filepath.Join(top, "missing/game.json"))
+	if after := describe(t, top); !errors.Is(err, fs.ErrNotExist) || got.String() != want.String() || !maps.Equal(after, before) {
+		t.Errorf("got the error %v, the files %q, and\n%s", err, after, got.String())
 	}
 }
