@@ -1,4 +1,12 @@
-// What a player can count on, stated about `advance` itself and not about the rulebook.
+// What a player can count on, by subject. Each `pub proof fn` is a promise: its `claim` holds
+// whenever its `require` lines do, in terms of the spec functions above it. The lines after the
+// claims only cite lemmas, which are in proofs/.
+//
+// The promises are about `advance`, apart from two that are about a tick of the rulebook, which
+// `advance` is proved to play: `floors_follow_the_game` and `no_workshop_runs_too_fast`.
+
+part proofs/visits, proofs/stores, proofs/rents, proofs/upgrades, proofs/floors, proofs/speeds
+part proofs/jumps
 
 import ./account { Totals }
 import ./amounts { Amount, parts_per_item }
@@ -14,6 +22,8 @@ import ./stores { Store }
 import ./upgrades { Upgrade }
 import ./workshops { Portion, Speed }
 import ./world { Rules, State }
+
+// ---- Visits ----
 
 // If a long advance is accepted, so are the two that a visit would split it into.
 pub proof fn visits_are_accepted(rules: Rules, saved: State, visit: Int, until: Int) {
@@ -48,48 +58,31 @@ pub proof fn visits_make_no_difference(rules: Rules, saved: State, visit: Int, u
   }
 }
 
-proof fn game_leaves_nothing_out(a: State, b: State) {
-  require a.game() == b.game()
-  claim a == b
-}
-
-// Says whether an amount counts as at least this many items. It does if it's short of them by less
-// than a hundred-thousandth of an item, or not at all.
-pub spec fn covers(amount: Amount, items: Int) -> Bool {
-  (items * parts_per_item - amount.total()) * 100_000 < parts_per_item
-}
-
-// Says whether the first upgrade is waiting, and the stocks cover all that it costs.
-pub spec fn is_due(state: State) -> Bool {
-  next = state.queue.first() else return false
-  next.progress == 0 and every cost in next.costs {
-    cost.store < state.stores.size and covers(state.stores[cost.store].stock, cost.items)
-  }
-}
-
-// During a long advance, an upgrade starts at just those ticks at which a player who looked in
-// would have found it next in line and affordable.
-pub proof fn upgrades_start_when_due(rules: Rules, saved: State, visit: Int, until: Int) {
-  require visit < until
-  claim if advance(rules, saved, visit) returns seen
-      and advance(rules, saved, until) returns whole {
-    whole.account.starts.count(tick => tick == visit) == if is_due(seen.state) { 1 } else { 0 }
+// Dropping the boosts that have ended changes no later advance, so the Go package may do it.
+pub proof fn ended_boosts_can_go(rules: Rules, fewer: Rules, saved: State, until: Int) {
+  require fewer.recipes == rules.recipes
+  require fewer.boosts == rules.boosts.filter(boost => boost.until > saved.tick)
+  claim if is_playable(rules, saved, until) { is_playable(fewer, saved, until) }
+  claim if advance(rules, saved, until) returns kept
+      and advance(fewer, saved, until) returns dropped {
+    dropped.state == kept.state
+      and dropped.account.starts == kept.account.starts
+      and every store, totals in kept.account.totals {
+        dropped.account.totals[store].sums() == totals.sums()
+      }
   }
 
-  if advance(rules, saved, visit) returns seen {
-    prove is_due(seen.state) == seen.state.game().starts()
-    starts_are_listed(saved.game(), rules, turn_order(rules.recipes), until - saved.tick, visit)
-  }
+  ended_boosts_add_no_room(rules.boosts, saved.tick, saved.tick)
+  ticks_ignore_ended_boosts(
+    saved.game(),
+    rules,
+    fewer,
+    turn_order(rules.recipes),
+    until - saved.tick,
+  )
 }
 
-proof fn starts_are_listed(game: Game, rules: Rules, order: [Size], ticks: Int, at: Int) {
-  spec starts =
-    game.tick <= at < game.tick + ticks and game.played(rules, order, at - game.tick).starts()
-  claim game.starts_over(rules, order, ticks).count(tick => tick == at)
-    == if starts { 1 } else { 0 }
-
-  if ticks > 0 { starts_are_listed(game, rules, order, ticks - 1, at) }
-}
+// ---- Stores and waste ----
 
 pub spec fn contents(store: Store) -> Int {
   store.stock.items * parts_per_item + store.stock.parts + store.crumbs
@@ -112,21 +105,6 @@ pub spec fn limit_of(rules: Rules, state: State, store: Int) -> Int {
 
   rented = rented_room(rules.boosts, store, state.tick)
   min(state.stores[store].limit + rented, 1_000_000_000_000_000_000) * parts_per_item
-}
-
-// The rulebook's limits are those.
-proof fn limits_follow_the_game(rules: Rules, state: State) {
-  claim every store in 0..state.stores.size {
-    state.game().limits(rules)[store] == limit_of(rules, state, store)
-  }
-}
-
-proof fn room_adds_up(boosts: [Boost], tick: Int) {
-  claim every store: Int {
-    extra_room(boosts, store, tick) == rented_room(boosts, store, tick) * parts_per_item
-  }
-
-  if boosts.size > 0 { room_adds_up(boosts[..boosts.size - 1], tick) }
 }
 
 // No store is ever returned with less than nothing in it, or with more than its limit.
@@ -158,19 +136,6 @@ pub proof fn account_balances(rules: Rules, saved: State, until: Int, store: Siz
   }
 }
 
-proof fn ticks_balance(game: Game, rules: Rules, order: [Size], ticks: Int, store: Int) {
-  spec before = game.goods[store]
-  spec after = game.played(rules, order, ticks).goods[store]
-  spec sums = game.sums_over(rules, order, ticks, store)
-
-  require 0 <= store < game.goods.size
-
-  claim after.stock + after.crumbs
-    == before.stock + before.crumbs + sums.made - sums.used - sums.spent - sums.wasted
-
-  if ticks > 0 { ticks_balance(game, rules, order, ticks - 1, store) }
-}
-
 // A tick only wastes a good if it leaves that store holding all that its limit allowed, or all
 // that it now allows if some room has just ended.
 pub proof fn only_a_full_store_wastes(rules: Rules, saved: State, store: Size) {
@@ -186,6 +151,8 @@ pub proof fn only_a_full_store_wastes(rules: Rules, saved: State, store: Size) {
     limits_follow_the_game(rules, after.state)
   }
 }
+
+// ---- Rented room ----
 
 // However long the absence, if at least this much room is rented all through it and on the player's
 // return, nothing is wasted until what's made has filled that room, and no more than wouldn't fit.
@@ -209,39 +176,6 @@ pub proof fn rented_room_fills_first(
   }
 }
 
-proof fn ticks_fill_room(
-  game: Game,
-  rules: Rules,
-  order: [Size],
-  ticks: Int,
-  store: Int,
-  room: Int,
-) {
-  spec before = game.goods[store]
-  spec limit = min(before.own_limit + room * parts_per_item, highest_limit())
-  spec sums = game.sums_over(rules, order, ticks, store)
-
-  require is_sound(game, rules), 0 <= store < game.goods.size
-  require every tick in game.tick..=game.tick + ticks {
-    rented_room(rules.boosts, store, tick) >= room
-  }
-
-  claim sums.wasted <= max(before.stock + before.crumbs + sums.made - limit, 0)
-
-  if ticks > 0 {
-    last = game.played(rules, order, ticks - 1)
-    ticks_fill_room(game, rules, order, ticks - 1, store, room)
-    ticks_keep_reserves(game, rules, order, ticks - 1, store)
-    ticks_balance(game, rules, order, ticks, store)
-    ticks_are_sound(game, rules, order, ticks - 1)
-    tick_is_sound(last, rules, order)
-    room_adds_up(rules.boosts, last.tick)
-    room_adds_up(rules.boosts, last.tick + 1)
-    prove last.limits(rules)[store] >= limit
-    prove last.worked(rules, order).limits(rules)[store] >= limit
-  }
-}
-
 // Returns the highest of a limit and those that these upgrades give a store.
 pub spec fn raised(limit: Int, upgrades: [Upgrade], store: Int) -> Int {
   upgrade = upgrades.last() else return limit
@@ -261,27 +195,92 @@ pub proof fn only_upgrades_change_a_limit(rules: Rules, saved: State, until: Int
   ticks_raise_limits(game, rules, order, ticks, store, saved.stores[store].limit)
 }
 
-proof fn ticks_raise_limits(
-  game: Game,
-  rules: Rules,
-  order: [Size],
-  ticks: Int,
-  store: Int,
-  limit: Int,
-) {
-  spec after = game.played(rules, order, ticks)
+// ---- Upgrades ----
 
-  require 0 <= store < game.goods.size, game.goods[store].own_limit == limit * parts_per_item
+// Says whether an amount counts as at least this many items. It does if it's short of them by less
+// than a hundred-thousandth of an item, or not at all.
+pub spec fn covers(amount: Amount, items: Int) -> Bool {
+  (items * parts_per_item - amount.total()) * 100_000 < parts_per_item
+}
 
-  claim after.queue.size <= game.queue.size
-  claim after.goods[store].own_limit
-    == raised(limit, game.queue[..game.queue.size - after.queue.size], store) * parts_per_item
-
-  if ticks > 0 {
-    ticks_raise_limits(game, rules, order, ticks - 1, store, limit)
-    ticks_pay_once(game, rules, order, ticks - 1)
+// Says whether the first upgrade is waiting, and the stocks cover all that it costs.
+pub spec fn is_due(state: State) -> Bool {
+  next = state.queue.first() else return false
+  next.progress == 0 and every cost in next.costs {
+    cost.store < state.stores.size and covers(state.stores[cost.store].stock, cost.items)
   }
 }
+
+// During a long advance, an upgrade starts at just those ticks at which a player who looked in
+// would have found it next in line and affordable.
+pub proof fn upgrades_start_when_due(rules: Rules, saved: State, visit: Int, until: Int) {
+  require visit < until
+  claim if advance(rules, saved, visit) returns seen
+      and advance(rules, saved, until) returns whole {
+    whole.account.starts.count(tick => tick == visit) == if is_due(seen.state) { 1 } else { 0 }
+  }
+
+  if advance(rules, saved, visit) returns seen {
+    prove is_due(seen.state) == seen.state.game().starts()
+    starts_are_listed(saved.game(), rules, turn_order(rules.recipes), until - saved.tick, visit)
+  }
+}
+
+// In the tick when an upgrade starts, each store pays exactly its share of the cost, or all of its
+// stock if that's less. It pays nothing in any other tick.
+pub proof fn stores_pay_what_they_have(rules: Rules, saved: State, store: Size) {
+  require store < saved.stores.size, saved.tick < Int.max_value()
+  claim if advance(rules, saved, saved.tick + 1) returns after {
+    cost = if is_due(saved) { cost_of(saved.queue[0].costs, store) } else { 0 }
+    after.account.totals[store].spent.total() == min(cost, saved.stores[store].stock.total())
+  }
+
+  if advance(rules, saved, saved.tick + 1) succeeds { prove is_due(saved) == saved.game().starts() }
+}
+
+// Returns how many of these upgrades have yet to be paid for.
+pub spec fn unpaid_count(queue: [Upgrade]) -> Int { queue.count(upgrade => upgrade.progress == 0) }
+
+// Returns what they cost from one store.
+pub spec fn unpaid_cost(queue: [Upgrade], store: Int) -> Int {
+  queue.sum(upgrade => if upgrade.progress == 0 { cost_of(upgrade.costs, store) } else { 0 })
+}
+
+// Says whether a queue has only lost upgrades from its front, and made progress on its first.
+pub spec fn is_rest_of(after: [Upgrade], before: [Upgrade]) -> Bool {
+  finished = before.size - after.size
+  finished >= 0 and every at, upgrade in after {
+    was = before[finished + at]
+    upgrade.costs == was.costs
+      and upgrade.ticks == was.ticks
+      and upgrade.effect == was.effect
+      and upgrade.save_up == was.save_up
+      and if at == 0 { upgrade.progress >= was.progress } else { upgrade.progress == was.progress }
+  }
+}
+
+// Says whether this many upgrades were paid for in full, or else less than a hundred-thousandth of
+// an item short for each.
+pub spec fn is_fair_price(spent: Int, cost: Int, starts: Int) -> Bool {
+  0 <= cost - spent <= starts * (parts_per_item / 100_000 - 1)
+}
+
+// Upgrades leave the queue in order, and each is started and paid for once, even if the server has
+// moved it. The Go package relies on this to put names to the starts and to the queue.
+pub proof fn upgrades_are_paid_for_once(rules: Rules, saved: State, until: Int) {
+  claim if advance(rules, saved, until) returns after {
+    is_rest_of(after.state.queue, saved.queue)
+      and after.account.starts.size == unpaid_count(saved.queue) - unpaid_count(after.state.queue)
+      and every store, totals in after.account.totals {
+        cost = unpaid_cost(saved.queue, store) - unpaid_cost(after.state.queue, store)
+        is_fair_price(totals.spent.total(), cost, after.account.starts.size)
+      }
+  }
+
+  ticks_pay_once(saved.game(), rules, turn_order(rules.recipes), until - saved.tick)
+}
+
+// ---- Floors, reserves and savings ----
 
 // Says whether a queued upgrade is still unpaid once any that's due has started.
 pub spec fn stays_unpaid(state: State, at: Int) -> Bool {
@@ -363,24 +362,6 @@ pub proof fn only_upgrades_spend_a_reserve(rules: Rules, saved: State, until: In
   }
 }
 
-proof fn ticks_keep_reserves(game: Game, rules: Rules, order: [Size], ticks: Int, store: Int) {
-  spec before = game.goods[store]
-  spec after = game.played(rules, order, ticks).goods[store]
-  spec sums = game.sums_over(rules, order, ticks, store)
-
-  require is_sound(game, rules), 0 <= store < game.goods.size
-
-  claim after.reserve == before.reserve, after.own_limit >= before.own_limit
-  claim after.stock + sums.spent
-    >= min(min(before.reserve, before.own_limit), before.stock + sums.made)
-
-  if ticks > 0 {
-    ticks_keep_reserves(game, rules, order, ticks - 1, store)
-    ticks_are_sound(game, rules, order, ticks - 1)
-    tick_is_sound(game.played(rules, order, ticks - 1), rules, order)
-  }
-}
-
 // While a marked upgrade waits at the head of the queue, each store keeps all that's made, until it
 // holds its share of the cost or is full. So no workshop can eat what the upgrade is waiting for.
 pub proof fn savings_build_up(rules: Rules, saved: State, until: Int, store: Size) {
@@ -398,25 +379,7 @@ pub proof fn savings_build_up(rules: Rules, saved: State, until: Int, store: Siz
   }
 }
 
-proof fn ticks_keep_savings(game: Game, rules: Rules, order: [Size], ticks: Int, store: Int) {
-  spec before = game.goods[store]
-  spec after = game.played(rules, order, ticks)
-  spec made = game.sums_over(rules, order, ticks, store).made
-
-  require is_sound(game, rules), 0 <= store < game.goods.size
-  require game.queue.size > 0, game.queue[0].save_up, game.queue[0].progress == 0
-  require game.starts_over(rules, order, ticks).is_empty()
-
-  claim after.queue == game.queue, after.goods[store].own_limit == before.own_limit
-  claim after.goods[store].stock
-    >= min(min(cost_of(game.queue[0].costs, store), before.own_limit), before.stock + made)
-
-  if ticks > 0 {
-    ticks_keep_savings(game, rules, order, ticks - 1, store)
-    ticks_are_sound(game, rules, order, ticks - 1)
-    tick_is_sound(game.played(rules, order, ticks - 1), rules, order)
-  }
-}
+// ---- Speeds ----
 
 // Says whether these parts of a batch, done in one tick, are at most 0.2% more than exact fractions
 // would give at this speed and percentage of it.
@@ -439,201 +402,7 @@ pub proof fn no_workshop_runs_too_fast(rules: Rules, state: State, order: [Size]
   work_is_within_pace(jobs, game.spares(rules))
 }
 
-proof fn work_is_within_pace(jobs: [Job], spares: [Int]) {
-  claim every turn, job in carried_out(jobs, spares) { job.parts <= jobs[turn].parts }
-
-  if jobs.last() is some(job) {
-    earlier = jobs[..jobs.size - 1]
-    work_is_within_pace(earlier, spares)
-    share_is_within_pace(job.recipe.inputs, job.parts, spares, carried_out(earlier, spares))
-  }
-}
-
-proof fn share_is_within_pace(inputs: [Portion], pace: Int, spares: [Int], done: [Job]) {
-  claim allowed(inputs, pace, spares, done) <= pace
-
-  if inputs.size > 0 {
-    share_is_within_pace(inputs[..inputs.size - 1], pace, spares, done)
-  }
-}
-
-// Returns how many of these upgrades have yet to be paid for.
-pub spec fn unpaid_count(queue: [Upgrade]) -> Int { queue.count(upgrade => upgrade.progress == 0) }
-
-// Returns what they cost from one store.
-pub spec fn unpaid_cost(queue: [Upgrade], store: Int) -> Int {
-  queue.sum(upgrade => if upgrade.progress == 0 { cost_of(upgrade.costs, store) } else { 0 })
-}
-
-// Says whether a queue has only lost upgrades from its front, and made progress on its first.
-pub spec fn is_rest_of(after: [Upgrade], before: [Upgrade]) -> Bool {
-  finished = before.size - after.size
-  finished >= 0 and every at, upgrade in after {
-    was = before[finished + at]
-    upgrade.costs == was.costs
-      and upgrade.ticks == was.ticks
-      and upgrade.effect == was.effect
-      and upgrade.save_up == was.save_up
-      and if at == 0 { upgrade.progress >= was.progress } else { upgrade.progress == was.progress }
-  }
-}
-
-// Says whether this many upgrades were paid for in full, or else less than a hundred-thousandth of
-// an item short for each.
-pub spec fn is_fair_price(spent: Int, cost: Int, starts: Int) -> Bool {
-  0 <= cost - spent <= starts * (parts_per_item / 100_000 - 1)
-}
-
-// Upgrades leave the queue in order, and each is started and paid for once, even if the server has
-// moved it. The Go package relies on this to put names to the starts and to the queue.
-pub proof fn upgrades_are_paid_for_once(rules: Rules, saved: State, until: Int) {
-  claim if advance(rules, saved, until) returns after {
-    is_rest_of(after.state.queue, saved.queue)
-      and after.account.starts.size == unpaid_count(saved.queue) - unpaid_count(after.state.queue)
-      and every store, totals in after.account.totals {
-        cost = unpaid_cost(saved.queue, store) - unpaid_cost(after.state.queue, store)
-        is_fair_price(totals.spent.total(), cost, after.account.starts.size)
-      }
-  }
-
-  ticks_pay_once(saved.game(), rules, turn_order(rules.recipes), until - saved.tick)
-}
-
-// In the tick when an upgrade starts, each store pays exactly its share of the cost, or all of its
-// stock if that's less. It pays nothing in any other tick.
-pub proof fn stores_pay_what_they_have(rules: Rules, saved: State, store: Size) {
-  require store < saved.stores.size, saved.tick < Int.max_value()
-  claim if advance(rules, saved, saved.tick + 1) returns after {
-    cost = if is_due(saved) { cost_of(saved.queue[0].costs, store) } else { 0 }
-    after.account.totals[store].spent.total() == min(cost, saved.stores[store].stock.total())
-  }
-
-  if advance(rules, saved, saved.tick + 1) succeeds { prove is_due(saved) == saved.game().starts() }
-}
-
-proof fn ticks_pay_once(game: Game, rules: Rules, order: [Size], ticks: Int) {
-  spec after = game.played(rules, order, ticks).queue
-
-  claim is_rest_of(after, game.queue)
-  claim game.starts_over(rules, order, ticks).size == unpaid_count(game.queue) - unpaid_count(after)
-  claim if is_sound(game, rules) {
-    every store in 0..game.goods.size {
-      is_fair_price(
-        game.sums_over(rules, order, ticks, store).spent,
-        unpaid_cost(game.queue, store) - unpaid_cost(after, store),
-        game.starts_over(rules, order, ticks).size,
-      )
-    }
-  }
-
-  if ticks > 0 {
-    ticks_pay_once(game, rules, order, ticks - 1)
-    if is_sound(game, rules) { ticks_are_sound(game, rules, order, ticks - 1) }
-    tick_pays_once(game.played(rules, order, ticks - 1), rules, order)
-  }
-}
-
-proof fn tick_pays_once(game: Game, rules: Rules, order: [Size]) {
-  spec after = game.next(rules, order).queue
-
-  claim is_rest_of(after, game.queue)
-  claim unpaid_count(game.queue) - unpaid_count(after) == if game.starts() { 1 } else { 0 }
-  claim if is_sound(game, rules) {
-    every store in 0..game.goods.size {
-      cost = unpaid_cost(game.queue, store) - unpaid_cost(after, store)
-      is_fair_price(game.spent(store), cost, if game.starts() { 1 } else { 0 })
-    }
-  }
-
-  if is_sound(game, rules) and game.starts() {
-    prove every store in 0..game.goods.size {
-      is_fair_price(game.spent(store), cost_of(game.queue[0].costs, store), 1)
-    }
-  }
-}
-
-// Dropping the boosts that have ended changes no later advance, so the Go package may do it.
-pub proof fn ended_boosts_can_go(rules: Rules, fewer: Rules, saved: State, until: Int) {
-  require fewer.recipes == rules.recipes
-  require fewer.boosts == rules.boosts.filter(boost => boost.until > saved.tick)
-  claim if is_playable(rules, saved, until) { is_playable(fewer, saved, until) }
-  claim if advance(rules, saved, until) returns kept
-      and advance(fewer, saved, until) returns dropped {
-    dropped.state == kept.state
-      and dropped.account.starts == kept.account.starts
-      and every store, totals in kept.account.totals {
-        dropped.account.totals[store].sums() == totals.sums()
-      }
-  }
-
-  ended_boosts_add_no_room(rules.boosts, saved.tick, saved.tick)
-  ticks_ignore_ended_boosts(
-    saved.game(),
-    rules,
-    fewer,
-    turn_order(rules.recipes),
-    until - saved.tick,
-  )
-}
-
-proof fn ticks_ignore_ended_boosts(
-  game: Game,
-  rules: Rules,
-  fewer: Rules,
-  order: [Size],
-  ticks: Int,
-) {
-  require fewer.recipes == rules.recipes
-  require fewer.boosts == rules.boosts.filter(boost => boost.until > game.tick)
-  claim game.played(fewer, order, ticks) == game.played(rules, order, ticks)
-  claim game.is_too_fast_over(fewer, order, ticks) == game.is_too_fast_over(rules, order, ticks)
-  claim game.starts_over(fewer, order, ticks) == game.starts_over(rules, order, ticks)
-  claim every store in 0..game.goods.size {
-    game.sums_over(fewer, order, ticks, store) == game.sums_over(rules, order, ticks, store)
-  }
-
-  if ticks > 0 {
-    ticks_ignore_ended_boosts(game, rules, fewer, order, ticks - 1)
-    last = game.played(rules, order, ticks - 1)
-    prove every workshop in 0..last.speeds.size {
-      extra_percent(fewer.boosts, workshop, last.tick)
-        == extra_percent(rules.boosts, workshop, last.tick)
-    } by {
-      ended_boosts_add_nothing(rules.boosts, game.tick, workshop, last.tick)
-    }
-
-    prove paces_of(last.speeds, fewer.boosts, last.tick)
-      == paces_of(last.speeds, rules.boosts, last.tick)
-    ended_boosts_add_no_room(rules.boosts, game.tick, last.tick)
-    ended_boosts_add_no_room(rules.boosts, game.tick, last.tick + 1)
-    prove last.limits(fewer) == last.limits(rules)
-    worked = last.worked(rules, order)
-    prove last.worked(fewer, order) == worked
-    prove worked.limits(fewer) == worked.limits(rules)
-  }
-}
-
-proof fn ended_boosts_add_nothing(boosts: [Boost], saved: Int, workshop: Int, tick: Int) {
-  require saved <= tick
-  claim extra_percent(boosts.filter(boost => boost.until > saved), workshop, tick)
-    == extra_percent(boosts, workshop, tick)
-
-  if boosts.size > 0 {
-    ended_boosts_add_nothing(boosts[..boosts.size - 1], saved, workshop, tick)
-  }
-}
-
-proof fn ended_boosts_add_no_room(boosts: [Boost], saved: Int, tick: Int) {
-  require saved <= tick
-  claim every store: Int {
-    extra_room(boosts.filter(boost => boost.until > saved), store, tick)
-      == extra_room(boosts, store, tick)
-  }
-
-  if boosts.size > 0 {
-    ended_boosts_add_no_room(boosts[..boosts.size - 1], saved, tick)
-  }
-}
+// ---- Jumps ----
 
 // Once a tick leaves every store as it was, and there's no boost or upgrade to come, any absence
 // takes one jump. So the rulebook can't meet the limit on jumps by calling every tick a turning
@@ -650,31 +419,5 @@ pub proof fn settled_worlds_take_one_jump(rules: Rules, saved: State, until: Int
   (game, order) = (saved.game(), turn_order(rules.recipes))
   if advance(rules, saved, saved.tick + 1) returns soon and soon.state.stores == saved.stores {
     settled_games_never_turn(game, rules, order, until - saved.tick - 1)
-  }
-}
-
-proof fn settled_games_never_turn(game: Game, rules: Rules, order: [Size], ticks: Int) {
-  require ticks >= 0, game.queue.is_empty(), game.next(rules, order).goods == game.goods
-  require every boost in rules.boosts { boost.from <= game.tick and boost.until <= game.tick }
-  claim game.played(rules, order, ticks) == Game { ..game, tick: game.tick + ticks }
-  claim game.turning_points(rules, order, ticks) == 0
-
-  if ticks > 0 {
-    settled_games_never_turn(game, rules, order, ticks - 1)
-    (last, now) =
-      (Game { ..game, tick: game.tick + ticks - 1 }, Game { ..game, tick: game.tick + ticks })
-    prove every workshop in 0..game.speeds.size {
-      extra_percent(rules.boosts, workshop, last.tick) == 0
-        and extra_percent(rules.boosts, workshop, now.tick) == 0
-        and extra_percent(rules.boosts, workshop, game.tick) == 0
-    }
-
-    same_room(rules.boosts, game.tick, game.tick + 1)
-    same_room(rules.boosts, game.tick, now.tick)
-    prove last.limits(rules) == game.limits(rules) and now.limits(rules) == game.limits(rules)
-    prove paces_of(game.speeds, rules.boosts, last.tick)
-      == paces_of(game.speeds, rules.boosts, game.tick)
-    prove paces_of(game.speeds, rules.boosts, now.tick)
-      == paces_of(game.speeds, rules.boosts, game.tick)
   }
 }
