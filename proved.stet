@@ -50,11 +50,9 @@ pub proof fn visits_make_no_difference(rules: Rules, saved: State, visit: Int, u
       }
   }
 
-  if advance(rules, saved, visit) returns first
-      and advance(rules, first.state, until) returns second
-      and advance(rules, saved, until) returns whole {
+  if saved.tick <= visit <= until {
     ticks_add_up(saved.game(), rules, turn_order(rules.recipes), visit - saved.tick, until - visit)
-    game_leaves_nothing_out(whole.state, second.state)
+    games_leave_nothing_out()
   }
 }
 
@@ -72,14 +70,9 @@ pub proof fn ended_boosts_can_go(rules: Rules, fewer: Rules, saved: State, until
       }
   }
 
+  (game, order) = (saved.game(), turn_order(rules.recipes))
   ended_boosts_add_no_room(rules.boosts, saved.tick, saved.tick)
-  ticks_ignore_ended_boosts(
-    saved.game(),
-    rules,
-    fewer,
-    turn_order(rules.recipes),
-    until - saved.tick,
-  )
+  ticks_ignore_ended_boosts(game, rules, fewer, order, until - saved.tick)
 }
 
 // ---- Stores and waste ----
@@ -131,9 +124,7 @@ pub proof fn account_balances(rules: Rules, saved: State, until: Int, store: Siz
       == contents(saved.stores[store]) + net_gain(after.account.totals[store])
   }
 
-  if advance(rules, saved, until) succeeds {
-    ticks_balance(saved.game(), rules, turn_order(rules.recipes), until - saved.tick, store)
-  }
+  ticks_balance(saved.game(), rules, turn_order(rules.recipes), until - saved.tick, store)
 }
 
 // A tick only wastes a good if it leaves that store holding all that its limit allowed, or all
@@ -221,7 +212,7 @@ pub proof fn upgrades_start_when_due(rules: Rules, saved: State, visit: Int, unt
   }
 
   if advance(rules, saved, visit) returns seen {
-    prove is_due(seen.state) == seen.state.game().starts()
+    starts_follow_the_game(rules, seen.state)
     starts_are_listed(saved.game(), rules, turn_order(rules.recipes), until - saved.tick, visit)
   }
 }
@@ -235,7 +226,7 @@ pub proof fn stores_pay_what_they_have(rules: Rules, saved: State, store: Size) 
     after.account.totals[store].spent.total() == min(cost, saved.stores[store].stock.total())
   }
 
-  if advance(rules, saved, saved.tick + 1) succeeds { prove is_due(saved) == saved.game().starts() }
+  if advance(rules, saved, saved.tick + 1) succeeds { starts_follow_the_game(rules, saved) }
 }
 
 // Returns how many of these upgrades have yet to be paid for.
@@ -277,6 +268,7 @@ pub proof fn upgrades_are_paid_for_once(rules: Rules, saved: State, until: Int) 
       }
   }
 
+  ticks_keep_the_queue_in_order(saved.game(), rules, turn_order(rules.recipes), until - saved.tick)
   ticks_pay_once(saved.game(), rules, turn_order(rules.recipes), until - saved.tick)
 }
 
@@ -397,9 +389,7 @@ pub proof fn no_workshop_runs_too_fast(rules: Rules, state: State, order: [Size]
     100 + extra_percent(rules.boosts, order[turn], state.tick),
   )
 
-  game = state.game()
-  jobs = jobs_of(rules.recipes, order, paces_of(game.speeds, rules.boosts, game.tick))
-  work_is_within_pace(jobs, game.spares(rules))
+  tick_is_within_pace(state.game(), rules, order)
 }
 
 // ---- Jumps ----

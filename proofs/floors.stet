@@ -9,12 +9,13 @@ proof fn ticks_keep_reserves(game: Game, rules: Rules, order: [Size], ticks: Int
 
   require is_sound(game, rules), 0 <= store < game.goods.size
 
-  claim after.reserve == before.reserve, after.own_limit >= before.own_limit
+  claim after.reserve == before.reserve
   claim after.stock + sums.spent
     >= min(min(before.reserve, before.own_limit), before.stock + sums.made)
 
   if ticks > 0 {
     ticks_keep_reserves(game, rules, order, ticks - 1, store)
+    own_limits_never_fall(game, rules, order, ticks - 1, store)
     ticks_are_sound(game, rules, order, ticks - 1)
     tick_is_sound(game.played(rules, order, ticks - 1), rules, order)
   }

@@ -24,7 +24,7 @@ proof fn ticks_fill_room(
   if ticks > 0 {
     last = game.played(rules, order, ticks - 1)
     ticks_fill_room(game, rules, order, ticks - 1, store, room)
-    ticks_keep_reserves(game, rules, order, ticks - 1, store)
+    own_limits_never_fall(game, rules, order, ticks - 1, store)
     ticks_balance(game, rules, order, ticks, store)
     ticks_are_sound(game, rules, order, ticks - 1)
     tick_is_sound(last, rules, order)
@@ -61,6 +61,6 @@ proof fn ticks_raise_limits(
 
   if ticks > 0 {
     ticks_raise_limits(game, rules, order, ticks - 1, store, limit)
-    ticks_pay_once(game, rules, order, ticks - 1)
+    ticks_keep_the_queue_in_order(game, rules, order, ticks - 1)
   }
 }

@@ -2,6 +2,14 @@
 
 part of proved
 
+proof fn tick_is_within_pace(game: Game, rules: Rules, order: [Size]) {
+  spec jobs = jobs_of(rules.recipes, order, paces_of(game.speeds, rules.boosts, game.tick))
+
+  claim every turn, job in game.work(rules, order) { job.parts <= jobs[turn].parts }
+
+  work_is_within_pace(jobs, game.spares(rules))
+}
+
 proof fn work_is_within_pace(jobs: [Job], spares: [Int]) {
   claim every turn, job in carried_out(jobs, spares) { job.parts <= jobs[turn].parts }
 

@@ -21,3 +21,10 @@ proof fn ticks_balance(game: Game, rules: Rules, order: [Size], ticks: Int, stor
 
   if ticks > 0 { ticks_balance(game, rules, order, ticks - 1, store) }
 }
+
+proof fn own_limits_never_fall(game: Game, rules: Rules, order: [Size], ticks: Int, store: Int) {
+  require 0 <= store < game.goods.size
+  claim game.played(rules, order, ticks).goods[store].own_limit >= game.goods[store].own_limit
+
+  if ticks > 0 { own_limits_never_fall(game, rules, order, ticks - 1, store) }
+}

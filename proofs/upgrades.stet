@@ -2,6 +2,12 @@
 
 part of proved
 
+// The rulebook starts an upgrade just when a player would say that it's due.
+proof fn starts_follow_the_game(rules: Rules, state: State) {
+  require state.has_names(rules)
+  claim is_due(state) == state.game().starts()
+}
+
 proof fn starts_are_listed(game: Game, rules: Rules, order: [Size], ticks: Int, at: Int) {
   spec starts =
     game.tick <= at < game.tick + ticks and game.played(rules, order, at - game.tick).starts()
@@ -11,10 +17,19 @@ proof fn starts_are_listed(game: Game, rules: Rules, order: [Size], ticks: Int, 
   if ticks > 0 { starts_are_listed(game, rules, order, ticks - 1, at) }
 }
 
+proof fn ticks_keep_the_queue_in_order(game: Game, rules: Rules, order: [Size], ticks: Int) {
+  claim is_rest_of(game.played(rules, order, ticks).queue, game.queue)
+
+  if ticks > 0 {
+    last = game.played(rules, order, ticks - 1)
+    ticks_keep_the_queue_in_order(game, rules, order, ticks - 1)
+    prove is_rest_of(last.next(rules, order).queue, last.queue)
+  }
+}
+
 proof fn ticks_pay_once(game: Game, rules: Rules, order: [Size], ticks: Int) {
   spec after = game.played(rules, order, ticks).queue
 
-  claim is_rest_of(after, game.queue)
   claim game.starts_over(rules, order, ticks).size == unpaid_count(game.queue) - unpaid_count(after)
   claim if is_sound(game, rules) {
     every store in 0..game.goods.size {
@@ -36,7 +51,6 @@ proof fn ticks_pay_once(game: Game, rules: Rules, order: [Size], ticks: Int) {
 proof fn tick_pays_once(game: Game, rules: Rules, order: [Size]) {
   spec after = game.next(rules, order).queue
 
-  claim is_rest_of(after, game.queue)
   claim unpaid_count(game.queue) - unpaid_count(after) == if game.starts() { 1 } else { 0 }
   claim if is_sound(game, rules) {
     every store in 0..game.goods.size {

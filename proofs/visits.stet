@@ -2,9 +2,12 @@
 
 part of proved
 
-proof fn game_leaves_nothing_out(a: State, b: State) {
-  require a.game() == b.game()
-  claim a == b
+proof fn games_leave_nothing_out() {
+  claim every a: State {
+    every b: State {
+      if a.game() == b.game() { a == b }
+    }
+  }
 }
 
 proof fn ticks_ignore_ended_boosts(
