@@ -25,7 +25,7 @@ None.
 9. No workshop ever takes one of my stores below its floor, or takes from one that's below it. The
    floor is the larger of the store's reserve and its share of the cost that's being saved for, but
    at most its limit. It doesn't bind upgrades.
-10. While I rent room, what my workshops make fills it before any spills.
+10. While I rent room, what my workshops make fills it before any is wasted.
 11. Renting never changes my store's own limit, or what an upgrade raises it to.
 12. When a rent ends, what no longer fits is wasted as soon as the boost's last tick has been played,
     and the account says so.
@@ -36,7 +36,7 @@ None.
   nothing is saved for it or for them, so a workshop that uses a good as fast as it's made can keep
   it waiting.
 - A marked upgrade is saved for even if it costs more than a store can hold. The store then fills,
-  and its workshops get what would have spilled.
+  and its workshops get what would have overflowed.
 - A mark does nothing once its upgrade is paid for. Saving looks past paid upgrades, wherever the
   server has put them.
 - A store takes back its crumbs before a tick is counted as ending below its floor. The tick counts

@@ -202,7 +202,7 @@ rented room, unless it's called the store's own.
   from the count of jumps. If the long one is accepted, so are they.
 - **No store goes negative or exceeds its limit,** even just as a rent ends.
 - **Nothing appears or vanishes.** The account explains the change in every store, to the last part.
-- **Rented room fills before anything spills.** A good is only wasted if its store is full, or if a
+- **Rented room fills before anything overflows.** A good is only wasted if its store is full, or if a
   rent ends and it no longer fits.
 - **Renting never changes a store's own limit.** Only a finished upgrade does, by raising it to the
   limit that the upgrade names.

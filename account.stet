@@ -96,7 +96,7 @@ pub fn Ledger.record_work(edit self, flows: [Flow], trends: [Trend], ticks: Int)
   }
 }
 
-pub fn Ledger.record_spill(edit self, store: Size, parts: i128) fails TooLarge {
+pub fn Ledger.record_trim(edit self, store: Size, parts: i128) fails TooLarge {
   proved require store < @tallies.size, parts >= 0
   claim fails == is_too_large(old @tallies[store].wasted + parts)
 

@@ -19,7 +19,7 @@ pub type Extra = speed(ExtraSpeed) | room(ExtraRoom)
 // It applies to the ticks in from..until, and boosts that overlap add up.
 pub data Boost { extra: Extra, from: Int, until: Int }
 
-pub spec fn Boost.is_sound(self, store_count: Int, workshop_count: Int) -> Bool {
+pub spec fn Boost.has_valid_names(self, store_count: Int, workshop_count: Int) -> Bool {
   match @extra {
     :speed(extra) => extra.workshop < workshop_count
     :room(extra) => extra.store < store_count
@@ -28,7 +28,7 @@ pub spec fn Boost.is_sound(self, store_count: Int, workshop_count: Int) -> Bool 
 
 // Says whether the boost names a store or a workshop that exists.
 pub fn Boost.is_valid(self, store_count: Size, workshop_count: Size) -> Bool {
-  claim result == @is_sound(store_count, workshop_count)
+  claim result == @has_valid_names(store_count, workshop_count)
 
   match @extra {
     :speed(extra) => extra.workshop < workshop_count

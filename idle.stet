@@ -61,7 +61,7 @@ export fn advance(rules: Rules, saved: State, until: Int) -> Outcome fails Probl
   claim terminates
   claim never panics
 
-  // A state that it returns can be advanced again, and a sound one is only refused for these
+  // A state that it returns can be advanced again, and one that fits is only refused for these
   // reasons.
   claim if succeeds { saved.fits(rules) and result.state.fits(rules) }
   claim if saved.fits(rules) and saved.tick <= until {
@@ -80,13 +80,13 @@ export fn advance(rules: Rules, saved: State, until: Int) -> Outcome fails Probl
   // The reason that it gives is true.
   claim if fails :clock_went_back { until < saved.tick }
   claim if fails :wrong_speed_count { saved.speeds.size != rules.recipes.size }
-  claim if fails :bad_recipe(at) { not rules.recipes[at].is_sound(saved.stores.size) }
+  claim if fails :bad_recipe(at) { not rules.recipes[at].has_valid_names(saved.stores.size) }
   claim if fails :bad_boost(at) {
-    not rules.boosts[at].is_sound(saved.stores.size, rules.recipes.size)
+    not rules.boosts[at].has_valid_names(saved.stores.size, rules.recipes.size)
   }
 
   claim if fails :bad_upgrade(at) {
-    not saved.queue[at].is_sound(saved.stores.size, rules.recipes.size)
+    not saved.queue[at].has_valid_names(saved.stores.size, rules.recipes.size)
   }
 
   claim if fails :overfull_store(at) { saved.is_overfull(rules, at) }

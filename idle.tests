@@ -216,7 +216,7 @@ test "a starved press that leaves crumbs is jumped over too" {
   expect outcome.state.stores[apples].crumbs > 0
   expect outcome.account.totals[juice].made.items == three_weeks / (17 * 19)
 
-  // The first tick, the juice rising, the tick when it spills, and all the rest.
+  // The first tick, the juice rising, the tick when it overflows, and all the rest.
   expect outcome.account.jumps == 4
 }
 
@@ -291,7 +291,7 @@ test "an upgrade may spend a reserve, which then builds up again" {
   expect account.ticks_below_floors() == [2999, 0]
 }
 
-test "a reserve above the limit leaves the saw what would have spilled" {
+test "a reserve above the limit leaves the saw what would have overflowed" {
   saved = yard(Store { limit: 40, reserve: max_items })
   Outcome { state, account } = advance(yard_rules(), saved, 3000)
   expect state.holds([40, 10]) and state.stores[wood].reserve == max_items
@@ -409,7 +409,7 @@ fn barn(items: Items = 60, from: Int = 0, until: Int = 12_000) -> Boost {
 
 fn renting(take boosts: List<Boost>) -> Rules { Rules { ..yard_rules(), boosts } }
 
-// The woodpile is small and the saw is stopped, so wood spills unless there's extra room.
+// The woodpile is small and the saw is stopped, so wood overflows unless there's extra room.
 fn small_yard(woodpile: Store = Store { limit: 40 }, take queue: List<Upgrade> = []) -> State {
   var state = yard(woodpile, queue)
   state.speeds[saw].batches = 0
@@ -420,7 +420,7 @@ fn Outcome.has_wood(self, items: Items, wasted: Items) -> Bool {
   @state.holds([items, 0]) and @account.totals[wood].wasted == whole(wasted)
 }
 
-test "a barn fills before wood spills, and the store's own limit stays" {
+test "a barn fills before wood overflows, and the store's own limit stays" {
   rules = renting([barn()])
   outcome = advance(rules, small_yard(), 9000)
   expect outcome.has_wood(100, 50) and outcome.state.stores[wood].limit == 40

@@ -33,7 +33,7 @@ pub spec fn keeps_rivals_in_place(order: [Size], recipes: [Recipe]) -> Bool {
 // Returns the workshops in their listed order, except that each one's suppliers are moved ahead of
 // it. So goods can pass down a whole chain in one tick, and no workshop starves its own supplier.
 pub fn work_order(recipes: [Recipe], store_count: Size) -> List<Size> fails Loop {
-  proved require every recipe in recipes { recipe.is_sound(store_count) }
+  proved require every recipe in recipes { recipe.has_valid_names(store_count) }
   claim terminates
   claim if succeeds { result == turn_order(recipes) }
 
@@ -113,7 +113,7 @@ pub fn work_order(recipes: [Recipe], store_count: Size) -> List<Size> fails Loop
 
 // Returns the workshops that make each store's good, with the earliest listed at the end.
 fn makers_by_store(recipes: [Recipe], store_count: Size) -> List<List<Size>> {
-  proved require every recipe in recipes { recipe.is_sound(store_count) }
+  proved require every recipe in recipes { recipe.has_valid_names(store_count) }
   claim result.size == store_count
   claim every store, list in result { is_stack_of_makers(list, recipes, store) }
   claim every store, list in result {
@@ -148,7 +148,7 @@ fn next_supplier(
   edit makers: [List<Size>],
   progress: [Progress],
 ) -> Size? {
-  proved require user < recipes.size, recipes[user].is_sound(makers.size)
+  proved require user < recipes.size, recipes[user].has_valid_names(makers.size)
   proved require are_makers(makers, recipes, progress)
   claim are_makers(makers, recipes, progress)
   claim if result is some(supplier) {

@@ -311,7 +311,8 @@ pub proof fn floors_follow_the_game(rules: Rules, state: State, store: Size) {
 
 // Workshops only get what's above a floor, so a store that they took from ends the tick at its
 // floor or above. The account counts the tick just if the store ends it below. If some room ends
-// with the tick and takes the limit under that floor, this is so of the store before it spilled.
+// with the tick and takes the limit under that floor, this is so of the store before it was
+// trimmed.
 pub proof fn workshops_keep_above_the_floor(rules: Rules, saved: State, store: Size) {
   require store < saved.stores.size, saved.tick < Int.max_value()
   claim if advance(rules, saved, saved.tick + 1) returns after {
@@ -408,6 +409,6 @@ pub proof fn settled_worlds_take_one_jump(rules: Rules, saved: State, until: Int
 
   (game, order) = (saved.game(), turn_order(rules.recipes))
   if advance(rules, saved, saved.tick + 1) returns soon and soon.state.stores == saved.stores {
-    settled_games_never_turn(game, rules, order, until - saved.tick - 1)
+    settled_games_have_no_turning_points(game, rules, order, until - saved.tick - 1)
   }
 }

@@ -1,5 +1,9 @@
 // What playing every tick means. The library is proved against these definitions, which are never
 // run, and whose numbers are exact. They mustn't call any of the library's code.
+//
+// A good is wasted in one of two ways. It *overflows* a full store during a tick, or it's *trimmed*
+// from a store when a rent ends. A *turn* is always a workshop's, and a *turning point* is a moment
+// when a jump may have to stop.
 
 import ./amounts { parts_per_item }
 import ./stores { crumb_size }
@@ -37,12 +41,12 @@ pub spec fn Good.tidied(self, limit: Int, floor: Int, made: Int, used: Int) -> G
   }
 }
 
-// Returns what a store holds above a limit that has fallen.
-pub spec fn Good.excess(self, limit: Int) -> Int { max(@stock + @crumbs - limit, 0) }
+// Returns what a store holds above a limit that has fallen, and so has to lose.
+pub spec fn Good.to_trim(self, limit: Int) -> Int { max(@stock + @crumbs - limit, 0) }
 
 // Returns the store without that.
-pub spec fn Good.spilled(self, limit: Int) -> Good {
-  if @excess(limit) > 0 { Good { ..self, stock: limit, crumbs: 0 } } else { self }
+pub spec fn Good.trimmed(self, limit: Int) -> Good {
+  if @to_trim(limit) > 0 { Good { ..self, stock: limit, crumbs: 0 } } else { self }
 }
 
 pub spec fn stock_of(goods: [Good], store: Int) -> Int {
@@ -342,29 +346,29 @@ pub spec fn Game.worked(self, rules: Rules, order: [Size]) -> Game {
   if @is_building() { tidied.built() } else { tidied }
 }
 
-pub spec fn all_spilled(goods: [Good], limits: [Int]) -> [Good] {
+pub spec fn all_trimmed(goods: [Good], limits: [Int]) -> [Good] {
   require limits.size == goods.size
 
-  range_list(0, goods.size).map(store => goods[store].spilled(limits[store]))
+  range_list(0, goods.size).map(store => goods[store].trimmed(limits[store]))
 }
 
 // Returns the game without whatever is above its limits.
-pub spec fn Game.spilled(self, rules: Rules) -> Game {
-  Game { ..self, goods: all_spilled(@goods, @limits(rules)) }
+pub spec fn Game.trimmed(self, rules: Rules) -> Game {
+  Game { ..self, goods: all_trimmed(@goods, @limits(rules)) }
 }
 
 // Returns how much of one good that is.
-pub spec fn Game.excess(self, rules: Rules, store: Int) -> Int {
+pub spec fn Game.to_trim(self, rules: Rules, store: Int) -> Int {
   require 0 <= store < @goods.size
 
-  @goods[store].excess(@limits(rules)[store])
+  @goods[store].to_trim(@limits(rules)[store])
 }
 
 // Plays one tick.
 pub spec fn Game.next(self, rules: Rules, order: [Size]) -> Game {
   claim result.tick == @tick + 1, result.goods.size == @goods.size
 
-  @worked(rules, order).spilled(rules)
+  @worked(rules, order).trimmed(rules)
 }
 
 // Plays each of some ticks.
@@ -399,7 +403,7 @@ pub spec fn Game.sums(self, rules: Rules, order: [Size], store: Int) -> Sums {
 
   (made, used) = (made_by(@work(rules, order), store), used_by(@work(rules, order), store))
   (good, limit, floor) = (@paid()[store], @limits(rules)[store], @floors(rules)[store])
-  wasted = good.overflow(limit, made, used) + @worked(rules, order).excess(rules, store)
+  wasted = good.overflow(limit, made, used) + @worked(rules, order).to_trim(rules, store)
   ticks_below_floor = if good.tidied(limit, floor, made, used).stock < floor { 1 } else { 0 }
   Sums { made, used, spent: @spent(store), wasted, ticks_below_floor }
 }
@@ -464,7 +468,12 @@ pub spec fn Good.passes_a_level(self, floor: Int, change: Change) -> Bool {
 
 // Says whether the next tick changes a store differently from this one, as it does when the store
 // fills or a workshop runs short, or whether the store passes a level in one of the two.
-pub spec fn Game.turns_store(self, rules: Rules, order: [Size], store: Int) -> Bool {
+pub spec fn Game.store_reaches_a_turning_point(
+  self,
+  rules: Rules,
+  order: [Size],
+  store: Int,
+) -> Bool {
   require 0 <= store < @goods.size
 
   (after, change) = (@next(rules, order), @change(rules, order, store))
@@ -479,14 +488,14 @@ pub spec fn comes_in_reach(costs: [Cost], before: [Good], after: [Good]) -> Bool
 }
 
 // Says whether the moment between this tick and the next is a turning point.
-pub spec fn Game.turns(self, rules: Rules, order: [Size]) -> Bool {
+pub spec fn Game.reaches_a_turning_point(self, rules: Rules, order: [Size]) -> Bool {
   after = @next(rules, order)
   (any boost in rules.boosts { boost.from == after.tick or boost.until == after.tick })
     or after.queue.size < @queue.size
     or (@queue.size > 0
       and not @is_building()
       and comes_in_reach(@queue[0].costs, @goods, after.goods))
-    or any store in 0..@goods.size { @turns_store(rules, order, store) }
+    or any store in 0..@goods.size { @store_reaches_a_turning_point(rules, order, store) }
 }
 
 // Returns how many of these ticks are followed by a turning point.
@@ -495,5 +504,6 @@ pub spec fn Game.turning_points(self, rules: Rules, order: [Size], ticks: Int) -
 
   if ticks <= 0 { return 0 }
   last = @played(rules, order, ticks - 1)
-  @turning_points(rules, order, ticks - 1) + if last.turns(rules, order) { 1 } else { 0 }
+  @turning_points(rules, order, ticks - 1)
+    + if last.reaches_a_turning_point(rules, order) { 1 } else { 0 }
 }

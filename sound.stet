@@ -9,13 +9,14 @@ import ./upgrades
 import ./workshops { Portion }
 import ./world { Rules }
 
+// Says whether every store is within its bounds, and the recipes and costs have valid names.
 pub spec fn is_sound(game: Game, rules: Rules) -> Bool {
   (every store, good in game.goods {
     good.is_in_bounds(game.limits(rules)[store])
       and 0 <= good.own_limit <= highest_limit()
       and good.reserve >= 0
   })
-    and (every recipe in rules.recipes { recipe.is_sound(game.goods.size) })
+    and (every recipe in rules.recipes { recipe.has_valid_names(game.goods.size) })
     and every upgrade in game.queue { upgrades.are_sound(upgrade.costs, game.goods.size) }
 }
 
@@ -32,7 +33,7 @@ pub spec fn is_within(part: Sums, whole: Sums) -> Bool {
 
 // Says whether these jobs could be tried on this many stores.
 pub spec fn are_workable(jobs: [Job], store_count: Int) -> Bool {
-  every job in jobs { job.parts >= 0 and job.recipe.is_sound(store_count) }
+  every job in jobs { job.parts >= 0 and job.recipe.has_valid_names(store_count) }
 }
 
 // Says whether these jobs took nothing from a store, or else left it at its floor or above.

@@ -214,19 +214,19 @@ pub spec fn Stretch.worked(self, ticks: Int) -> Game {
 
 // Returns where a jump of this many ticks lands.
 pub spec fn Stretch.landing(self, ticks: Int) -> Game {
-  if ticks <= 0 { @game } else { @worked(ticks).spilled(@rules) }
+  if ticks <= 0 { @game } else { @worked(ticks).trimmed(@rules) }
 }
 
 // Returns a store's account of such a jump.
 pub spec fn Stretch.sums(self, ticks: Int, store: Int) -> Sums {
   require 0 <= store < @game.goods.size
 
-  excess = if ticks > 0 { @worked(ticks).excess(@rules, store) } else { 0 }
+  trimmed = if ticks > 0 { @worked(ticks).to_trim(@rules, store) } else { 0 }
   Sums {
     made: @flows[store].made * ticks,
     used: @flows[store].used * ticks,
     spent: if ticks > 0 { @game.spent(store) } else { 0 },
-    wasted: @trends[store].wasted * ticks + excess,
+    wasted: @trends[store].wasted * ticks + trimmed,
     ticks_below_floor: if @trends[store].is_below_floor { ticks } else { 0 },
   }
 }
@@ -256,7 +256,7 @@ pub proof fn room_is_kept(stretch: Stretch, ticks: Int, tick: Int) {
   }
 
   claim now.limits(rules) == game.limits(rules), stretch.landing(tick) == now
-  claim every store in 0..game.goods.size { now.excess(rules, store) == 0 }
+  claim every store in 0..game.goods.size { now.to_trim(rules, store) == 0 }
 
   // The limits are still those that the last of the ticks left each store within.
   same_room(rules.boosts, game.tick, now.tick)

@@ -20,14 +20,14 @@ pub data Store { limit: Items, stock: Amount = Amount {}, crumbs: Fraction = 0, 
 pub fn Store.is_over(self, limit: Items) -> Bool { @stock.total() + @crumbs > in_parts(limit) }
 
 // Empties the store down to a limit that it's over, and returns the parts that it lost.
-pub fn Store.spill(edit self, limit: Items) -> i128 {
+pub fn Store.trim(edit self, limit: Items) -> i128 {
   proved require @is_over(limit)
-  claim @good() == (old self).good().spilled(in_parts(limit))
-  claim result == (old self).good().excess(in_parts(limit))
+  claim @good() == (old self).good().trimmed(in_parts(limit))
+  claim result == (old self).good().to_trim(in_parts(limit))
 
-  excess = @stock.total() + @crumbs - in_parts(limit)
+  lost = @stock.total() + @crumbs - in_parts(limit)
   (@stock, @crumbs) = (Amount { items: limit }, 0)
-  excess
+  lost
 }
 
 pub spec fn Store.good(self) -> Good {
@@ -67,7 +67,7 @@ pub data Trend { gain: i128, crumbs: Int, is_below_floor: Bool, wasted: i128, la
 pub const forever: i128 = Int.max_value()
 
 // Returns the store as it is at the end of a tick, and what didn't fit in it.
-fn Store.settled(self, limit: Items, floor: Items, flow: Flow) -> (Store, i128) {
+fn Store.tidied(self, limit: Items, floor: Items, flow: Flow) -> (Store, i128) {
   require floor <= limit, flow.used <= @stock.total() + flow.made
   claim result.0.good() == @good().tidied(in_parts(limit), in_parts(floor), flow.made, flow.used)
   claim result.1 == @good().overflow(in_parts(limit), flow.made, flow.used)
@@ -106,7 +106,7 @@ fn Store.trend(self, limit: Items, floor: Items, flow: Flow) -> Trend {
     trend_ends(@good(), in_parts(limit), in_parts(floor), flow, result, result.lasts)
   }
 
-  (next, wasted) = @settled(limit, floor, flow)
+  (next, wasted) = @tidied(limit, floor, flow)
   stock = @stock.total()
   spare = stock - in_parts(floor)
   gain = next.stock.total() - stock

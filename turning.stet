@@ -124,7 +124,7 @@ pub proof fn jump_ends_at_a_turning_point(stretch: Stretch, ticks: Int) {
 
   require is_sound(game, rules), ticks >= 1, stretch.lasts(ticks)
 
-  claim if ends(stretch, ticks) { last.turns(rules, order) }
+  claim if ends(stretch, ticks) { last.reaches_a_turning_point(rules, order) }
 
   after = last.next(rules, order)
   jump_is_exact(stretch, ticks, ticks - 1)
@@ -150,7 +150,7 @@ pub proof fn jump_ends_at_a_turning_point(stretch: Stretch, ticks: Int) {
         stretch.trends[store],
         ticks,
       ) {
-        last.turns_store(rules, order, store)
+        last.store_reaches_a_turning_point(rules, order, store)
       }
     }
   }
@@ -163,7 +163,10 @@ pub proof fn jump_counts(game: Game, rules: Rules, order: [Size], first: Int, mo
   require first >= 0, more >= 1
 
   claim game.turning_points(rules, order, first + more - 1) >= before
-  claim if game.played(rules, order, first).played(rules, order, more - 1).turns(rules, order) {
+  claim if game
+      .played(rules, order, first)
+      .played(rules, order, more - 1)
+      .reaches_a_turning_point(rules, order) {
     game.turning_points(rules, order, first + more) > before
   }
 

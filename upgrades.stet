@@ -44,20 +44,20 @@ pub spec fn are_sound(costs: [Cost], store_count: Int) -> Bool {
   }
 }
 
-pub spec fn Effect.is_sound(self, store_count: Int, workshop_count: Int) -> Bool {
+pub spec fn Effect.has_valid_names(self, store_count: Int, workshop_count: Int) -> Bool {
   match self {
     :speed(new) => new.workshop < workshop_count
     :limit(new) => new.store < store_count
   }
 }
 
-pub spec fn Upgrade.is_sound(self, store_count: Int, workshop_count: Int) -> Bool {
-  are_sound(@costs, store_count) and @effect.is_sound(store_count, workshop_count)
+pub spec fn Upgrade.has_valid_names(self, store_count: Int, workshop_count: Int) -> Bool {
+  are_sound(@costs, store_count) and @effect.has_valid_names(store_count, workshop_count)
 }
 
 // Says whether the upgrade only names stores and workshops that exist, and has no cost twice.
 pub fn Upgrade.is_valid(self, store_count: Size, workshop_count: Size) -> Bool {
-  claim result == @is_sound(store_count, workshop_count)
+  claim result == @has_valid_names(store_count, workshop_count)
 
   has_target = match @effect {
     :speed(new) => new.workshop < workshop_count
@@ -142,7 +142,7 @@ pub fn pay(costs: [Cost], edit stores: [Store]) {
 }
 
 pub fn Effect.apply(self, edit stores: [Store], edit speeds: [Speed]) {
-  proved require @is_sound(stores.size, speeds.size)
+  proved require @has_valid_names(stores.size, speeds.size)
   claim goods_of(stores) == with_limits(goods_of(old stores), self)
   claim speeds == with_speeds(old speeds, self)
 

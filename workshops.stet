@@ -25,13 +25,13 @@ pub spec fn are_sound(portions: [Portion], store_count: Int) -> Bool {
   }
 }
 
-pub spec fn Recipe.is_sound(self, store_count: Int) -> Bool {
+pub spec fn Recipe.has_valid_names(self, store_count: Int) -> Bool {
   are_sound(@inputs, store_count) and are_sound(@outputs, store_count)
 }
 
 // Says whether it only names stores that exist, and none twice among its inputs or its outputs.
 pub fn Recipe.is_valid(self, store_count: Size) -> Bool {
-  claim result == @is_sound(store_count)
+  claim result == @has_valid_names(store_count)
 
   are_distinct_stores(@inputs.map(input => input.store), store_count)
     and are_distinct_stores(@outputs.map(output => output.store), store_count)
@@ -86,7 +86,7 @@ pub fn work(
   spec jobs = jobs_of(recipes, order, paces)
   proved require floors.size == stores.size
   proved require paces.size == recipes.size
-  proved require every recipe in recipes { recipe.is_sound(stores.size) }
+  proved require every recipe in recipes { recipe.has_valid_names(stores.size) }
   proved require every workshop in order { workshop < recipes.size }
   claim if succeeds { are_flows_of(result, carried_out(jobs, spares), spares) }
   claim if fails { is_too_much(carried_out(jobs, spares), stores.size) }
@@ -122,7 +122,7 @@ fn take_turn(
   spec spares = above_floors(stores, floors)
   spec job = Job { recipe, parts: allowed(recipe.inputs, pace, spares, done) }
   proved require floors.size == stores.size
-  proved require recipe.is_sound(stores.size), are_flows_of(flows, done, spares)
+  proved require recipe.has_valid_names(stores.size), are_flows_of(flows, done, spares)
   claim if succeeds { are_flows_of(flows, done + [job], spares) }
   claim if fails { is_too_much(done + [job], stores.size) }
 

@@ -3,7 +3,7 @@
 import ./account { Ledger }
 import ./amounts { Items, TooLarge, in_parts }
 import ./boosts { Boost }
-import ./rulebook { Game, Sums, all_spilled, is_affordable, is_too_large }
+import ./rulebook { Game, Sums, all_trimmed, is_affordable, is_too_large }
 import ./sound { is_sound, later_ticks_only_add }
 import ./steady { Stretch, built_for, have_same_boosts, jump_is_exact, queue_waits, room_is_kept }
 import ./stores { Store, Trend, all_in_parts, follow, goods_of, trends_of }
@@ -27,25 +27,31 @@ pub spec fn State.game(self) -> Game {
 }
 
 // Says whether everything that's named by its position exists.
-pub spec fn State.has_names(self, rules: Rules) -> Bool {
+pub spec fn State.has_valid_names(self, rules: Rules) -> Bool {
   @speeds.size == rules.recipes.size
-    and (every recipe in rules.recipes { recipe.is_sound(@stores.size) })
-    and (every boost in rules.boosts { boost.is_sound(@stores.size, @speeds.size) })
-    and (every upgrade in @queue { upgrade.is_sound(@stores.size, @speeds.size) })
+    and (every recipe in rules.recipes { recipe.has_valid_names(@stores.size) })
+    and (every boost in rules.boosts { boost.has_valid_names(@stores.size, @speeds.size) })
+    and (every upgrade in @queue { upgrade.has_valid_names(@stores.size, @speeds.size) })
 }
 
 // Says whether a store holds more than its limit for the next tick.
 pub spec fn State.is_overfull(self, rules: Rules, store: Int) -> Bool {
-  0 <= store < @stores.size and @game().excess(rules, store) > 0
+  0 <= store < @stores.size and @game().to_trim(rules, store) > 0
 }
 
 pub spec fn State.fits(self, rules: Rules) -> Bool {
-  @has_names(rules) and every store in 0..@stores.size { not @is_overfull(rules, store) }
+  @has_valid_names(rules) and every store in 0..@stores.size { not @is_overfull(rules, store) }
 }
 
 // Says whether playing these ticks would take a speed past 10^18, or a total that this ledger
 // began.
-pub spec fn overfills(game: Game, rules: Rules, order: [Size], ticks: Int, ledger: Ledger) -> Bool {
+pub spec fn outgrows_ledger(
+  game: Game,
+  rules: Rules,
+  order: [Size],
+  ticks: Int,
+  ledger: Ledger,
+) -> Bool {
   require ledger.tallies.size == game.goods.size
 
   game.is_too_fast_over(rules, order, ticks) or any store, tally in ledger.tallies {
@@ -54,19 +60,27 @@ pub spec fn overfills(game: Game, rules: Rules, order: [Size], ticks: Int, ledge
 }
 
 // These are the ways in which just the first of them can.
-proof fn first_tick_overfills(game: Game, rules: Rules, order: [Size], ticks: Int, ledger: Ledger) {
+proof fn first_tick_outgrows_ledger(
+  game: Game,
+  rules: Rules,
+  order: [Size],
+  ticks: Int,
+  ledger: Ledger,
+) {
   require is_sound(game, rules), ticks >= 1, ledger.tallies.size == game.goods.size
-  claim if game.is_too_fast(rules) { overfills(game, rules, order, ticks, ledger) }
+  claim if game.is_too_fast(rules) { outgrows_ledger(game, rules, order, ticks, ledger) }
   claim if is_too_much(game.work(rules, order), game.goods.size) {
-    overfills(game, rules, order, ticks, ledger)
+    outgrows_ledger(game, rules, order, ticks, ledger)
   }
 
-  claim if overspends(game, ledger) { overfills(game, rules, order, ticks, ledger) }
+  claim if payment_outgrows_ledger(game, ledger) {
+    outgrows_ledger(game, rules, order, ticks, ledger)
+  }
 
   later_ticks_only_add(game, rules, order, 1, ticks)
 }
 
-spec fn overspends(game: Game, ledger: Ledger) -> Bool {
+spec fn payment_outgrows_ledger(game: Game, ledger: Ledger) -> Bool {
   any store, tally in ledger.tallies { is_too_large(tally.spent + game.spent(store)) }
 }
 
@@ -103,14 +117,16 @@ pub fn State.jump(
   }
 
   claim if succeeds { not game.is_too_fast_over(rules, order, @tick - game.tick) }
-  claim if fails { overfills(game, rules, order, until - game.tick, old ledger) }
+  claim if fails {
+    outgrows_ledger(game, rules, order, until - game.tick, old ledger)
+  }
 
   // It only stops short of `until` at a turning point.
   claim if succeeds and @tick < until {
-    game.played(rules, order, @tick - game.tick - 1).turns(rules, order)
+    game.played(rules, order, @tick - game.tick - 1).reaches_a_turning_point(rules, order)
   }
 
-  proof first_tick_overfills(game, rules, order, until - game.tick, ledger)
+  proof first_tick_outgrows_ledger(game, rules, order, until - game.tick, ledger)
   is_building = @start_upgrade(edit ledger)
   paces = boosts.paces(@speeds, rules.boosts, @tick)
   floors = floors_of(@stores, limits, if is_building { @queue[1..] } else { @queue[..] })
@@ -130,45 +146,45 @@ pub fn State.jump(
   prove @game() == Stretch { rules, order, game, flows, trends }.worked(ticks)
   if is_finished or boosts.room_changes(rules.boosts, @tick) {
     limits = boosts.limits(@stores, rules.boosts, @tick)
-    @spill(limits, edit ledger)
+    @trim(limits, edit ledger)
   } else {
     proof room_is_kept(Stretch { rules, order, game, flows, trends }, ticks, ticks)
   }
 }
 
 // Wastes whatever doesn't fit under these limits, now that some rented room may be gone.
-fn State.spill(edit self, limits: [Items], edit ledger: Ledger) fails TooLarge {
+fn State.trim(edit self, limits: [Items], edit ledger: Ledger) fails TooLarge {
   spec game = (old self).game()
   proved require limits.size == @stores.size, ledger.tallies.size == @stores.size
   claim if succeeds {
-    @game() == Game { ..game, goods: all_spilled(game.goods, all_in_parts(limits)) }
+    @game() == Game { ..game, goods: all_trimmed(game.goods, all_in_parts(limits)) }
   }
 
   claim if succeeds {
     every store, before in old ledger.tallies {
       ledger.tallies[store].sums()
-        == before.sums().plus(Sums { wasted: game.goods[store].excess(in_parts(limits[store])) })
+        == before.sums().plus(Sums { wasted: game.goods[store].to_trim(in_parts(limits[store])) })
     }
   }
 
   claim if fails {
     any store, before in old ledger.tallies {
-      is_too_large(before.wasted + game.goods[store].excess(in_parts(limits[store])))
+      is_too_large(before.wasted + game.goods[store].to_trim(in_parts(limits[store])))
     }
   }
 
   for at, limit in limits {
     invariant every store, good in game.goods {
-      @stores[store].good() == if store < at { good.spilled(in_parts(limits[store])) } else { good }
+      @stores[store].good() == if store < at { good.trimmed(in_parts(limits[store])) } else { good }
     }
 
-    if @stores[at].is_over(limit) { ledger.record_spill(at, @stores[at].spill(limit)) }
+    if @stores[at].is_over(limit) { ledger.record_trim(at, @stores[at].trim(limit)) }
   }
 }
 
 // Returns how many ticks from this one are just like it.
 fn State.steady_ticks(self, rules: Rules, trends: [Trend], is_building: Bool, until: Tick) -> Int {
-  proved require @has_names(rules), trends.size == @stores.size, @tick < until
+  proved require @has_valid_names(rules), trends.size == @stores.size, @tick < until
   proved require every trend in trends { trend.lasts >= 1 }
   proved require if @queue.size > 0 and not is_building {
     not is_affordable(@queue[0].costs, goods_of(@stores))
@@ -203,7 +219,7 @@ fn State.steady_ticks(self, rules: Rules, trends: [Trend], is_building: Bool, un
 // Pays for the next upgrade if it's waiting and affordable. Returns whether one is now being built.
 fn State.start_upgrade(edit self, edit ledger: Ledger) -> Bool fails TooLarge {
   spec game = (old self).game()
-  proved require every upgrade in @queue { upgrade.is_sound(@stores.size, @speeds.size) }
+  proved require every upgrade in @queue { upgrade.has_valid_names(@stores.size, @speeds.size) }
   proved require ledger.tallies.size == @stores.size
   claim if succeeds {
     result == game.is_building() and @game() == Game { ..game, goods: game.paid() }
@@ -219,7 +235,7 @@ fn State.start_upgrade(edit self, edit ledger: Ledger) -> Bool fails TooLarge {
     }
   }
 
-  claim if fails { overspends(game, old ledger) }
+  claim if fails { payment_outgrows_ledger(game, old ledger) }
 
   next = @queue.first() else return false
   if next.progress > 0 { return true }
@@ -233,9 +249,9 @@ fn State.start_upgrade(edit self, edit ledger: Ledger) -> Bool fails TooLarge {
 // whether that finished it.
 fn State.build(edit self, ticks: Int) -> Bool {
   proved require @queue.size > 0, ticks >= 0
-  proved require every upgrade in @queue { upgrade.is_sound(@stores.size, @speeds.size) }
+  proved require every upgrade in @queue { upgrade.has_valid_names(@stores.size, @speeds.size) }
   claim @game() == built_for((old self).game(), ticks), result == (@queue.size < old @queue.size)
-  claim every upgrade in @queue { upgrade.is_sound(@stores.size, @speeds.size) }
+  claim every upgrade in @queue { upgrade.has_valid_names(@stores.size, @speeds.size) }
 
   if ticks < @queue[0].ticks - @queue[0].progress {
     @queue[0].progress += ticks

@@ -135,7 +135,7 @@ func (m *model) tick(turns []int) {
 	}
 	m.world.Tick++
 	for good := range m.world.Stores {
-		m.spill(good)
+		m.trim(good)
 	}
 }
 
@@ -153,8 +153,8 @@ func (m *model) limit(good string) *big.Int {
 	return items.Mul(items, item)
 }
 
-// spill wastes what was in rented room that's gone.
-func (m *model) spill(good string) {
+// trim wastes what was in rented room that's gone.
+func (m *model) trim(good string) {
 	store, totals := m.world.Stores[good], m.account.Goods[good]
 	held, limit := new(big.Int).Add(inParts(store.Stock), big.NewInt(store.Crumbs)), m.limit(good)
 	if held.Cmp(limit) > 0 {

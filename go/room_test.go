@@ -10,7 +10,7 @@ import (
 
 var barn = Boost{Store: "wood", ExtraRoom: 60, Until: 12_000}
 
-// The woodpile is small and there's no saw, so wood spills unless there's extra room.
+// The woodpile is small and there's no saw, so wood overflows unless there's extra room.
 func smallYard(boosts ...Boost) World {
 	world := yard(Store{Limit: 40})
 	world.Workshops, world.Boosts = world.Workshops[:1], boosts

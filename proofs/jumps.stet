@@ -2,14 +2,14 @@
 
 part of proved
 
-proof fn settled_games_never_turn(game: Game, rules: Rules, order: [Size], ticks: Int) {
+proof fn settled_games_have_no_turning_points(game: Game, rules: Rules, order: [Size], ticks: Int) {
   require ticks >= 0, game.queue.is_empty(), game.next(rules, order).goods == game.goods
   require every boost in rules.boosts { boost.from <= game.tick and boost.until <= game.tick }
   claim game.played(rules, order, ticks) == Game { ..game, tick: game.tick + ticks }
   claim game.turning_points(rules, order, ticks) == 0
 
   if ticks > 0 {
-    settled_games_never_turn(game, rules, order, ticks - 1)
+    settled_games_have_no_turning_points(game, rules, order, ticks - 1)
     (last, now) =
       (Game { ..game, tick: game.tick + ticks - 1 }, Game { ..game, tick: game.tick + ticks })
     prove every workshop in 0..game.speeds.size {

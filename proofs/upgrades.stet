@@ -4,7 +4,7 @@ part of proved
 
 // The rulebook starts an upgrade just when a player would say that it's due.
 proof fn starts_follow_the_game(rules: Rules, state: State) {
-  require state.has_names(rules)
+  require state.has_valid_names(rules)
   claim is_due(state) == state.game().starts()
 }
 
