@@ -1,38 +1,13 @@
 import ./amounts { Amount, Items, max_items, parts_per_item }
 import ./boosts { Boost, ExtraRoom, ExtraSpeed }
 import ./stores { Store }
-import ./upgrades { Cost, Effect, NewLimit, NewSpeed, Upgrade }
-import ./workshops { Count, Portion, Recipe, Speed, Ticks }
-
-const apples = 0
-const juice = 1
-const orchard = 0
-const press = 1
-
-fn portions(pairs: [(Size, Count)]) -> List<Portion> {
-  pairs.map(((store, count)) => Portion { store, count })
+import ./upgrades { Cost, NewLimit, NewSpeed, Upgrade }
+import ./workshops { Count, Recipe, Speed, Ticks }
+import ./tests/helpers {
+  apples, barn, copse, farm, farm_rules, faster_orchard, for_juice, holds, juice, loft, orchard,
+  planks, portions, press, renting, saw, shed, small_yard, starve_copse, three_weeks,
+  ticks_below_floors, whole, wood, yard, yard_rules,
 }
-
-// An orchard grows apples, and a press makes a juice of every three.
-fn farm_rules() -> Rules {
-  Rules {
-    recipes: [
-      Recipe { inputs: [], outputs: portions([(apples, 1)]) },
-      Recipe { inputs: portions([(apples, 3)]), outputs: portions([(juice, 1)]) },
-    ],
-  }
-}
-
-// The orchard grows an apple in each tick, and the press takes `press_ticks` for a batch.
-fn farm(press_ticks: Ticks) -> State {
-  State {
-    tick: 0,
-    stores: [Store { limit: 100 }, Store { limit: 1000 }],
-    speeds: [Speed { batches: 1, ticks: 1 }, Speed { batches: 1, ticks: press_ticks }],
-  }
-}
-
-fn whole(items: Items) -> Amount { Amount { items } }
 
 test "what doesn't fit in a store is wasted" {
   Outcome { state, account } = advance(farm_rules(), farm(6), 600)
@@ -149,13 +124,6 @@ test "a boost counts for just its own ticks" {
   expect advance(rules, farm(6), 40) fails :bad_boost(0)
 }
 
-const faster_orchard: Effect =
-  :speed(NewSpeed { workshop: orchard, speed: Speed { batches: 2, ticks: 1 } })
-
-fn for_juice(items: Items, ticks: Ticks, effect: Effect) -> Upgrade {
-  Upgrade { costs: [Cost { store: juice, items }], ticks, effect }
-}
-
 test "an upgrade is paid for on the first tick when it's affordable, and works once it's built" {
   state = State { ..farm(6), queue: [for_juice(10, 5, faster_orchard)] }
   expect advance(farm_rules(), state, 60).account.starts == []
@@ -199,8 +167,6 @@ test "an upgrade has to name things that exist, and each cost once" {
   expect advance(farm_rules(), State { ..farm(6), queue: [good, bad] }, 1) fails :bad_upgrade(1)
 }
 
-const three_weeks = 21 * 86_400
-
 test "three weeks take a jump for each turning point" {
   Outcome { state, account } = advance(farm_rules(), farm(6), three_weeks)
   expect state.stores.map(store => store.stock) == [whole(100), whole(1000)]
@@ -239,63 +205,25 @@ test "the clock can run to its last tick" {
   expect advance(farm_rules(), state, Int.max_value()).state.tick == Int.max_value()
 }
 
-const wood = 0
-const planks = 1
-const copse = 0
-const saw = 1
-
-// A copse grows wood, and a saw turns each into a plank.
-fn yard_rules() -> Rules {
-  Rules {
-    recipes: [
-      Recipe { inputs: [], outputs: portions([(wood, 1)]) },
-      Recipe { inputs: portions([(wood, 1)]), outputs: portions([(planks, 1)]) },
-    ],
-  }
-}
-
-// The saw is twice as fast as the copse, so it takes any wood that isn't held back.
-fn yard(woodpile: Store = Store { limit: 500 }, take queue: List<Upgrade> = []) -> State {
-  State {
-    tick: 0,
-    stores: [woodpile, Store { limit: 100 }],
-    speeds: [Speed { batches: 1, ticks: 60 }, Speed { batches: 1, ticks: 30 }],
-    queue,
-  }
-}
-
-const shed = Upgrade {
-  costs: [Cost { store: wood, items: 50 }],
-  ticks: 60,
-  effect: :limit(NewLimit { store: planks, limit: 1000 }),
-}
-
-// Says whether the stores hold just these items, with no parts or crumbs.
-fn State.holds(self, items: [Items]) -> Bool {
-  @stores.map(store => store.stock) == items.map(whole) and @stores.all(store => store.crumbs == 0)
-}
-
-fn Account.ticks_below_floors(self) -> List<Int> { @totals.map(totals => totals.ticks_below_floor) }
-
 test "a saw stops at the reserve, and then gets what's grown" {
   saved = yard(Store { limit: 500, stock: whole(30), reserve: 20 })
   Outcome { state, account } = advance(yard_rules(), saved, 1200)
-  expect state.holds([20, 30]) and account.totals[wood].used == whole(30)
-  expect account.ticks_below_floors() == [0, 0]
+  expect holds(state, [20, 30]) and account.totals[wood].used == whole(30)
+  expect ticks_below_floors(account) == [0, 0]
 }
 
 test "an upgrade may spend a reserve, which then builds up again" {
   saved = yard(Store { limit: 500, stock: whole(60), reserve: 60 }, [shed])
   Outcome { state, account } = advance(yard_rules(), saved, 3600)
-  expect account.starts == [0] and state.holds([60, 10])
-  expect account.ticks_below_floors() == [2999, 0]
+  expect account.starts == [0] and holds(state, [60, 10])
+  expect ticks_below_floors(account) == [2999, 0]
 }
 
 test "a reserve above the limit leaves the saw what would have overflowed" {
   saved = yard(Store { limit: 40, reserve: max_items })
   Outcome { state, account } = advance(yard_rules(), saved, 3000)
-  expect state.holds([40, 10]) and state.stores[wood].reserve == max_items
-  expect account.ticks_below_floors() == [2399, 0]
+  expect holds(state, [40, 10]) and state.stores[wood].reserve == max_items
+  expect ticks_below_floors(account) == [2399, 0]
   expect account.totals.all(totals => totals.wasted == whole(0))
 }
 
@@ -306,58 +234,42 @@ test "a starved press that leaves crumbs above a reserve is jumped over" {
   Outcome { state, account } = advance(rules, saved, three_weeks)
   expect state.stores[apples].stock == whole(10) and state.stores[apples].crumbs == 14_515_120
   expect state.stores[juice].stock == Amount { items: 106_728, parts: 5_128_133_922_640 }
-  expect account.ticks_below_floors() == [9, 0]
+  expect ticks_below_floors(account) == [9, 0]
   expect account.jumps <= 10
-}
-
-// Has the copse grow just one part in each tick. No speed is that slow, so it's starved of water,
-// which is in a third store. The slowest spring gives 623 parts in each tick.
-fn starve_copse(edit rules: Rules, edit state: State) {
-  water = 2
-  rules.recipes[copse].inputs = portions([(water, 623)])
-  rules.recipes.push(Recipe { inputs: [], outputs: portions([(water, 1)]) })
-  state.stores.push(Store { limit: 0 })
-  state.speeds.push(Speed { batches: 1, ticks: 10_000_000_000 })
 }
 
 test "a store that creeps up to its floor by a part in each tick is jumped over" {
   var rules = yard_rules(), saved = yard(Store { limit: 500, reserve: 2 })
   starve_copse(edit rules, edit saved)
   Outcome { state, account } = advance(rules, saved, 2 * parts_per_item)
-  expect state.holds([2, 0, 0]) and account.jumps == 2
-  expect account.ticks_below_floors() == [2 * parts_per_item - 1, 0, 0]
+  expect holds(state, [2, 0, 0]) and account.jumps == 2
+  expect ticks_below_floors(account) == [2 * parts_per_item - 1, 0, 0]
 }
 
 const marked_shed = Upgrade { ..shed, save_up: true }
 
 test "a shed only starts if it's saved up for" {
   marked = advance(yard_rules(), yard(queue: [marked_shed]), 6000)
-  expect marked.account.starts == [3000] and marked.state.holds([0, 50])
-  expect marked.account.ticks_below_floors() == [2999, 0]
+  expect marked.account.starts == [3000] and holds(marked.state, [0, 50])
+  expect ticks_below_floors(marked.account) == [2999, 0]
 
   unmarked = advance(yard_rules(), yard(queue: [shed]), 6000)
-  expect unmarked.account.starts == [] and unmarked.state.holds([0, 100])
-  expect unmarked.account.ticks_below_floors() == [0, 0]
+  expect unmarked.account.starts == [] and holds(unmarked.state, [0, 100])
+  expect ticks_below_floors(unmarked.account) == [0, 0]
 }
 
 test "a reserve and a cost that's saved for don't add up" {
   saved = yard(Store { limit: 500, reserve: 20 }, [marked_shed])
   Outcome { state, account } = advance(yard_rules(), saved, 4800)
-  expect account.starts == [3000] and state.holds([20, 10])
-  expect account.ticks_below_floors() == [4198, 0]
-}
-
-const loft = Upgrade {
-  costs: [],
-  ticks: 3000,
-  effect: :limit(NewLimit { store: wood, limit: 500 }),
+  expect account.starts == [3000] and holds(state, [20, 10])
+  expect ticks_below_floors(account) == [4198, 0]
 }
 
 test "saving goes on while an earlier upgrade is built, up to the limit of the time" {
   saved = yard(Store { limit: 40 }, [loft, marked_shed])
   Outcome { state, account } = advance(yard_rules(), saved, 4200)
-  expect account.starts == [0, 3600] and state.holds([0, 20])
-  expect account.ticks_below_floors() == [2998, 0]
+  expect account.starts == [0, 3600] and holds(state, [0, 20])
+  expect ticks_below_floors(account) == [2998, 0]
   expect account.totals.all(totals => totals.wasted == whole(0))
 }
 
@@ -365,7 +277,7 @@ test "nothing is saved for an upgrade behind an unpaid one" {
   dear_loft = Upgrade { ..loft, costs: [Cost { store: wood, items: 10 }] }
   saved = yard(Store { limit: 40 }, [dear_loft, marked_shed])
   Outcome { state, account } = advance(yard_rules(), saved, three_weeks)
-  expect account.starts == [] and state.holds([0, 100])
+  expect account.starts == [] and holds(state, [0, 100])
 }
 
 test "saving passes to the next upgrade in the very tick when one is paid for" {
@@ -376,7 +288,7 @@ test "saving passes to the next upgrade in the very tick when one is paid for" {
 
 test "saving looks past upgrades that are paid for" {
   paid = Upgrade { ..loft, progress: 1, save_up: each(false, true) }
-  expect advance(yard_rules(), yard(queue: [paid, paid, marked_shed]), 600).state.holds([10, 0])
+  expect holds(advance(yard_rules(), yard(queue: [paid, paid, marked_shed]), 600).state, [10, 0])
 }
 
 test "saving can delay an upgrade that also costs what's made from the saved good" {
@@ -392,32 +304,19 @@ test "a tick isn't counted if the crumbs that a store takes back bring it to its
   var saved =
     yard(Store { limit: 5, stock: Amount { parts: parts_per_item - 5 }, crumbs, reserve: 1 })
   saved.speeds[copse].batches = 0
-  expect advance(yard_rules(), saved, 1).account.ticks_below_floors() == [count, 0]
+  expect ticks_below_floors(advance(yard_rules(), saved, 1).account) == [count, 0]
 }
 
 test "a store can be below its floor until the clock's last tick" {
   var saved = yard(Store { limit: 500, stock: whole(5), reserve: 20 })
   saved.speeds[copse].batches = 0
   Outcome { state, account } = advance(yard_rules(), saved, Int.max_value())
-  expect state.holds([5, 0]) and account.jumps == 1
-  expect account.ticks_below_floors() == [Int.max_value(), 0]
-}
-
-fn barn(items: Items = 60, from: Int = 0, until: Int = 12_000) -> Boost {
-  Boost { extra: :room(ExtraRoom { store: wood, items }), from, until }
-}
-
-fn renting(take boosts: List<Boost>) -> Rules { Rules { ..yard_rules(), boosts } }
-
-// The woodpile is small and the saw is stopped, so wood overflows unless there's extra room.
-fn small_yard(woodpile: Store = Store { limit: 40 }, take queue: List<Upgrade> = []) -> State {
-  var state = yard(woodpile, queue)
-  state.speeds[saw].batches = 0
-  state
+  expect holds(state, [5, 0]) and account.jumps == 1
+  expect ticks_below_floors(account) == [Int.max_value(), 0]
 }
 
 fn Outcome.has_wood(self, items: Items, wasted: Items) -> Bool {
-  @state.holds([items, 0]) and @account.totals[wood].wasted == whole(wasted)
+  holds(@state, [items, 0]) and @account.totals[wood].wasted == whole(wasted)
 }
 
 test "a barn fills before wood overflows, and the store's own limit stays" {
@@ -450,7 +349,7 @@ test "an upgrade raises the store's own limit, and the barn goes on top" {
 test "a barn makes room for a reserve" {
   Outcome { state, account } =
     advance(renting([barn()]), yard(Store { limit: 40, reserve: 80 }), 6000)
-  expect state.holds([80, 20]) and account.ticks_below_floors() == [4799, 0]
+  expect holds(state, [80, 20]) and ticks_below_floors(account) == [4799, 0]
   expect account.totals.all(totals => totals.wasted == whole(0))
 }
 
@@ -479,7 +378,7 @@ test "a saved store has to fit in the room that's rented for its next tick" {
 
 test "what's in a barn is wasted once its last tick is played, so the saved game still fits" {
   rules = renting([barn()])
-  expect advance(rules, small_yard(), 11_999).state.holds([100, 0])
+  expect holds(advance(rules, small_yard(), 11_999).state, [100, 0])
 
   ended = advance(rules, small_yard(), 12_000)
   expect ended.has_wood(40, 160)
@@ -511,7 +410,7 @@ test "a reserve and crumbs go with the barn, and its last tick isn't counted as 
   var rules = renting([barn(until: 10)])
   starve_copse(edit rules, edit saved)
   Outcome { state, account } = advance(rules, saved, 10)
-  expect state.holds([40, 0, 0]) and account.ticks_below_floors() == [0, 0, 0]
+  expect holds(state, [40, 0, 0]) and ticks_below_floors(account) == [0, 0, 0]
   expect account.totals[wood].wasted == Amount { items: lost, parts: 15 }
 }
 
@@ -613,7 +512,7 @@ fn bare_yard(stock: Amount, crumbs: Int = 0) -> State {
 test "a sliver is less than a hundred-thousandth of an item" {
   rules = Rules { recipes: [] }
   Outcome { state, account } = advance(rules, bare_yard(short_of(5, 62_270_207)), 1)
-  expect account.starts == [0] and state.holds([0, 0])
+  expect account.starts == [0] and holds(state, [0, 0])
   expect account.totals[wood].spent == short_of(5, 62_270_207)
   expect advance(rules, bare_yard(short_of(5, 62_270_208)), three_weeks).account.starts == []
 }
