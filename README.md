@@ -250,7 +250,7 @@ The claims are in idle.stet, order.stet and proved.stet, and on `State.jump` in 
   in three weeks, on generated worlds. That isn't a limit, and a contrived world can take more.
 - That a long jump takes no longer than a short one: a century is timed from Go.
 - That the rulebook says what "What a tick does" says. Two plain models that play every tick, in
-  model.tests and go/model_test.go, are compared with the library on generated worlds, whose
+  tests/model.tests and go/model_test.go, are compared with the library on generated worlds, whose
   workshops are listed in any order.
 - The Go package: that it turns names into positions and back, names the upgrades that started and
   finished, keeps the right ones queued, drops just the ended boosts and leaves its argument alone.

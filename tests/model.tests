@@ -2,13 +2,13 @@
 // with the library on small worlds, where things fill, empty and finish within a few dozen ticks.
 
 import random
-import ./amounts { Amount, max_items, parts_per_item }
-import ./boosts { Boost, ExtraRoom, ExtraSpeed }
-import ./idle { Outcome, advance }
-import ./stores { Store }
-import ./upgrades { Cost, NewLimit, NewSpeed, Upgrade }
-import ./workshops { Portion, Recipe, Speed }
-import ./world { Rules, State }
+import ../amounts { Amount, max_items, parts_per_item }
+import ../boosts { Boost, ExtraRoom, ExtraSpeed }
+import ../idle { Outcome, advance }
+import ../stores { Store }
+import ../upgrades { Cost, NewLimit, NewSpeed, Upgrade }
+import ../workshops { Portion, Recipe, Speed }
+import ../world { Rules, State }
 
 pub data Game { rules: Rules, state: State }
 
