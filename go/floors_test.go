@@ -6,22 +6,8 @@ import (
 	"testing"
 )
 
-// The saw is twice as fast as the copse, so it takes any wood that isn't held back.
-func yard(wood Store, queue ...Upgrade) World {
-	return World{
-		Stores: map[string]Store{"wood": wood, "planks": {Limit: 100}},
-		Workshops: []Workshop{
-			{Name: "copse", Outputs: Goods{"wood": 1}, Speed: Speed{1, 60}},
-			{Name: "saw", Inputs: Goods{"wood": 1}, Outputs: Goods{"planks": 1}, Speed: Speed{1, 30}},
-		},
-		Queue: queue,
-	}
-}
-
-func expectStock(t *testing.T, world World, wood, planks int64) {
-	t.Helper()
-	expectEqual(t, world.Stores["wood"].Stock, Amount{Items: wood})
-	expectEqual(t, world.Stores["planks"].Stock, Amount{Items: planks})
+func markedShed() Upgrade {
+	return Upgrade{Name: "shed", Cost: Goods{"wood": 50}, Ticks: 60, Store: "planks", Limit: 1000, SaveUp: true}
 }
 
 func TestAReserveIsSavedAndCanBeChanged(t *testing.T) {
@@ -43,10 +29,6 @@ func TestAWrongReserveNamesItsStore(t *testing.T) {
 			t.Errorf("a reserve of %d: got %v", reserve, err)
 		}
 	}
-}
-
-func markedShed() Upgrade {
-	return Upgrade{Name: "shed", Cost: Goods{"wood": 50}, Ticks: 60, Store: "planks", Limit: 1000, SaveUp: true}
 }
 
 func TestAMarkIsSavedAndCanBeChanged(t *testing.T) {

@@ -4,7 +4,6 @@ package idle
 // only by their names, and uses nothing from bridge.go or the library.
 
 import (
-	"encoding/json"
 	"math/big"
 	"slices"
 )
@@ -70,18 +69,6 @@ func isTooSlow(speed Speed) bool {
 func hasTooSlowASpeed(world World) bool {
 	return slices.ContainsFunc(world.Workshops, func(w Workshop) bool { return isTooSlow(w.Speed) }) ||
 		slices.ContainsFunc(world.Queue, func(u Upgrade) bool { return isTooSlow(u.Speed) })
-}
-
-// reloaded saves a world and reads it back, which also makes a copy that shares nothing.
-func reloaded(world World) (copied World) {
-	saved, err := json.Marshal(world)
-	if err == nil {
-		err = json.Unmarshal(saved, &copied)
-	}
-	if err != nil {
-		panic(err)
-	}
-	return copied
 }
 
 // addTurn gives a workshop its turn, after its suppliers. It returns false if it finds a loop.

@@ -8,15 +8,6 @@ import (
 	"testing"
 )
 
-var barn = Boost{Store: "wood", ExtraRoom: 60, Until: 12_000}
-
-// The woodpile is small and there's no saw, so wood overflows unless there's extra room.
-func smallYard(boosts ...Boost) World {
-	world := yard(Store{Limit: 40})
-	world.Workshops, world.Boosts = world.Workshops[:1], boosts
-	return world
-}
-
 func TestABarnIsSavedUntilItEnds(t *testing.T) {
 	want, account := advance(t, smallYard(barn), 9000)
 	expectEqual(t, want.Stores["wood"], Store{Limit: 40, Stock: Amount{Items: 100}})

@@ -9,8 +9,6 @@ import (
 	"time"
 )
 
-const threeWeeks = 21 * 86_400
-
 // estate returns a world with about this many goods, workshops, boosts and upgrades, in long tangled
 // chains whose speeds and recipes don't divide each other.
 func estate(size int) World {
