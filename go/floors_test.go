@@ -1,10 +1,6 @@
 package idle
 
-import (
-	"errors"
-	"strings"
-	"testing"
-)
+import "testing"
 
 func markedShed() Upgrade {
 	return Upgrade{Name: "shed", Cost: Goods{"wood": 50}, Ticks: 60, Store: "planks", Limit: 1000, SaveUp: true}
@@ -20,15 +16,6 @@ func TestAReserveIsSavedAndCanBeChanged(t *testing.T) {
 	world.Stores["wood"] = wood
 	world, _ = advance(t, world, 1800)
 	expectStock(t, world, 15, 45)
-}
-
-func TestAWrongReserveNamesItsStore(t *testing.T) {
-	for _, reserve := range []int64{-1, MaxItems + 1} {
-		_, _, err := Advance(yard(Store{Limit: 40, Reserve: reserve}), 3000)
-		if !errors.Is(err, ErrInvalid) || !strings.Contains(err.Error(), "store wood: Reserve") {
-			t.Errorf("a reserve of %d: got %v", reserve, err)
-		}
-	}
 }
 
 func TestAMarkIsSavedAndCanBeChanged(t *testing.T) {

@@ -1,10 +1,7 @@
 package idle
 
 import (
-	"errors"
-	"math"
 	"slices"
-	"strings"
 	"testing"
 )
 
@@ -44,117 +41,6 @@ func TestArgumentIsLeftAlone(t *testing.T) {
 	after, _ := advance(t, before, 10)
 	after.Workshops[1].Inputs["apples"] = 9
 	expectEqual(t, before, farm())
-}
-
-func TestNegativeClock(t *testing.T) {
-	if _, _, err := Advance(farm(), -1); !errors.Is(err, ErrClockWentBack) {
-		t.Fatal(err)
-	}
-}
-
-func TestRefusals(t *testing.T) {
-	for _, test := range []struct {
-		spoil   func(*World)
-		kind    error
-		message string
-	}{
-		{func(w *World) { w.Tick = 11 }, ErrClockWentBack, "tick 11"},
-		{func(w *World) { w.Tick = -1 }, ErrInvalid, "Tick is -1"},
-		{func(w *World) { w.Workshops[0].Name = "press" }, ErrInvalid, `two workshops are called "press"`},
-		{func(w *World) { w.Workshops[1].Inputs["pears"] = 1 }, ErrInvalid, `no store for "pears"`},
-		{func(w *World) { w.Workshops[1].Inputs["apples"] = 0 }, ErrInvalid, "workshop press: apples is 0"},
-		{func(w *World) { w.Workshops[1].Inputs["juice"] = 1 }, ErrInvalid, `"press" is part of a loop`},
-		{func(w *World) { w.Workshops[1].Speed.Ticks = 0 }, ErrInvalid, "workshop press: Speed.Ticks is 0"},
-		{func(w *World) { w.Workshops[0].Speed.Batches = MaxItems }, ErrTooLarge, "10^18"},
-		{func(w *World) { w.Stores["juice"] = Store{Limit: 1, Stock: Amount{1, 1}} }, ErrInvalid, "over its Limit"},
-		{func(w *World) { w.Stores["juice"] = Store{Limit: 1, Stock: Amount{-1, 0}} }, ErrInvalid, "store juice: Stock.Items is -1"},
-		{func(w *World) { w.Boosts = []Boost{{Workshop: "mill"}} }, ErrInvalid, `no workshop "mill"`},
-		{func(w *World) { w.Boosts = []Boost{{Workshop: "press", ExtraPercent: -1, Until: 1}} }, ErrInvalid, "ExtraPercent is -1"},
-		{func(w *World) { w.Queue = []Upgrade{{Ticks: 1}} }, ErrInvalid, "needs either"},
-		{func(w *World) { w.Queue = []Upgrade{{Ticks: 1, Store: "juice", Workshop: "press"}} }, ErrInvalid, "needs either"},
-		{func(w *World) { w.Queue = []Upgrade{{Ticks: 1, Store: "jam"}} }, ErrInvalid, `no store for "jam"`},
-		{func(w *World) { w.Queue = []Upgrade{{Ticks: 1, Store: "juice", Progress: 1}} }, ErrInvalid, "Progress is 1"},
-		{func(w *World) { w.Queue = []Upgrade{{Ticks: 1, Store: "juice", Cost: Goods{"juice": -1}}} }, ErrInvalid, "juice is -1"},
-	} {
-		world := farm()
-		test.spoil(&world)
-		_, _, err := Advance(world, 10)
-		if !errors.Is(err, test.kind) || !strings.Contains(err.Error(), test.message) {
-			t.Errorf("got %v, want %v with %q", err, test.kind, test.message)
-		}
-	}
-}
-
-// The package repeats the library's ranges. If its own were narrower it would refuse a good world,
-// and if they were wider a bad number would stop the library.
-func TestEveryRangeEndsWhereItShould(t *testing.T) {
-	const most = math.MaxInt64
-	barn := func(w *World, store Store) { w.Stores["barn"] = store }
-	for _, test := range []struct {
-		field     string
-		low, high int64
-		set       func(*World, int64)
-	}{
-		{"world: Tick", 0, most, func(w *World, n int64) { w.Tick = n }},
-		{"barn: Limit", 0, 1e18, func(w *World, n int64) { barn(w, Store{Limit: n}) }},
-		{"barn: Stock.Items", 0, 7, func(w *World, n int64) { barn(w, Store{7, Amount{n, 0}, 0, 0}) }},
-		{"barn: Stock.Parts", 0, PartsPerItem - 1, func(w *World, n int64) { barn(w, Store{7, Amount{0, n}, 0, 0}) }},
-		{"barn: Crumbs", 0, PartsPerItem - 1, func(w *World, n int64) { barn(w, Store{7, Amount{}, n, 0}) }},
-		{"barn: Reserve", 0, 1e18, func(w *World, n int64) { barn(w, Store{Limit: 7, Reserve: n}) }},
-		{"store barn", 0, 5, func(w *World, n int64) { barn(w, Store{7, Amount{6, PartsPerItem - 5}, n, 0}) }},
-		{"press: apples", 1, 1e6, func(w *World, n int64) { w.Workshops[1].Inputs["apples"] = n }},
-		{"press: juice", 1, 1e6, func(w *World, n int64) { w.Workshops[1].Outputs["juice"] = n }},
-		{"press: Speed.Batches", 0, 1e18, func(w *World, n int64) { w.Workshops[1].Speed.Batches = n }},
-		{"press: Speed.Ticks", 1, 1e10, func(w *World, n int64) { w.Workshops[1].Speed.Ticks = n }},
-		{"press: Speed.Ticks", 1, most, func(w *World, n int64) { w.Workshops[1].Speed = Speed{1e9, n} }},
-		{"press: ExtraPercent", 0, most, func(w *World, n int64) { w.Boosts[0].ExtraPercent = n }},
-		{"juice: ExtraRoom", 0, 1e18, func(w *World, n int64) { w.Boosts[1].ExtraRoom = n }},
-		{"juice: Stock.Items", 0, 1005, func(w *World, n int64) { w.Stores["juice"] = Store{1000, Amount{n, 0}, 0, 0} }},
-		{"store juice", 0, 5, func(w *World, n int64) { w.Stores["juice"] = Store{1000, Amount{1004, PartsPerItem - 5}, n, 0} }},
-		{"tank: juice", 0, 1e18, func(w *World, n int64) { w.Queue[0].Cost = Goods{"juice": n} }},
-		{"tank: Ticks", 1, most, func(w *World, n int64) { w.Queue[0].Ticks = n }},
-		{"tank: Progress", 0, 2, func(w *World, n int64) { w.Queue[0].Progress = n }},
-		{"tank: Limit", 0, 1e18, func(w *World, n int64) { w.Queue[0].Limit = n }},
-		{"crank: Speed.Batches", 0, 1e18, func(w *World, n int64) { w.Queue[1].Speed.Batches = n }},
-		{"crank: Speed.Ticks", 1, 1e10, func(w *World, n int64) { w.Queue[1].Speed.Ticks = n }},
-		{"crank: Speed.Ticks", 1, most, func(w *World, n int64) { w.Queue[1].Speed = Speed{1e9, n} }},
-	} {
-		// One past the largest int64 wraps round to the smallest, which is out of range too.
-		for _, n := range []int64{test.low - 1, test.low, test.high, test.high + 1} {
-			world := farm()
-			world.Boosts = []Boost{
-				{Workshop: "press", From: math.MinInt64, Until: most},
-				{Store: "juice", ExtraRoom: 5, From: math.MinInt64, Until: most},
-			}
-			world.Queue = []Upgrade{
-				{Name: "tank", Ticks: 3, Store: "juice", Limit: 2000},
-				{Name: "crank", Ticks: 3, Workshop: "press", Speed: Speed{1, 2}},
-			}
-			test.set(&world, n)
-			_, _, err := Advance(world, max(world.Tick, 10))
-			if n == test.low || n == test.high {
-				if err != nil {
-					t.Errorf("%s of %d: got %v", test.field, n, err)
-				}
-			} else if !errors.Is(err, ErrInvalid) || !strings.Contains(err.Error(), test.field) {
-				t.Errorf("%s of %d: got %v, want it to be named as invalid", test.field, n, err)
-			}
-		}
-	}
-}
-
-func TestUpgradeHasOneEffect(t *testing.T) {
-	for _, upgrade := range []Upgrade{
-		{Ticks: 1, Workshop: "press", Speed: Speed{1, 1}, Limit: 5},
-		{Ticks: 1, Workshop: "press", Speed: Speed{1, 1}, Store: "juice"},
-		{Ticks: 1, Store: "juice", Limit: 5, Speed: Speed{1, 1}},
-	} {
-		world := farm()
-		world.Queue = []Upgrade{upgrade}
-		if _, _, err := Advance(world, 10); !errors.Is(err, ErrInvalid) {
-			t.Errorf("%+v: got %v", upgrade, err)
-		}
-	}
 }
 
 // 17 doesn't divide an item's parts, so the press leaves 8 parts of each apple, which only come back

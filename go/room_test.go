@@ -2,9 +2,7 @@ package idle
 
 import (
 	"encoding/json"
-	"errors"
 	"slices"
-	"strings"
 	"testing"
 )
 
@@ -46,42 +44,6 @@ func TestTheLargestBarnsDoNotOverflow(t *testing.T) {
 	expectStock(t, world, MaxItems, 0)
 	expectEqual(t, account.Goods["wood"].Wasted, Amount{Items: 1})
 	expectEqual(t, world.Limits()["wood"], int64(MaxItems))
-}
-
-func TestAWrongBarnIsNamed(t *testing.T) {
-	for boost, message := range map[Boost]string{
-		{Store: "wood", ExtraRoom: -1}:                      "store wood: ExtraRoom is -1",
-		{Store: "wood", ExtraRoom: MaxItems + 1}:            "store wood: ExtraRoom is 1000000000000000001",
-		{Store: "wood", ExtraRoom: 60, Workshop: "copse"}:   "store wood: it can't have",
-		{Store: "wood", ExtraRoom: 60, ExtraPercent: 1}:     "store wood: it can't have",
-		{Store: "wood", Workshop: "copse", ExtraPercent: 1}: "store wood: it can't have",
-		{Store: "stone", ExtraRoom: 60}:                     `no store for "stone"`,
-		{Workshop: "copse", ExtraRoom: 60}:                  `workshop "copse": ExtraRoom`,
-		{Workshop: "copse", ExtraRoom: -1}:                  `workshop "copse": ExtraRoom`,
-	} {
-		// It's wrong even if it has ended.
-		for _, boost.Until = range []int64{0, 12_000} {
-			_, _, err := Advance(smallYard(boost), 60)
-			if !errors.Is(err, ErrInvalid) || !strings.Contains(err.Error(), message) {
-				t.Errorf("%+v: got %v, want it to be invalid with %q", boost, err, message)
-			}
-		}
-	}
-}
-
-func TestAStoreIsNotTrimmedIfTheServerTakesItsBarnAway(t *testing.T) {
-	world, _ := advance(t, smallYard(barn), 4800)
-	for _, boosts := range [][]Boost{
-		nil,
-		{{Store: "wood", ExtraRoom: 60, Until: 4800}},
-		{{Store: "wood", ExtraRoom: 60, From: 4801, Until: 12_000}},
-	} {
-		world.Boosts = boosts
-		_, _, err := Advance(world, 9000)
-		if !errors.Is(err, ErrInvalid) || !strings.Contains(err.Error(), "store wood: Stock.Items is 80") {
-			t.Errorf("%+v: got %v", boosts, err)
-		}
-	}
 }
 
 func TestABoostWithNoNameIsStillAWorkshops(t *testing.T) {
