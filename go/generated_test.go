@@ -14,9 +14,31 @@ import (
 // A generator makes small worlds, in which things fill, empty and finish within a few dozen ticks.
 type generator struct {
 	*rand.Rand
+	seed      int64
 	huge      bool // Whether numbers are sometimes as large as they can be.
 	holdsBack bool // Whether goods are sometimes held back.
 	rents     bool // Whether most boosts give extra room.
+}
+
+// generators yields one generator for each world that the test tries, each with a seed of its own.
+func generators(yield func(generator) bool) {
+	const worldsOfEachKind, hugeOneIn = 1500, 4
+	kinds := []generator{
+		{holdsBack: false, rents: false},
+		{holdsBack: true, rents: false},
+		{holdsBack: false, rents: true},
+		{holdsBack: true, rents: true},
+	}
+	var seed int64
+	for _, g := range kinds {
+		for at := range worldsOfEachKind {
+			g.Rand, g.seed, g.huge = rand.New(rand.NewSource(seed)), seed, at%hugeOneIn == 0
+			if !yield(g) {
+				return
+			}
+			seed++
+		}
+	}
 }
 
 func (g generator) oneOf(choices ...int64) int64 { return choices[g.Intn(len(choices))] }
@@ -209,8 +231,7 @@ func casesIn(before, after World, account Account, err error) map[string]bool {
 
 func TestAgreesWithTheModel(t *testing.T) {
 	seen := map[string]int{}
-	for seed := range int64(6000) {
-		g := generator{rand.New(rand.NewSource(seed)), seed%4 == 0, seed%3000 >= 1500, seed >= 3000}
+	for g := range generators {
 		world := g.world()
 		for range 5 {
 			g.holdBack(&world)
@@ -220,7 +241,7 @@ func TestAgreesWithTheModel(t *testing.T) {
 			account.Jumps = 0
 			if !errors.Is(err, wantErr) || !reflect.DeepEqual(got, want) || !reflect.DeepEqual(account, wantAccount) {
 				t.Fatalf("seed %d, advancing to %d from %+v\ngot  %+v %+v %v\nwant %+v %+v %v",
-					seed, until, before, got, account, err, want, wantAccount, wantErr)
+					g.seed, until, before, got, account, err, want, wantAccount, wantErr)
 			}
 			for good, limit := range got.Limits() {
 				expectEqual(t, product(item, limit).String(), (&model{world: want}).limit(good).String())
