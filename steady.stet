@@ -124,6 +124,13 @@ pub spec fn have_same_boosts(boosts: [Boost], tick: Int, ticks: Int) -> Bool {
   }
 }
 
+// Says whether no extra room begins or ends at this tick.
+pub spec fn keeps_room_at(boosts: [Boost], tick: Int) -> Bool {
+  every boost in boosts {
+    boost.extra is :speed(_) or (boost.from != tick and boost.until != tick)
+  }
+}
+
 // Returns the game after some more ticks of building, which are no more than the upgrade has left.
 pub spec fn built_for(game: Game, ticks: Int) -> Game {
   require ticks >= 0
@@ -251,9 +258,7 @@ pub proof fn room_is_kept(stretch: Stretch, ticks: Int, tick: Int) {
   spec now = stretch.worked(tick)
 
   require stretch.lasts(ticks), 1 <= tick <= ticks, now.queue.size == game.queue.size
-  require every boost in rules.boosts {
-    boost.extra is :speed(_) or (boost.from != now.tick and boost.until != now.tick)
-  }
+  require keeps_room_at(rules.boosts, now.tick)
 
   claim now.limits(rules) == game.limits(rules), stretch.landing(tick) == now
   claim every store in 0..game.goods.size { now.to_trim(rules, store) == 0 }

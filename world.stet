@@ -1,11 +1,15 @@
 // A whole game, and how time passes in it.
 
+part proofs/world
+
 import ./account { Ledger }
 import ./amounts { Items, TooLarge, in_parts }
 import ./boosts { Boost }
 import ./rulebook { Game, Sums, all_trimmed, is_affordable, is_too_large }
-import ./sound { is_sound, later_ticks_only_add }
-import ./steady { Stretch, built_for, have_same_boosts, jump_is_exact, queue_waits, room_is_kept }
+import ./sound { is_sound, is_within, later_ticks_only_add }
+import ./steady {
+  Stretch, built_for, have_same_boosts, jump_is_exact, keeps_room_at, queue_waits, room_is_kept,
+}
 import ./stores { Store, Trend, all_in_parts, follow, goods_of, trends_of }
 import ./turning {
   ends, flows_forward, jump_ends_at_a_turning_point, needs_are_shortfalls, queue_moves,
@@ -59,27 +63,7 @@ pub spec fn outgrows_ledger(
   }
 }
 
-// These are the ways in which just the first of them can.
-proof fn first_tick_outgrows_ledger(
-  game: Game,
-  rules: Rules,
-  order: [Size],
-  ticks: Int,
-  ledger: Ledger,
-) {
-  require is_sound(game, rules), ticks >= 1, ledger.tallies.size == game.goods.size
-  claim if game.is_too_fast(rules) { outgrows_ledger(game, rules, order, ticks, ledger) }
-  claim if is_too_much(game.work(rules, order), game.goods.size) {
-    outgrows_ledger(game, rules, order, ticks, ledger)
-  }
-
-  claim if payment_outgrows_ledger(game, ledger) {
-    outgrows_ledger(game, rules, order, ticks, ledger)
-  }
-
-  later_ticks_only_add(game, rules, order, 1, ticks)
-}
-
+// Says whether this tick's payment alone would.
 spec fn payment_outgrows_ledger(game: Game, ledger: Ledger) -> Bool {
   any store, tally in ledger.tallies { is_too_large(tally.spent + game.spent(store)) }
 }
@@ -127,28 +111,32 @@ pub fn State.jump(
   }
 
   proof first_tick_outgrows_ledger(game, rules, order, until - game.tick, ledger)
+
+  // Work out the next tick.
   is_building = @start_upgrade(edit ledger)
   paces = boosts.paces(@speeds, rules.boosts, @tick)
   floors = floors_of(@stores, limits, if is_building { @queue[1..] } else { @queue[..] })
   flows = workshops.work(rules.recipes, order, paces, @stores, floors)
   trends = trends_of(@stores, limits, floors, flows)
-  ticks = @steady_ticks(rules, trends, is_building, until)
-  proof jump_is_exact(Stretch { rules, order, game, flows, trends }, ticks, ticks)
-  proof later_ticks_only_add(game, rules, order, ticks, until - game.tick)
-  proof needs_are_shortfalls(game, rules, order)
-  prove ticks == until - @tick or ends(Stretch { rules, order, game, flows, trends }, ticks)
-  proof jump_ends_at_a_turning_point(Stretch { rules, order, game, flows, trends }, ticks)
 
+  // Find how many ticks are just like it.
+  ticks = @steady_ticks(rules, trends, is_building, until)
+
+  spec stretch = Stretch { rules, order, game, flows, trends }
+  proof stretch_can_be_jumped(stretch, ticks, until - game.tick)
+
+  // Play them all at once.
   follow(edit @stores, trends, ticks)
   ledger.record_work(flows, trends, ticks)
   @tick += ticks
   is_finished = is_building and @build(ticks)
-  prove @game() == Stretch { rules, order, game, flows, trends }.worked(ticks)
+
+  prove @game() == stretch.worked(ticks)
+
+  // If the limits may have changed, work them out again and trim the stores to them.
   if is_finished or boosts.room_changes(rules.boosts, @tick) {
     limits = boosts.limits(@stores, rules.boosts, @tick)
     @trim(limits, edit ledger)
-  } else {
-    proof room_is_kept(Stretch { rules, order, game, flows, trends }, ticks, ticks)
   }
 }
 
