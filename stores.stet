@@ -1,6 +1,6 @@
 // A store holds one kind of good, up to a limit.
 
-import ./amounts { Amount, Fraction, Items, Parts, in_parts, parts_per_item }
+import ./amounts { Amount, Fraction, Items, Parts, in_parts, max_items, parts_per_item }
 import ./rulebook { Good, highest_limit, spares_of }
 import ./steady { all_drifted, drifted, follows }
 import ./turning { trend_ends }
@@ -117,32 +117,52 @@ fn Store.trend(self, limit: Items, floor: Items, flow: Flow) -> Trend {
     // Crumbs gather until they make an item.
     (parts_per_item - 1 - @crumbs) / crumbs
   } else if @crumbs > 0 or next.crumbs > 0 or wasted > 0 {
+    // This tick takes crumbs back, brings the stock to its floor and sets some aside, or fills the
+    // store and wastes the rest. None of those can happen twice running, since the next tick begins
+    // with no crumbs, at the floor or full.
     1
   } else if spare < 0 {
-    // It keeps all that's made. The tick that reaches the floor may leave the workshops some.
-    short_of_floor = (-spare - 1) / gain
-    prove every ticks in 0..short_of_floor {
-      spare <= spare + gain * ticks and spare + gain * (ticks + 1) < 0
-    }
-
-    max(short_of_floor, 1)
+    ticks_rising_to_floor(spare, gain)
   } else if gain > 0 {
-    // It fills, unless it was so low that it may have held a workshop back.
-    if spare - flow.needed < crumb_size { 1 } else { (in_parts(limit) - stock) / gain }
+    ticks_filling(spare, in_parts(limit) - stock, gain, flow)
   } else {
-    // It falls to its floor. While it's supplied, its last few parts would be set aside.
-    suffices = (spare - flow.needed) / -gain + 1
-    above_crumbs = (spare - crumb_size) / -gain
-
-    // Each of those ticks starts with enough, and ends above the crumbs. These keep the proof
-    // quick.
-    prove every ticks in 0..suffices { flow.needed <= spare + gain * ticks <= spare }
-    prove gain == flow.made - flow.used
-    prove every ticks in 1..above_crumbs { spare + gain * (ticks + 1) >= crumb_size }
-    if flow.made == 0 { suffices } else { min(suffices, max(above_crumbs, 1)) }
+    ticks_draining(spare, gain, flow)
   }
 
   Trend { gain, crumbs, is_below_floor: next.stock.items < floor, wasted, lasts }
+}
+
+// Returns how long a trend lasts in a store that's below its floor, and so keeps all that's made.
+// The tick that reaches the floor is left out, since it may leave the workshops some.
+fn ticks_rising_to_floor(spare: i128, gain: i128) -> i128 {
+  proved require -in_parts(max_items) <= spare < 0, gain > 0
+  claim result >= 1
+  claim result == 1 or every ticks in 0..=result { spare <= spare + gain * ticks < 0 }
+  claim spare + gain * (result + 1) >= 0
+
+  max((-spare - 1) / gain, 1)
+}
+
+// Returns how long a trend lasts in a store that's rising, with this much room left. It's until the
+// store fills, unless the stock was so low that it may have held a workshop back.
+fn ticks_filling(spare: i128, room: i128, gain: i128, flow: Flow) -> i128 {
+  proved require spare >= 0, gain > 0
+
+  if spare - flow.needed < crumb_size { 1 } else { room / gain }
+}
+
+// Returns how long a trend lasts in a store that's falling. It's while there's enough for the flow,
+// and if the store is supplied, until its last few parts would be set aside as crumbs.
+fn ticks_draining(spare: i128, gain: i128, flow: Flow) -> i128 {
+  proved require flow.needed <= spare <= in_parts(max_items), -spare <= gain < 0
+
+  // Each of the ticks starts with enough, and each but the first ends above the crumbs.
+  claim every ticks in 0..result { flow.needed <= spare + gain * ticks <= spare }
+  claim flow.made == 0 or every ticks in 1..result { spare + gain * (ticks + 1) >= crumb_size }
+
+  suffices = (spare - flow.needed) / -gain + 1
+  above_crumbs = (spare - crumb_size) / -gain
+  if flow.made == 0 { suffices } else { min(suffices, max(above_crumbs, 1)) }
 }
 
 // Returns the store after some ticks of a trend, which has to last that long.
