@@ -2,8 +2,8 @@
 
 import ./amounts { Amount, Parts, TooLarge, add_times }
 import ./rulebook { Sums, is_too_large, payment }
-import ./stores { Flow, Store, Trend, goods_of }
-import ./upgrades { Cost }
+import ./stores { Flow, Store, Trend, are_distinct, goods_of }
+import ./upgrades { Cost, payers_of }
 
 // What happened to one store's good. Workshops `made` and `used` it, it was `spent` on upgrades,
 // and it was `wasted` because the store was full. `ticks_below_floor` counts the ticks that ended
@@ -106,7 +106,7 @@ pub fn Ledger.record_trim(edit self, store: Size, parts: i128) fails TooLarge {
 // Records an upgrade that these stores are about to pay for.
 pub fn Ledger.record_start(edit self, tick: Int, costs: [Cost], stores: [Store]) fails TooLarge {
   spec goods = goods_of(stores)
-  proved require stores.size == @tallies.size, upgrades.are_sound(costs, stores.size)
+  proved require stores.size == @tallies.size, are_distinct(payers_of(costs), stores.size)
   claim if succeeds { @starts == old @starts + [tick] }
   claim if succeeds {
     every store, before in old @tallies {

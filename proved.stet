@@ -18,8 +18,8 @@ import ./rulebook {
 }
 import ./sound { is_sound, later_ticks_only_add, tick_is_sound, ticks_are_sound }
 import ./steady { same_room, ticks_add_up }
-import ./stores { Store }
-import ./upgrades { Upgrade }
+import ./stores { Store, are_distinct }
+import ./upgrades { Upgrade, payers_of }
 import ./workshops { Portion, Speed }
 import ./world { Rules, State }
 
@@ -303,7 +303,7 @@ pub spec fn is_floor(rules: Rules, state: State, store: Int, floor: Int) -> Bool
 // The rulebook's floors are the ones that a player would work out from her saved game.
 pub proof fn floors_follow_the_game(rules: Rules, state: State, store: Size) {
   require store < state.stores.size
-  require every upgrade in state.queue { upgrades.are_sound(upgrade.costs, state.stores.size) }
+  require every upgrade in state.queue { are_distinct(payers_of(upgrade.costs), state.stores.size) }
   claim is_floor(rules, state, store, state.game().floors(rules)[store])
 
   limits_follow_the_game(rules, state)

@@ -5,8 +5,9 @@ import ./rulebook {
   paces_of, used_by,
 }
 import ./steady { ticks_add_up }
-import ./upgrades
-import ./workshops { Portion }
+import ./stores { are_distinct }
+import ./upgrades { payers_of }
+import ./workshops { Portion, stores_in }
 import ./world { Rules }
 
 // Says whether every store is within its bounds, and the recipes and costs have valid names.
@@ -17,7 +18,7 @@ pub spec fn is_sound(game: Game, rules: Rules) -> Bool {
       and good.reserve >= 0
   })
     and (every recipe in rules.recipes { recipe.has_valid_names(game.goods.size) })
-    and every upgrade in game.queue { upgrades.are_sound(upgrade.costs, game.goods.size) }
+    and every upgrade in game.queue { are_distinct(payers_of(upgrade.costs), game.goods.size) }
 }
 
 pub spec fn has_no_debts(sums: Sums) -> Bool {
@@ -47,7 +48,7 @@ pub spec fn keeps_floor(spares: [Int], done: [Job], store: Int) -> Bool {
 proof fn share_is_on_hand(inputs: [Portion], pace: Int, spares: [Int], done: [Job], store: Int) {
   spec parts = allowed(inputs, pace, spares, done)
 
-  require pace >= 0, workshops.are_sound(inputs, spares.size)
+  require pace >= 0, are_distinct(stores_in(inputs), spares.size)
   require 0 <= store < spares.size
 
   claim parts >= 0, parts * count_of(inputs, store) <= on_hand(spares, done, store)

@@ -236,6 +236,7 @@ pub fn follow(edit stores: [Store], trends: [Trend], ticks: Int) {
   }
 }
 
+// Says whether these stores exist, and none is named twice.
 pub spec fn are_distinct(positions: [Size], store_count: Int) -> Bool {
   every at in 0..positions.size {
     positions[at] < store_count and every earlier in 0..at { positions[earlier] != positions[at] }

@@ -6,7 +6,7 @@ import ./rulebook {
   with_limits, with_speeds,
 }
 import ./steady { all_drifted }
-import ./stores { Store, Trend, all_in_parts, are_distinct_stores, forever, goods_of }
+import ./stores { Store, Trend, all_in_parts, are_distinct, are_distinct_stores, forever, goods_of }
 import ./workshops { Speed, Ticks }
 
 pub data Cost { store: Size, items: Items }
@@ -37,12 +37,7 @@ pub data Upgrade {
   save_up: Bool = false,
 } where 0 <= progress < ticks
 
-pub spec fn are_sound(costs: [Cost], store_count: Int) -> Bool {
-  every at in 0..costs.size {
-    costs[at].store < store_count
-      and every earlier in 0..at { costs[earlier].store != costs[at].store }
-  }
-}
+pub spec fn payers_of(costs: [Cost]) -> [Size] { costs.map(cost => cost.store) }
 
 pub spec fn Effect.has_valid_names(self, store_count: Int, workshop_count: Int) -> Bool {
   match self {
@@ -52,7 +47,8 @@ pub spec fn Effect.has_valid_names(self, store_count: Int, workshop_count: Int) 
 }
 
 pub spec fn Upgrade.has_valid_names(self, store_count: Int, workshop_count: Int) -> Bool {
-  are_sound(@costs, store_count) and @effect.has_valid_names(store_count, workshop_count)
+  are_distinct(payers_of(@costs), store_count)
+    and @effect.has_valid_names(store_count, workshop_count)
 }
 
 // Says whether the upgrade only names stores and workshops that exist, and has no cost twice.
@@ -68,7 +64,7 @@ pub fn Upgrade.is_valid(self, store_count: Size, workshop_count: Size) -> Bool {
 }
 
 pub fn can_afford(costs: [Cost], stores: [Store]) -> Bool {
-  proved require are_sound(costs, stores.size)
+  proved require are_distinct(payers_of(costs), stores.size)
   claim result == is_affordable(costs, goods_of(stores))
 
   costs.all(cost => cost.missing_from(stores[cost.store]) <= 0)
@@ -77,7 +73,7 @@ pub fn can_afford(costs: [Cost], stores: [Store]) -> Bool {
 // Returns how many ticks from this one the costs stay out of reach, if the trends last.
 pub fn ticks_to_afford(costs: [Cost], stores: [Store], trends: [Trend]) -> i128 {
   spec goods = goods_of(stores)
-  proved require are_sound(costs, stores.size), trends.size == stores.size
+  proved require are_distinct(payers_of(costs), stores.size), trends.size == stores.size
   claim is_affordable(costs, goods) or result >= 1
   claim every ticks in 0..result { not is_affordable(costs, all_drifted(goods, trends, ticks)) }
   claim if 0 < result < forever {
@@ -104,7 +100,7 @@ pub fn ticks_to_afford(costs: [Cost], stores: [Store], trends: [Trend]) -> i128 
 // Returns the whole items that each store holds back from the workshops while these upgrades wait.
 pub fn floors_of(stores: [Store], limits: [Items], waiting: [Upgrade]) -> List<Items> {
   proved require limits.size == stores.size
-  proved require every upgrade in waiting { are_sound(upgrade.costs, stores.size) }
+  proved require every upgrade in waiting { are_distinct(payers_of(upgrade.costs), stores.size) }
   claim all_in_parts(result)
     == floors_for(saved_for(waiting), goods_of(stores), all_in_parts(limits))
 
@@ -125,7 +121,7 @@ pub fn floors_of(stores: [Store], limits: [Items], waiting: [Upgrade]) -> List<I
 }
 
 pub fn pay(costs: [Cost], edit stores: [Store]) {
-  proved require are_sound(costs, stores.size), is_affordable(costs, goods_of(stores))
+  proved require are_distinct(payers_of(costs), stores.size), is_affordable(costs, goods_of(stores))
   claim goods_of(stores) == after_paying(costs, goods_of(old stores))
 
   for at, cost in costs {

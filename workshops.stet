@@ -7,7 +7,7 @@ import ./rulebook {
 }
 import ./sound { later_turns_only_add }
 import ./steady { needed_by }
-import ./stores { Flow, Store, above_floors, are_distinct_stores, crumb_size }
+import ./stores { Flow, Store, above_floors, are_distinct, are_distinct_stores, crumb_size }
 
 // An ingredient's count is the most that a workshop can leave over, so it has to stay a crumb.
 pub type Count = Int where 1 <= it <= crumb_size
@@ -18,15 +18,10 @@ pub data Portion { store: Size, count: Count }
 // What one batch takes and gives. An orchard has no inputs.
 pub data Recipe { inputs: List<Portion>, outputs: List<Portion> }
 
-pub spec fn are_sound(portions: [Portion], store_count: Int) -> Bool {
-  every at in 0..portions.size {
-    portions[at].store < store_count
-      and every earlier in 0..at { portions[earlier].store != portions[at].store }
-  }
-}
+pub spec fn stores_in(portions: [Portion]) -> [Size] { portions.map(portion => portion.store) }
 
 pub spec fn Recipe.has_valid_names(self, store_count: Int) -> Bool {
-  are_sound(@inputs, store_count) and are_sound(@outputs, store_count)
+  are_distinct(stores_in(@inputs), store_count) and are_distinct(stores_in(@outputs), store_count)
 }
 
 // Says whether it only names stores that exist, and none twice among its inputs or its outputs.
@@ -143,7 +138,7 @@ fn work_possible(
 ) -> Parts {
   spec spares = above_floors(stores, floors)
   proved require floors.size == stores.size
-  proved require are_sound(inputs, stores.size), are_flows_of(flows, done, spares)
+  proved require are_distinct(stores_in(inputs), stores.size), are_flows_of(flows, done, spares)
   claim result == allowed(inputs, pace, spares, done)
   claim every input in inputs { result * input.count <= on_hand(spares, done, input.store) }
 
