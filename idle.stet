@@ -5,11 +5,11 @@ must not panic
 import ./account { Account, Ledger }
 import ./amounts { TooLarge }
 import ./boosts
-import ./order { Loop, work_order }
+import ./order { Loop, gives_one_turn_each, puts_suppliers_first, work_order }
 import ./rulebook { depends_on, has_loop, turn_order }
 import ./steady { ticks_add_up }
 import ./stores { all_in_parts }
-import ./turning { flows_forward, jump_counts }
+import ./turning { jump_counts }
 import ./world { Rules, State }
 
 pub data Outcome { state: State, account: Account }
@@ -111,7 +111,9 @@ fn catch_up(rules: Rules, order: [Size], edit state: State, until: Int) -> Accou
   spec saved = old state
   spec most_jumps = 1 + saved.game().turning_points(rules, order, until - saved.tick - 1)
   proved require saved.fits(rules), saved.tick <= until
-  proved require order == turn_order(rules.recipes), flows_forward(order, rules.recipes)
+  proved require order == turn_order(rules.recipes)
+  proved require puts_suppliers_first(order, rules.recipes)
+  proved require gives_one_turn_each(order, rules.recipes)
   claim fails == saved.game().outgrows(rules, order, until - saved.tick)
   claim if succeeds {
     is_played(Outcome { state, account: result }, rules, saved, until) and state.fits(rules)

@@ -3,13 +3,18 @@
 part proofs/order
 
 import ./rulebook { Chain, depends_on, first_turns, has_loop, lists, supplies, taker, turn_order }
-import ./turning { flows_forward }
 import ./workshops { Recipe }
 
 // This workshop needs something that it makes, directly or through others.
 pub data Loop { workshop: Size }
 
 type Progress = unseen | waiting | placed
+
+// Says whether every workshop gets exactly one turn, and nothing else gets any.
+pub spec fn gives_one_turn_each(order: [Size], recipes: [Recipe]) -> Bool {
+  (every workshop in order { workshop < recipes.size })
+    and every workshop in 0..recipes.size { order.count_of(workshop) == 1 }
+}
 
 // Says whether every workshop's turn comes after those of all its suppliers.
 pub spec fn puts_suppliers_first(order: [Size], recipes: [Recipe]) -> Bool {
@@ -46,16 +51,7 @@ pub fn work_order(recipes: [Recipe], store_count: Size) -> List<Size> fails Loop
     puts_suppliers_first(result, recipes) and keeps_rivals_in_place(result, recipes)
   }
 
-  claim if succeeds { flows_forward(result, recipes) }
-
-  // Every workshop gets exactly one turn.
-  claim if succeeds {
-    every workshop in result { workshop < recipes.size }
-  }
-
-  claim if succeeds {
-    every workshop in 0..recipes.size { result.count_of(workshop) == 1 }
-  }
+  claim if succeeds { gives_one_turn_each(result, recipes) }
 
   var makers = makers_by_store(recipes, store_count)
   var order = List<Size>(), progress = List.filled(recipes.size, Progress.unseen)
@@ -106,7 +102,6 @@ pub fn work_order(recipes: [Recipe], store_count: Size) -> List<Size> fails Loop
     }
   }
 
-  proof order_flows_forward(recipes, order)
   proof order_rules_out_loops(recipes, order)
   order
 }

@@ -1,5 +1,6 @@
 // Why a jump is long: where it stops short of the end, the rulebook has a turning point.
 
+import ./order { gives_one_turn_each, puts_suppliers_first }
 import ./rulebook {
   Game, Good, Job, carried_out, comes_in_reach, jobs_of, lists, made_by, paces_of, supplies,
   used_by,
@@ -13,14 +14,6 @@ import ./stores { Flow, Trend }
 import ./upgrades { Upgrade }
 import ./workshops { Recipe }
 import ./world { Rules }
-
-// Says whether no workshop is supplied by itself, or by one that has a later turn.
-pub spec fn flows_forward(order: [Size], recipes: [Recipe]) -> Bool {
-  every turn, user in order {
-    user < recipes.size
-      and every later in turn..order.size { not supplies(recipes, order[later], user) }
-  }
-}
 
 spec fn makes_before_using(jobs: [Job], store: Int) -> Bool {
   every turn, user in jobs {
@@ -46,17 +39,37 @@ proof fn work_keeps_its_recipes(jobs: [Job], spares: [Int]) {
   if jobs.size > 0 { work_keeps_its_recipes(jobs[..jobs.size - 1], spares) }
 }
 
-// That's so for every store in a tick, since suppliers go first.
+proof fn single_turn_is_not_earlier(order: [Size], turn: Int, later: Int) {
+  require 0 <= turn <= later < order.size, order.count_of(order[later]) == 1
+  claim not order[..turn].has(order[later])
+}
+
+// A supplier has only one turn, so it can't have another after its user's.
+proof fn no_supplier_goes_later(recipes: [Recipe], order: [Size]) {
+  require puts_suppliers_first(order, recipes), gives_one_turn_each(order, recipes)
+  claim every turn, user in order {
+    every later in turn..order.size { not supplies(recipes, order[later], user) }
+  }
+
+  prove every turn in 0..order.size {
+    every later in turn..order.size { not order[..turn].has(order[later]) }
+  } by {
+    single_turn_is_not_earlier(order, turn, later)
+  }
+}
+
+// So in every store, a tick only needs the shortfall.
 pub proof fn needs_are_shortfalls(game: Game, rules: Rules, order: [Size]) {
   spec done = game.work(rules, order)
 
-  require flows_forward(order, rules.recipes), game.speeds.size == rules.recipes.size
-  require every job in done { job.parts >= 0 }
+  require puts_suppliers_first(order, rules.recipes), gives_one_turn_each(order, rules.recipes)
+  require game.speeds.size == rules.recipes.size, every job in done { job.parts >= 0 }
 
   claim every store in 0..game.goods.size {
     needed_by(done, store) == max(used_by(done, store) - made_by(done, store), 0)
   }
 
+  no_supplier_goes_later(rules.recipes, order)
   work_keeps_its_recipes(
     jobs_of(rules.recipes, order, paces_of(game.speeds, rules.boosts, game.tick)),
     game.spares(rules),

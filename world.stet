@@ -5,15 +5,14 @@ part proofs/world
 import ./account { Ledger }
 import ./amounts { Items, TooLarge, in_parts }
 import ./boosts { Boost }
+import ./order { gives_one_turn_each, puts_suppliers_first }
 import ./rulebook { Game, Sums, all_trimmed, is_affordable, is_too_large }
 import ./sound { is_sound, is_within, later_ticks_only_add }
 import ./steady {
   Stretch, built_for, have_same_boosts, jump_is_exact, keeps_room_at, queue_waits, room_is_kept,
 }
 import ./stores { Store, Trend, all_in_parts, follow, goods_of, trends_of }
-import ./turning {
-  ends, flows_forward, jump_ends_at_a_turning_point, needs_are_shortfalls, queue_moves,
-}
+import ./turning { ends, jump_ends_at_a_turning_point, needs_are_shortfalls, queue_moves }
 import ./upgrades { Upgrade, can_afford, floors_of, pay, ticks_to_afford }
 import ./workshops { Recipe, Speed, is_too_much }
 
@@ -80,8 +79,10 @@ pub fn State.jump(
   edit ledger: Ledger,
 ) fails TooLarge {
   spec game = (old self).game()
-  proved require @fits(rules), flows_forward(order, rules.recipes)
-  proved require @tick < until, ledger.tallies.size == @stores.size, ledger.counts_at_most(@tick)
+  proved require puts_suppliers_first(order, rules.recipes)
+  proved require gives_one_turn_each(order, rules.recipes)
+  proved require @fits(rules), @tick < until
+  proved require ledger.tallies.size == @stores.size, ledger.counts_at_most(@tick)
   proved require all_in_parts(limits) == game.limits(rules)
   claim if succeeds { @fits(rules) and old @tick < @tick <= until }
   claim if succeeds {

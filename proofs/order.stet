@@ -119,8 +119,7 @@ proof fn chain_goes_first(recipes: [Recipe], order: [Size], turn: Int, chain: Ch
 
 // So if each has one turn, none depends on itself.
 proof fn order_rules_out_loops(recipes: [Recipe], order: [Size]) {
-  require puts_suppliers_first(order, recipes)
-  require every workshop in 0..recipes.size { order.count_of(workshop) == 1 }
+  require puts_suppliers_first(order, recipes), gives_one_turn_each(order, recipes)
   claim not has_loop(recipes)
 
   prove every workshop in 0..recipes.size {
@@ -130,24 +129,6 @@ proof fn order_rules_out_loops(recipes: [Recipe], order: [Size]) {
       chain_goes_first(recipes, order, turn, chain, chain.links.size - 1)
     }
   }
-}
-
-// Nor is any supplied by one that has a later turn.
-proof fn order_flows_forward(recipes: [Recipe], order: [Size]) {
-  require puts_suppliers_first(order, recipes), every workshop in order { workshop < recipes.size }
-  require every workshop in 0..recipes.size { order.count_of(workshop) == 1 }
-  claim flows_forward(order, recipes)
-
-  prove every turn in 0..order.size {
-    every later in turn..order.size { not order[..turn].has(order[later]) }
-  } by {
-    single_turn_is_not_earlier(order, turn, later)
-  }
-}
-
-proof fn single_turn_is_not_earlier(order: [Size], turn: Int, later: Int) {
-  require 0 <= turn <= later < order.size, order.count_of(order[later]) == 1
-  claim not order[..turn].has(order[later])
 }
 
 // Says whether the list has only makers of the store's good, with the earliest listed at the end.

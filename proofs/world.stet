@@ -31,7 +31,8 @@ proof fn stretch_can_be_jumped(stretch: Stretch, ticks: Int, all: Int) {
   spec worked = stretch.worked(ticks)
 
   require is_sound(game, rules), 1 <= ticks <= all, stretch.lasts(ticks)
-  require flows_forward(order, rules.recipes), game.speeds.size == rules.recipes.size
+  require puts_suppliers_first(order, rules.recipes), gives_one_turn_each(order, rules.recipes)
+  require game.speeds.size == rules.recipes.size
 
   // It's the same as playing each tick.
   claim game.played(rules, order, ticks) == stretch.landing(ticks)
