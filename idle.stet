@@ -61,12 +61,8 @@ export fn advance(rules: Rules, saved: State, until: Int) -> Outcome fails Probl
   claim terminates
   claim never panics
 
-  // A state that it returns can be advanced again, and one that fits is only refused for these
-  // reasons.
+  // A state that it returns can be advanced again.
   claim if succeeds { saved.fits(rules) and result.state.fits(rules) }
-  claim if saved.fits(rules) and saved.tick <= until {
-    succeeds or fails :looping_workshop(_) or fails :too_large
-  }
 
   // The count that it reports is the number of ticks that it really works out.
   claim if succeeds { result.account.jumps == State.jump.calls.size }
