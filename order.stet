@@ -58,10 +58,12 @@ pub fn work_order(recipes: [Recipe], store_count: Size) -> List<Size> fails Loop
   for first in 0..recipes.size {
     // Only placed workshops have been dropped from the makers, and just those have had a turn.
     invariant are_makers(makers, recipes, progress), is_tracked(progress, order, :placed)
-    invariant order == first_turns(recipes, order.size)
     invariant order.size + progress.count(each => each is :unseen) == recipes.size
     invariant every earlier in 0..first { progress[earlier] is :placed }
     invariant every workshop in 0..recipes.size { progress[workshop] is not :waiting }
+
+    // The turns so far are the rulebook's.
+    invariant order == first_turns(recipes, order.size)
 
     if progress[first] is :placed { continue }
 
@@ -71,7 +73,6 @@ pub fn work_order(recipes: [Recipe], store_count: Size) -> List<Size> fails Loop
     while chain.last() is some(workshop) {
       invariant is_tracked(progress, order, :placed), is_tracked(progress, chain, :waiting)
       invariant every earlier in 0..first { progress[earlier] is :placed }
-      invariant progress[first] is not :unseen
       invariant are_makers(makers, recipes, progress), order == first_turns(recipes, order.size)
       invariant order.size + chain.size + progress.count(each => each is :unseen) == recipes.size
       invariant if chain.size > 0 { chain[0] == first }

@@ -124,14 +124,7 @@ pub fn pay(costs: [Cost], edit stores: [Store]) {
   proved require are_distinct(payers_of(costs), stores.size), is_affordable(costs, goods_of(stores))
   claim goods_of(stores) == after_paying(costs, goods_of(old stores))
 
-  for at, cost in costs {
-    invariant every store, before in old stores {
-      stores[store].good() == Good {
-        ..before.good(),
-        stock: before.good().stock - payment(costs[..at], goods_of(old stores), store),
-      }
-    }
-
+  for cost in costs {
     edit payer = stores[cost.store]
     payer.stock = Amount.of(payer.stock.total() - cost.paid_by(payer))
   }

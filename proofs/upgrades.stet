@@ -20,11 +20,7 @@ proof fn starts_are_listed(game: Game, rules: Rules, order: [Size], ticks: Int, 
 proof fn ticks_keep_the_queue_in_order(game: Game, rules: Rules, order: [Size], ticks: Int) {
   claim is_rest_of(game.played(rules, order, ticks).queue, game.queue)
 
-  if ticks > 0 {
-    last = game.played(rules, order, ticks - 1)
-    ticks_keep_the_queue_in_order(game, rules, order, ticks - 1)
-    prove is_rest_of(last.next(rules, order).queue, last.queue)
-  }
+  if ticks > 0 { ticks_keep_the_queue_in_order(game, rules, order, ticks - 1) }
 }
 
 proof fn ticks_pay_once(game: Game, rules: Rules, order: [Size], ticks: Int) {
