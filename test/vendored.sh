@@ -8,7 +8,7 @@ trap 'rm -rf "$work"' EXIT
 mkdir "$work/idle" "$work/server"
 cp go/go.mod go/*.go go/*.c "$work/idle"
 stet build --lib c idle.stet -o "$work/idle/lib"
-cp go/cmd/welcome/main.go go/cmd/welcome/orchard.json "$work/server"
+cp go/cmd/welcome/*.go go/cmd/welcome/orchard.json "$work/server"
 
 cd "$work/server"
 printf 'module server\ngo 1.23\nrequire idle v0.0.0\nreplace idle => ../idle\n' > go.mod
