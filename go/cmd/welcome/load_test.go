@@ -11,6 +11,16 @@ import (
 	"idle"
 )
 
+func TestAFileWithMoreAfterItsGameIsRefusedAndKept(t *testing.T) {
+	game := contents(t, "orchard.json")
+	for _, more := range []string{game, `, "Queue": []}`, "}", "null"} {
+		path := savedGame(t, game+more)
+		if err := welcome(io.Discard, path, day, path); err == nil || contents(t, path) != game+more {
+			t.Errorf("with %.20q after the game: got %v, want an error and the file unchanged", more, err)
+		}
+	}
+}
+
 func TestAGameThatNamesSomethingTwiceIsRefusedAndKept(t *testing.T) {
 	const stores = `"Stores": {"wood": {"Limit": 100}}`
 	for game, name := range map[string]string{

@@ -9,17 +9,11 @@ import (
 	"os"
 	"path/filepath"
 	"strings"
+	"sync"
 	"syscall"
 	"testing"
 	"time"
 )
-
-func must(t *testing.T, err error) {
-	t.Helper()
-	if err != nil {
-		t.Fatal(err)
-	}
-}
 
 func modeOf(t *testing.T, path string) fs.FileMode {
 	t.Helper()
@@ -42,6 +36,99 @@ func anHourLater(t *testing.T, from, to string) error {
 	}
 }
 
+// describe gives the kind and permissions of everything in a folder, and what each file or link holds.
+func describe(t *testing.T, folder string) map[string]string {
+	t.Helper()
+	found := map[string]string{}
+	must(t, filepath.WalkDir(folder, func(path string, entry fs.DirEntry, err error) error {
+		if err != nil {
+			return err
+		}
+		var holds string
+		if entry.Type().IsRegular() {
+			holds = contents(t, path)
+		} else if entry.Type() == fs.ModeSymlink {
+			holds, err = os.Readlink(path)
+		}
+		found[path] = fmt.Sprint(modeOf(t, path), holds)
+		return err
+	}))
+	return found
+}
+
+// A flakyOutput loses the one write that would take it past so many bytes.
+type flakyOutput struct {
+	room   int
+	text   []byte
+	failed bool
+}
+
+func (out *flakyOutput) Write(text []byte) (int, error) {
+	if !out.failed && len(out.text)+len(text) > out.room {
+		out.failed = true
+		return 0, io.ErrClosedPipe
+	}
+	out.text = append(out.text, text...)
+	return len(text), nil
+}
+
+func TestDailyVisitsSaveTheSameGame(t *testing.T) {
+	visit := func(from string, away time.Duration, to string) string {
+		if err := welcome(io.Discard, from, away, to); err != nil {
+			t.Fatal(err)
+		}
+		saved, err := os.ReadFile(to)
+		if err != nil {
+			t.Fatal(err)
+		}
+		return string(saved)
+	}
+
+	path := filepath.Join(t.TempDir(), "game.json")
+	once := visit("orchard.json", 21*day, path)
+	daily := visit("orchard.json", 0, path)
+	for range 21 {
+		daily = visit(path, day, path)
+	}
+	if once != daily {
+		t.Fatalf("one visit saved\n%s\nand daily ones saved\n%s", once, daily)
+	}
+}
+
+func TestSavingKeepsTheFilesPermissions(t *testing.T) {
+	for _, mode := range []os.FileMode{0o600, 0o644, 0o660} {
+		path := savedGame(t, contents(t, "orchard.json"))
+		if err := errors.Join(os.Chmod(path, mode), welcome(io.Discard, path, day, path)); err != nil {
+			t.Fatal(err)
+		}
+		if info, err := os.Stat(path); err != nil {
+			t.Error(err)
+		} else if info.Mode() != mode {
+			t.Errorf("got %v, want %v", info.Mode(), mode)
+		}
+	}
+}
+
+func TestAGameIsAlwaysWholeWhileSeveralVisitsSaveIt(t *testing.T) {
+	path := savedGame(t, contents(t, "orchard.json"))
+	var group sync.WaitGroup
+	for range 8 {
+		group.Add(1)
+		go func() {
+			defer group.Done()
+			for range 20 {
+				if err := welcome(io.Discard, path, day, path); err != nil {
+					t.Error(err)
+				}
+			}
+		}()
+	}
+	group.Wait()
+	if files, err := os.ReadDir(filepath.Dir(path)); err != nil || len(files) != 1 {
+		t.Errorf("got the files %v, and %v", files, err)
+	}
+}
+
 func TestSavingToALinkUpdatesTheGameThatItLeadsTo(t *testing.T) {
 	game, link := savedGame(t, contents(t, "barn.json")), filepath.Join(t.TempDir(), "current.json")
 	must(t, os.Chmod(game, 0o640))
@@ -61,26 +148,6 @@ func TestAPipeThatIsBothLoadedAndSavedIsRefusedWithoutWaiting(t *testing.T) {
 	if err := anHourLater(t, pipe, pipe); err == nil || modeOf(t, pipe).Type() != fs.ModeNamedPipe {
 		t.Errorf("got %v, and the pipe is %v", err, modeOf(t, pipe))
 	}
-}
-
-// describe gives the kind and permissions of everything in a folder, and what each file or link holds.
-func describe(t *testing.T, folder string) map[string]string {
-	t.Helper()
-	found := map[string]string{}
-	must(t, filepath.WalkDir(folder, func(path string, entry fs.DirEntry, err error) error {
-		if err != nil {
-			return err
-		}
-		var holds string
-		if entry.Type().IsRegular() {
-			holds = contents(t, path)
-		} else if entry.Type() == fs.ModeSymlink {
-			holds, err = os.Readlink(path)
-		}
-		found[path] = fmt.Sprint(modeOf(t, path), holds)
-		return err
-	}))
-	return found
 }
 
 // Whatever has the name and however it's reached, a save changes one plain file or nothing at all.
@@ -146,6 +213,31 @@ func TestAnotherHardLinkKeepsTheOldGame(t *testing.T) {
 	must(t, err)
 	if world.Tick != 3600 || contents(t, other) != before {
 		t.Errorf("the game is at tick %d, and its other name holds\n%s", world.Tick, contents(t, other))
+	}
+}
+
+func TestRetryingAfterAClosedPipeCountsTheAbsenceOnce(t *testing.T) {
+	path := savedGame(t, contents(t, "orchard.json"))
+	if err := welcome(&flakyOutput{}, path, day, path); err == nil {
+		t.Error("the lost report wasn't an error")
+	}
+	if err := welcome(io.Discard, path, day, path); err != nil {
+		t.Fatal(err)
+	}
+	if world, err := load(path); err != nil || world.Tick != 86_400 {
+		t.Fatalf("got tick %d, and %v", world.Tick, err)
+	}
+}
+
+func TestAVisitIsReportedAndSavedOrElseChangesNothing(t *testing.T) {
+	before := contents(t, "orchard.json")
+	for room := range len(threeWeeksLater) + 1 {
+		path, out := savedGame(t, before), flakyOutput{room: room}
+		err := welcome(&out, path, 21*day, path)
+		reported, saved := string(out.text) == threeWeeksLater, contents(t, path) != before
+		if want := room == len(threeWeeksLater); (err == nil) != want || reported != want || saved != want {
+			t.Fatalf("with room for %d bytes: reported is %v, saved is %v, and the error is %v", room, reported, saved, err)
+		}
 	}
 }
 
