@@ -1,6 +1,7 @@
 // What a player can count on, by subject. Each `pub proof fn` is a promise: its `claim` holds
 // whenever its `require` lines do, in terms of the spec functions above it. The lines after the
-// claims only cite lemmas, which are in proofs/.
+// claims only cite lemmas. Those are in proofs/, or in sound.stet and steady.stet if the code uses
+// them too.
 //
 // The promises are about `advance`, apart from two that are about a tick of the rulebook, which
 // `advance` is proved to play: `floors_follow_the_game` and `no_workshop_runs_too_fast`.
